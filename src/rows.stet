@@ -3,6 +3,8 @@
 // A test reaches a small part of a subsystem, so its Row keeps only the blocks that have a bit set.
 // One side of each comparison is a DenseRow, which has every block, so that no search is needed.
 
+import parallel
+
 const block_bits = 512
 
 type Words = [u64; 8]
@@ -70,6 +72,37 @@ pub fn width_of(rows: [Row]) -> Size {
   }
 
   (last + 1) * block_bits
+}
+
+// Returns the block of each row that has the number that the fewest rows share. An empty row gets
+// an empty block.
+pub fn rarest_blocks(rows: [Row]) -> List<Block> {
+  holders = count_holders(rows)
+  parallel.map(rows, row => {
+    var rarest = Block { at: 0, words: [0; 8] }, fewest = Int.max_value()
+    for block in row.blocks {
+      var least = fewest
+      block.each_number(number => least = min(least, Int(holders[number])))
+      if least < fewest { (rarest, fewest) = (block, least) }
+    }
+
+    rarest
+  })
+}
+
+// Returns how many rows have each number.
+fn count_holders(rows: [Row]) -> List<u32> {
+  parallel.fold(
+    rows.size,
+    8,
+    List.filled(width_of(rows), u32(0)),
+    (edit counts, i) => {
+      for block in rows[i].blocks { block.each_number(number => counts[number] += 1) }
+    },
+    (edit counts, take part) => {
+      for number, count in part { counts[number] += count }
+    },
+  )
 }
 
 // Returns an empty set. The rows that it's used with must have no number that's `width` or more.
