@@ -1,0 +1,67 @@
+// What the maintainers say about each test, apart from its branches.
+import time
+
+// How often a test fails at random. It's written as a percentage, such as 0.5%.
+pub data FlakeRate { percent: F64 } where 0.0 <= percent <= 100.0
+
+pub FlakeRate is Shown {
+  fn text(self) -> Text { "{@percent}%" }
+}
+
+pub FlakeRate is FromText {
+  misfit = "must be from 0% to 100%"
+
+  fn read(text: Str) -> FlakeRate? {
+    digits = try text.strip_suffix("%")
+    percent = try digits.to_float()
+    if 0.0 <= percent <= 100.0 { FlakeRate { percent } } else { none }
+  }
+}
+
+pub type RunningTime = Duration where it >= 0s
+
+pub data Test { name: Text, time: RunningTime, flake: FlakeRate, is_required: Bool }
+
+pub table Problem | message: Str {
+  bad_name        | "a name has to be UTF-8, with no control characters"
+  bad_time        | "expected a running time after the name, such as 1.5s, 250ms or 2m"
+  bad_flake_rate  | "expected a flake rate from 0% to 100% after the running time"
+  bad_kind        | "expected `required` or `optional` after the flake rate"
+  repeated_name   | "an earlier test has the same name"
+  too_much_time   | "the running times add up to more than 36,000 years"
+}
+
+// Reads a name that will be printed.
+pub fn read_name(word: [u8]) -> Str {
+  name = word.utf8() else fail Problem.bad_name
+  for character in name.chars {
+    if character.is_unsafe_to_print() { fail Problem.bad_name }
+  }
+
+  name
+}
+
+// Reads `NAME TIME FLAKE_RATE KIND BRANCH…`, and returns the test and the text of its branches.
+pub fn read_test(line: [u8]) -> (Test, [u8]) {
+  fields = line.words_n(5)
+  name = read_name(fields.first() else fail Problem.bad_name)
+  running_time = read_time(fields.get(1)) else fail Problem.bad_time
+  flake = read_flake_rate(fields.get(2)) else fail Problem.bad_flake_rate
+  is_required = read_is_required(fields.get(3)) else fail Problem.bad_kind
+  (Test { name, time: running_time, flake, is_required }, fields.get(4) else "")
+}
+
+fn read_time(field: [u8]?) -> RunningTime? {
+  text = try field?.utf8()
+  RunningTime.of(try time.parse_duration(text))
+}
+
+fn read_flake_rate(field: [u8]?) -> FlakeRate? { FlakeRate.read(try field?.utf8()) }
+
+fn read_is_required(field: [u8]?) -> Bool? {
+  match try field?.utf8() {
+    "required" => true
+    "optional" => false
+    else => none
+  }
+}

@@ -1,0 +1,37 @@
+fn load(pieces: [Str]) -> Suite {
+  var loader = Loader.new()
+  for piece in pieces { loader.add_lines(piece) }
+  loader.finish()
+}
+
+fn numbers_in(loaded: Suite) -> List<List<Int>> {
+  loaded.coverage.map(row => row.numbers().sorted())
+}
+
+test "a branch has the same number in every test" {
+  loaded =
+    load(["a 1s 0% optional x y x\r\n\n # note\n", "b 2s 1% required z\ty\nc 0s 0% optional"])
+  expect loaded.tests.map(each_test => each_test.name) == ["a", "b", "c"]
+  expect numbers_in(loaded) == [[0, 1], [1, 2], []]
+}
+
+test "lines are counted across pieces, with blanks and comments" {
+  expect load(["# note\n\n", "a 1s 0% optional\nb\n"]) fails BadLine {
+    number: 4,
+    problem: :bad_time,
+  }
+}
+
+test "two tests can't share a name" {
+  expect load(["a 1s 0% optional x\na 2s 0% required y\n"]) fails BadLine {
+    number: 2,
+    problem: :repeated_name,
+  }
+}
+
+test "the total time has to fit in a Duration" {
+  expect load(["a 20000y 0% optional\nb 20000y 0% optional\n"]) fails BadLine {
+    number: 2,
+    problem: :too_much_time,
+  }
+}
