@@ -22,6 +22,8 @@ pub type RunningTime = Duration where it >= 0s
 
 pub data Test { name: Text, time: RunningTime, flake: FlakeRate, is_required: Bool }
 
+pub fn Test.is_reliable(self, limit: FlakeRate) -> Bool { @flake.percent <= limit.percent }
+
 pub table Problem | message: Str {
   bad_name        | "a name has to be UTF-8, with no control characters"
   bad_time        | "expected a running time after the name, such as 1.5s, 250ms or 2m"

@@ -2,16 +2,26 @@
 import cli
 import io
 import system
+import ./catalog { FlakeRate }
 import ./containment
+import ./redundancy
 import ./report
 import ./suite { Loader, Suite }
 
 // Compares the coverage of tests. SUITE has a line for each test:
 // NAME TIME FLAKE_RATE required|optional BRANCH...
 type Command =
-  | map(suite: cli.FileOrDash)  // list which tests contain which
+  | map(suite: cli.FileOrDash)                          // list which tests contain which
+  | redundant(suite: cli.FileOrDash, RedundantOptions)  // list the tests that can all be dropped
+
+const default_flake_limit = FlakeRate { percent: 1.0 }
+
+data RedundantOptions {
+  flake_limit: FlakeRate = default_flake_limit,  // a test that flakes more than this is unreliable
+}
 
 Command is cli.Cli
+RedundantOptions is cli.Cli { flake_limit as "--flake-limit RATE" }
 
 // Each case holds the message for the user.
 type Failure = bad_input(Text) | lost_output(Text)
@@ -56,9 +66,19 @@ fn run_map(file: cli.FileOrDash) -> u8 {
   0
 }
 
+fn run_redundant(file: cli.FileOrDash, options: RedundantOptions) -> u8 {
+  loaded = read_suite(file, Loader.new())
+  subsets = containment.subsets_of_each(loaded.coverage)
+  stand_ins = redundancy.find_stand_ins(loaded, subsets, options.flake_limit)
+  print(add => report.write_redundant(loaded.tests, stand_ins, add))
+  io.print_error(report.redundant_summary(loaded.tests, stand_ins))
+  0
+}
+
 fn run(command: Command) -> u8 {
   match command {
     :map(file) => run_map(file)
+    :redundant(file, options) => run_redundant(file, options)
   }
 }
 

@@ -29,6 +29,24 @@ test "maps the demo" with scenarios {
   })
 }
 
+test "finds the demo's redundant tests" with scenarios {
+  common = [
+    "mount is covered by smoke",
+    "write-small is covered by write-large",
+    "write-large-v2 is covered by write-large",
+  ]
+
+  with_demo(() => {
+    expect run_command("redundant suite")
+      == CommandResult { stdout: lines(common), stderr: "redundant: 3 of 8 tests, 55s of 27m5s\n" }
+
+    // Once stress counts as reliable, it can replace rename.
+    expect run_command("redundant suite --flake-limit 15%").stdout
+      == lines(common) + "rename is covered by stress\n"
+    expect run_command("redundant suite --flake-limit 15").exit_code == 2
+  })
+}
+
 test "a suite can come from standard input, and be empty" with scenarios {
   with_demo(() => {
     expect run_command("map -", input: "a 1s 0% optional x\nb 1s 0% optional")

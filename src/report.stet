@@ -1,5 +1,6 @@
 // Words each command's answer. A line has one fact, so that grep and awk can pick it out.
 import bitset { BitSet }
+import time
 import ./catalog { Test }
 
 // Tests with the same coverage are listed as equal to the first of them, which then stands for them
@@ -29,4 +30,25 @@ fn first_equal(subsets: [BitSet], position: Int) -> Int {
   }
 
   panic("every test contains itself")
+}
+
+pub fn write_redundant<E>(tests: [Test], stand_ins: [Int?], add: fn([u8]) fails E) {
+  for position, stand_in in stand_ins {
+    if stand_in is some(kept) {
+      add("{tests[position].name} is covered by {tests[kept].name}\n")
+    }
+  }
+}
+
+pub fn redundant_summary(tests: [Test], stand_ins: [Int?]) -> Text {
+  var count = 0, saved = 0s, total = 0s
+  for position, listed in tests {
+    total += listed.time
+    if stand_ins[position] is none { continue }
+    count += 1
+    saved += listed.time
+  }
+
+  "redundant: {count} of {tests.size.with_noun("test", "tests")}, "
+    + "{time.format_duration(saved)} of {time.format_duration(total)}"
 }

@@ -1,0 +1,93 @@
+// Finds tests that can all be dropped together, and the test that stays in place of each.
+import bitset { BitSet }
+import ./catalog { FlakeRate, Test }
+import ./suite { Suite }
+
+// All reliable tests count as equally trustworthy. Beyond the limit, flakier is worse.
+fn distrust(judged: Test, limit: FlakeRate) -> F64 {
+  if judged.is_reliable(limit) { limit.percent } else { judged.flake.percent }
+}
+
+// Says whether `kept` may replace `dropped`, given that it has all of its branches.
+fn may_replace(kept: Test, dropped: Test, limit: FlakeRate) -> Bool {
+  not dropped.is_required and distrust(kept, limit) <= distrust(dropped, limit)
+}
+
+// Puts each test after all those that should be kept in its place. Among tests with the same
+// coverage and trust, a required one has to stay anyway, and otherwise the quickest does.
+fn keeping_order(loaded: Suite, limit: FlakeRate) -> List<Int> {
+  List.filled_by(loaded.tests.size, i => i).sorted_by(i => {
+    ranked = loaded.tests[i]
+    size = loaded.coverage[i].size
+    (-size, distrust(ranked, limit), not ranked.is_required, ranked.time, ranked.flake.percent)
+  })
+}
+
+// Every stand-in that has been chosen so far is certain to stay, and may do its job.
+spec fn are_sound(
+  stand_ins: [Int?],
+  stays: [Bool],
+  tests: [Test],
+  subsets: [BitSet],
+  limit: FlakeRate,
+) -> Bool {
+  stand_ins.size == tests.size
+    and stays.size == tests.size
+    and subsets.size == tests.size
+    and every dropped, stand_in in stand_ins {
+      if stand_in is some(kept) {
+        0 <= kept < tests.size
+          and stays[kept]
+          and not stays[dropped]
+          and subsets[kept].has(dropped)
+          and may_replace(tests[kept], tests[dropped], limit)
+      }
+    }
+}
+
+// Returns none for a test that stays, and for any other, the quickest test that stays and may
+// replace it. `subsets[i]` holds the tests that test i contains.
+pub fn find_stand_ins(loaded: Suite, subsets: [BitSet], limit: FlakeRate) -> List<Int?> {
+  require subsets.size == loaded.tests.size
+  claim result.size == loaded.tests.size
+
+  // A dropped test is contained in one that stays.
+  claim every dropped, stand_in in result {
+    if stand_in is some(kept) {
+      0 <= kept < result.size and result[kept] is none and subsets[kept].has(dropped)
+    }
+  }
+
+  // A required test stays.
+  claim every i, listed in loaded.tests {
+    if listed.is_required { result[i] is none }
+  }
+
+  // A test is never dropped for one that's both over the limit and flakier than it.
+  claim every dropped, stand_in in result {
+    if stand_in is some(kept) {
+      loaded.tests[kept].flake.percent <= limit.percent
+        or loaded.tests[kept].flake.percent <= loaded.tests[dropped].flake.percent
+    }
+  }
+
+  tests = loaded.tests
+  var stand_ins: List<Int?> = List.filled(tests.size, none), stays = List.filled(tests.size, false)
+  for outer in keeping_order(loaded, limit) {
+    invariant are_sound(stand_ins, stays, tests, subsets, limit)
+
+    if stand_ins[outer] is not none { continue }
+    stays[outer] = true
+    for inner in subsets[outer].iter() {
+      invariant stays[outer] and are_sound(stand_ins, stays, tests, subsets, limit)
+
+      // A test with no branches may only have failed to record them.
+      if stays[inner] or loaded.coverage[inner].size == 0 { continue }
+      if not may_replace(tests[outer], tests[inner], limit) { continue }
+      if stand_ins[inner] is some(best) and tests[best].time <= tests[outer].time { continue }
+      stand_ins[inner] = outer
+    }
+  }
+
+  stand_ins
+}

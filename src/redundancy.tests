@@ -1,0 +1,70 @@
+import ./containment
+import ./samples { Sample, limit }
+
+fn stand_ins_of(loaded: Suite) -> List<Int?> {
+  find_stand_ins(loaded, containment.subsets_of_each(loaded.coverage), limit)
+}
+
+// Returns, for example, "a>b" if a is dropped for b.
+fn drops(lines: [Str]) -> Text {
+  loaded = samples.suite_from(lines)
+  var found = List<Text>()
+  for i, stand_in in stand_ins_of(loaded) {
+    if stand_in is some(kept) {
+      found.push("{loaded.tests[i].name}>{loaded.tests[kept].name}")
+    }
+  }
+
+  found.join(" ")
+}
+
+test "one of several equal tests stays" {
+  expect drops(["a 1s 0% optional x", "b 1s 0% optional x", "c 1s 0% optional x"]) == "b>a c>a"
+  expect drops(["slow 2s 0% optional x", "quick 1s 1% optional x"]) == "slow>quick"
+  expect drops(["quick 1s 0% optional x", "must 9s 0% required x"]) == "quick>must"
+  expect drops(["flaky 1s 2% optional x", "sound 9s 0% optional x"]) == "flaky>sound"
+}
+
+test "an unreliable test replaces only one that's at least as flaky" {
+  expect drops(["a 1s 1% optional x", "b 1s 1.01% required x y"]) == ""
+  expect drops(["a 1s 0% optional x", "b 1s 1% optional x y"]) == "a>b"
+  expect drops(["a 1s 5% optional x", "b 1s 50% optional x y"]) == ""
+  expect drops(["a 1s 5% optional x", "b 1s 5% optional x y"]) == "a>b"
+}
+
+test "a required test stays, and so does one with no branches" {
+  expect drops(["a 1s 90% required x", "b 1s 0% required x", "c 1s 0% optional"]) == ""
+}
+
+// This is the rule as README.md words it.
+fn can_stand_in(kept: Sample, dropped: Sample) -> Bool {
+  not dropped.is_required()
+    and not dropped.branches.is_empty()
+    and dropped.branches.all(branch => kept.branches.has(branch))
+    and (kept.is_reliable() or kept.flakes.percent <= dropped.flakes.percent)
+}
+
+test "each stand-in is the quickest, and nothing more could be dropped" (all: List<Sample>) {
+  stand_ins = stand_ins_of(samples.suite_of(all))
+  staying = List.filled_by(all.size, i => i).filter(i => stand_ins[i] is none)
+  for i, sample in all {
+    choices = staying.filter(other => other != i and can_stand_in(all[other], sample))
+    if stand_ins[i] is some(kept) {
+      expect choices.has(kept) and choices.all(other => all[kept].seconds <= all[other].seconds)
+    } else {
+      expect choices.is_empty()
+    }
+  }
+}
+
+test "dropping them all loses no branch, and no reliable check of one" (all: List<Sample>) {
+  stand_ins = stand_ins_of(samples.suite_of(all))
+  left = List.filled_by(all.size, i => i).filter(i => stand_ins[i] is none).map(i => all[i])
+  for sample in all {
+    for branch in sample.branches {
+      reaching = left.filter(other => other.branches.has(branch))
+      expect not reaching.is_empty()
+      if sample.is_reliable() { expect reaching.any(other => other.is_reliable()) }
+    }
+  }
+}
