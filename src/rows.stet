@@ -131,3 +131,27 @@ pub simd fn DenseRow.has_all(self, row: Row) -> Bool {
 
   true
 }
+
+// Returns how many of the row's numbers aren't in this set.
+pub simd fn DenseRow.count_missing(self, row: Row) -> Size {
+  var count = 0
+  for block in row.blocks {
+    words = @blocks[block.at]
+    for k in 0..8 { count += (block.words[k] & ~words[k]).count_ones() }
+  }
+
+  count
+}
+
+// Returns the row's numbers that aren't in this set.
+pub simd fn DenseRow.missing(self, row: Row) -> Row {
+  var blocks = List<Block>()
+  for block in row.blocks {
+    if @has_block(block) { continue }
+    var words = block.words
+    for k in 0..8 { words[k] &= ~@blocks[block.at][k] }
+    blocks.push(Block { at: block.at, words })
+  }
+
+  Row { size: count_bits(blocks), blocks }
+}

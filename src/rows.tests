@@ -41,3 +41,10 @@ test "one missing bit is noticed, wherever it is" {
     expect dense.has_all(whole)
   }
 }
+
+test "missing matches a plain difference" (outer: List<Edge>, inner: List<Edge>) {
+  absent = inner.filter(edge => not outer.has(edge))
+  expected = Set.of(absent.map(edge => Int(edge.number))).keys().sorted()
+  expect dense_of(outer).missing(row_of(inner)).numbers().sorted() == expected
+  expect dense_of(outer).count_missing(row_of(inner)) == expected.size
+}

@@ -16,6 +16,7 @@ pub table Flakes | percent: F64 {
 
 pub type Kind = plain | usual | common | required
 pub type Seconds = Int where 0 <= it <= 6
+pub type Budget = Int where 0 <= it <= 15
 pub type Branch = Int where 0 <= it < 6
 pub data Sample { seconds: Seconds, flakes: Flakes, kind: Kind, branches: List<Branch> }
 
