@@ -2,17 +2,20 @@
 import cli
 import io
 import system
-import ./catalog { FlakeRate }
+import ./catalog { FlakeRate, RunningTime }
 import ./containment
 import ./redundancy
 import ./report
+import ./selection
 import ./suite { Loader, Suite }
 
 // Compares the coverage of tests. SUITE has a line for each test:
 // NAME TIME FLAKE_RATE required|optional BRANCH...
+// CHANGES lists the branches that a patch changes. Either file may be - for standard input.
 type Command =
-  | map(suite: cli.FileOrDash)                          // list which tests contain which
+  | map(suite: cli.FileOrDash)  // list which tests contain which
   | redundant(suite: cli.FileOrDash, RedundantOptions)  // list the tests that can all be dropped
+  | select(suite: cli.FileOrDash, changes: cli.FileOrDash, SelectOptions)  // plan a patch's run
 
 const default_flake_limit = FlakeRate { percent: 1.0 }
 
@@ -20,7 +23,17 @@ data RedundantOptions {
   flake_limit: FlakeRate = default_flake_limit,  // a test that flakes more than this is unreliable
 }
 
+data SelectOptions {
+  budget: RunningTime = 10m,                     // how long the run may take
+  flake_limit: FlakeRate = default_flake_limit,  // a test that flakes more than this is unreliable
+}
+
 Command is cli.Cli
+
+SelectOptions is cli.Cli {
+  budget as "--budget TIME", flake_limit as "--flake-limit RATE"
+}
+
 RedundantOptions is cli.Cli { flake_limit as "--flake-limit RATE" }
 
 // Each case holds the message for the user.
@@ -44,15 +57,23 @@ fn read_lines_into(edit loader: Loader, file: cli.FileOrDash) {
   loader.add_lines(input.buffered())
 }
 
-fn read_suite(file: cli.FileOrDash, take loader: Loader) -> Suite {
-  read_lines_into(edit loader, file) catch e {
+// Runs `read`, and words its failure for the user.
+fn reading<T>(file: cli.FileOrDash, read: fn() -> T fails suite.BadLine | io.Error) -> T {
+  read() catch e {
     fail Failure.bad_input(match e {
       suite.BadLine(line) => "{file.text()}:{line.number}: {line.problem.message}"
       io.Error(error) => "{error}"
     })
   }
+}
 
+fn read_suite(file: cli.FileOrDash, take loader: Loader) -> Suite {
+  reading(file, () => read_lines_into(edit loader, file))
   loader.finish()
+}
+
+fn read_changes(file: cli.FileOrDash) -> List<Text> {
+  reading(file, () => suite.read_changes(io.reader_or_stdin(file.path()).read_all()))
 }
 
 fn print(write: fn(fn([u8]) fails io.Error) fails io.Error) {
@@ -75,10 +96,28 @@ fn run_redundant(file: cli.FileOrDash, options: RedundantOptions) -> u8 {
   0
 }
 
+fn run_select(
+  suite_file: cli.FileOrDash,
+  changes_file: cli.FileOrDash,
+  options: SelectOptions,
+) -> u8 {
+  if suite_file.file() is none and changes_file.file() is none {
+    fail Failure.bad_input("SUITE and CHANGES can't both be standard input")
+  }
+
+  changes = read_changes(changes_file)
+  loaded = read_suite(suite_file, Loader.for_branches(changes))
+  plan = selection.plan(loaded, changes.size, options.budget, options.flake_limit)
+  print(add => report.write_plan(loaded.tests, changes, plan, options.flake_limit, add))
+  io.print_error(report.plan_summary(plan))
+  if plan.is_complete() { 0 } else { 1 }
+}
+
 fn run(command: Command) -> u8 {
   match command {
     :map(file) => run_map(file)
     :redundant(file, options) => run_redundant(file, options)
+    :select(file, changes, options) => run_select(file, changes, options)
   }
 }
 

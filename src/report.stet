@@ -1,7 +1,8 @@
 // Words each command's answer. A line has one fact, so that grep and awk can pick it out.
 import bitset { BitSet }
 import time
-import ./catalog { Test }
+import ./catalog { FlakeRate, Test }
+import ./selection { Plan }
 
 // Tests with the same coverage are listed as equal to the first of them, which then stands for them
 // all. Otherwise a few thousand copies of one test would take millions of lines.
@@ -51,4 +52,44 @@ pub fn redundant_summary(tests: [Test], stand_ins: [Int?]) -> Text {
 
   "redundant: {count} of {tests.size.with_noun("test", "tests")}, "
     + "{time.format_duration(saved)} of {time.format_duration(total)}"
+}
+
+pub fn write_plan<E>(
+  tests: [Test],
+  changes: [Text],
+  plan: Plan,
+  limit: FlakeRate,
+  add: fn([u8]) fails E,
+) {
+  for position, listed in tests {
+    if not plan.runs[position] { continue }
+    required = if listed.is_required { " required" } else { "" }
+    add("run {listed.name} {time.format_duration(listed.time)}{required}{warning(listed, limit)}\n")
+  }
+
+  for branch, name in changes {
+    add(match plan.outcomes[branch] {
+      :covered(by) => "covered {name} by {tests[by].name}{warning(tests[by], limit)}\n"
+      :skipped(needed) => {
+        quickest = tests[needed]
+        "skipped {name} needs {quickest.name} {time.format_duration(quickest.time)}{warning(quickest, limit)}\n"
+      }
+      :untested => "untested {name}\n"
+    })
+  }
+}
+
+fn warning(listed: Test, limit: FlakeRate) -> Str {
+  if listed.is_reliable(limit) { "" } else { " unreliable" }
+}
+
+pub fn plan_summary(plan: Plan) -> Text {
+  run_count = plan.runs.count(runs => runs)
+  covered = plan.outcomes.count(outcome => outcome is :covered(_))
+  skipped = plan.outcomes.count(outcome => outcome is :skipped(_))
+  untested = plan.outcomes.count(outcome => outcome is :untested)
+  over = if plan.is_over_budget() { " (the required tests alone are over the budget)" } else { "" }
+  "run: {run_count.with_noun("test", "tests")}, "
+    + "{time.format_duration(plan.time)} of {time.format_duration(plan.budget)}{over}\n"
+    + "changed branches: {covered} covered, {skipped} skipped for time, {untested} untested"
 }

@@ -10,8 +10,34 @@ pub type Outcome =
   | skipped(Int)  // for time, and this is the quickest test that reaches it
   | untested
 
+pub data Plan {
+  runs: List<Bool>,         // for each test
+  outcomes: List<Outcome>,  // for each changed branch
+  time: Duration,
+  budget: Duration,
+}
+
+pub fn plan(loaded: Suite, change_count: Size, budget: Duration, limit: FlakeRate) -> Plan {
+  claim result.runs.size == loaded.tests.size
+  claim every i, listed in loaded.tests {
+    if listed.is_required { result.runs[i] }
+  }
+
+  claim result.outcomes.size == change_count and are_true(result.outcomes, loaded, result.runs)
+
+  runs = choose_run(loaded, budget, limit)
+  outcomes = find_outcomes(loaded, runs, change_count, limit)
+  Plan { time: time_of(loaded.tests, runs), runs, outcomes, budget }
+}
+
+pub fn Plan.is_over_budget(self) -> Bool { @time > @budget }
+
+pub fn Plan.is_complete(self) -> Bool {
+  not @is_over_budget() and @outcomes.all(outcome => outcome is :covered(_))
+}
+
 // Returns whether each test runs.
-pub fn choose_run(loaded: Suite, budget: Duration, limit: FlakeRate) -> List<Bool> {
+fn choose_run(loaded: Suite, budget: Duration, limit: FlakeRate) -> List<Bool> {
   claim result.size == loaded.tests.size
   claim every i, listed in loaded.tests {
     if listed.is_required { result[i] }
@@ -42,7 +68,7 @@ fn add_tests(edit runs: [Bool], loaded: Suite, budget: Duration, is_trusted: fn(
   for picked in cover.choose(loaded, candidates, done, time_left) { runs[picked] = true }
 }
 
-pub fn time_of(tests: [Test], runs: [Bool]) -> Duration {
+fn time_of(tests: [Test], runs: [Bool]) -> Duration {
   var total = 0s
   for i, listed in tests {
     if runs[i] { total += listed.time }
@@ -55,17 +81,8 @@ spec fn reaches(loaded: Suite, position: Int, branch: Int) -> Bool {
   0 <= position < loaded.coverage.size and loaded.coverage[position].numbers().has(branch)
 }
 
-// Returns the outcome of each changed branch. It's worked out from the run alone, so it's true
-// however the run was chosen.
-pub fn outcomes(
-  loaded: Suite,
-  runs: [Bool],
-  change_count: Size,
-  limit: FlakeRate,
-) -> List<Outcome> {
-  require runs.size == loaded.tests.size
-  claim result.size == change_count
-  claim every branch, outcome in result {
+spec fn are_true(outcomes: [Outcome], loaded: Suite, runs: [Bool]) -> Bool {
+  runs.size == loaded.coverage.size and every branch, outcome in outcomes {
     match outcome {
       :covered(named) => reaches(loaded, named, branch) and runs[named]
       :skipped(named) => reaches(loaded, named, branch) and every i in 0..runs.size {
@@ -74,6 +91,19 @@ pub fn outcomes(
       :untested => every i in 0..runs.size { not reaches(loaded, i, branch) }
     }
   }
+}
+
+// Returns the outcome of each changed branch. It's worked out from the run alone, so it's true
+// however the run was chosen.
+fn find_outcomes(
+  loaded: Suite,
+  runs: [Bool],
+  change_count: Size,
+  limit: FlakeRate,
+) -> List<Outcome> {
+  require runs.size == loaded.tests.size
+  claim result.size == change_count
+  claim are_true(result, loaded, runs)
 
   runners = best_reaching(loaded, runs, change_count, (a, b) => {
     (not a.is_reliable(limit), a.time) < (not b.is_reliable(limit), b.time)

@@ -65,7 +65,7 @@ test "what unreliable tests cover never changes which reliable ones run" (
 test "each outcome names the right test, for any run" (entries: List<(Sample, Bool)>) {
   all = entries.map(entry => entry.0)
   runs = entries.map(entry => entry.1)
-  found = outcomes(samples.suite_of(all), runs, 6 * spacing, limit)
+  found = find_outcomes(samples.suite_of(all), runs, 6 * spacing, limit)
   for branch in 0..6 {
     reaching = positions(all.size).filter(i => all[i].branches.has(branch))
     running = reaching.filter(i => runs[i])

@@ -35,3 +35,19 @@ test "the total time has to fit in a Duration" {
     problem: :too_much_time,
   }
 }
+
+test "a loader can keep just the changed branches" {
+  var loader = Loader.for_branches(["z", "unknown", "x"])
+  loader.add_lines("a 1s 0% optional x y z\nb 1s 0% optional y\n")
+  expect numbers_in(loader.finish()) == [[0, 2], []]
+}
+
+test "every word is a changed branch, and counts once" {
+  expect read_changes("b a\r\n\n#c\tb") == ["b", "a", "#c"]
+  expect read_changes("a\n\u{1b}[2J") fails BadLine { number: 2, problem: :bad_name }
+}
+
+test "a byte-order mark isn't part of the first name" {
+  expect read_changes("\u{feff}a") == ["a"]
+  expect load(["\u{feff}a 1s 0% optional"]).tests[0].name == "a"
+}
