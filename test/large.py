@@ -1,0 +1,146 @@
+#!/usr/bin/env python3
+"""Runs each command of $PROGRAM on twenty thousand tests, and checks every line that it prints.
+
+With a file name as its argument, it only writes that suite there, for timing.
+"""
+import os
+import random
+import subprocess
+import sys
+from collections import defaultdict, namedtuple
+
+Test = namedtuple("Test", "name ms flake is_required paths")
+rng = random.Random(1)
+
+# A path is a few branches that are always taken together. No two paths share a branch, so comparing
+# two tests' paths is the same as comparing their branches.
+paths = [
+    [f"fs/ext4/file{p // 90}.c:{p % 90 * 40 + k}" for k in range(rng.choice([1, 5, 20, 40]))]
+    for p in range(12_000)
+]
+path_texts = [" ".join(branches).encode() for branches in paths]
+
+
+def make_tests():
+    """Most tests are variations on an earlier one, and all share the code that mounts the disk."""
+    tests = []
+    for i in range(20_000):
+        if i < 100 or rng.random() < 0.05:
+            taken = set(range(60)) | {int(11_900 * rng.random() ** 2) for _ in range(260)}
+        else:
+            taken = set(rng.choice(tests).paths)
+            taken -= set(rng.sample(sorted(taken), rng.choice([0, 0, 0, 1, 8])))
+            taken |= {rng.randrange(11_900) for _ in range(rng.choice([0, 0, 1, 2, 8]))}
+        ms = 1 + int(rng.lognormvariate(8, 1.2))
+        flake = rng.choice([0, 0, 0, 0, 0, 0.2, 0.5, 1, 3, 20])
+        tests.append(Test(f"t{i}", ms, flake, i % 2000 == 7, frozenset(taken)))
+    return tests
+
+
+tests = make_tests()
+
+
+def write_suite(out):
+    for test in tests:
+        kind = "required" if test.is_required else "optional"
+        out.write(f"{test.name} {test.ms}ms {test.flake}% {kind} ".encode())
+        out.write(b" ".join(path_texts[p] for p in sorted(test.paths)) + b"\n")
+
+
+def run(*arguments, exit_code=0):
+    """Pipes the suite in, since it's gigabytes long, and returns the words of each line printed."""
+    with open("out", "w+") as out:
+        command = [os.environ["PROGRAM"], *arguments]
+        process = subprocess.Popen(command, stdin=subprocess.PIPE, stdout=out)
+        write_suite(process.stdin)
+        process.stdin.close()
+        assert process.wait() == exit_code, arguments
+        out.seek(0)
+        return [line.split() for line in out]
+
+
+def find_holders():
+    holders = defaultdict(list)
+    for test in tests:
+        for path in test.paths:
+            holders[path].append(test)
+    return holders
+
+
+def find_supersets(holders):
+    """A superset has to hold the test's rarest path, and plain sets decide the rest."""
+    supersets = {}
+    for test in tests:
+        candidates = min((holders[path] for path in test.paths), key=len)
+        supersets[test.name] = [other for other in candidates if test.paths <= other.paths]
+    return supersets
+
+
+def check_map(supersets):
+    first, expected = {}, []
+    for test in tests:
+        first.setdefault(test.paths, test)
+    for test in tests:
+        if first[test.paths] is not test:
+            expected.append([test.name, "equals", first[test.paths].name])
+            continue
+        for other in supersets[test.name]:
+            if other is not test and first[other.paths] is other:
+                expected.append([other.name, "contains", test.name])
+    assert sorted(run("map", "-")) == sorted(expected)
+
+
+def check_redundant(supersets):
+    stand_ins = {words[0]: words[-1] for words in run("redundant", "-")}
+    for test in tests:
+        choices = {
+            other.name: other.ms
+            for other in supersets[test.name]
+            if other is not test and other.name not in stand_ins and not test.is_required
+            and (other.flake <= 1 or other.flake <= test.flake)
+        }
+        if test.name in stand_ins:
+            assert choices[stand_ins[test.name]] == min(choices.values()), test.name
+        else:
+            assert not choices, test.name
+
+
+def check_select(holders, changed_paths):
+    changes = [(branch, path) for path in changed_paths for branch in paths[path]]
+    with open("changes", "w") as out:
+        out.write("\n".join(branch for branch, _ in changes))
+    lines = run("select", "-", "changes", exit_code=1)
+
+    running = {words[1] for words in lines if words[0] == "run"}
+    ms_left = 600_000 - sum(test.ms for test in tests if test.name in running)
+    assert ms_left >= 0
+    assert all(test.name in running for test in tests if test.is_required)
+
+    expected = {}
+    for path in changed_paths:
+        reaching = {test.name for test in holders[path]}
+        if reaching & running:
+            expected[path] = ("covered", reaching & running)
+        elif reaching:
+            assert all(test.ms > ms_left for test in holders[path]), path
+            expected[path] = ("skipped", reaching)
+        else:
+            expected[path] = ("untested", None)
+
+    outcomes = lines[len(running):]
+    assert len(outcomes) == len(changes)
+    for words, (branch, path) in zip(outcomes, changes):
+        outcome, names = expected[path]
+        assert words[:2] == [outcome, branch] and (names is None or words[3] in names), words
+
+
+if len(sys.argv) > 1:
+    with open(sys.argv[1], "wb") as file:
+        write_suite(file)
+else:
+    holders = find_holders()
+    supersets = find_supersets(holders)
+    check_map(supersets)
+    check_redundant(supersets)
+    check_select(holders, range(0, len(paths), 97))
+    check_select(holders, range(len(paths)))
