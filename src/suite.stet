@@ -1,5 +1,7 @@
 // Reads the two inputs: a suite, which has a line for each test, and a list of changed branches.
+import parallel
 import ./catalog { Problem, Test }
+import ./names { Names }
 import ./rows { Row }
 
 // `coverage[i]` holds the numbers of the branches that `tests[i]` exercises.
@@ -15,48 +17,63 @@ pub type Loader {
   tests: List<Test> = [],
   coverage: List<Row> = [],
   test_names: Set<Text> = Set(),
-  branches: Map<List<u8>, u32> = Map(),
+  branches: Names = Names.new(),
   adds_branches: Bool = true,
   total_time: Duration = 0s,
   lines_read: Int = 0,
 }
 
+// A test's known branches, and where each of the others starts and ends in its text.
+data Lookup { numbers: List<u32>, new_names: List<(Int, Int)> }
+
 pub fn Loader.new() -> Loader { Loader {} }
 
 // Keeps only these branches, numbered by their positions. None of them may repeat.
-pub fn Loader.for_branches(names: [Text]) -> Loader {
+pub fn Loader.for_branches(changes: [Text]) -> Loader {
   var loader = Loader { adds_branches: false }
-  for number, name in names { loader.branches[name.bytes] = u32(number) }
+  for name in changes { loader.branches.add(name) }
   loader
 }
 
 // `text` holds whole lines.
 pub fn Loader.add_lines(edit self, text: [u8]) {
-  for line in (if @lines_read == 0 { without_byte_order_mark(text) } else { text }).lines() {
+  lines = if @lines_read == 0 { without_byte_order_mark(text) } else { text }
+  var branch_texts = List<[u8]>()
+  for line in lines.lines() {
     @lines_read += 1
     if is_ignored(line) { continue }
-    @add_line(line) catch problem { fail BadLine { number: @lines_read, problem } }
+    {
+      (found, branch_text) = catalog.read_test(line)
+      @add_test(found)
+      branch_texts.push(branch_text)
+    } catch problem {
+      fail BadLine { number: @lines_read, problem }
+    }
   }
+
+  @coverage.append(@rows_of(branch_texts))
 }
 
 fn without_byte_order_mark(text: [u8]) -> [u8] { text.strip_prefix([0xef, 0xbb, 0xbf]) else text }
 
 fn is_ignored(line: [u8]) -> Bool { line.trim_start().first() is none | some('#') }
 
-fn Loader.add_line(edit self, line: [u8]) {
-  (found, branches) = catalog.read_test(line)
-  var numbers = List<u32>()
-  for name in branches.words() {
-    if @adds_branches {
-      next = u32(@branches.size)
-      numbers.push(@branches.get_or_insert(name, next))
-    } else if @branches.get(name) is some(number) {
-      numbers.push(number)
-    }
+// Known names are looked up on all cores. New ones are then numbered on one, in the order they
+// came.
+fn Loader.rows_of(edit self, branch_texts: [[u8]]) -> List<Row> {
+  var lookups = parallel.map(branch_texts, text => {
+    var new_names = List<(Int, Int)>()
+    numbers =
+      @branches.look_up(text, (start, end) => if @adds_branches { new_names.push((start, end)) })
+    Lookup { numbers, new_names }
+  })
+
+  for i, text in branch_texts {
+    edit lookup = lookups[i]
+    for (start, end) in lookup.new_names { lookup.numbers.push(@branches.add(text[start..end])) }
   }
 
-  @add_test(found)
-  @coverage.push(Row.of(numbers))
+  parallel.map(lookups, lookup => Row.of(lookup.numbers))
 }
 
 fn Loader.add_test(edit self, take found: Test) {
@@ -70,13 +87,13 @@ pub fn Loader.finish(take self) -> Suite { Suite { tests: take @tests, coverage:
 
 // Returns each changed branch once. There are no comments here, so that none can hide a branch.
 pub fn read_changes(text: [u8]) -> List<Text> {
-  var names = Set<Text>()
+  var changes = Set<Text>()
   for index, line in without_byte_order_mark(text).lines() {
     for word in line.words() {
       name = catalog.read_name(word) catch problem { fail BadLine { number: index + 1, problem } }
-      names.add(name)
+      changes.add(name)
     }
   }
 
-  names.keys()
+  changes.keys()
 }
