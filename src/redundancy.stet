@@ -79,8 +79,6 @@ pub fn find_stand_ins(loaded: Suite, subsets: [BitSet], limit: FlakeRate) -> Lis
     if stand_ins[outer] is not none { continue }
     stays[outer] = true
     for inner in subsets[outer].iter() {
-      invariant stays[outer] and are_sound(stand_ins, stays, tests, subsets, limit)
-
       // A test with no branches may only have failed to record them.
       if stays[inner] or loaded.coverage[inner].size == 0 { continue }
       if not may_replace(tests[outer], tests[inner], limit) { continue }

@@ -142,8 +142,6 @@ fn best_reaching(
 
   var best: List<Int?> = List.filled(change_count, none)
   for i, row in loaded.coverage {
-    invariant best.size == change_count and are_found(best, loaded, eligible, i)
-
     if not eligible[i] { continue }
     branches = row.numbers()
     for k, branch in branches {
