@@ -64,20 +64,19 @@ pub fn write_plan<E>(
   for position, listed in tests {
     if not plan.runs[position] { continue }
     required = if listed.is_required { " required" } else { "" }
-    add("run {listed.name} {time.format_duration(listed.time)}{required}{warning(listed, limit)}\n")
+    add("run {with_time(listed)}{required}{warning(listed, limit)}\n")
   }
 
   for branch, name in changes {
     add(match plan.outcomes[branch] {
       :covered(by) => "covered {name} by {tests[by].name}{warning(tests[by], limit)}\n"
-      :skipped(needed) => {
-        quickest = tests[needed]
-        "skipped {name} needs {quickest.name} {time.format_duration(quickest.time)}{warning(quickest, limit)}\n"
-      }
+      :skipped(by) => "skipped {name} needs {with_time(tests[by])}{warning(tests[by], limit)}\n"
       :untested => "untested {name}\n"
     })
   }
 }
+
+fn with_time(listed: Test) -> Text { "{listed.name} {time.format_duration(listed.time)}" }
 
 fn warning(listed: Test, limit: FlakeRate) -> Str {
   if listed.is_reliable(limit) { "" } else { " unreliable" }
