@@ -14,3 +14,15 @@
 4. A required test is never dropped, and is in every run.
 5. Every changed branch is reported once: covered if a test in the run reaches it, untested if no test at all does, and otherwise skipped for time.
 6. A run fits in my budget unless the required tests alone don't, and no branch is skipped while a test that reaches it would still fit.
+
+## Other rules
+- A test is redundant only if a single test replaces it, and not if several do between them. Its stand-in is the quickest that qualifies, and may be slower than it.
+- Of tests with the same coverage, the one that stays is reliable (or else the least flaky), then required, then the quickest, then the least flaky, then the first.
+- `select` may pick a redundant test, since it can be quicker than its stand-in.
+- A run's time is the sum of its tests' times, as if they ran one after another, once each.
+- A branch that only a required unreliable test covers still gets a reliable test, if one fits.
+- A covered branch names the quickest reliable test in the run that reaches it, or else the quickest unreliable one. A skipped branch names the quickest test that reaches it.
+- Tests are printed in the suite's order, and changed branches in the order that they first appear.
+- Branches are compared byte for byte, so a change that's spelled differently from the suite is untested. A repeated branch counts once.
+- A suite's blank lines, and those that begin with `#`, are ignored. A list of changes has no comments.
+- The first bad line stops the command before it prints any answer. That includes a repeated test name, a time with no unit, a rate with no `%`, and a test or changed branch whose name has control characters or isn't UTF-8.
