@@ -52,7 +52,7 @@ The required tests always run. Reliable tests are added next, and unreliable one
 Summaries go to standard error, so `awk '$1 == "run" { print $2 }'` gives a test runner its list. The exit code is 1 if a change isn't covered or the required tests are over the budget, 2 for bad input, and 3 if output was lost.
 
 ## Speed
-Coverage is kept as rows of bits, which are compared 512 at a time, with AVX2 or AVX-512 where the processor has them. `test/large.py FILE` writes a 2 GB suite of 20,000 tests that each reach about 5,000 of 200,000 branches. On four cores, `map` and `redundant` take 2 to 3 seconds and 300 MB for it, and `select` takes 1.5 seconds and 20 MB for 200 changes. Most of that time goes to reading it.
+Coverage is kept as rows of bits, which are compared 512 at a time, with AVX2 or AVX-512 where the processor has them. `test/large.py FILE` writes a 2 GB suite of 20,000 tests that each reach about 5,000 of 200,000 branches. On four cores, with the file in the page cache, `map` and `redundant` take 2 to 3 seconds and 300 MB for it, and `select` takes 1.5 seconds and 20 MB for 200 changes. Most of that time goes to reading it.
 
 ## What's proved, and what's tested
 Proved, for any suite once it has been read:
