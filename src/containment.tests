@@ -8,9 +8,9 @@ fn plain_subsets(sets: [List<u32>]) -> List<List<Int>> {
   })
 }
 
-fn fast_subsets(sets: [List<u32>], wave_size: Int = default_wave_size) -> List<List<Int>> {
+fn fast_subsets(sets: [List<u32>], batch_count: Int = default_batch_count) -> List<List<Int>> {
   all = sets.map(numbers => Row.of(numbers))
-  subsets_of_each(all, wave_size).map(found => found.list().map(i => Int(i)))
+  subsets_of_each(all, batch_count).map(found => found.numbers())
 }
 
 test "equal, nested, overlapping and empty rows" {
@@ -20,16 +20,16 @@ test "equal, nested, overlapping and empty rows" {
 }
 
 type Spot = u8 where it < 6
-type WaveSize = Int where 1 <= it <= 5
+type BatchCount = Int where 1 <= it <= 5
 
-// Six numbers, two to a block, so that rows often contain or equal each other.
-test "matches a plain set comparison" (spots: List<List<Spot>>, wave_size: WaveSize) {
-  sets = spots.map(row => row.map(spot => u32(spot) * 300))
-  expect fast_subsets(sets, wave_size) == plain_subsets(sets)
+// Six numbers, two to a word, so that rows often contain or equal each other.
+test "matches a plain set comparison" (spots: List<List<Spot>>, batch_count: BatchCount) {
+  sets = spots.map(row => row.map(spot => u32(spot) * 40))
+  expect fast_subsets(sets, batch_count) == plain_subsets(sets)
 }
 
 // Most rows are an earlier one with a number added or removed, so most near misses pass the probe.
-test "matches a plain set comparison on families of rows, over several waves" {
+test "matches a plain set comparison on families of rows, over several batches" {
   var rng = random.new(each(1, 2)), sets = List<List<u32>>()
   for i in 0..300 {
     var numbers = if i < 3 {
@@ -43,5 +43,5 @@ test "matches a plain set comparison on families of rows, over several waves" {
     sets.push(numbers)
   }
 
-  expect fast_subsets(sets) == plain_subsets(sets)
+  expect fast_subsets(sets, each(1, 7, 64)) == plain_subsets(sets)
 }

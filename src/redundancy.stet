@@ -1,6 +1,6 @@
 // Finds tests that can all be dropped together, and the test that stays in place of each.
-import bitset { BitSet }
 import ./catalog { FlakeRate, Test }
+import ./rows { Row }
 import ./suite { Suite }
 
 // All reliable tests count as equally trustworthy. Beyond the limit, flakier is worse.
@@ -28,7 +28,7 @@ spec fn are_sound(
   stand_ins: [Int?],
   stays: [Bool],
   tests: [Test],
-  subsets: [BitSet],
+  subsets: [Row],
   limit: FlakeRate,
 ) -> Bool {
   stand_ins.size == tests.size
@@ -39,7 +39,7 @@ spec fn are_sound(
         0 <= kept < tests.size
           and stays[kept]
           and not stays[dropped]
-          and subsets[kept].has(dropped)
+          and subsets[kept].numbers().has(dropped)
           and may_replace(tests[kept], tests[dropped], limit)
       }
     }
@@ -47,14 +47,14 @@ spec fn are_sound(
 
 // Returns none for a test that stays, and for any other, the quickest test that stays and may
 // replace it. `subsets[i]` holds the tests that test i contains.
-pub fn find_stand_ins(loaded: Suite, subsets: [BitSet], limit: FlakeRate) -> List<Int?> {
+pub fn find_stand_ins(loaded: Suite, subsets: [Row], limit: FlakeRate) -> List<Int?> {
   require subsets.size == loaded.tests.size
   claim result.size == loaded.tests.size
 
   // A dropped test is contained in one that stays.
   claim every dropped, stand_in in result {
     if stand_in is some(kept) {
-      0 <= kept < result.size and result[kept] is none and subsets[kept].has(dropped)
+      0 <= kept < result.size and result[kept] is none and subsets[kept].numbers().has(dropped)
     }
   }
 
@@ -78,7 +78,7 @@ pub fn find_stand_ins(loaded: Suite, subsets: [BitSet], limit: FlakeRate) -> Lis
 
     if stand_ins[outer] is not none { continue }
     stays[outer] = true
-    for inner in subsets[outer].iter() {
+    for inner in subsets[outer].numbers() {
       // A test with no branches may only have failed to record them.
       if stays[inner] or loaded.coverage[inner].size == 0 { continue }
       if not may_replace(tests[outer], tests[inner], limit) { continue }

@@ -1,12 +1,12 @@
 // Words each command's answer. A line has one fact, so that grep and awk can pick it out.
-import bitset { BitSet }
 import time
 import ./catalog { FlakeRate, Test }
+import ./rows { Row }
 import ./selection { Plan }
 
 // Tests with the same coverage are listed as equal to the first of them, which then stands for them
 // all. Otherwise a few thousand copies of one test would take millions of lines.
-pub fn write_map<E>(tests: [Test], subsets: [BitSet], add: fn([u8]) fails E) {
+pub fn write_map<E>(tests: [Test], subsets: [Row], add: fn([u8]) fails E) {
   firsts = List.filled_by(tests.size, i => first_equal(subsets, i))
   for outer, outer_test in tests {
     if firsts[outer] != outer {
@@ -15,7 +15,7 @@ pub fn write_map<E>(tests: [Test], subsets: [BitSet], add: fn([u8]) fails E) {
     }
 
     var lines = ""
-    for inner in subsets[outer].iter() {
+    for inner in subsets[outer].numbers() {
       if inner != outer and firsts[inner] == inner {
         lines.add("{outer_test.name} contains {tests[inner].name}\n")
       }
@@ -25,12 +25,10 @@ pub fn write_map<E>(tests: [Test], subsets: [BitSet], add: fn([u8]) fails E) {
   }
 }
 
-fn first_equal(subsets: [BitSet], position: Int) -> Int {
-  for inner in subsets[position].iter() {
-    if subsets[inner].has(position) { return inner }
-  }
-
-  panic("every test contains itself")
+// A test's subset is equal to it if the two contain as many tests.
+fn first_equal(subsets: [Row], position: Int) -> Int {
+  subsets[position].first_where(inner => subsets[inner].size == subsets[position].size)
+    else panic("every test contains itself")
 }
 
 pub fn write_redundant<E>(tests: [Test], stand_ins: [Int?], add: fn([u8]) fails E) {

@@ -1,132 +1,141 @@
-// Sets of branch numbers, as rows of bits that are compared 512 at a time.
+// Sets of numbers, as rows of bits.
 //
-// A test reaches a small part of a subsystem, so its Row keeps only the blocks that have a bit set.
-// One side of each comparison is a DenseRow, which has every block, so that no search is needed.
+// A test reaches a small part of a subsystem, so its Row keeps only the words that have a bit set.
+// One side of each comparison is a DenseRow, which has every word, so that no search is needed.
 
-import parallel
+// Holds the numbers from `at * 64` up to the start of the next word.
+pub data Word { at: u32, bits: u64 }
 
-const block_bits = 512
+// The words are packed in ascending order, with the same few bytes for each `at` and `bits`.
+pub type Row { packed: List<u8> = [], layout: Layout = Layout {}, pub readonly size: Size = 0 }
 
-type Words = [u64; 8]
+type AtSize = Int where 1 <= it <= 4
+type BitsSize = Int where 1 <= it <= 8
+type Layout { at_size: AtSize = 1, bits_size: BitsSize = 1 }
 
-// Holds the numbers from `at * block_bits` up to the start of the next block.
-pub type Block { at: Size, words: Words }
+// Every word is loaded as if it were this long, so the last one is padded.
+const widest_word = 12
 
-pub type Row {
-  blocks: List<Block>,  // These are in no particular order, and none of them is empty.
-  pub readonly size: Size,
+pub type DenseRow { words: List<u64> }
+
+pub fn Row.empty() -> Row { Row {} }
+
+// The words have to be in ascending order, and none may be empty.
+pub simd fn Row.of_words(words: [Word]) -> Row {
+  last = words.last() else return Row {}
+  var any_bits: u64 = 1, size = 0
+  for word in words {
+    any_bits |= word.bits
+    size += word.bits.count_ones()
+  }
+
+  layout = Layout {
+    at_size: (last.at | 1).bit_width().ceil_div(8),
+    bits_size: any_bits.bit_width().ceil_div(8),
+  }
+
+  stride = layout.at_size + layout.bits_size
+  var packed = List.filled((words.size - 1) * stride + widest_word, u8(0))
+  for i, word in words {
+    packed.store_le32(i * stride, word.at)
+    packed.store_le64(i * stride + layout.at_size, word.bits)
+  }
+
+  Row { packed, layout, size }
 }
-
-pub type DenseRow { blocks: List<Words> }
 
 // The numbers may repeat, and come in any order.
 pub fn Row.of(numbers: [u32]) -> Row {
-  highest = numbers.max() else return Row { blocks: [], size: 0 }
-  var places = List.filled(Int(highest) / block_bits + 1, -1), blocks = List<Block>()
-  for number in numbers {
-    at = Int(number) / block_bits
-    if places[at] < 0 {
-      places[at] = blocks.size
-      blocks.push(Block { at, words: [0; 8] })
+  highest = numbers.max() else return Row {}
+  var dense = DenseRow.new(Int(highest) + 1)
+  for number in numbers { dense.add(number) }
+  dense.take_row()
+}
+
+pub type Words { packed: [u8], layout: Layout, offset: Size = 0 }
+
+pub Words is Iterator {
+  inline fn next(edit self) -> Word? {
+    if @offset + widest_word > @packed.size { return none }
+    word = Word {
+      at: @packed.load_le32(@offset) & (0xffff_ffff >> (32 - 8 * @layout.at_size)),
+      bits: @packed.load_le64(@offset + @layout.at_size)
+        & (u64.max_value() >> (64 - 8 * @layout.bits_size)),
     }
 
-    blocks[places[at]].words[Int(number) / 64 % 8] |= u64(1) << (Int(number) % 64)
+    @offset += @layout.at_size + @layout.bits_size
+    word
   }
-
-  blocks.shrink_to_fit()
-  Row { size: count_bits(blocks), blocks }
 }
 
-simd fn count_bits(blocks: [Block]) -> Size {
-  var count = 0
-  for block in blocks {
-    for word in block.words { count += word.count_ones() }
-  }
+pub inline fn Row.words(self) -> Words { Words { packed: @packed, layout: @layout } }
 
-  count
-}
-
-inline fn Block.each_number(self, visit: fn(Int)) {
-  for k, word in @words {
-    var left = word
+// Returns the first of the row's numbers, in ascending order, that passes the test.
+pub inline fn Row.first_where(self, is_wanted: fn(Int) -> Bool) -> Int? {
+  for word in @words() {
+    var left = word.bits
     while left != 0 {
-      visit(@at * block_bits + k * 64 + left.trailing_zeros())
+      number = Int(word.at) * 64 + left.trailing_zeros()
+      if is_wanted(number) { return number }
       left &= left - 1
     }
   }
+
+  none
 }
 
-// Returns each number once, in no particular order.
+// Returns each number once, in ascending order.
 pub fn Row.numbers(self) -> List<Int> {
   var numbers = List<Int>()
   numbers.reserve(@size)
-  for block in @blocks { block.each_number(number => numbers.push(number)) }
+  _ = @first_where(number => {
+    numbers.push(number)
+    false
+  })
+
   numbers
+}
+
+// Returns a width that has room for every number in the row.
+pub fn Row.width(self) -> Size {
+  if @packed.size < widest_word { return 0 }
+  last = Words { ..@words(), offset: @packed.size - widest_word }.first() else return 0
+  (Int(last.at) + 1) * 64
 }
 
 // Returns a width that has room for every number in the rows.
 pub fn width_of(rows: [Row]) -> Size {
-  var last = 0
-  for row in rows {
-    for block in row.blocks { last = max(last, block.at) }
-  }
-
-  (last + 1) * block_bits
-}
-
-// Returns the block of each row that has the number that the fewest rows share. An empty row gets
-// an empty block.
-pub fn rarest_blocks(rows: [Row]) -> List<Block> {
-  holders = count_holders(rows)
-  parallel.map(rows, row => {
-    var rarest = Block { at: 0, words: [0; 8] }, fewest = Int.max_value()
-    for block in row.blocks {
-      var least = fewest
-      block.each_number(number => least = min(least, Int(holders[number])))
-      if least < fewest { (rarest, fewest) = (block, least) }
-    }
-
-    rarest
-  })
-}
-
-// Returns how many rows have each number.
-fn count_holders(rows: [Row]) -> List<u32> {
-  parallel.fold(
-    rows.size,
-    8,
-    List.filled(width_of(rows), u32(0)),
-    (edit counts, i) => {
-      for block in rows[i].blocks { block.each_number(number => counts[number] += 1) }
-    },
-    (edit counts, take part) => {
-      for number, count in part { counts[number] += count }
-    },
-  )
+  var width = 0
+  for row in rows { width = max(width, row.width()) }
+  width
 }
 
 // Returns an empty set. The rows that it's used with must have no number that's `width` or more.
 pub fn DenseRow.new(width: Size) -> DenseRow {
-  DenseRow { blocks: List.filled(width.ceil_div(block_bits), [0; 8]) }
+  DenseRow { words: List.filled(width.ceil_div(64), 0) }
+}
+
+pub inline fn DenseRow.has(self, number: Size) -> Bool {
+  (@words[number / 64] >> (number % 64)) & 1 == 1
+}
+
+pub inline fn DenseRow.add(edit self, number: Size) {
+  @words[number / 64] |= u64(1) << (number % 64)
 }
 
 pub simd fn DenseRow.add_all(edit self, row: Row) {
-  for block in row.blocks {
-    edit words = @blocks[block.at]
-    for k in 0..8 { words[k] |= block.words[k] }
-  }
+  for word in row.words() { @words[word.at] |= word.bits }
 }
 
-pub inline fn DenseRow.has_block(self, block: Block) -> Bool {
-  words = @blocks[block.at]
-  var missing: u64 = 0
-  for k in 0..8 { missing |= block.words[k] & ~words[k] }
-  missing == 0
+pub simd fn DenseRow.remove_all(edit self, row: Row) {
+  for word in row.words() { @words[word.at] &= ~word.bits }
 }
+
+pub inline fn DenseRow.has_word(self, word: Word) -> Bool { word.bits & ~@words[word.at] == 0 }
 
 pub simd fn DenseRow.has_all(self, row: Row) -> Bool {
-  for block in row.blocks {
-    if not @has_block(block) { return false }
+  for word in row.words() {
+    if not @has_word(word) { return false }
   }
 
   true
@@ -135,23 +144,30 @@ pub simd fn DenseRow.has_all(self, row: Row) -> Bool {
 // Returns how many of the row's numbers aren't in this set.
 pub simd fn DenseRow.count_missing(self, row: Row) -> Size {
   var count = 0
-  for block in row.blocks {
-    words = @blocks[block.at]
-    for k in 0..8 { count += (block.words[k] & ~words[k]).count_ones() }
-  }
-
+  for word in row.words() { count += (word.bits & ~@words[word.at]).count_ones() }
   count
 }
 
 // Returns the row's numbers that aren't in this set.
-pub simd fn DenseRow.missing(self, row: Row) -> Row {
-  var blocks = List<Block>()
-  for block in row.blocks {
-    if @has_block(block) { continue }
-    var words = block.words
-    for k in 0..8 { words[k] &= ~@blocks[block.at][k] }
-    blocks.push(Block { at: block.at, words })
+pub fn DenseRow.missing(self, row: Row) -> Row {
+  var words = List<Word>()
+  for word in row.words() {
+    if not @has_word(word) {
+      words.push(Word { ..word, bits: word.bits & ~@words[word.at] })
+    }
   }
 
-  Row { size: count_bits(blocks), blocks }
+  Row.of_words(words)
+}
+
+// Returns the numbers in this set, and leaves it empty.
+pub fn DenseRow.take_row(edit self) -> Row {
+  var words = List<Word>()
+  for at, edit bits in @words {
+    if bits != 0 {
+      words.push(Word { at: u32(at), bits: replace(edit bits, 0) })
+    }
+  }
+
+  Row.of_words(words)
 }

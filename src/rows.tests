@@ -1,12 +1,17 @@
-// Numbers at the edges of words and blocks. There are few, so that two rows often overlap.
+// Numbers at the edges of bytes, words and packed sizes. There are few, so that two rows often
+// overlap.
 table Edge   | number: u32 {
   first      | 0
+  byte_end   | 7
+  byte_start | 8
   word_end   | 63
   word_start | 64
   half_end   | 255
   half_start | 256
   block_end  | 511
   next_block | 512
+  near_end   | 16_383
+  far_start  | 16_384
   far        | 70_000
 }
 
@@ -21,7 +26,7 @@ fn dense_of(edges: [Edge]) -> DenseRow {
 test "a row holds each of its numbers once" (numbers: List<u16>) {
   row = Row.of(numbers.map(number => u32(number)))
   expected = Set.of(numbers.map(number => Int(number))).keys().sorted()
-  expect row.numbers().sorted() == expected
+  expect row.numbers() == expected
   expect row.size == expected.size
   expect expected.all(number => number < width_of([row]))
 }
@@ -47,4 +52,22 @@ test "missing matches a plain difference" (outer: List<Edge>, inner: List<Edge>)
   expected = Set.of(absent.map(edge => Int(edge.number))).keys().sorted()
   expect dense_of(outer).missing(row_of(inner)).numbers().sorted() == expected
   expect dense_of(outer).count_missing(row_of(inner)) == expected.size
+}
+
+test "a word is packed and read back, whatever its size" (at: u32, bits: u64, shift: u8) {
+  words = [
+    Word { at: 0, bits: 1 },
+    Word { at: max(at >> Int(shift % 32), 1), bits: max(bits >> Int(shift % 64), 1) },
+  ]
+
+  row = Row.of_words(words)
+  expect row.words().list() == words
+  expect row.width() == (Int(words[1].at) + 1) * 64
+}
+
+test "remove_all matches a plain difference" (outer: List<Edge>, inner: List<Edge>) {
+  var dense = dense_of(outer)
+  dense.remove_all(row_of(inner))
+  expect dense.take_row().numbers() == row_of(outer.filter(edge => not inner.has(edge))).numbers()
+  expect dense.take_row().size == 0
 }

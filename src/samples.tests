@@ -23,7 +23,7 @@ pub data Sample { seconds: Seconds, flakes: Flakes, kind: Kind, branches: List<B
 pub fn Sample.is_required(self) -> Bool { @kind is :required }
 pub fn Sample.is_reliable(self) -> Bool { @flakes is :none_seen | :rare | :at_limit }
 
-// The branches are spread out, two to a block.
+// The branches are spread out, over several words.
 pub const spacing = 300
 
 pub fn suite_of(samples: [Sample]) -> Suite {
