@@ -1,6 +1,7 @@
 // Reads the two inputs: a suite, which has a line for each test, and a list of changed branches.
 import parallel
 import ./catalog { Problem, Test }
+import ./changes { Changes }
 import ./names { Names }
 import ./rows { Row }
 
@@ -18,7 +19,7 @@ pub type Loader {
   coverage: List<Row> = [],
   test_names: Set<Text> = Set(),
   branches: Names = Names.new(),
-  adds_branches: Bool = true,
+  only: Changes? = none,
   total_time: Duration = 0s,
   lines_read: Int = 0,
 }
@@ -29,11 +30,7 @@ data Lookup { numbers: List<u32>, new_names: List<(Int, Int)> }
 pub fn Loader.new() -> Loader { Loader {} }
 
 // Keeps only these branches, numbered by their positions. None of them may repeat.
-pub fn Loader.for_branches(changes: [Text]) -> Loader {
-  var loader = Loader { adds_branches: false }
-  for name in changes { loader.branches.add(name) }
-  loader
-}
+pub fn Loader.for_branches(names: [Text]) -> Loader { Loader { only: Changes.of(names) } }
 
 // `text` holds whole lines.
 pub fn Loader.add_lines(edit self, text: [u8]) {
@@ -61,10 +58,16 @@ fn is_ignored(line: [u8]) -> Bool { line.trim_start().first() is none | some('#'
 // Known names are looked up on all cores. New ones are then numbered on one, in the order they
 // came.
 fn Loader.rows_of(edit self, branch_texts: [[u8]]) -> List<Row> {
+  if @only is some(wanted) {
+    return parallel.map(branch_texts, text => {
+      var at: Size = 0
+      wanted.read_row(text, edit at)
+    })
+  }
+
   var lookups = parallel.map(branch_texts, text => {
     var new_names = List<(Int, Int)>()
-    numbers =
-      @branches.look_up(text, (start, end) => if @adds_branches { new_names.push((start, end)) })
+    numbers = @branches.look_up(text, (start, end) => new_names.push((start, end)))
     Lookup { numbers, new_names }
   })
 
