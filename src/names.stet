@@ -1,61 +1,309 @@
 // Numbers branch names. A suite can have a hundred million of them, so this is most of the work.
 //
-// Names are numbered as they're first seen, and tests tend to list neighboring branches in the same
-// order. So after one name is looked up, the text that follows is compared with the names that
-// follow it here, and a whole run is usually recognized with no hashing.
+// Most names are a *stem* and then a few digits, as `fs/ext4/inode.c:1` and `057`, or
+// `0xffffffff81400` and `a3c`. Each stem has a block of numbers, and the digits pick one in it. A
+// test lists a function's branches together, so a stem is looked up once for a whole run of names.
+// Any other name is looked up whole, which is slower, but gives the same answers.
+//
+// Each core has its own Names. A Names changes only by following the one Journal, so they all give
+// a name the same number.
+import masks
+import ./rows { RowBuilder, block_bits }
+
+// Beyond this many stems, names can't be sharing them much, and new ones are looked up whole.
+const default_max_stems = 1 << 14
+
+const hint_count = 1 << 14
+
+table Shape  | digits: Size {
+  whole      | 0
+  short_line | 2  // decimal digits
+  line       | 3  // decimal digits
+  address    | 3  // hex digits, in a name that begins with 0x
+}
+
+// Stands for a byte that isn't a digit. It's too large for any shape's digits.
+const not_digits = 4096
+
+const hex_digits = digit_values(16)
+const decimal_pairs = pair_values(10)
+const hex_pairs = pair_values(16)
+
+fn digit_values(radix: Int) -> [u16; 256] {
+  var values = [u16(not_digits); 256]
+  for value, digit in "0123456789abcdef".bytes[..radix] { values[digit] = u16(value) }
+  values
+}
+
+// The index is two bytes, read as a little-endian number.
+fn pair_values(radix: Int) -> [u16; 65_536] {
+  var values = [u16(not_digits); 65_536]
+  digits = "0123456789abcdef".bytes[..radix]
+  for high, first in digits {
+    for low, second in digits {
+      values[Int(first) + 256 * Int(second)] = u16(high * radix + low)
+    }
+  }
+
+  values
+}
+
+// Returns a name's shape, and the value of its digits.
+fn shape_of(name: [u8]) -> (Shape, Int) {
+  if name.size < 3 { return (:whole, 0) }
+  first = Int(hex_digits[name[name.size - 3]])
+  pair = name.load_le16(name.size - 2)
+  if name.starts_with("0x") and first < 16 and hex_pairs[pair] < 256 {
+    return (:address, first * 256 + hex_pairs[pair])
+  }
+
+  last_two = Int(decimal_pairs[pair])
+  if last_two >= 100 { return (:whole, 0) }
+  if first < 10 { (:line, first * 100 + last_two) } else { (:short_line, last_two) }
+}
+
+// Few addresses are branches, so a stem's 4,096 don't get a number each. The first digit picks a
+// Page, and a word of the block. The last two are sought among the page's lanes, and pick the bit.
+// Lane 0 is for 00, and any other lane that holds 0 is free.
+type Page = [u8; 64]
+
+type Stem {
+  spelling: [u8; 64] = [0; 64],  // as much as fits
+  size: Size = 0,
+  shape: Shape = :whole,
+  block: Size = 0,
+  pages: Size = 0,  // the position of its pages, if it's an address's
+}
+
+pub type Names {
+  max_stems: Size,
+  known: List<Map<List<u8>, u32>>,  // by shape, each stem's position or each whole name's number
+  stems: List<Stem> = [Stem {}],    // the first matches no name
+  pages: List<[Page; 16]> = [],
+  hints: List<u16>,  // by a hash of a name's stem, the position of the last one seen
+  block_count: Size = 0,
+  next_whole: Size = 0,  // the next number for a whole name, unless its block is full
+  progress: Progress = Progress {},
+}
+
+// Stems, whole names and addresses, in the order that they get their numbers. Any may repeat.
+pub type Journal {
+  spellings: List<(Shape, List<u8>)> = [],
+  addresses: List<u32> = [],  // a position in `pages` times 4,096, plus the digits' value
+}
+
+// How much of the Journal a Names has followed.
+pub type Progress { spellings: Size = 0, addresses: Size = 0 }
+
+// The names on a line that have no number yet, and what they need from the Journal.
+type Unknown { names: List<u8> = [], needs: Journal = Journal {} }
+
+pub fn Journal.new() -> Journal { Journal {} }
+
+// Adds `needs`, and returns all that comes after `progress`.
+pub fn Journal.exchange(edit self, progress: Progress, take needs: Journal) -> Journal {
+  @spellings.append(take needs.spellings)
+  @addresses.extend(needs.addresses)
+  Journal {
+    spellings: copy @spellings[progress.spellings..],
+    addresses: copy @addresses[progress.addresses..],
+  }
+}
+
+pub fn Names.new(max_stems: Size = default_max_stems) -> Names {
+  require max_stems <= u16.max_value()
+
+  Names { max_stems, known: Shape.all.map(_ => Map()), hints: List.filled(hint_count, 0) }
+}
+
+// Adds the number of each name from `at` to the end of that line, and moves `at` there. `exchange`
+// has to call that method of the one Journal.
+pub fn Names.read_line(
+  edit self,
+  text: [u8],
+  edit at: Size,
+  edit found: RowBuilder,
+  exchange: fn(Progress, take Journal) -> Journal,
+) {
+  var unknown = @read_known(text, edit at, edit found)
+
+  // A name may need a stem, then a lane, and then a number of its own if the lanes ran out.
+  while not unknown.names.is_empty() {
+    @follow(exchange(@progress, replace(edit unknown.needs, Journal {})))
+    var from: Size = 0
+    unknown = @read_known(unknown.names, edit from, edit found)
+  }
+}
+
+fn Names.read_known(edit self, text: [u8], edit at: Size, edit found: RowBuilder) -> Unknown {
+  found.make_room(@block_count)
+  var unknown = Unknown {}
+  loop {
+    at = @read_runs(text, at, edit found)
+    if at == text.size or text[at] == '\n' { return unknown }
+    size = text[at..].find_in_or_end(spaces)
+    if size > 0 { @read_name(text[at..at + size], edit found, edit unknown) }
+    at += max(size, 1)
+  }
+}
 
 const spaces = ascii_set_where(byte => byte.is_space())
 
-pub type Names {
-  numbers: Map<List<u8>, u32> = Map(),
-  spellings: List<u8> = [],  // every name in order, each followed by a space
-  ends: List<Size> = [],     // where each name's space is
-}
+// Reads any one name, and leaves a hint that lets `read_runs` read the next with the same stem.
+fn Names.read_name(edit self, name: [u8], edit found: RowBuilder, edit unknown: Unknown) {
+  (shape, value) = shape_of(name)
+  if shape is not :whole {
+    spelling = name[..name.size - shape.digits]
+    if @known[Int(shape)].get(spelling) is some(position) {
+      @hints[hint_for(name)] = u16(position)
+      stem = @stems[position]
+      if shape is not :address { return found.add(stem.block * block_bits + value) }
 
-pub fn Names.new() -> Names { Names {} }
+      page = @pages[stem.pages][value / 256]
+      if page.find(u8(value % 256)) is some(lane) {
+        return found.add(stem.block * block_bits + value / 256 * 64 + lane)
+      }
 
-// Returns the number of `name`, which is the next unused one if it's new. It has to be one word.
-pub fn Names.add(edit self, name: [u8]) -> ignorable u32 {
-  unused = u32(@ends.size)
-  number = @numbers.get_or_insert(name, unused)
-  if number == unused {
-    @spellings.extend(name)
-    @ends.push(@spellings.size)
-    @spellings.push(' ')
-  }
-
-  number
-}
-
-// Returns the numbers of the known words in `text`, and passes `on_unknown` the start and end of
-// each other word.
-pub fn Names.look_up(self, text: [u8], on_unknown: fn(Int, Int)) -> List<u32> {
-  var found = List<u32>(), at = text.skip(0, spaces)
-  while at < text.size {
-    var end = at + text[at..].find_in_or_end(spaces)
-    if @numbers.get(text[at..end]) is some(number) {
-      found.push(number)
-      end += @follow_run(number, text[end..], edit found)
-    } else {
-      on_unknown(at, end)
+      if page[63] == 0 { return unknown.add_address(name, stem.pages * 4096 + value) }
+    } else if @has_room_for_stem() {
+      return unknown.add_spelling(name, shape)
     }
-
-    at = text.skip(end, spaces)
   }
 
-  found
+  number = @known[Int(Shape.whole)].get(name) else return unknown.add_spelling(name, :whole)
+  found.add(number)
 }
 
-// Adds the names after `number` that `rest` goes on with, and returns how many bytes they take. A
-// name counts only if its space matches too, since otherwise the word in `rest` may be longer.
-fn Names.follow_run(self, number: u32, rest: [u8], edit found: List<u32>) -> Int {
-  start = @ends[number]
-  matched_end = start + rest.common_prefix(@spellings[start..]).size
-  var last = number
-  while last + 1 < @ends.size and @ends[last + 1] < matched_end {
-    last += 1
-    found.push(last)
+fn Names.has_room_for_stem(self) -> Bool { @stems.size <= @max_stems }
+
+fn Unknown.add_spelling(edit self, name: [u8], shape: Shape) {
+  spelling = name[..name.size - shape.digits]
+  if not (@needs.spellings.last() is some(last) and last.0 == shape and last.1 == spelling) {
+    @needs.spellings.push((shape, copy spelling))
   }
 
-  @ends[last] - start
+  @add_name(name)
+}
+
+fn Unknown.add_address(edit self, name: [u8], address: Size) {
+  @needs.addresses.push(u32(address))
+  @add_name(name)
+}
+
+fn Unknown.add_name(edit self, name: [u8]) {
+  @names.extend(name)
+  @names.push(' ')
+}
+
+fn Names.follow(edit self, news: Journal) {
+  for (shape, spelling) in news.spellings {
+    if @known[Int(shape)].has(spelling) { continue }
+    if shape is :whole {
+      @add_whole(spelling)
+    } else if @has_room_for_stem() {
+      @add_stem(shape, spelling)
+    }
+  }
+
+  @add_addresses(news.addresses)
+  @progress.spellings += news.spellings.size
+  @progress.addresses += news.addresses.size
+}
+
+fn Names.new_block(edit self) -> Size {
+  @block_count += 1
+  @block_count - 1
+}
+
+fn Names.add_whole(edit self, name: [u8]) {
+  if @next_whole % block_bits == 0 { @next_whole = @new_block() * block_bits }
+  @known[Int(Shape.whole)][name] = u32(@next_whole)
+  @next_whole += 1
+}
+
+fn Names.add_stem(edit self, shape: Shape, spelling: [u8]) {
+  var stem = Stem { size: spelling.size, shape, block: @new_block(), pages: @pages.size }
+  for k, byte in spelling.first_items(64) { stem.spelling[k] = byte }
+  if shape is :address { @pages.push([[0; 64]; 16]) }
+  @known[Int(shape)][spelling] = u32(@stems.size)
+  @stems.push(stem)
+}
+
+simd fn Names.add_addresses(edit self, addresses: [u32]) {
+  for address in addresses {
+    edit page = @pages[address / 4096][address / 256 % 16]
+    ending = u8(address % 256)
+    free = masks.first_set_bit(lanes_with(page, 0) & ~1)
+    if free < 64 and lanes_with(page, ending) == 0 { page[free] = ending }
+  }
+}
+
+inline fn lanes_with(page: Page, ending: u8) -> u64 { masks.bitmask_x64(k => page[k] == ending) }
+
+// Hashes all but the last three bytes of a name, or enough of them to tell most stems apart.
+inline fn hint_for(name: [u8]) -> Size {
+  require name.size >= 3
+
+  size = name.size - 3
+  mixed = if size >= 8 {
+    name.load_le64(0)
+      +% name.load_le64((size - 8) / 2).rotate_left(21)
+      +% name.load_le64(size - 8).rotate_left(42)
+  } else {
+    name[..size].load_le64_padded()
+  }
+
+  Int(((mixed +% u64(size)) *% 0x9e37_79b9_7f4a_7c15) >> 50)
+}
+
+// Reads names for as long as the hints lead to their stems and they have numbers, and returns where
+// it stopped. That may be at a space, but it's never past the end of the line.
+simd fn Names.read_runs(self, text: [u8], start: Size, edit found: RowBuilder) -> Size {
+  hints = @hints[..hint_count]
+  var at = start
+  while at + 64 <= text.size {
+    var first = [u8(0); 64]
+    for k in 0..64 { first[k] = text[at + k] }
+    size = masks.first_set_bit(masks.bitmask_x64(k => first[k] <= ' '))
+    if size < 3 or size == 64 or text[at + size] is not ' ' | '\t' { return at }
+
+    stem = @stems[hints[hint_for(text[at..at + size])]]
+    if stem.size + stem.shape.digits != size or stem.size > 63 { return at }
+    in_stem = (u64(1) << stem.size) - 1
+    if masks.bitmask_x64(k => first[k] != stem.spelling[k]) & in_stem != 0 { return at }
+
+    // The run goes on while names have the first one's stem, and its space in the same place.
+    alike = in_stem | (u64(1) << size)
+    edit words = found.block(stem.block)
+    if stem.shape is :address {
+      pages = @pages[stem.pages]
+      loop {
+        page = Int(hex_digits[text[at + size - 3]])
+        ending = hex_pairs[text.load_le16(at + size - 2)]
+        if page >= 16 or ending >= 256 { return at }
+        lanes = lanes_with(pages[page], u8(ending))
+        if lanes == 0 { return at }
+        words[page] |= lanes & (0 -% lanes)
+
+        at += size + 1
+        if at + 64 > text.size { return at }
+        if masks.bitmask_x64(k => text[at + k] != first[k]) & alike != 0 { break }
+      }
+    } else {
+      // A short line has no hundreds digit. The byte in that place is its stem's, and counts as 0.
+      zero = if stem.shape is :line { '0' } else { text[at + size - 3] }
+      loop {
+        hundreds = Int(text[at + size - 3] -% zero)
+        value = hundreds * 100 + decimal_pairs[text.load_le16(at + size - 2)]
+        if value >= 1000 { return at }
+        words[value / 64] |= u64(1) << (value % 64)
+
+        at += size + 1
+        if at + 64 > text.size { return at }
+        if masks.bitmask_x64(k => text[at + k] != first[k]) & alike != 0 { break }
+      }
+    }
+  }
+
+  at
 }

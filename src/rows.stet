@@ -2,6 +2,7 @@
 //
 // A test reaches a small part of a subsystem, so its Row keeps only the words that have a bit set.
 // One side of each comparison is a DenseRow, which has every word, so that no search is needed.
+import masks
 
 // Holds the numbers from `at * 64` up to the start of the next word.
 pub data Word { at: u32, bits: u64 }
@@ -170,4 +171,60 @@ pub fn DenseRow.take_row(edit self) -> Row {
   }
 
   Row.of_words(words)
+}
+
+pub const block_bits = 1024
+
+type Block = [u64; 16]
+
+// A dense set that remembers which of its blocks are in use, so that it's quick to empty.
+pub type RowBuilder {
+  blocks: List<Block> = [],
+  in_use: List<u8> = [],   // 1 or 0 for each block, padded to a multiple of 64
+  taken: List<Word> = [],  // scratch space
+}
+
+pub fn RowBuilder.new() -> RowBuilder { RowBuilder {} }
+
+pub fn RowBuilder.make_room(edit self, block_count: Size) {
+  @blocks.grow_to(block_count, [0; 16])
+  @in_use.grow_to(block_count.round_up(64), 0)
+}
+
+// Returns the words for the numbers from `position * block_bits`, to have bits set in them.
+pub inline fn RowBuilder.block(edit self, position: Size) -> edit Block {
+  @in_use[position] = 1
+  @blocks[position]
+}
+
+pub fn RowBuilder.add(edit self, number: Size) {
+  @block(number / block_bits)[number / 64 % 16] |= u64(1) << (number % 64)
+}
+
+inline fn each_in_use(in_use: [u8], visit: fn(Size)) {
+  for group in 0..in_use.size / 64 {
+    marks = in_use.chunk(group, 64)
+    var left = masks.bitmask_x64(k => marks[k] != 0)
+    while left != 0 {
+      visit(group * 64 + masks.first_set_bit(left))
+      left = masks.clear_first_set_bit(left)
+    }
+  }
+}
+
+// Returns the numbers in this set, and leaves it empty.
+pub simd fn RowBuilder.take_row(edit self) -> Row {
+  @taken.clear()
+  each_in_use(@in_use, position => {
+    edit words = @blocks[position]
+    var left = u64(masks.bitmask_x16(k => words[k] != 0))
+    while left != 0 {
+      k = masks.first_set_bit(left)
+      @taken.push(Word { at: u32(position * 16 + k), bits: replace(edit words[k], 0) })
+      left = masks.clear_first_set_bit(left)
+    }
+  })
+
+  @in_use.fill(0)
+  Row.of_words(@taken)
 }

@@ -2,8 +2,8 @@
 import parallel
 import ./catalog { Problem, Test }
 import ./changes { Changes }
-import ./names { Names }
-import ./rows { Row }
+import ./names { Journal, Names }
+import ./rows { Row, RowBuilder }
 
 // `coverage[i]` holds the numbers of the branches that `tests[i]` exercises.
 pub data Suite { tests: List<Test>, coverage: List<Row> } where tests.size == coverage.size
@@ -19,13 +19,12 @@ pub type Loader {
   coverage: List<Row> = [],
   test_names: Set<Text> = Set(),
   branches: Names = Names.new(),
+  journal: Journal = Journal.new(),
+  found: RowBuilder = RowBuilder.new(),
   only: Changes? = none,
   total_time: Duration = 0s,
   lines_read: Int = 0,
 }
-
-// A test's known branches, and where each of the others starts and ends in its text.
-data Lookup { numbers: List<u32>, new_names: List<(Int, Int)> }
 
 pub fn Loader.new() -> Loader { Loader {} }
 
@@ -55,8 +54,6 @@ fn without_byte_order_mark(text: [u8]) -> [u8] { text.strip_prefix([0xef, 0xbb, 
 
 fn is_ignored(line: [u8]) -> Bool { line.trim_start().first() is none | some('#') }
 
-// Known names are looked up on all cores. New ones are then numbered on one, in the order they
-// came.
 fn Loader.rows_of(edit self, branch_texts: [[u8]]) -> List<Row> {
   if @only is some(wanted) {
     return parallel.map(branch_texts, text => {
@@ -65,18 +62,14 @@ fn Loader.rows_of(edit self, branch_texts: [[u8]]) -> List<Row> {
     })
   }
 
-  var lookups = parallel.map(branch_texts, text => {
-    var new_names = List<(Int, Int)>()
-    numbers = @branches.look_up(text, (start, end) => new_names.push((start, end)))
-    Lookup { numbers, new_names }
+  branch_texts.map(text => {
+    var at: Size = 0
+    @branches.read_line(text, edit at, edit @found, (progress, take needs) => {
+      @journal.exchange(progress, needs)
+    })
+
+    @found.take_row()
   })
-
-  for i, text in branch_texts {
-    edit lookup = lookups[i]
-    for (start, end) in lookup.new_names { lookup.numbers.push(@branches.add(text[start..end])) }
-  }
-
-  parallel.map(lookups, lookup => Row.of(lookup.numbers))
 }
 
 fn Loader.add_test(edit self, take found: Test) {
