@@ -43,14 +43,18 @@ pub fn read_name(word: [u8]) -> Str {
   name
 }
 
-// Reads `NAME TIME FLAKE_RATE KIND BRANCH…`, and returns the test and the text of its branches.
-pub fn read_test(line: [u8]) -> (Test, [u8]) {
-  fields = line.words_n(5)
+pub const spaces = ascii_set_where(byte => byte.is_space())
+
+pub const field_count = 4
+
+// Reads `NAME TIME FLAKE_RATE KIND`, which a test's line begins with.
+pub fn read_test(head: [u8]) -> Test {
+  fields = head.words_n(field_count + 1)
   name = read_name(fields.first() else fail Problem.bad_name)
   running_time = read_time(fields.get(1)) else fail Problem.bad_time
   flake = read_flake_rate(fields.get(2)) else fail Problem.bad_flake_rate
   is_required = read_is_required(fields.get(3)) else fail Problem.bad_kind
-  (Test { name, time: running_time, flake, is_required }, fields.get(4) else "")
+  Test { name, time: running_time, flake, is_required }
 }
 
 fn read_time(field: [u8]?) -> RunningTime? {

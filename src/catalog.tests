@@ -1,14 +1,12 @@
 test "reads each field" {
-  (found, branches) = read_test("  ext4/001\t1m30s  0.5% required a.c:1  b.c:2")
+  found = read_test("  ext4/001\t1m30s  0.5% required a.c:1  b.c:2")
   expect found
     == Test { name: "ext4/001", time: 90s, flake: FlakeRate { percent: 0.5 }, is_required: true }
-  expect branches == "a.c:1  b.c:2"
 }
 
 test "a test may be instant, always fail, and have no branches" {
-  (found, branches) = read_test("t 0s 100% optional ")
+  found = read_test("t 0s 100% optional ")
   expect found.time == 0s and found.flake.percent == 100.0 and not found.is_required
-  expect branches.is_empty()
 }
 
 test "a time has a unit, and isn't negative" {

@@ -5,7 +5,7 @@
 // most branches per second. That alone can spend time on small tests and leave no room for one that
 // does it all, so it also tries starting from each of the widest tests, and keeps the best attempt.
 import parallel
-import ./rows { DenseRow }
+import ./rows { DenseRow, Row }
 import ./suite { Suite }
 
 const extra_starts = 31
@@ -17,7 +17,12 @@ type Attempt { picks: List<Int> = [], covered: DenseRow, gain: Int = 0, time: Du
 
 // Returns some of `candidates`, which are positions in the suite, to cover what `done` lacks. They
 // fit in `budget`, each has a branch that the others don't, and no other that would add one fits.
-pub fn choose(loaded: Suite, candidates: [Int], done: DenseRow, budget: Duration) -> List<Int> {
+pub fn choose(
+  loaded: Suite<Row>,
+  candidates: [Int],
+  done: DenseRow,
+  budget: Duration,
+) -> List<Int> {
   offers = candidates
     .map(position => Offer {
       position,
@@ -53,7 +58,7 @@ fn is_better(a: Offer, b: Offer) -> Bool {
 }
 
 // The offer's gain has to be up to date.
-fn Attempt.pick(edit self, loaded: Suite, offer: Offer) {
+fn Attempt.pick(edit self, loaded: Suite<Row>, offer: Offer) {
   @picks.push(offer.position)
   @covered.add_all(loaded.coverage[offer.position])
   @gain += offer.gain
@@ -62,7 +67,7 @@ fn Attempt.pick(edit self, loaded: Suite, offer: Offer) {
 
 // Adds tests until none that would add a branch fits. Since gains only fall, an offer has to be
 // counted again only when it comes to the top.
-fn Attempt.fill(edit self, loaded: Suite, offers: [Offer], budget: Duration) {
+fn Attempt.fill(edit self, loaded: Suite<Row>, offers: [Offer], budget: Duration) {
   var queue = Heap.of(copy offers, is_better)
   while queue.pop(is_better) is some(offer) {
     if offer.time > budget - @time { continue }
@@ -76,7 +81,7 @@ fn Attempt.fill(edit self, loaded: Suite, offers: [Offer], budget: Duration) {
 }
 
 // Removes picks that the others cover, from the slowest down, and returns true if there were any.
-fn Attempt.prune(edit self, loaded: Suite, done: DenseRow) -> Bool {
+fn Attempt.prune(edit self, loaded: Suite<Row>, done: DenseRow) -> Bool {
   by_time = @picks.sorted_by(position => loaded.tests[position].time)
 
   // For each pick, these are the branches that no quicker one has.

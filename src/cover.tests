@@ -1,6 +1,6 @@
 import ./samples { Sample }
 
-fn choose_among_all(loaded: Suite, budget: Duration) -> List<Int> {
+fn choose_among_all(loaded: Suite<Row>, budget: Duration) -> List<Int> {
   everyone = List.filled_by(loaded.tests.size, i => i)
   choose(loaded, everyone, DenseRow.new(rows.width_of(loaded.coverage)), budget)
 }

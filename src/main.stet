@@ -1,13 +1,17 @@
-// The `covers` command. This is the only module that reads or writes anything.
+// The `covers` command. Only this module and reading.stet read or write anything.
 import cli
 import io
 import system
 import ./catalog { FlakeRate, RunningTime }
+import ./changes { Changes }
 import ./containment
+import ./names { Journal, Names }
+import ./reading
 import ./redundancy
 import ./report
+import ./rows { Row, RowBuilder }
 import ./selection
-import ./suite { Loader, Suite }
+import ./suite { Suite }
 
 // Compares the coverage of tests. SUITE has a line for each test:
 // NAME TIME FLAKE_RATE required|optional BRANCH...
@@ -39,26 +43,8 @@ RedundantOptions is cli.Cli { flake_limit as "--flake-limit RATE" }
 // Each case holds the message for the user.
 type Failure = bad_input(Text) | lost_output(Text)
 
-// This is enough to keep every core busy. A longer line is still read whole.
-const piece_size = 8 << 20
-
-fn read_lines_into(edit loader: Loader, file: cli.FileOrDash) {
-  var input = io.reader_or_stdin(file.path()), wanted = piece_size
-  while input.fill(wanted) >= wanted {
-    last_newline = input.buffered().find_last('\n') else {
-      wanted *= 2
-      continue
-    }
-
-    loader.add_lines(input.buffered()[..last_newline + 1])
-    input.skip(last_newline + 1)
-  }
-
-  loader.add_lines(input.buffered())
-}
-
 // Runs `read`, and words its failure for the user.
-fn reading<T>(file: cli.FileOrDash, read: fn() -> T fails suite.BadLine | io.Error) -> T {
+fn blaming<T>(file: cli.FileOrDash, read: fn() -> T fails suite.BadLine | io.Error) -> T {
   read() catch e {
     fail Failure.bad_input(match e {
       suite.BadLine(line) => "{file.text()}:{line.number}: {line.problem.message}"
@@ -67,13 +53,47 @@ fn reading<T>(file: cli.FileOrDash, read: fn() -> T fails suite.BadLine | io.Err
   }
 }
 
-fn read_suite(file: cli.FileOrDash, take loader: Loader) -> Suite {
-  reading(file, () => read_lines_into(edit loader, file))
-  loader.finish()
+locked port Numbering = Journal { exchange }
+
+// What each core keeps as it reads.
+type Reader { names: Names = Names.new(), found: RowBuilder = RowBuilder.new() }
+
+fn read_suite(file: cli.FileOrDash) -> Suite<Row> {
+  with Numbering = Journal.new() {
+    blaming(
+      file,
+      () => reading.read_suite(
+        file.path(),
+        () => Reader {},
+        (edit reader, text, edit at) => {
+          reader.names.read_line(
+            text,
+            edit at,
+            edit reader.found,
+            (progress, take needs) => Numbering.exchange(progress, needs),
+          )
+          reader.found.take_row()
+        },
+      ),
+    )
+  }
+}
+
+// Keeps only the changed branches, numbered by their positions.
+fn read_suite_for(changed: [Text], file: cli.FileOrDash) -> Suite<Row> {
+  wanted = Changes.of(changed)
+  blaming(
+    file,
+    () => reading.read_suite(
+      file.path(),
+      () => (),
+      (edit _, text, edit at) => wanted.read_row(text, edit at),
+    ),
+  )
 }
 
 fn read_changes(file: cli.FileOrDash) -> List<Text> {
-  reading(file, () => suite.read_changes(io.reader_or_stdin(file.path()).read_all()))
+  blaming(file, () => suite.read_changes(io.reader_or_stdin(file.path()).read_all()))
 }
 
 fn print(write: fn(fn([u8]) fails io.Error) fails io.Error) {
@@ -81,14 +101,14 @@ fn print(write: fn(fn([u8]) fails io.Error) fails io.Error) {
 }
 
 fn run_map(file: cli.FileOrDash) -> u8 {
-  loaded = read_suite(file, Loader.new())
+  loaded = read_suite(file)
   subsets = containment.subsets_of_each(loaded.coverage)
   print(add => report.write_map(loaded.tests, subsets, add))
   0
 }
 
 fn run_redundant(file: cli.FileOrDash, options: RedundantOptions) -> u8 {
-  loaded = read_suite(file, Loader.new())
+  loaded = read_suite(file)
   subsets = containment.subsets_of_each(loaded.coverage)
   stand_ins = redundancy.find_stand_ins(loaded, subsets, options.flake_limit)
   print(add => report.write_redundant(loaded.tests, stand_ins, add))
@@ -105,10 +125,10 @@ fn run_select(
     fail Failure.bad_input("SUITE and CHANGES can't both be standard input")
   }
 
-  changes = read_changes(changes_file)
-  loaded = read_suite(suite_file, Loader.for_branches(changes))
-  plan = selection.plan(loaded, changes.size, options.budget, options.flake_limit)
-  print(add => report.write_plan(loaded.tests, changes, plan, options.flake_limit, add))
+  changed = read_changes(changes_file)
+  loaded = read_suite_for(changed, suite_file)
+  plan = selection.plan(loaded, changed.size, options.budget, options.flake_limit)
+  print(add => report.write_plan(loaded.tests, changed, plan, options.flake_limit, add))
   io.print_error(report.plan_summary(plan))
   if plan.is_complete() { 0 } else { 1 }
 }

@@ -8,6 +8,7 @@
 // Each core has its own Names. A Names changes only by following the one Journal, so they all give
 // a name the same number.
 import masks
+import ./catalog { spaces }
 import ./rows { RowBuilder, block_bits }
 
 // Beyond this many stems, names can't be sharing them much, and new ones are looked up whole.
@@ -146,8 +147,6 @@ fn Names.read_known(edit self, text: [u8], edit at: Size, edit found: RowBuilder
     at += max(size, 1)
   }
 }
-
-const spaces = ascii_set_where(byte => byte.is_space())
 
 // Reads any one name, and leaves a hint that lets `read_runs` read the next with the same stem.
 fn Names.read_name(edit self, name: [u8], edit found: RowBuilder, edit unknown: Unknown) {

@@ -1,7 +1,7 @@
 import ./containment
 import ./samples { Sample, limit }
 
-fn stand_ins_of(loaded: Suite) -> List<Int?> {
+fn stand_ins_of(loaded: Suite<Row>) -> List<Int?> {
   find_stand_ins(loaded, containment.subsets_of_each(loaded.coverage), limit)
 }
 

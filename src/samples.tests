@@ -1,8 +1,9 @@
 // Small suites for generated tests. Each field has few values, so that ties and overlaps are
 // common.
 import ./catalog { FlakeRate, Test }
-import ./rows { Row }
-import ./suite { Loader, Suite }
+import ./names { Journal, Names }
+import ./rows { Row, RowBuilder }
+import ./suite { Loader, Part, Suite }
 
 pub const limit = FlakeRate { percent: 1.0 }
 
@@ -26,7 +27,7 @@ pub fn Sample.is_reliable(self) -> Bool { @flakes is :none_seen | :rare | :at_li
 // The branches are spread out, over several words.
 pub const spacing = 300
 
-pub fn suite_of(samples: [Sample]) -> Suite {
+pub fn suite_of(samples: [Sample]) -> Suite<Row> {
   Suite {
     tests: List.filled_by(samples.size, i => Test {
       name: "t{i}",
@@ -38,8 +39,25 @@ pub fn suite_of(samples: [Sample]) -> Suite {
   }
 }
 
-pub fn suite_from(lines: [Str]) -> Suite {
-  var loader = Loader.new()
-  loader.add_lines(lines.join("\n"))
+pub fn suite_from(lines: [Str]) -> Suite<Row> { suite_from_parts([lines.join("\n")]) }
+
+pub fn suite_from_parts(parts: [Str]) -> Suite<Row> {
+  var loader = Loader<Row>.new(), journal = Journal.new(), known = Names.new()
+  for i, lines in parts {
+    var part = Part<Row>.new(i == 0)
+    part.add_lines(lines, (text, edit at) => {
+      var found = RowBuilder.new()
+      known.read_line(
+        text,
+        edit at,
+        edit found,
+        (progress, take needs) => journal.exchange(progress, needs),
+      )
+      found.take_row()
+    })
+
+    loader.add(part)
+  }
+
   loader.finish()
 }

@@ -1,7 +1,7 @@
 // Plans the run for a patch. The suite's rows hold only the changed branches, numbered from 0.
 import ./catalog { FlakeRate, Test }
 import ./cover
-import ./rows { DenseRow }
+import ./rows { DenseRow, Row }
 import ./suite { Suite }
 
 // What becomes of a changed branch. The numbers are positions in the suite.
@@ -17,7 +17,7 @@ pub data Plan {
   budget: Duration,
 }
 
-pub fn plan(loaded: Suite, change_count: Size, budget: Duration, limit: FlakeRate) -> Plan {
+pub fn plan(loaded: Suite<Row>, change_count: Size, budget: Duration, limit: FlakeRate) -> Plan {
   claim result.runs.size == loaded.tests.size
   claim every i, listed in loaded.tests {
     if listed.is_required { result.runs[i] }
@@ -37,7 +37,7 @@ pub fn Plan.is_complete(self) -> Bool {
 }
 
 // Returns whether each test runs.
-fn choose_run(loaded: Suite, budget: Duration, limit: FlakeRate) -> List<Bool> {
+fn choose_run(loaded: Suite<Row>, budget: Duration, limit: FlakeRate) -> List<Bool> {
   claim result.size == loaded.tests.size
   claim every i, listed in loaded.tests {
     if listed.is_required { result[i] }
@@ -52,7 +52,12 @@ fn choose_run(loaded: Suite, budget: Duration, limit: FlakeRate) -> List<Bool> {
 }
 
 // Adds trusted tests to the run, for the branches that no trusted test in it covers yet.
-fn add_tests(edit runs: [Bool], loaded: Suite, budget: Duration, is_trusted: fn(Test) -> Bool) {
+fn add_tests(
+  edit runs: [Bool],
+  loaded: Suite<Row>,
+  budget: Duration,
+  is_trusted: fn(Test) -> Bool,
+) {
   require runs.size == loaded.tests.size
   claim every i in 0..runs.size {
     if (old runs)[i] { runs[i] }
@@ -77,11 +82,11 @@ fn time_of(tests: [Test], runs: [Bool]) -> Duration {
   total
 }
 
-spec fn reaches(loaded: Suite, position: Int, branch: Int) -> Bool {
+spec fn reaches(loaded: Suite<Row>, position: Int, branch: Int) -> Bool {
   0 <= position < loaded.coverage.size and loaded.coverage[position].numbers().has(branch)
 }
 
-spec fn are_true(outcomes: [Outcome], loaded: Suite, runs: [Bool]) -> Bool {
+spec fn are_true(outcomes: [Outcome], loaded: Suite<Row>, runs: [Bool]) -> Bool {
   runs.size == loaded.coverage.size and every branch, outcome in outcomes {
     match outcome {
       :covered(named) => reaches(loaded, named, branch) and runs[named]
@@ -96,7 +101,7 @@ spec fn are_true(outcomes: [Outcome], loaded: Suite, runs: [Bool]) -> Bool {
 // Returns the outcome of each changed branch. It's worked out from the run alone, so it's true
 // however the run was chosen.
 fn find_outcomes(
-  loaded: Suite,
+  loaded: Suite<Row>,
   runs: [Bool],
   change_count: Size,
   limit: FlakeRate,
@@ -119,7 +124,7 @@ fn find_outcomes(
 }
 
 // Each branch has an eligible test that reaches it, unless none before position `end` does.
-spec fn are_found(best: [Int?], loaded: Suite, eligible: [Bool], end: Int) -> Bool {
+spec fn are_found(best: [Int?], loaded: Suite<Row>, eligible: [Bool], end: Int) -> Bool {
   eligible.size == loaded.coverage.size and end <= eligible.size and every branch, found in best {
     match found {
       some(named) => reaches(loaded, named, branch) and eligible[named]
@@ -132,7 +137,7 @@ spec fn are_found(best: [Int?], loaded: Suite, eligible: [Bool], end: Int) -> Bo
 
 // Returns, for each branch, the best of the eligible tests that reach it.
 fn best_reaching(
-  loaded: Suite,
+  loaded: Suite<Row>,
   eligible: [Bool],
   change_count: Size,
   is_better: pure fn(Test, Test) -> Bool,

@@ -1,85 +1,98 @@
-// Reads the two inputs: a suite, which has a line for each test, and a list of changed branches.
-import parallel
+// Parses the two inputs: a suite, which has a line for each test, and a list of changed branches.
 import ./catalog { Problem, Test }
-import ./changes { Changes }
-import ./names { Journal, Names }
-import ./rows { Row, RowBuilder }
 
-// `coverage[i]` holds the numbers of the branches that `tests[i]` exercises.
-pub data Suite { tests: List<Test>, coverage: List<Row> } where tests.size == coverage.size
+// `coverage[i]` holds the branches that `tests[i]` exercises.
+pub data Suite<R> { tests: List<Test>, coverage: List<R> } where tests.size == coverage.size
 
 pub data BadLine { number: Int, problem: Problem }
 
 // A Duration can't hold much more than this, so a larger total would come out wrong.
 const max_total_time = 36_000 * 365 * 24h
 
-// A suite can be gigabytes long, so it's read a piece at a time.
-pub type Loader {
+// Some of a suite's lines in a row, which can be parsed without the rest. They stop at a bad one.
+pub type Part<R: Owned> {
+  is_first: Bool,
   tests: List<Test> = [],
-  coverage: List<Row> = [],
-  test_names: Set<Text> = Set(),
-  branches: Names = Names.new(),
-  journal: Journal = Journal.new(),
-  found: RowBuilder = RowBuilder.new(),
-  only: Changes? = none,
-  total_time: Duration = 0s,
-  lines_read: Int = 0,
+  coverage: List<R> = [],
+  line_numbers: List<Int> = [],  // each test's, counted from the start of this part
+  line_count: Int = 0,
+  problem: Problem? = none,  // with the last line
 }
 
-pub fn Loader.new() -> Loader { Loader {} }
+pub fn Part.new<R>(is_first: Bool) -> Part<R> { Part { is_first } }
 
-// Keeps only these branches, numbered by their positions. None of them may repeat.
-pub fn Loader.for_branches(names: [Text]) -> Loader { Loader { only: Changes.of(names) } }
+pub fn Part.has_bad_line(self) -> Bool { @problem is not none }
 
-// `text` holds whole lines.
-pub fn Loader.add_lines(edit self, text: [u8]) {
-  lines = if @lines_read == 0 { without_byte_order_mark(text) } else { text }
-  var branch_texts = List<[u8]>()
-  for line in lines.lines() {
-    @lines_read += 1
-    if is_ignored(line) { continue }
-    {
-      (found, branch_text) = catalog.read_test(line)
-      @add_test(found)
-      branch_texts.push(branch_text)
-    } catch problem {
-      fail BadLine { number: @lines_read, problem }
+// `text` holds whole lines. `read_row` has to read from the given place to the end of that line.
+pub fn Part.add_lines(edit self, text: [u8], read_row: fn([u8], edit Size) -> R) {
+  lines = if @is_first and @line_count == 0 { without_byte_order_mark(text) } else { text }
+  var at: Size = 0
+  while at < lines.size and not @has_bad_line() {
+    @line_count += 1
+    head = head_of(lines[at..])
+    if is_ignored(head) {
+      at += lines[at..].find_or_end('\n') + 1
+      continue
     }
-  }
 
-  @coverage.append(@rows_of(branch_texts))
+    found = catalog.read_test(head) catch problem {
+      @problem = problem
+      return
+    }
+
+    at += head.size
+    @coverage.push(read_row(lines, edit at))
+    @tests.push(found)
+    @line_numbers.push(@line_count)
+    at += 1
+  }
 }
 
 fn without_byte_order_mark(text: [u8]) -> [u8] { text.strip_prefix([0xef, 0xbb, 0xbf]) else text }
 
-fn is_ignored(line: [u8]) -> Bool { line.trim_start().first() is none | some('#') }
+const gaps = ascii_set_where(byte => byte.is_space() and byte != '\n')
 
-fn Loader.rows_of(edit self, branch_texts: [[u8]]) -> List<Row> {
-  if @only is some(wanted) {
-    return parallel.map(branch_texts, text => {
-      var at: Size = 0
-      wanted.read_row(text, edit at)
-    })
+// Returns the first line as far as its branches, without looking for the end of so long a line.
+fn head_of(text: [u8]) -> [u8] {
+  var end = 0
+  for _ in 0..catalog.field_count {
+    end = text.skip(end, gaps)
+    end += text[end..].find_in_or_end(catalog.spaces)
   }
 
-  branch_texts.map(text => {
-    var at: Size = 0
-    @branches.read_line(text, edit at, edit @found, (progress, take needs) => {
-      @journal.exchange(progress, needs)
-    })
-
-    @found.take_row()
-  })
+  text[..end]
 }
 
-fn Loader.add_test(edit self, take found: Test) {
-  if not @test_names.add(found.name) { fail Problem.repeated_name }
-  @total_time += found.time
-  if @total_time > max_total_time { fail Problem.too_much_time }
-  @tests.push(found)
+fn is_ignored(line: [u8]) -> Bool { line.trim_start().first() is none | some('#') }
+
+// Joins a suite's parts, which have to come in order, and checks the rules that span them.
+pub type Loader<R: Owned> {
+  tests: List<Test> = [],
+  coverage: List<R> = [],
+  test_names: Set<Text> = Set(),
+  total_time: Duration = 0s,
+  pub readonly lines_read: Int = 0,
 }
 
-pub fn Loader.finish(take self) -> Suite { Suite { tests: take @tests, coverage: take @coverage } }
+pub fn Loader.new<R>() -> Loader<R> { Loader {} }
+
+pub fn Loader.add(edit self, take part: Part<R>) {
+  for i, found in part.tests {
+    number = @lines_read + part.line_numbers[i]
+    if not @test_names.add(found.name) { fail BadLine { number, problem: :repeated_name } }
+    @total_time += found.time
+    if @total_time > max_total_time { fail BadLine { number, problem: :too_much_time } }
+  }
+
+  @lines_read += part.line_count
+  if part.problem is some(problem) { fail BadLine { number: @lines_read, problem } }
+  @tests.append(take part.tests)
+  @coverage.append(take part.coverage)
+}
+
+pub fn Loader.finish(take self) -> Suite<R> {
+  Suite { tests: take @tests, coverage: take @coverage }
+}
 
 // Returns each changed branch once. There are no comments here, so that none can hide a branch.
 pub fn read_changes(text: [u8]) -> List<Text> {

@@ -1,10 +1,10 @@
-fn load(pieces: [Str]) -> Suite {
-  var loader = Loader.new()
-  for piece in pieces { loader.add_lines(piece) }
-  loader.finish()
-}
+import ./changes { Changes }
+import ./rows { Row }
+import ./samples
 
-fn numbers_in(loaded: Suite) -> List<List<Int>> {
+fn load(parts: [Str]) -> Suite<Row> { samples.suite_from_parts(parts) }
+
+fn numbers_in(loaded: Suite<Row>) -> List<List<Int>> {
   loaded.coverage.map(row => row.numbers().sorted())
 }
 
@@ -37,8 +37,13 @@ test "the total time has to fit in a Duration" {
 }
 
 test "a loader can keep just the changed branches" {
-  var loader = Loader.for_branches(["z", "unknown", "x"])
-  loader.add_lines("a 1s 0% optional x y z\nb 1s 0% optional y\n")
+  wanted = Changes.of(["z", "unknown", "x"])
+  var part = Part<Row>.new(true), loader = Loader<Row>.new()
+  part.add_lines(
+    "a 1s 0% optional x y z\nb 1s 0% optional y\n",
+    (text, edit at) => wanted.read_row(text, edit at),
+  )
+  loader.add(part)
   expect numbers_in(loader.finish()) == [[0, 2], []]
 }
 
@@ -50,4 +55,20 @@ test "every word is a changed branch, and counts once" {
 test "a byte-order mark isn't part of the first name" {
   expect read_changes("\u{feff}a") == ["a"]
   expect load(["\u{feff}a 1s 0% optional"]).tests[0].name == "a"
+  expect load(["\n", "\u{feff}a 1s 0% optional"]).tests[0].name == "\u{feff}a"
+}
+
+test "a test's branches are all that follows its kind, and a field can't be on the next line" {
+  var part = Part<List<u8>>.new(true)
+  part.add_lines(
+    "  a\t1s  0% required a.c:1  b.c:2\nb 1s 0% optional \nc 1s 0%\noptional",
+    (text, edit at) => {
+      branches = text[at..].cut('\n').0
+      at += branches.size
+      copy branches
+    },
+  )
+
+  expect part.coverage.map(branches => branches.utf8_lossy()) == [" a.c:1  b.c:2", " "]
+  expect part.line_count == 3 and part.problem == :bad_kind
 }
