@@ -1,138 +1,214 @@
 // Compares every row with every other, to find which contain which.
 //
-// Four things keep that quick, and none of them changes an answer:
+// These things keep that quick, and none of them changes an answer:
 // - A row can't contain a larger one, so the rows are ranked by size.
-// - Every pair is first compared in vectors, on summaries of the two rows that take 64 bits each.
-// - A pair that passes is compared on the smaller row's rarest word, and only then on the rest.
+// - Every pair is first compared in vectors, on the two rows' summaries.
+// - A pair that passes is compared on a rare word of the smaller row, and only then on the rest.
+// - Rows with the same base are taken together, and only their differences are compared.
 // - A row contains all that its subsets do, so their finished answers are merged in, not
 //   recomputed.
 import masks
 import parallel
 import ./rows { DenseRow, Row, Word }
+import ./variations { Variation }
 
 // The rows are shared out in this many batches, and each can use its own finished answers.
-const default_batch_count = 64
+const default_batch_count = 32
 
 // This many rows are enough to tell a rare word from a common one.
-const sample_size = 256
+const sample_size = 128
 
-// The rows, from the smallest to the largest. All but `places` are in that order.
+// A row has a *position* in the caller's list, a *place* by size, and a *turn* to be searched.
 type Ranking {
-  order: List<Size>,     // the position of each in the caller's list
-  places: List<Size>,    // for each in the caller's list, its place here
-  summaries: List<u64>,  // padded to a multiple of 64
-  probes: List<Word>,    // the rarest word of each
+  by_place: List<u32>,   // positions, from the smallest row to the largest
+  sizes: List<Size>,     // by place
+  summaries: List<u64>,  // by place, and padded to a multiple of 64
+  probes: List<Word>,    // by place, a rare word of each row
+  by_turn: List<u32>,    // positions, by base and then by size
+  turns: List<u32>,      // by position
+  base_count: Size,
   width: Size,
 }
 
 // Returns, for each row, the positions of the rows that it contains. That includes its own.
-pub fn subsets_of_each(all: [Row], batch_count: Int = default_batch_count) -> List<Row> {
+pub fn subsets_of_each(all: [Variation], batch_count: Int = default_batch_count) -> List<Row> {
   require batch_count > 0
 
   ranking = rank(all)
   batch_size = max(all.size.ceil_div(batch_count), 1)
-  batches = parallel.map(ranking.order.chunks(batch_size).list(), batch => {
+  batches = parallel.map(ranking.by_turn.chunks(batch_size).list(), batch => {
     find_subsets(all, ranking, batch)
   })
 
   var subsets = List.filled(all.size, Row.empty())
   for number, batch in take batches {
-    for k, found in take batch { subsets[ranking.order[number * batch_size + k]] = found }
+    for k, found in take batch { subsets[ranking.by_turn[number * batch_size + k]] = found }
   }
 
   subsets
 }
 
-fn rank(all: [Row]) -> Ranking {
-  var order: List<Size> = List.filled_by(all.size, i => i), places = order
-  order.sort_by_int(i => all[i].size)
-  for place, i in order { places[i] = place }
-  width = max(rows.width_of(all), 64)
+fn rank(all: [Variation]) -> Ranking {
+  var by_place = List.filled_by(all.size, i => u32(i))
+  by_place.sort_by_int(i => all[i].size)
+  var by_turn = by_place, turns = by_place
+  by_turn.sort_by_int(i => all[i].base.id)
+  for turn, i in by_turn { turns[i] = u32(turn) }
+
+  var width = 64, base_count = 0
+  for row in all {
+    width = max(width, max(row.base.row.width(), row.added.width()))
+    base_count = max(base_count, row.base.id + 1)
+  }
+
   holders = count_holders(all, width)
-  var summaries = parallel.map(order, i => summary_of(all[i]))
+  families = by_turn.chunks_by(i => all[i].base.id)
+  probes = parallel.map(families, family => probes_of(all, family, holders)).flatten()
+  var summaries = by_place.map(i => all[i].summary)
   summaries.grow_to(all.size.round_up(64), 0)
   Ranking {
-    probes: parallel.map(order, i => rarest_word(all[i], holders)),
-    order,
-    places,
+    sizes: by_place.map(i => all[i].size),
+    probes: by_place.map(i => probes[turns[i]]),
+    by_place,
     summaries,
+    by_turn,
+    turns,
+    base_count,
     width,
   }
 }
 
-// One word in 16 stands for a bit, which is set if the row has anything in that word. So a row's
-// summary has all the bits of its subsets' summaries.
-fn summary_of(row: Row) -> u64 {
-  var summary: u64 = 0
-  for word in row.words() {
-    hash = Int((word.at *% 0x9e37_79b1) >> 22)
-    summary |= u64(Int(hash < 64)) << (hash % 64)
-  }
-
-  summary
-}
-
-// Returns how many of a sample of the rows have something in each word.
-fn count_holders(all: [Row], width: Size) -> List<u32> {
+// Returns about how many of a sample of the rows have something in each word.
+fn count_holders(all: [Variation], width: Size) -> List<u32> {
   var holders = List.filled(width / 64, u32(0))
   for i in 0..all.size by all.size / sample_size + 1 {
-    for word in all[i].words() { holders[word.at] += 1 }
+    for word in all[i].base.row.words() { holders[word.at] += 1 }
+    for word in all[i].added.words() { holders[word.at] += 1 }
   }
 
   holders
+}
+
+// Returns a rare word of each of these rows, which have the same base, or part of one. What a row
+// adds is best, since that also tells it from its family.
+fn probes_of(all: [Variation], family: [u32], holders: [u32]) -> List<Word> {
+  shared_word = rarest_word(all[family[0]].base.row, holders)
+  family.map(i => {
+    if all[i].added.size > 0 { return rarest_word(all[i].added, holders) }
+    gone = all[i].removed.words().first_where(word => word.at == shared_word.at)?.bits else 0
+    Word { ..shared_word, bits: shared_word.bits & ~gone }
+  })
 }
 
 // An empty row gets an empty word.
 fn rarest_word(row: Row, holders: [u32]) -> Word {
   var rarest = Word { at: 0, bits: 0 }, fewest = Int.max_value()
   for word in row.words() {
+    if holders[word.at] == 0 { return word }
     if holders[word.at] < fewest { (rarest, fewest) = (word, holders[word.at]) }
   }
 
   rarest
 }
 
-// Finds the subsets of each row in `batch`, which is a stretch of the ranking's order.
-fn find_subsets(all: [Row], ranking: Ranking, batch: [Size]) -> List<Row> {
-  var outer = DenseRow.new(ranking.width), found = DenseRow.new(all.size), finished = List<Row>()
-  for position in batch {
+// Finds the subsets of each row in `batch`, which is a stretch of the ranking's turns.
+fn find_subsets(all: [Variation], ranking: Ranking, batch: [u32]) -> List<Row> {
+  var outer = Outer.new(ranking), found = DenseRow.new(all.size), finished = List<Row>()
+  var passed = List<u32>()
+  for k, position in batch {
     row = all[position]
-    outer.add_all(row)
+    if k > 0 { outer.change(all[batch[k - 1]], row) } else { outer.begin(row) }
 
     // The row before is the likeliest to have an answer that settles a lot.
-    if finished.last() is some(answer) and outer.has_all(all[batch[finished.size - 1]]) {
-      found.add_all(answer)
-    }
-
-    end = ranking.order.partition_point(i => all[i].size <= row.size)
-    for place in candidates(ranking, end, ranking.summaries[ranking.places[position]], outer) {
-      inner = ranking.order[place]
-      if found.has(inner) or not outer.has_all(all[inner]) { continue }
+    if k > 0 and outer.contains(all[batch[k - 1]]) { found.add_all(finished[k - 1]) }
+    find_candidates(ranking, row, outer.bits, edit passed)
+    for inner in passed {
+      if found.has(inner) or not outer.contains(all[inner]) { continue }
       found.add(inner)
-      if finished.get(place - ranking.places[batch[0]]) is some(answer) { found.add_all(answer) }
+      turn = Int(ranking.turns[inner]) - Int(ranking.turns[batch[0]])
+      if finished.get(turn) is some(answer) { found.add_all(answer) }
     }
 
-    outer.remove_all(row)
     finished.push(found.take_row())
   }
 
   finished
 }
 
-// Returns the places before `end` whose summaries and probes fit in the outer row's. The largest
-// come first, since their answers settle the most.
-simd fn candidates(ranking: Ranking, end: Size, summary: u64, outer: DenseRow) -> List<Size> {
-  var passed = List<Size>()
+// Sets `passed` to the positions of the rows whose sizes, summaries and probes fit in the outer
+// row's. The largest come first, since their answers settle the most.
+simd fn find_candidates(
+  ranking: Ranking,
+  outer: Variation,
+  bits: DenseRow,
+  edit passed: List<u32>,
+) {
+  passed.clear()
+  end = ranking.sizes.partition_point(size => size <= outer.size)
+  absent = ~outer.summary
   for block in reverse 0..end.ceil_div(64) {
     summaries = ranking.summaries.chunk(block, 64)
-    var fitting = masks.bitmask_x64(k => summaries[k] & ~summary == 0)
+    var fitting = masks.bitmask_x64(k => summaries[k] & absent == 0)
     while fitting != 0 {
       k = fitting.bit_width() - 1
       fitting ^= u64(1) << k
       place = block * 64 + k
-      if place < end and outer.has_word(ranking.probes[place]) { passed.push(place) }
+      if place < end and bits.has_word(ranking.probes[place]) {
+        passed.push(ranking.by_place[place])
+      }
     }
   }
+}
 
-  passed
+// The row whose subsets are being sought.
+type Outer {
+  bits: DenseRow,
+  lacks: List<Lack>,  // by base
+  version: Int = 0,   // changes with the row
+}
+
+// How many of a base's numbers the outer row lacks, if it's still that version.
+data Lack { version: Int = -1, at_least: Size = 0, is_exact: Bool = false }
+
+fn Outer.new(ranking: Ranking) -> Outer {
+  Outer { bits: DenseRow.new(ranking.width), lacks: List.filled(ranking.base_count, Lack {}) }
+}
+
+fn Outer.begin(edit self, row: Variation) {
+  @bits.add_all(row.base.row)
+  @vary(row)
+}
+
+fn Outer.change(edit self, from: Variation, to: Variation) {
+  @bits.remove_all(from.added)
+  if from.base.id == to.base.id {
+    @bits.add_all(from.removed)
+    @vary(to)
+  } else {
+    @bits.remove_all(from.base.row)
+    @begin(to)
+  }
+}
+
+// Turns the row's base into the row.
+fn Outer.vary(edit self, row: Variation) {
+  @bits.remove_all(row.removed)
+  @bits.add_all(row.added)
+  @version += 1
+  @lacks[row.base.id] = Lack { version: @version, at_least: row.removed.size, is_exact: true }
+}
+
+// The outer row has to have all that the inner one adds, and lack nothing of its base but what it
+// removes.
+fn Outer.contains(edit self, inner: Variation) -> Bool {
+  edit lack = @lacks[inner.base.id]
+  if lack.version != @version { lack = Lack { version: @version } }
+  most = inner.removed.size
+  if lack.at_least > most or not @bits.has_all(inner.added) { return false }
+  if not lack.is_exact {
+    lack.at_least = @bits.count_missing_past(inner.base.row, most)
+    lack.is_exact = lack.at_least <= most
+  }
+
+  lack.at_least <= most and lack.at_least == @bits.count_missing(inner.removed)
 }

@@ -1,4 +1,8 @@
 import random
+import sim
+import ./rows { RowBuilder }
+import ./samples
+import ./variations { Base, Bases }
 
 // Compares every pair as plain sets, with no bits, ranking or reuse.
 fn plain_subsets(sets: [List<u32>]) -> List<List<Int>> {
@@ -9,7 +13,7 @@ fn plain_subsets(sets: [List<u32>]) -> List<List<Int>> {
 }
 
 fn fast_subsets(sets: [List<u32>], batch_count: Int = default_batch_count) -> List<List<Int>> {
-  all = sets.map(numbers => Row.of(numbers))
+  all = samples.variations_of(sets)
   subsets_of_each(all, batch_count).map(found => found.numbers())
 }
 
@@ -44,4 +48,30 @@ test "matches a plain set comparison on families of rows, over several batches" 
   }
 
   expect fast_subsets(sets, each(1, 7, 64)) == plain_subsets(sets)
+}
+
+test "matches a plain set comparison on rows that are large enough to share bases" {
+  sets = samples.families(1, 70, each(1, 25))
+  expect fast_subsets(sets, each(1, 5)) == plain_subsets(sets)
+}
+
+// Every row has the same 12 numbers as well, so that it's near enough to any base to keep it.
+test "matches a plain set comparison, whichever bases the rows get" (
+  spots: List<List<Spot>>,
+  batch_count: BatchCount,
+) {
+  common = List.filled_by(12, k => u32(1000 + k))
+  sets = spots.map(row => row.map(spot => u32(spot) * 40) + common)
+  var bases = Bases.new(), added = List<Base>(), found = RowBuilder.new()
+  all = sets.map(numbers => {
+    found.add_all(Row.of(numbers))
+    offered = added.get(Sim.below(added.size + 1)).map(base => copy base)
+    (summary, sketch) = variations.sample(found)
+    Variation.take_from(edit found, summary, offered, (take row) => {
+      added.push(bases.add(sketch, row))
+      added[added.size - 1]
+    })
+  })
+
+  expect subsets_of_each(all, batch_count).map(row => row.numbers()) == plain_subsets(sets)
 }

@@ -3,15 +3,13 @@ import cli
 import io
 import system
 import ./catalog { FlakeRate, RunningTime }
-import ./changes { Changes }
 import ./containment
-import ./names { Journal, Names }
-import ./reading
+import ./coverage
 import ./redundancy
 import ./report
-import ./rows { Row, RowBuilder }
 import ./selection
 import ./suite { Suite }
+import ./variations { Variation }
 
 // Compares the coverage of tests. SUITE has a line for each test:
 // NAME TIME FLAKE_RATE required|optional BRANCH...
@@ -53,43 +51,8 @@ fn blaming<T>(file: cli.FileOrDash, read: fn() -> T fails suite.BadLine | io.Err
   }
 }
 
-locked port Numbering = Journal { exchange }
-
-// What each core keeps as it reads.
-type Reader { names: Names = Names.new(), found: RowBuilder = RowBuilder.new() }
-
-fn read_suite(file: cli.FileOrDash) -> Suite<Row> {
-  with Numbering = Journal.new() {
-    blaming(
-      file,
-      () => reading.read_suite(
-        file.path(),
-        () => Reader {},
-        (edit reader, text, edit at) => {
-          reader.names.read_line(
-            text,
-            edit at,
-            edit reader.found,
-            (progress, take needs) => Numbering.exchange(progress, needs),
-          )
-          reader.found.take_row()
-        },
-      ),
-    )
-  }
-}
-
-// Keeps only the changed branches, numbered by their positions.
-fn read_suite_for(changed: [Text], file: cli.FileOrDash) -> Suite<Row> {
-  wanted = Changes.of(changed)
-  blaming(
-    file,
-    () => reading.read_suite(
-      file.path(),
-      () => (),
-      (edit _, text, edit at) => wanted.read_row(text, edit at),
-    ),
-  )
+fn read_suite(file: cli.FileOrDash) -> Suite<Variation> {
+  blaming(file, () => coverage.read_all(file.path()))
 }
 
 fn read_changes(file: cli.FileOrDash) -> List<Text> {
@@ -126,7 +89,7 @@ fn run_select(
   }
 
   changed = read_changes(changes_file)
-  loaded = read_suite_for(changed, suite_file)
+  loaded = blaming(suite_file, () => coverage.read_only(changed, suite_file.path()))
   plan = selection.plan(loaded, changed.size, options.budget, options.flake_limit)
   print(add => report.write_plan(loaded.tests, changed, plan, options.flake_limit, add))
   io.print_error(report.plan_summary(plan))

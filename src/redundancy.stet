@@ -2,6 +2,7 @@
 import ./catalog { FlakeRate, Test }
 import ./rows { Row }
 import ./suite { Suite }
+import ./variations { Variation }
 
 // All reliable tests count as equally trustworthy. Beyond the limit, flakier is worse.
 fn distrust(judged: Test, limit: FlakeRate) -> F64 {
@@ -15,7 +16,7 @@ fn may_replace(kept: Test, dropped: Test, limit: FlakeRate) -> Bool {
 
 // Puts each test after all those that should be kept in its place. Among tests with the same
 // coverage and trust, a required one has to stay anyway, and otherwise the quickest does.
-fn keeping_order(loaded: Suite<Row>, limit: FlakeRate) -> List<Int> {
+fn keeping_order(loaded: Suite<Variation>, limit: FlakeRate) -> List<Int> {
   List.filled_by(loaded.tests.size, i => i).sorted_by(i => {
     ranked = loaded.tests[i]
     size = loaded.coverage[i].size
@@ -47,7 +48,7 @@ spec fn are_sound(
 
 // Returns none for a test that stays, and for any other, the quickest test that stays and may
 // replace it. `subsets[i]` holds the tests that test i contains.
-pub fn find_stand_ins(loaded: Suite<Row>, subsets: [Row], limit: FlakeRate) -> List<Int?> {
+pub fn find_stand_ins(loaded: Suite<Variation>, subsets: [Row], limit: FlakeRate) -> List<Int?> {
   require subsets.size == loaded.tests.size
   claim result.size == loaded.tests.size
 

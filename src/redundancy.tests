@@ -2,7 +2,12 @@ import ./containment
 import ./samples { Sample, limit }
 
 fn stand_ins_of(loaded: Suite<Row>) -> List<Int?> {
-  find_stand_ins(loaded, containment.subsets_of_each(loaded.coverage), limit)
+  coverage = samples.variations_of(loaded.coverage.map(row => row.numbers().map(n => u32(n))))
+  find_stand_ins(
+    Suite { tests: loaded.tests, coverage },
+    containment.subsets_of_each(coverage),
+    limit,
+  )
 }
 
 // Returns, for example, "a>b" if a is dropped for b.

@@ -149,6 +149,17 @@ pub simd fn DenseRow.count_missing(self, row: Row) -> Size {
   count
 }
 
+// Like `count_missing`, but it may stop counting once it's past `limit`.
+pub simd fn DenseRow.count_missing_past(self, row: Row, limit: Size) -> Size {
+  var count = 0
+  for word in row.words() {
+    count += (word.bits & ~@words[word.at]).count_ones()
+    if count > limit { break }
+  }
+
+  count
+}
+
 // Returns the row's numbers that aren't in this set.
 pub fn DenseRow.missing(self, row: Row) -> Row {
   var words = List<Word>()
@@ -175,7 +186,7 @@ pub fn DenseRow.take_row(edit self) -> Row {
 
 pub const block_bits = 1024
 
-type Block = [u64; 16]
+pub type Block = [u64; 16]
 
 // A dense set that remembers which of its blocks are in use, so that it's quick to empty.
 pub type RowBuilder {
@@ -199,6 +210,30 @@ pub inline fn RowBuilder.block(edit self, position: Size) -> edit Block {
 
 pub fn RowBuilder.add(edit self, number: Size) {
   @block(number / block_bits)[number / 64 % 16] |= u64(1) << (number % 64)
+}
+
+pub fn RowBuilder.add_all(edit self, row: Row) {
+  @make_room(row.width().ceil_div(block_bits))
+  for word in row.words() { @block(word.at / 16)[word.at % 16] |= word.bits }
+}
+
+// Removes the row's numbers from this set, and returns those that weren't in it.
+pub simd fn RowBuilder.subtract(edit self, row: Row) -> Row {
+  @make_room(row.width().ceil_div(block_bits))
+  @taken.clear()
+  for word in row.words() {
+    edit bits = @blocks[word.at / 16][word.at % 16]
+    absent = word.bits & ~bits
+    bits &= ~word.bits
+    if absent != 0 { @taken.push(Word { ..word, bits: absent }) }
+  }
+
+  Row.of_words(@taken)
+}
+
+// Passes on the position and the words of each block that may hold a number.
+pub inline fn RowBuilder.each_block(self, visit: fn(Size, Block)) {
+  each_in_use(@in_use, position => visit(position, @blocks[position]))
 }
 
 inline fn each_in_use(in_use: [u8], visit: fn(Size)) {

@@ -1,9 +1,11 @@
 // Small suites for generated tests. Each field has few values, so that ties and overlaps are
 // common.
+import random
 import ./catalog { FlakeRate, Test }
 import ./names { Journal, Names }
 import ./rows { Row, RowBuilder }
 import ./suite { Loader, Part, Suite }
+import ./variations { Bases, Variation }
 
 pub const limit = FlakeRate { percent: 1.0 }
 
@@ -60,4 +62,37 @@ pub fn suite_from_parts(parts: [Str]) -> Suite<Row> {
   }
 
   loader.finish()
+}
+
+// Each set gets the base that the program would give it.
+pub fn variations_of(sets: [List<u32>]) -> List<Variation> {
+  var bases = Bases.new(), found = RowBuilder.new()
+  sets.map(numbers => {
+    found.add_all(Row.of(numbers))
+    (summary, sketch) = variations.sample(found)
+    offered = bases.find(sketch)
+    Variation.take_from(edit found, summary, offered, (take row) => bases.add(sketch, row))
+  })
+}
+
+// Most sets are an earlier one with up to `drift` numbers added or removed. Each has enough words
+// to be sketched, so that they share bases.
+pub fn families(seed: Int, count: Size, drift: Size) -> List<List<u32>> {
+  var rng = random.new(seed), sets = List<List<u32>>()
+  for i in 0..count {
+    var numbers = if i < 3 {
+      List.filled_by(300, _ => u32(rng.below(100_000)))
+    } else {
+      copy sets[rng.below(i)]
+    }
+
+    for _ in 0..rng.below(2) * drift { numbers.push(u32(rng.below(100_000))) }
+    for _ in 0..rng.below(2) * drift {
+      if not numbers.is_empty() { _ = numbers.swap_remove(rng.below(numbers.size)) }
+    }
+
+    sets.push(numbers)
+  }
+
+  sets
 }

@@ -1,0 +1,108 @@
+// Keeps each test's row of bits as its differences from a similar row, its *base*.
+//
+// Most tests are small variations on another, so that saves most of the memory, and most of the
+// work of comparing two of them. Any base gives the same answers, so it's only guessed at.
+import ./rows { Row, RowBuilder }
+
+// A base's id is its position in the one Bases.
+pub data Base { id: Size, row: Frozen<Row> }
+
+pub type Variation {
+  pub readonly base: Base,
+  pub readonly added: Row = Row.empty(),    // what it has that its base doesn't
+  pub readonly removed: Row = Row.empty(),  // what its base has that it doesn't
+  pub readonly size: Size,
+
+  // The row in brief. It has all the bits of any subset's summary.
+  pub readonly summary: u64,
+}
+
+// The least hash in each of 8 classes, among a sample of a row's words. Rows that share most of
+// their words share most of these.
+pub type Sketch = [u32; 8]
+
+const no_hash = u32.max_value()
+
+// A base whose sketch has fewer hashes in common with a row's isn't worth trying.
+const least_likeness = 3
+
+// A row whose differences are more than this part of its size becomes a base instead.
+const most_difference = 4
+
+const slot_count = 1 << 16
+
+pub type Bases {
+  rows: List<Frozen<Row>> = [],
+  sketches: List<Sketch> = [],
+  slots: List<u32> = [],  // by a hash, the latest base whose sketch has it
+}
+
+pub fn Bases.new() -> Bases { Bases { slots: List.filled(slot_count, 0) } }
+
+// Returns the base that seems most like a row, unless none is much like it.
+pub fn Bases.find(self, sketch: Sketch) -> Base? {
+  var best: Size? = none, most = least_likeness - 1
+  for hash in sketch {
+    id = Int(@slots[slot_of(hash)])
+    other = @sketches.get(id) else continue
+    var likeness = 0
+    for k in 0..8 {
+      likeness += Int((other[k] == sketch[k]) & (sketch[k] != no_hash))
+    }
+
+    if likeness > most { (best, most) = (id, likeness) }
+  }
+
+  best.map(id => Base { id, row: @rows[id] })
+}
+
+pub fn Bases.add(edit self, sketch: Sketch, take row: Frozen<Row>) -> Base {
+  id = @rows.size
+  for hash in sketch { @slots[slot_of(hash)] = u32(id) }
+  @sketches.push(sketch)
+  @rows.push(row)
+  Base { id, row: @rows[id] }
+}
+
+fn slot_of(hash: u32) -> Size { hash / 8 % slot_count }
+
+// Returns the numbers in `found`, whose summary is given, and leaves it empty. They're kept as a
+// variation on the offered base if they're near enough, and otherwise passed to `add_base`.
+pub fn Variation.take_from(
+  edit found: RowBuilder,
+  summary: u64,
+  offered: Base?,
+  add_base: fn(take Frozen<Row>) -> Base,
+) -> Variation {
+  if offered is some(base) {
+    removed = found.subtract(base.row)
+    added = found.take_row()
+    size = base.row.size - removed.size + added.size
+    if (added.size + removed.size) * most_difference <= size {
+      return Variation { base, added, removed, size, summary }
+    }
+
+    found.add_all(base.row)
+    _ = found.subtract(removed)
+    found.add_all(added)
+  }
+
+  row = found.take_row()
+  Variation { size: row.size, base: add_base(Frozen.of(row)), summary }
+}
+
+// Returns a row's summary and its sketch. Both come from one word of each block, which is the same
+// for every row. That word stands for one bit of the summary, which is set unless it's empty.
+pub simd fn sample(found: RowBuilder) -> (u64, Sketch) {
+  var summary: u64 = 0, sketch = [no_hash; 8]
+  found.each_block((position, words) => {
+    choice = Int((u32(position) *% 0x9e37_79b1) >> 22)
+    bits = words[choice / 64]
+    summary |= u64(Int(bits != 0)) << (choice % 64)
+    mixed = (bits +% u64(position) *% 0xc2b2_ae3d_27d4_eb4f).mul_high(0x9e37_79b9_7f4a_7c15)
+    hash = u32.wrap(mixed +% (mixed >> 32))
+    sketch[hash % 8] = min(sketch[hash % 8], hash | (u32(Int(bits != 0)) -% 1))
+  })
+
+  (summary, sketch)
+}
