@@ -1,3 +1,4 @@
+import random
 import ./samples { Sample }
 
 fn choose_among_all(loaded: Suite<Row>, budget: Duration) -> List<Int> {
@@ -51,4 +52,73 @@ test "the picks fit, none is spare, and nothing useful was left out" (
       expect Set.of(sample.branches).size <= Set.of(picks.flat_map(k => all[k].branches)).size
     }
   }
+}
+
+// This is the search with no tiers and no shortcuts: every test is counted afresh for each pick.
+fn plain_fill(edit attempt: Attempt, loaded: Suite<Row>, offers: [Offer], budget: Duration) {
+  loop {
+    var best: Offer? = none
+    for offer in offers {
+      fresh = Offer {
+        ..offer,
+        gain: attempt.covered.count_missing(loaded.coverage[offer.position]),
+      }
+
+      if fresh.gain == 0 or fresh.time > budget - attempt.time { continue }
+      if best is some(rival) and not is_better(fresh, rival) { continue }
+      best = fresh
+    }
+
+    attempt.pick(loaded, best else return)
+  }
+}
+
+fn plain_choose(loaded: Suite<Row>, budget: Duration) -> List<Int> {
+  done = DenseRow.new(rows.width_of(loaded.coverage))
+  offers = List
+    .filled_by(loaded.tests.size, position => Offer {
+      position,
+      gain: loaded.coverage[position].size,
+      time: loaded.tests[position].time,
+      flake_percent: loaded.tests[position].flake.percent,
+    })
+    .filter(offer => offer.gain > 0 and offer.time <= budget)
+  firsts = offers.sorted_by(offer => (-offer.gain, offer.time)).first_items(extra_starts)
+  starts: List<Offer?> = [none] + firsts.map(offer => some(offer))
+  attempts = starts.map(start => {
+    var attempt = Attempt { covered: done }
+    if start is some(offer) { attempt.pick(loaded, offer) }
+    plain_fill(edit attempt, loaded, offers, budget)
+    while attempt.prune(loaded, done) { plain_fill(edit attempt, loaded, offers, budget) }
+    attempt
+  })
+
+  attempts.min_by(attempt => (-attempt.gain, attempt.time, attempt.picks.size))?.picks else []
+}
+
+test "picks what the plain search does" (all: List<Sample>, budget: samples.Budget) {
+  loaded = samples.suite_of(all)
+  expect choose_among_all(loaded, budget * 1s) == plain_choose(loaded, budget * 1s)
+}
+
+test "picks what the plain search does among many tests, with close times and copies" {
+  var rng = random.new(each(1, 2))
+  unit = each(1us, 1ms, 1000h)
+  lines = List.filled_by(60, i => {
+    var own = random.new(rng.below(40))
+    branches = List.filled_by(1 + own.below(12), _ => "b{own.below(90)}").join(" ")
+    "t{i} {(unit * rng.below(60)).micros()}us {rng.below(2)}% optional {branches}"
+  })
+
+  loaded = samples.suite_from(lines.map(line => line[..]))
+  budget = unit * each(100, 400, 5000)
+  expect choose_among_all(loaded, budget) == plain_choose(loaded, budget)
+}
+
+test "an offer in an earlier tier is better" (times: (u32, u32), gains: (u8, u8), scale: u8) {
+  unit = 1us * (1 << Int(scale % 27))
+  a = Offer { position: 1, gain: Int(gains.0) + 1, time: unit * Int(times.0), flake_percent: 0.0 }
+  b = Offer { position: 0, gain: Int(gains.1) + 1, time: unit * Int(times.1), flake_percent: 0.0 }
+  expect tier_of(a.time, a.gain) < tier_count
+  if tier_of(a.time, a.gain) < tier_of(b.time, b.gain) { expect is_better(a, b) }
 }

@@ -97,6 +97,21 @@ pub fn Row.numbers(self) -> List<Int> {
   numbers
 }
 
+// Equal rows have the same hash.
+pub fn Row.hash(self) -> u64 {
+  var hash: u64 = 0
+  for word in @words() {
+    hash = (hash.rotate_left(29) +% word.bits +% word.at) *% 0x9e37_79b9_7f4a_7c15
+  }
+
+  hash
+}
+
+pub inline fn Row.prefetch(self) {
+  @packed.prefetch(0)
+  @packed.prefetch(64)
+}
+
 // Returns a width that has room for every number in the row.
 pub fn Row.width(self) -> Size {
   if @packed.size < widest_word { return 0 }

@@ -1,4 +1,5 @@
 // Plans the run for a patch. The suite's rows hold only the changed branches, numbered from 0.
+import parallel
 import ./catalog { FlakeRate, Test }
 import ./cover
 import ./rows { DenseRow, Row }
@@ -114,8 +115,10 @@ fn find_outcomes(
     (not a.is_reliable(limit), a.time) < (not b.is_reliable(limit), b.time)
   })
 
-  quickest =
-    best_reaching(loaded, List.filled(runs.size, true), change_count, (a, b) => a.time < b.time)
+  // Only the tests that reach a branch with no runner can be named for one.
+  could_add =
+    parallel.map(loaded.coverage, row => row.numbers().any(branch => runners[branch] is none))
+  quickest = best_reaching(loaded, could_add, change_count, (a, b) => a.time < b.time)
   List.filled_by(change_count, branch => {
     if runners[branch] is some(named) { return Outcome.covered(named) }
     if quickest[branch] is some(named) { return Outcome.skipped(named) }
