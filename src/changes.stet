@@ -3,6 +3,7 @@
 // Nearly all of a suite's words aren't changed branches, so they're never even split apart. The
 // bytes before each space are hashed and tried against a filter, which turns most of them away.
 // The filter never turns a changed branch away, and what it lets through is looked up in full.
+import hint
 import masks
 import ./rows { DenseRow, Row }
 
@@ -12,27 +13,34 @@ const reach = 16
 // The text is read in blocks of 64 bytes. Their hashes can also load a little on each side.
 const window_size = reach + 64 + 8
 
-const filter_words = 1 << 14
+// The filter has about this many slots for each changed branch, until it would outgrow the cache.
+const slots_per_change = 64
+const max_slots = 1 << 19
+
+// The blocks are tried this many at a time, before any of their words is looked up.
+const batch_size = 256
 
 pub type Changes {
   numbers: Map<List<u8>, u32>,
   hasher: Hasher,
-  filter: Box<[u32; filter_words]>,  // a bit is set for each changed branch's hash
+  filter: List<u8>,  // 1 at each changed branch's hash, and otherwise 0
 }
 
 // Hashes the same number of bytes from the end of every word, by two loads that may overlap.
-type Hasher { near: Back, far: Back, multiplier: u64 }
+type Hasher { near: Back, far: Back, multiplier: u64, shift: Shift }
 
 type Back = Int where 1 <= it <= reach
-type Hash = Int where 0 <= it < filter_words * 32
+type Shift = Int where 45 <= it < 64
+type Hash = Int where 0 <= it < max_slots
 
 // A load goes past a word that's shorter than 8 bytes. The multiplier shifts those bytes out.
-fn Hasher.new(shortest_word: Int) -> Hasher {
+fn Hasher.new(shortest_word: Int, word_count: Size) -> Hasher {
   near = min(shortest_word, 8)
   Hasher {
     near,
     far: min(shortest_word, reach),
     multiplier: 0x9e37_79b9_7f4a_7c15 <<% (64 - 8 * near),
+    shift: 64 - min((word_count + 1) * slots_per_change, max_slots - 1).bit_width(),
   }
 }
 
@@ -40,97 +48,131 @@ inline fn Hasher.hash(self, text: [u8], end: Size) -> Hash {
   require reach <= end, end + 8 <= text.size
 
   far = text.load_le64(end - @far)
-  Int(((text.load_le64(end - @near) +% far +% (far <<% 3)) *% @multiplier) >> 45)
+  Int(((text.load_le64(end - @near) +% far +% (far <<% 3)) *% @multiplier) >> @shift)
 }
 
 // Numbers the branches by their positions. Each has to be one word, and none may repeat.
 pub fn Changes.of(names: [Text]) -> Changes {
   var changes = Changes {
     numbers: Map(),
-    hasher: Hasher.new(names.map(name => name.size).min() else reach),
-    filter: Box.of([0; filter_words]),
+    hasher: Hasher.new(names.map(name => name.size).min() else reach, names.size),
+    filter: List.filled(max_slots, 0),
   }
 
   for number, name in names {
     changes.numbers[name.bytes] = u32(number)
     padded = concat([[u8(0); reach], name, [u8(0); 8]])
-    hash = changes.hasher.hash(padded, reach + name.size)
-    changes.filter[hash / 32] |= u32(1) << (hash % 32)
+    changes.filter[changes.hasher.hash(padded, reach + name.size)] = 1
   }
 
   changes
 }
 
+// What one core needs for reading rows.
+pub type Scratch {
+  found: DenseRow,
+  passed: [u8; batch_size] = [0; batch_size],  // for each block, whether any word passed the filter
+  ends: List<u16>,                             // where the words that passed end
+}
+
+pub fn Changes.new_scratch(self) -> Scratch {
+  Scratch { found: DenseRow.new(@numbers.size), ends: List.filled(batch_size * 64 + 1, 0) }
+}
+
 // Returns the changed branches among the words from `at` to the end of that line, and moves `at`
 // there.
-pub fn Changes.read_row(self, text: [u8], edit at: Size) -> Row {
-  var found = DenseRow.new(@numbers.size)
+pub fn Changes.read_row(self, text: [u8], edit at: Size, edit scratch: Scratch) -> Row {
   start = at
   loop {
-    if at >= reach { @read_blocks(text, start, edit at, edit found) }
+    if at >= reach { @read_blocks(text, start, edit at, edit scratch) }
 
     // This is the end of the line, or too near an end of the text for a whole window.
     is_last = at == text.size or text[at] == '\n'
-    if is_last or text[at].is_space() { @look_up(text[start..at], edit found) }
-    if is_last { return found.take_row() }
+    if is_last or text[at].is_space() { @look_up(text[start..at], edit scratch.found) }
+    if is_last { return scratch.found.take_row() }
     at += 1
   }
 }
 
 // Moves `at` to the end of the line, or to where there's no room for a window, and finds each
 // changed branch that ends on the way. The line's words begin at `start`.
-simd fn Changes.read_blocks(self, text: [u8], start: Size, edit at: Size, edit found: DenseRow) {
+simd fn Changes.read_blocks(self, text: [u8], start: Size, edit at: Size, edit scratch: Scratch) {
   require reach <= at
 
-  while at - reach + window_size <= text.size {
-    window = text[at - reach..at - reach + window_size]
-    newlines = masks.bitmask_x64(k => window[reach + k] == '\n')
-
-    // This takes in control characters, which aren't spaces, but those are told apart below.
-    var ends = masks.bitmask_x64(k => window[reach + k] <= ' ')
-    if newlines != 0 or @may_have_any(window, ends) {
-      size = masks.first_set_bit(newlines)
-      while masks.first_set_bit(ends) < size {
-        end = masks.first_set_bit(ends)
-        if @filter_bits(window, end) & 1 == 1 and window[reach + end].is_space() {
-          @look_up(text[start..at + end], edit found)
-        }
-
-        ends = masks.clear_first_set_bit(ends)
-      }
-
-      if size < 64 {
-        at += size
-        return
+  loop {
+    batch = text[at - reach..]
+    size = @try_blocks(batch, edit scratch.passed)
+    count = @list_ends(batch, scratch.passed, edit scratch.ends)
+    for end in scratch.ends[..count] {
+      if end < size and text[at + end].is_space() {
+        @look_up(text[start..at + end], edit scratch.found)
       }
     }
 
-    at += 64
+    at += size
+    if size < batch_size * 64 { return }
   }
 }
 
-// Words are tried four at a time, which is usually all of a block's, so that no branch depends on
-// their number. A spare try hashes the end of the block, and does no harm.
-inline fn Changes.may_have_any(self, window: [u8], ends: u64) -> Bool {
+// Marks the blocks in which some word passes the filter, and returns how many bytes it has tried.
+// It stops at a newline. The first block begins `reach` bytes in.
+simd fn Changes.try_blocks(self, batch: [u8], edit passed: [u8; batch_size]) -> Size {
+  hint.no_inline()
+  hasher = @hasher
+  filter = @filter[..max_slots]
+  passed = [0; batch_size]
+  block_count = min((batch.size - window_size + 64) / 64, batch_size)
+  for block in 0..block_count {
+    window = batch[block * 64..][..window_size]
+    var any: u8 = 0
+    each_end(window, end => any |= filter[hasher.hash(window, reach + end)])
+    passed[block] = any
+    newlines = masks.bitmask_x64(k => window[reach + k] == '\n')
+    if newlines != 0 { return block * 64 + masks.first_set_bit(newlines) }
+  }
+
+  block_count * 64
+}
+
+// Lists where each word that passes the filter ends, in the marked blocks, and returns their
+// number.
+simd fn Changes.list_ends(self, batch: [u8], passed: [u8; batch_size], edit ends: [u16]) -> Size {
+  hint.no_inline()
+  hasher = @hasher
+  filter = @filter[..max_slots]
+  var count = 0
+  for group in 0..batch_size / 64 {
+    var marked = masks.bitmask_x64(k => passed[group * 64 + k] != 0)
+    while marked != 0 {
+      offset = (group * 64 + masks.first_set_bit(marked)) * 64
+      window = batch[offset..][..window_size]
+      each_end(window, end => {
+        ends[count] = u16(offset + end)
+        count += Int(filter[hasher.hash(window, reach + end)]) & Int(end < 64)
+      })
+
+      marked = masks.clear_first_set_bit(marked)
+    }
+  }
+
+  count
+}
+
+// Passes on the place of each space or control character in a window's block. They go four at a
+// time, which is usually all of them, so that no branch depends on their number. The spare ones
+// are 64.
+inline fn each_end(window: [u8], visit: fn(Size)) {
   require window.size == window_size
 
-  var left = ends, bits: u32 = 0
+  var left = masks.bitmask_x64(k => window[reach + k] <= ' ')
   loop {
     for _ in 0..4 {
-      bits |= @filter_bits(window, masks.first_set_bit(left))
+      visit(masks.first_set_bit(left))
       left = masks.clear_first_set_bit(left)
     }
 
-    if left == 0 { return bits & 1 == 1 }
+    if left == 0 { return }
   }
-}
-
-// The lowest bit of the result is set if the word before `end` in the block passes the filter.
-inline fn Changes.filter_bits(self, window: [u8], end: Size) -> u32 {
-  require window.size == window_size, end <= 64
-
-  hash = @hasher.hash(window, reach + end)
-  @filter[hash / 32] >> (hash % 32)
 }
 
 // Adds the word that `text` ends with, if it's a changed branch.

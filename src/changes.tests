@@ -8,10 +8,10 @@ fn plain_numbers(names: [Text], line: Str) -> List<Int> {
 fn fast_numbers(names: [Text], lines: [Text]) -> List<List<Int>> {
   changes = Changes.of(names)
   text = lines.join("\n")
-  var at: Size = 0
+  var at: Size = 0, scratch = changes.new_scratch()
   lines.map(line => {
     start = at
-    row = changes.read_row(text, edit at)
+    row = changes.read_row(text, edit at, edit scratch)
     expect at == start + line.size
     at += 1
     row.numbers()
@@ -39,5 +39,14 @@ test "a block may hold many words" {
   line = names.join(" ")
   for name in names {
     expect fast_numbers([name], [line, line, line]) == [[0], [0], [0]]
+  }
+}
+
+test "a line may take several batches, in which every word is a changed branch or none is" {
+  filler: Str = each("x ", "y ")
+  for extra in 0..5 {
+    line = "{filler.repeat(batch_size * 32 - 2)}{" ".repeat(extra)}z {filler.repeat(100)}"
+    expected: List<Int> = if filler == "x " { [0, 1] } else { [1] }
+    expect fast_numbers(["x", "z"], [" ".repeat(20), line, "x"]) == [[], expected, [0]]
   }
 }

@@ -42,5 +42,9 @@ pub fn read_all(path: Path?, sizes: Sizes = Sizes {}) -> Suite<Variation> {
 // Keeps only the changed branches, numbered by their positions. None of them may repeat.
 pub fn read_only(changed: [Text], path: Path?) -> Suite<Row> {
   wanted = Changes.of(changed)
-  reading.read_suite(path, () => (), (edit _, text, edit at) => wanted.read_row(text, edit at))
+  reading.read_suite(
+    path,
+    () => wanted.new_scratch(),
+    (edit scratch, text, edit at) => wanted.read_row(text, edit at, edit scratch),
+  )
 }

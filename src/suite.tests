@@ -38,10 +38,10 @@ test "the total time has to fit in a Duration" {
 
 test "a loader can keep just the changed branches" {
   wanted = Changes.of(["z", "unknown", "x"])
-  var part = Part<Row>.new(true), loader = Loader<Row>.new()
+  var part = Part<Row>.new(true), loader = Loader<Row>.new(), scratch = wanted.new_scratch()
   part.add_lines(
     "a 1s 0% optional x y z\nb 1s 0% optional y\n",
-    (text, edit at) => wanted.read_row(text, edit at),
+    (text, edit at) => wanted.read_row(text, edit at, edit scratch),
   )
   loader.add(part)
   expect numbers_in(loader.finish()) == [[0, 2], []]
