@@ -2,7 +2,7 @@
 //
 // These things keep that quick, and none of them changes an answer:
 // - A row can't contain a larger one, so the rows are ranked by size.
-// - Every pair is first compared in vectors, on the two rows' summaries.
+// - Every pair is first compared on the two rows' summaries, 512 pairs at a time in a vector.
 // - A pair that passes is compared on a rare word of the smaller row, and only then on the rest.
 // - Rows with the same base are taken together, and only their differences are compared.
 // - A row contains all that its subsets do, so their finished answers are merged in, not
@@ -18,14 +18,19 @@ const default_batch_count = 32
 // This many rows are enough to tell a rare word from a common one.
 const sample_size = 128
 
+// The summaries of 512 rows, turned on their side: there's a vector for each of their 64 bits.
+type Tile = [[u64; 8]; 64]
+
+const tile_size = 512
+
 // A row has a *position* in the caller's list, a *place* by size, and a *turn* to be searched.
 type Ranking {
-  by_place: List<u32>,   // positions, from the smallest row to the largest
-  sizes: List<Size>,     // by place
-  summaries: List<u64>,  // by place, and padded to a multiple of 64
-  probes: List<Word>,    // by place, a rare word of each row
-  by_turn: List<u32>,    // positions, by base and then by size
-  turns: List<u32>,      // by position
+  by_place: List<u32>,    // positions, from the smallest row to the largest
+  sizes: List<Size>,      // by place
+  summaries: List<Tile>,  // by place
+  probes: List<Word>,     // by place, a rare word of each row
+  by_turn: List<u32>,     // positions, by base and then by size
+  turns: List<u32>,       // by position
   base_count: Size,
   width: Size,
 }
@@ -64,8 +69,7 @@ fn rank(all: [Variation]) -> Ranking {
   holders = count_holders(all, width)
   families = by_turn.chunks_by(i => all[i].base.id)
   probes = parallel.map(families, family => probes_of(all, family, holders)).flatten()
-  var summaries = by_place.map(i => all[i].summary)
-  summaries.grow_to(all.size.round_up(64), 0)
+  summaries = parallel.map(by_place.chunks(tile_size).list(), part => tile_of(all, part))
   Ranking {
     sizes: by_place.map(i => all[i].size),
     probes: by_place.map(i => probes[turns[i]]),
@@ -76,6 +80,16 @@ fn rank(all: [Variation]) -> Ranking {
     base_count,
     width,
   }
+}
+
+fn tile_of(all: [Variation], positions: [u32]) -> Tile {
+  var tile = [[u64(0); 8]; 64]
+  for k, i in positions {
+    summary = all[i].summary
+    for bit in 0..64 { tile[bit][k / 64] |= ((summary >> bit) & 1) << (k % 64) }
+  }
+
+  tile
 }
 
 // Returns about how many of a sample of the rows have something in each word.
@@ -145,16 +159,28 @@ simd fn find_candidates(
 ) {
   passed.clear()
   end = ranking.sizes.partition_point(size => size <= outer.size)
-  absent = ~outer.summary
-  for block in reverse 0..end.ceil_div(64) {
-    summaries = ranking.summaries.chunk(block, 64)
-    var fitting = masks.bitmask_x64(k => summaries[k] & absent == 0)
-    while fitting != 0 {
-      k = fitting.bit_width() - 1
-      fitting ^= u64(1) << k
-      place = block * 64 + k
-      if place < end and bits.has_word(ranking.probes[place]) {
-        passed.push(ranking.by_place[place])
+  for tile in reverse 0..end.ceil_div(tile_size) {
+    // A row is ruled out by any bit that its summary has and the outer one's lacks.
+    var ruled_out = [u64(0); 8], absent = ~outer.summary
+    vectors = ranking.summaries[tile]
+    while absent != 0 {
+      vector = vectors[masks.first_set_bit(absent)]
+      for k in 0..8 { ruled_out[k] |= vector[k] }
+      absent = masks.clear_first_set_bit(absent)
+    }
+
+    var all_out = u64.max_value()
+    for k in 0..8 { all_out &= ruled_out[k] }
+    if all_out == u64.max_value() { continue }
+    for k in reverse 0..8 {
+      var fitting = ~ruled_out[k]
+      while fitting != 0 {
+        lane = fitting.bit_width() - 1
+        fitting ^= u64(1) << lane
+        place = tile * tile_size + k * 64 + lane
+        if place < end and bits.has_word(ranking.probes[place]) {
+          passed.push(ranking.by_place[place])
+        }
       }
     }
   }

@@ -14,7 +14,7 @@ import ./rows { RowBuilder, block_bits }
 // Beyond this many stems, names can't be sharing them much, and new ones are looked up whole.
 const default_max_stems = 1 << 14
 
-const hint_count = 1 << 14
+const hint_count = 1 << 15
 
 table Shape  | digits: Size {
   whole      | 0
@@ -252,7 +252,7 @@ inline fn hint_for(name: [u8]) -> Size {
     name[..size].load_le64_padded()
   }
 
-  Int(((mixed +% u64(size)) *% 0x9e37_79b9_7f4a_7c15) >> 50)
+  Int(((mixed +% u64(size)) *% 0x9e37_79b9_7f4a_7c15) >> 49)
 }
 
 // Reads names for as long as the hints lead to their stems and they have numbers, and returns where

@@ -7,7 +7,7 @@ import io
 import ./suite { Loader, Part, Suite }
 
 // A line that's longer than `piece` is still read whole.
-pub data Sizes { piece: Positive = 256 << 10, least_stretch: Positive = 1 << 20 }
+pub data Sizes { piece: Positive = 384 << 10, least_stretch: Positive = 1 << 20 }
 
 type Positive = Int where it > 0
 

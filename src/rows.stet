@@ -2,6 +2,7 @@
 //
 // A test reaches a small part of a subsystem, so its Row keeps only the words that have a bit set.
 // One side of each comparison is a DenseRow, which has every word, so that no search is needed.
+import hint
 import masks
 
 // Holds the numbers from `at * 64` up to the start of the next word.
@@ -70,6 +71,11 @@ pub Words is Iterator {
 }
 
 pub inline fn Row.words(self) -> Words { Words { packed: @packed, layout: @layout } }
+
+fn Row.word_count(self) -> Size {
+  if @packed.is_empty() { return 0 }
+  (@packed.size - widest_word) / (@layout.at_size + @layout.bits_size) + 1
+}
 
 // Returns the first of the row's numbers, in ascending order, that passes the test.
 pub inline fn Row.first_where(self, is_wanted: fn(Int) -> Bool) -> Int? {
@@ -233,17 +239,24 @@ pub fn RowBuilder.add_all(edit self, row: Row) {
 }
 
 // Removes the row's numbers from this set, and returns those that weren't in it.
-pub simd fn RowBuilder.subtract(edit self, row: Row) -> Row {
+pub fn RowBuilder.subtract(edit self, row: Row) -> Row {
   @make_room(row.width().ceil_div(block_bits))
-  @taken.clear()
+  @taken.grow_to(row.word_count(), Word { at: 0, bits: 0 })
+  Row.of_words(@taken[..subtract_words(edit @blocks, row, edit @taken)])
+}
+
+// Lists the parts of the row's words that weren't in the blocks, and returns their number.
+simd fn subtract_words(edit blocks: [Block], row: Row, edit absent: [Word]) -> Size {
+  hint.no_inline()
+  var count = 0
   for word in row.words() {
-    edit bits = @blocks[word.at / 16][word.at % 16]
-    absent = word.bits & ~bits
+    edit bits = blocks[word.at / 16][word.at % 16]
+    absent[count] = Word { ..word, bits: word.bits & ~bits }
+    count += Int(word.bits & ~bits != 0)
     bits &= ~word.bits
-    if absent != 0 { @taken.push(Word { ..word, bits: absent }) }
   }
 
-  Row.of_words(@taken)
+  count
 }
 
 // Passes on the position and the words of each block that may hold a number.
@@ -264,17 +277,26 @@ inline fn each_in_use(in_use: [u8], visit: fn(Size)) {
 
 // Returns the numbers in this set, and leaves it empty.
 pub simd fn RowBuilder.take_row(edit self) -> Row {
-  @taken.clear()
+  var count = 0
   each_in_use(@in_use, position => {
     edit words = @blocks[position]
-    var left = u64(masks.bitmask_x16(k => words[k] != 0))
-    while left != 0 {
-      k = masks.first_set_bit(left)
-      @taken.push(Word { at: u32(position * 16 + k), bits: replace(edit words[k], 0) })
-      left = masks.clear_first_set_bit(left)
+    var any: u64 = 0
+    for k in 0..16 { any |= words[k] }
+    if any == 0 { return }
+
+    // Every word is stored, and an empty one is overwritten, since a branch would be unpredictable.
+    if @taken.size < count + 16 { @taken.grow_by(count + 16, Word { at: 0, bits: 0 }) }
+    edit next = @taken[count..count + 16]
+    var kept = 0
+    for k, bits in words {
+      next[kept] = Word { at: u32(position * 16 + k), bits }
+      kept += Int(bits != 0)
     }
+
+    count += kept
+    words = [0; 16]
   })
 
   @in_use.fill(0)
-  Row.of_words(@taken)
+  Row.of_words(@taken[..count])
 }
