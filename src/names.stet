@@ -64,23 +64,29 @@ fn shape_of(name: [u8]) -> (Shape, Int) {
 }
 
 // Few addresses are branches, so a stem's 4,096 don't get a number each. The first digit picks a
-// Page, and a word of the block. The last two are sought among the page's lanes, and pick the bit.
-// Lane 0 is for 00, and any other lane that holds 0 is free.
-type Page = [u8; 64]
+// word of the block. The last two are sought among that word's 64 *lanes*, and pick the bit. Lane 0
+// is for 00, and any other lane that holds 0 is free.
+//
+// A Page holds half of the lanes of each word. Most stems need only the lower half, and leaving the
+// upper one out keeps more of them in the cache.
+type Page = [[u8; 32]; 16]
+
+const empty_page: Page = [[0; 32]; 16]
 
 type Stem {
   spelling: [u8; 64] = [0; 64],  // as much as fits
   size: Size = 0,
   shape: Shape = :whole,
   block: Size = 0,
-  pages: Size = 0,  // the position of its pages, if it's an address's
+  lower: Size = 0,  // the position of each of its pages, or 0 if it has none
+  upper: Size = 0,
 }
 
 pub type Names {
   max_stems: Size,
   known: List<Map<List<u8>, u32>>,  // by shape, each stem's position or each whole name's number
-  stems: List<Stem> = [Stem {}],    // the first matches no name
-  pages: List<[Page; 16]> = [],
+  stems: List<Stem> = [Stem {}],  // the first matches no name
+  pages: List<Page> = [empty_page],  // the first stays empty
   hints: List<u16>,  // by a hash of a name's stem, the position of the last one seen
   block_count: Size = 0,
   next_whole: Size = 0,  // the next number for a whole name, unless its block is full
@@ -90,7 +96,7 @@ pub type Names {
 // Stems, whole names and addresses, in the order that they get their numbers. Any may repeat.
 pub type Journal {
   spellings: List<(Shape, List<u8>)> = [],
-  addresses: List<u32> = [],  // a position in `pages` times 4,096, plus the digits' value
+  addresses: List<u32> = [],  // a stem's position times 4,096, plus the digits' value
 }
 
 // How much of the Journal a Names has followed.
@@ -158,12 +164,14 @@ fn Names.read_name(edit self, name: [u8], edit found: RowBuilder, edit unknown: 
       stem = @stems[position]
       if shape is not :address { return found.add(stem.block * block_bits + value) }
 
-      page = @pages[stem.pages][value / 256]
-      if page.find(u8(value % 256)) is some(lane) {
+      lane = masks.first_set_bit(@lanes_with(stem, value / 256, u8(value % 256)))
+      if lane < 64 {
         return found.add(stem.block * block_bits + value / 256 * 64 + lane)
       }
 
-      if page[63] == 0 { return unknown.add_address(name, stem.pages * 4096 + value) }
+      if @free_lane(stem, value / 256) < 64 {
+        return unknown.add_address(name, Int(position) * 4096 + value)
+      }
     } else if @has_room_for_stem() {
       return unknown.add_spelling(name, shape)
     }
@@ -221,23 +229,39 @@ fn Names.add_whole(edit self, name: [u8]) {
 }
 
 fn Names.add_stem(edit self, shape: Shape, spelling: [u8]) {
-  var stem = Stem { size: spelling.size, shape, block: @new_block(), pages: @pages.size }
+  var stem = Stem { size: spelling.size, shape, block: @new_block() }
   for k, byte in spelling.first_items(64) { stem.spelling[k] = byte }
-  if shape is :address { @pages.push([[0; 64]; 16]) }
+  if shape is :address { stem.lower = @new_page() }
   @known[Int(shape)][spelling] = u32(@stems.size)
   @stems.push(stem)
 }
 
+fn Names.new_page(edit self) -> Size {
+  @pages.push(empty_page)
+  @pages.size - 1
+}
+
 simd fn Names.add_addresses(edit self, addresses: [u32]) {
   for address in addresses {
-    edit page = @pages[address / 4096][address / 256 % 16]
-    ending = u8(address % 256)
-    free = masks.first_set_bit(lanes_with(page, 0) & ~1)
-    if free < 64 and lanes_with(page, ending) == 0 { page[free] = ending }
+    (position, word, ending) = (address / 4096, address / 256 % 16, u8(address % 256))
+    lane = @free_lane(@stems[position], word)
+    if lane == 64 or @lanes_with(@stems[position], word, ending) != 0 { continue }
+    if lane >= 32 and @stems[position].upper == 0 { @stems[position].upper = @new_page() }
+    page = if lane < 32 { @stems[position].lower } else { @stems[position].upper }
+    @pages[page][word][lane % 32] = ending
   }
 }
 
-inline fn lanes_with(page: Page, ending: u8) -> u64 { masks.bitmask_x64(k => page[k] == ending) }
+// Returns 64 if there's none.
+inline fn Names.free_lane(self, stem: Stem, word: Size) -> Int {
+  masks.first_set_bit(@lanes_with(stem, word, 0) & ~1)
+}
+
+inline fn Names.lanes_with(self, stem: Stem, word: Size, ending: u8) -> u64 {
+  matches(@pages[stem.lower][word], ending) | (matches(@pages[stem.upper][word], ending) << 32)
+}
+
+inline fn matches(lanes: [u8; 32], ending: u8) -> u64 { masks.bitmask_x32(k => lanes[k] == ending) }
 
 // Hashes all but the last three bytes of a name, or enough of them to tell most stems apart.
 inline fn hint_for(name: [u8]) -> Size {
@@ -275,14 +299,19 @@ simd fn Names.read_runs(self, text: [u8], start: Size, edit found: RowBuilder) -
     alike = in_stem | (u64(1) << size)
     edit words = found.block(stem.block)
     if stem.shape is :address {
-      pages = @pages[stem.pages]
+      lower = @pages[stem.lower]
       loop {
-        page = Int(hex_digits[text[at + size - 3]])
+        word = Int(hex_digits[text[at + size - 3]])
         ending = hex_pairs[text.load_le16(at + size - 2)]
-        if page >= 16 or ending >= 256 { return at }
-        lanes = lanes_with(pages[page], u8(ending))
+        if word >= 16 or ending >= 256 { return at }
+        lanes = if stem.upper == 0 {
+          matches(lower[word], u8(ending))
+        } else {
+          @lanes_with(stem, word, u8(ending))
+        }
+
         if lanes == 0 { return at }
-        words[page] |= lanes & (0 -% lanes)
+        words[word] |= lanes & (0 -% lanes)
 
         at += size + 1
         if at + 64 > text.size { return at }

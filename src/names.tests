@@ -48,6 +48,7 @@ test "every line and address of a stem has its own number, even once the lanes r
   names = each(
     List.filled_by(1100, k => "inode.c:{k}"),
     List.filled_by(600, k => "0xffffffff81400{(k * 7).hex(3)}"),
+    List.filled_by(600, k => "0xffffffff81400{(k * 4).hex(3)}"),
     List.filled_by(600, k => "0xffffffff81400{(k * 7 % 600).hex(3)}"),
     List.filled_by(1100, k => "branch-{k}-taken"),
   )
