@@ -12,8 +12,10 @@ import parallel
 import ./rows { DenseRow, Row, Word }
 import ./variations { Variation }
 
-// The rows are shared out in this many batches, and each can use its own finished answers.
-const default_batch_count = 32
+// The rows are searched in waves, from the smallest, and each wave is shared out in batches. A row
+// can use the answers of the earlier waves, and those of its own batch.
+const wave_count = 4
+const default_batch_count = 16
 
 // This many rows are enough to tell a rare word from a common one.
 const sample_size = 128
@@ -29,7 +31,7 @@ type Ranking {
   sizes: List<Size>,      // by place
   summaries: List<Tile>,  // by place
   probes: List<Word>,     // by place, a rare word of each row
-  by_turn: List<u32>,     // positions, by base and then by size
+  by_turn: List<u32>,     // positions, by wave, then by base and then by size
   turns: List<u32>,       // by position
   base_count: Size,
   width: Size,
@@ -40,24 +42,28 @@ pub fn subsets_of_each(all: [Variation], batch_count: Int = default_batch_count)
   require batch_count > 0
 
   ranking = rank(all)
-  batch_size = max(all.size.ceil_div(batch_count), 1)
-  batches = parallel.map(ranking.by_turn.chunks(batch_size).list(), batch => {
-    find_subsets(all, ranking, batch)
-  })
-
   var subsets = List.filled(all.size, Row.empty())
-  for number, batch in take batches {
-    for k, found in take batch { subsets[ranking.by_turn[number * batch_size + k]] = found }
+  for wave in ranking.by_turn.chunks(wave_size(all.size)) {
+    batches = wave.chunks(wave.size.ceil_div(batch_count)).list()
+    answers = parallel.map(batches, batch => find_subsets(all, ranking, batch, subsets))
+    for number, batch in take answers {
+      for k, found in take batch { subsets[batches[number][k]] = found }
+    }
   }
 
   subsets
 }
 
+fn wave_size(row_count: Size) -> Size { row_count / wave_count + 1 }
+
 fn rank(all: [Variation]) -> Ranking {
   var by_place = List.filled_by(all.size, i => u32(i))
   by_place.sort_by_int(i => all[i].size)
   var by_turn = by_place, turns = by_place
-  by_turn.sort_by_int(i => all[i].base.id)
+  by_turn.parallel_chunks(
+    wave_size(all.size),
+    (_, edit wave) => wave.sort_by_int(i => all[i].base.id),
+  )
   for turn, i in by_turn { turns[i] = u32(turn) }
 
   var width = 64, base_count = 0
@@ -114,19 +120,23 @@ fn probes_of(all: [Variation], family: [u32], holders: [u32]) -> List<Word> {
   })
 }
 
-// An empty row gets an empty word.
-fn rarest_word(row: Row, holders: [u32]) -> Word {
-  var rarest = Word { at: 0, bits: 0 }, fewest = Int.max_value()
+// A word with more bits counts as rarer. An empty row gets an empty word.
+simd fn rarest_word(row: Row, holders: [u32]) -> Word {
+  var rarest = Word { at: 0, bits: 0 }, its_holders = 1, its_bits = 0
   for word in row.words() {
-    if holders[word.at] == 0 { return word }
-    if holders[word.at] < fewest { (rarest, fewest) = (word, holders[word.at]) }
+    (count, bits) = (Int(holders[word.at]), word.bits.count_ones())
+    if count == 0 { return word }
+    if count * its_bits < its_holders * bits {
+      (rarest, its_holders, its_bits) = (word, count, bits)
+    }
   }
 
   rarest
 }
 
-// Finds the subsets of each row in `batch`, which is a stretch of the ranking's turns.
-fn find_subsets(all: [Variation], ranking: Ranking, batch: [u32]) -> List<Row> {
+// Finds the subsets of each row in `batch`, which is a stretch of the ranking's turns. In `known`,
+// a row that isn't finished yet has no subsets.
+simd fn find_subsets(all: [Variation], ranking: Ranking, batch: [u32], known: [Row]) -> List<Row> {
   var outer = Outer.new(ranking), found = DenseRow.new(all.size), finished = List<Row>()
   var passed = List<u32>()
   for k, position in batch {
@@ -140,7 +150,7 @@ fn find_subsets(all: [Variation], ranking: Ranking, batch: [u32]) -> List<Row> {
       if found.has(inner) or not outer.contains(all[inner]) { continue }
       found.add(inner)
       turn = Int(ranking.turns[inner]) - Int(ranking.turns[batch[0]])
-      if finished.get(turn) is some(answer) { found.add_all(answer) }
+      found.add_all(finished.get(turn) else known[inner])
     }
 
     finished.push(found.take_row())
@@ -194,7 +204,12 @@ type Outer {
 }
 
 // How many of a base's numbers the outer row lacks, if it's still that version.
-data Lack { version: Int = -1, at_least: Size = 0, is_exact: Bool = false }
+data Lack {
+  version: Int = -1,
+  at_least: Size = 0,
+  is_exact: Bool = false,
+  folded: u64 = 0,  // the numbers that it lacks, if this is its own base
+}
 
 fn Outer.new(ranking: Ranking) -> Outer {
   Outer { bits: DenseRow.new(ranking.width), lacks: List.filled(ranking.base_count, Lack {}) }
@@ -221,16 +236,22 @@ fn Outer.vary(edit self, row: Variation) {
   @bits.remove_all(row.removed)
   @bits.add_all(row.added)
   @version += 1
-  @lacks[row.base.id] = Lack { version: @version, at_least: row.removed.size, is_exact: true }
+  @lacks[row.base.id] = Lack {
+    version: @version,
+    at_least: row.removed.size,
+    is_exact: true,
+    folded: row.removed_folded,
+  }
 }
 
 // The outer row has to have all that the inner one adds, and lack nothing of its base but what it
 // removes.
-fn Outer.contains(edit self, inner: Variation) -> Bool {
+inline fn Outer.contains(edit self, inner: Variation) -> Bool {
   edit lack = @lacks[inner.base.id]
   if lack.version != @version { lack = Lack { version: @version } }
   most = inner.removed.size
-  if lack.at_least > most or not @bits.has_all(inner.added) { return false }
+  if lack.at_least > most or lack.folded & ~inner.removed_folded != 0 { return false }
+  if not @bits.has_all(inner.added) { return false }
   if not lack.is_exact {
     lack.at_least = @bits.count_missing_past(inner.base.row, most)
     lack.is_exact = lack.at_least <= most

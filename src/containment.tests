@@ -75,3 +75,14 @@ test "matches a plain set comparison, whichever bases the rows get" (
 
   expect subsets_of_each(all, batch_count).map(row => row.numbers()) == plain_subsets(sets)
 }
+
+// Each row holds its number's bits, as numbers that are far enough apart to vary the summaries.
+test "rows are found in every tile" {
+  codes = List.filled_by(2 * tile_size + 70, i => i * 7919 % 2048)
+  sets = codes.map(code => {
+    List.filled_by(11 * 16, k => k).filter(k => (code >> (k / 16)) & 1 == 1).map(k => u32(k * 64))
+  })
+
+  positions = List.filled_by(codes.size, i => i)
+  expect fast_subsets(sets) == codes.map(outer => positions.filter(i => codes[i] & ~outer == 0))
+}

@@ -149,36 +149,75 @@ fn Names.read_known(edit self, text: [u8], edit at: Size, edit found: RowBuilder
     at = @read_runs(text, at, edit found)
     if at == text.size or text[at] == '\n' { return unknown }
     size = text[at..].find_in_or_end(spaces)
-    if size > 0 { @read_name(text[at..at + size], edit found, edit unknown) }
+    name = text[at..at + size]
     at += max(size, 1)
+    if size == 0 or @read_by_stem(name, edit found, edit unknown) { continue }
+    if @known[Int(Shape.whole)].position(name) is some(position) {
+      at = @read_wholes(text, at, position, edit found)
+    } else {
+      unknown.add_spelling(name, :whole)
+    }
   }
 }
 
-// Reads any one name, and leaves a hint that lets `read_runs` read the next with the same stem.
-fn Names.read_name(edit self, name: [u8], edit found: RowBuilder, edit unknown: Unknown) {
+// Reads one name, and leaves a hint that lets `read_runs` read the next with the same stem. Returns
+// false if it has to be looked up whole.
+fn Names.read_by_stem(
+  edit self,
+  name: [u8],
+  edit found: RowBuilder,
+  edit unknown: Unknown,
+) -> Bool {
   (shape, value) = shape_of(name)
-  if shape is not :whole {
-    spelling = name[..name.size - shape.digits]
-    if @known[Int(shape)].get(spelling) is some(position) {
-      @hints[hint_for(name)] = u16(position)
-      stem = @stems[position]
-      if shape is not :address { return found.add(stem.block * block_bits + value) }
-
-      lane = masks.first_set_bit(@lanes_with(stem, value / 256, u8(value % 256)))
-      if lane < 64 {
-        return found.add(stem.block * block_bits + value / 256 * 64 + lane)
-      }
-
-      if @free_lane(stem, value / 256) < 64 {
-        return unknown.add_address(name, Int(position) * 4096 + value)
-      }
-    } else if @has_room_for_stem() {
-      return unknown.add_spelling(name, shape)
-    }
+  if shape is :whole { return false }
+  position = @known[Int(shape)].get(name[..name.size - shape.digits]) else {
+    if @has_room_for_stem() { unknown.add_spelling(name, shape) }
+    return @has_room_for_stem()
   }
 
-  number = @known[Int(Shape.whole)].get(name) else return unknown.add_spelling(name, :whole)
-  found.add(number)
+  @hints[hint_for(name)] = u16(position)
+  stem = @stems[position]
+  if shape is not :address {
+    found.add(stem.block * block_bits + value)
+    return true
+  }
+
+  word = value / 256
+  lane = masks.first_set_bit(@lanes_with(stem, word, u8(value % 256)))
+  if lane < 64 {
+    found.add(stem.block * block_bits + word * 64 + lane)
+  } else if @free_lane(stem, word) < 64 {
+    unknown.add_address(name, Int(position) * 4096 + value)
+  } else {
+    return false
+  }
+
+  true
+}
+
+// Adds the whole name that's at `position` in its Map, and ends at `end` in the text. Then reads
+// the known whole names after it, and returns where it stopped.
+simd fn Names.read_wholes(
+  self,
+  text: [u8],
+  end: Size,
+  position: Size,
+  edit found: RowBuilder,
+) -> Size {
+  wholes = @known[Int(Shape.whole)]
+  var at = end, last = position
+  loop {
+    found.add(wholes.value_at(last))
+    if at == text.size or text[at] == '\n' { return at }
+    name = text[at + 1..][..text[at + 1..].find_in_or_end(spaces)]
+
+    // The Map is in the order that names were first seen, so one is often just after the last.
+    soon = min(last + 3, wholes.size)
+    last += 1
+    while last < soon and wholes.key_at(last) != name { last += 1 }
+    if last == soon { last = wholes.position(name) else return at }
+    at += 1 + name.size
+  }
 }
 
 fn Names.has_room_for_stem(self) -> Bool { @stems.size <= @max_stems }

@@ -92,15 +92,22 @@ pub inline fn Row.first_where(self, is_wanted: fn(Int) -> Bool) -> Int? {
 }
 
 // Returns each number once, in ascending order.
-pub fn Row.numbers(self) -> List<Int> {
-  var numbers = List<Int>()
-  numbers.reserve(@size)
+pub simd fn Row.numbers(self) -> List<Int> {
+  var numbers = List.filled(@size, 0), count = 0
   _ = @first_where(number => {
-    numbers.push(number)
+    numbers[count] = number
+    count += 1
     false
   })
 
   numbers
+}
+
+// Folds the row into one word, which has all the bits that any subset's does.
+pub fn Row.folded(self) -> u64 {
+  var folded: u64 = 0
+  for word in @words() { folded |= u64(1) << Int((word.at *% 0x9e37_79b1) >> 26) }
+  folded
 }
 
 // Equal rows have the same hash.
@@ -229,7 +236,7 @@ pub inline fn RowBuilder.block(edit self, position: Size) -> edit Block {
   @blocks[position]
 }
 
-pub fn RowBuilder.add(edit self, number: Size) {
+pub inline fn RowBuilder.add(edit self, number: Size) {
   @block(number / block_bits)[number / 64 % 16] |= u64(1) << (number % 64)
 }
 

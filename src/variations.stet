@@ -15,6 +15,7 @@ pub type Variation {
 
   // The row in brief. It has all the bits of any subset's summary.
   pub readonly summary: u64,
+  pub readonly removed_folded: u64 = 0,
 }
 
 // The least hash in each of 8 classes, among a sample of a row's words. Rows that share most of
@@ -79,7 +80,7 @@ pub fn Variation.take_from(
     added = found.take_row()
     size = base.row.size - removed.size + added.size
     if (added.size + removed.size) * most_difference <= size {
-      return Variation { base, added, removed, size, summary }
+      return Variation { removed_folded: removed.folded(), base, added, removed, size, summary }
     }
 
     found.add_all(base.row)
