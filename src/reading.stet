@@ -102,6 +102,7 @@ fn read_file<S, R: Copy + Owned>(
   var parts = List<(Size, Part<R>)>(), loader = Loader<R>.new()
   for more in take parts_by_reader { parts.append(more) }
   parts.sort_by_int(((start, _)) => start)
+  loader.reserve(parts.sum(((_, part)) => part.test_count()))
   for (_, part) in take parts { loader.add(part) }
   loader.finish()
 }

@@ -11,8 +11,8 @@ pub data Word { at: u32, bits: u64 }
 // The words are packed in ascending order, with the same few bytes for each `at` and `bits`.
 pub type Row { packed: List<u8> = [], layout: Layout = Layout {}, pub readonly size: Size = 0 }
 
-type AtSize = Int where 1 <= it <= 4
-type BitsSize = Int where 1 <= it <= 8
+type AtSize = u8 where 1 <= it <= 4
+type BitsSize = u8 where 1 <= it <= 8
 type Layout { at_size: AtSize = 1, bits_size: BitsSize = 1 }
 
 // Every word is loaded as if it were this long, so the last one is padded.
@@ -32,8 +32,8 @@ pub simd fn Row.of_words(words: [Word]) -> Row {
   }
 
   layout = Layout {
-    at_size: (last.at | 1).bit_width().ceil_div(8),
-    bits_size: any_bits.bit_width().ceil_div(8),
+    at_size: u8((last.at | 1).bit_width().ceil_div(8)),
+    bits_size: u8(any_bits.bit_width().ceil_div(8)),
   }
 
   stride = layout.at_size + layout.bits_size

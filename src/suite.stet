@@ -21,6 +21,8 @@ pub type Part<R: Owned> {
 
 pub fn Part.new<R>(is_first: Bool) -> Part<R> { Part { is_first } }
 
+pub fn Part.test_count(self) -> Size { @tests.size }
+
 pub fn Part.has_bad_line(self) -> Bool { @problem is not none }
 
 // `text` holds whole lines. `read_row` has to read from the given place to the end of that line.
@@ -75,6 +77,12 @@ pub type Loader<R: Owned> {
 }
 
 pub fn Loader.new<R>() -> Loader<R> { Loader {} }
+
+pub fn Loader.reserve(edit self, test_count: Size) {
+  @tests.reserve_exact(test_count)
+  @coverage.reserve_exact(test_count)
+  @test_names.reserve(test_count)
+}
 
 pub fn Loader.add(edit self, take part: Part<R>) {
   for i, found in part.tests {

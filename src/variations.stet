@@ -28,7 +28,7 @@ const no_hash = u32.max_value()
 const least_likeness = 3
 
 // A row whose differences are more than this part of its size becomes a base instead.
-const most_difference = 4
+const most_difference = 3
 
 const slot_count = 1 << 16
 
