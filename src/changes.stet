@@ -3,7 +3,6 @@
 // Nearly all of a suite's words aren't changed branches, so they're never even split apart. The
 // bytes before each space are hashed and tried against a filter, which turns most of them away.
 // The filter never turns a changed branch away, and what it lets through is looked up in full.
-import hint
 import masks
 import ./rows { DenseRow, Row }
 
@@ -96,7 +95,7 @@ pub fn Changes.read_row(self, text: [u8], edit at: Size, edit scratch: Scratch) 
 
 // Moves `at` to the end of the line, or to where there's no room for a window, and finds each
 // changed branch that ends on the way. The line's words begin at `start`.
-simd fn Changes.read_blocks(self, text: [u8], start: Size, edit at: Size, edit scratch: Scratch) {
+fn Changes.read_blocks(self, text: [u8], start: Size, edit at: Size, edit scratch: Scratch) {
   require reach <= at
 
   loop {
@@ -117,7 +116,6 @@ simd fn Changes.read_blocks(self, text: [u8], start: Size, edit at: Size, edit s
 // Marks the blocks in which some word passes the filter, and returns how many bytes it has tried.
 // It stops at a newline. The first block begins `reach` bytes in.
 simd fn Changes.try_blocks(self, batch: [u8], edit passed: [u8; batch_size]) -> Size {
-  hint.no_inline()
   hasher = @hasher
   filter = @filter[..max_slots]
   passed = [0; batch_size]
@@ -137,7 +135,6 @@ simd fn Changes.try_blocks(self, batch: [u8], edit passed: [u8; batch_size]) -> 
 // Lists where each word that passes the filter ends, in the marked blocks, and returns their
 // number.
 simd fn Changes.list_ends(self, batch: [u8], passed: [u8; batch_size], edit ends: [u16]) -> Size {
-  hint.no_inline()
   hasher = @hasher
   filter = @filter[..max_slots]
   var count = 0

@@ -64,7 +64,7 @@ test "matches a plain set comparison, whichever bases the rows get" (
   sets = spots.map(row => row.map(spot => u32(spot) * 40) + common)
   var bases = Bases.new(), added = List<Base>(), found = RowBuilder.new()
   all = sets.map(numbers => {
-    found.add_all(Row.of(numbers))
+    found.add_all(samples.row_of(numbers))
     offered = added.get(Sim.below(added.size + 1)).map(base => copy base)
     (summary, sketch) = variations.sample(found)
     Variation.take_from(edit found, summary, offered, (take row) => {

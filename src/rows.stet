@@ -2,7 +2,6 @@
 //
 // A test reaches a small part of a subsystem, so its Row keeps only the words that have a bit set.
 // One side of each comparison is a DenseRow, which has every word, so that no search is needed.
-import hint
 import masks
 
 // Holds the numbers from `at * 64` up to the start of the next word.
@@ -44,14 +43,6 @@ pub simd fn Row.of_words(words: [Word]) -> Row {
   }
 
   Row { packed, layout, size }
-}
-
-// The numbers may repeat, and come in any order.
-pub fn Row.of(numbers: [u32]) -> Row {
-  highest = numbers.max() else return Row {}
-  var dense = DenseRow.new(Int(highest) + 1)
-  for number in numbers { dense.add(number) }
-  dense.take_row()
 }
 
 pub type Words { packed: [u8], layout: Layout, offset: Size = 0 }
@@ -254,7 +245,6 @@ pub fn RowBuilder.subtract(edit self, row: Row) -> Row {
 
 // Lists the parts of the row's words that weren't in the blocks, and returns their number.
 simd fn subtract_words(edit blocks: [Block], row: Row, edit absent: [Word]) -> Size {
-  hint.no_inline()
   var count = 0
   for word in row.words() {
     edit bits = blocks[word.at / 16][word.at % 16]

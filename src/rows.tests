@@ -1,3 +1,5 @@
+import ./samples
+
 // Numbers at the edges of bytes, words and packed sizes. There are few, so that two rows often
 // overlap.
 table Edge   | number: u32 {
@@ -15,7 +17,7 @@ table Edge   | number: u32 {
   far        | 70_000
 }
 
-fn row_of(edges: [Edge]) -> Row { Row.of(edges.map(edge => edge.number)) }
+fn row_of(edges: [Edge]) -> Row { samples.row_of(edges.map(edge => edge.number)) }
 
 fn dense_of(edges: [Edge]) -> DenseRow {
   var dense = DenseRow.new(70_001)
@@ -24,7 +26,7 @@ fn dense_of(edges: [Edge]) -> DenseRow {
 }
 
 test "a row holds each of its numbers once" (numbers: List<u16>) {
-  row = Row.of(numbers.map(number => u32(number)))
+  row = samples.row_of(numbers.map(number => u32(number)))
   expected = Set.of(numbers.map(number => Int(number))).keys().sorted()
   expect row.numbers() == expected
   expect row.size == expected.size
@@ -37,12 +39,12 @@ test "has_all matches a plain comparison" (outer: List<Edge>, inner: List<Edge>)
 
 test "one missing bit is noticed, wherever it is" {
   all = List.filled_by(1025, number => u32(number))
-  whole = Row.of(all)
+  whole = samples.row_of(all)
   for gap in all {
     var dense = DenseRow.new(all.size)
-    dense.add_all(Row.of(all.filter(number => number != gap)))
+    dense.add_all(samples.row_of(all.filter(number => number != gap)))
     expect not dense.has_all(whole)
-    dense.add_all(Row.of([gap]))
+    dense.add_all(samples.row_of([gap]))
     expect dense.has_all(whole)
   }
 }

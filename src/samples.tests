@@ -3,7 +3,7 @@
 import random
 import ./catalog { FlakeRate, Test }
 import ./names { Journal, Names }
-import ./rows { Row, RowBuilder }
+import ./rows { DenseRow, Row, RowBuilder }
 import ./suite { Loader, Part, Suite }
 import ./variations { Bases, Variation }
 
@@ -37,7 +37,7 @@ pub fn suite_of(samples: [Sample]) -> Suite<Row> {
       flake: FlakeRate { percent: samples[i].flakes.percent },
       is_required: samples[i].is_required(),
     }),
-    coverage: samples.map(sample => Row.of(sample.branches.map(branch => u32(branch * spacing)))),
+    coverage: samples.map(sample => row_of(sample.branches.map(branch => u32(branch * spacing)))),
   }
 }
 
@@ -68,7 +68,7 @@ pub fn suite_from_parts(parts: [Str]) -> Suite<Row> {
 pub fn variations_of(sets: [List<u32>]) -> List<Variation> {
   var bases = Bases.new(), found = RowBuilder.new()
   sets.map(numbers => {
-    found.add_all(Row.of(numbers))
+    found.add_all(row_of(numbers))
     (summary, sketch) = variations.sample(found)
     offered = bases.find(sketch)
     Variation.take_from(edit found, summary, offered, (take row) => bases.add(sketch, row))
@@ -95,4 +95,11 @@ pub fn families(seed: Int, count: Size, drift: Size) -> List<List<u32>> {
   }
 
   sets
+}
+
+// The numbers may repeat, and come in any order.
+pub fn row_of(numbers: [u32]) -> Row {
+  var dense = DenseRow.new(Int(numbers.max() else 0) + 1)
+  for number in numbers { dense.add(number) }
+  dense.take_row()
 }

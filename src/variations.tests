@@ -22,7 +22,7 @@ test "the rows of a close family share a base" {
 
 test "a row that's too unlike the base that it was offered becomes a base" {
   var bases = Bases.new(), found = RowBuilder.new()
-  offered = bases.add([0; 8], Frozen.of(Row.of([1, 2, 5000])))
+  offered = bases.add([0; 8], Frozen.of(samples.row_of([1, 2, 5000])))
   found.make_room(1)
   for number in [2, 3] { found.add(number) }
   row = Variation.take_from(edit found, 0, offered, (take bits) => bases.add([0; 8], bits))
