@@ -102,12 +102,13 @@ fn Changes.read_blocks(self, text: [u8], start: Size, edit at: Size, edit scratc
     batch = text[at - reach..]
     size = @try_blocks(batch, edit scratch.passed)
     count = @list_ends(batch, scratch.passed, edit scratch.ends)
-    for end in scratch.ends[..count] {
-      if end < size and text[at + end].is_space() {
-        @look_up(text[start..at + end], edit scratch.found)
-      }
-    }
-
+    ends = scratch.ends[..count]
+    @look_up_each(
+      text[start..],
+      at - start,
+      ends[..ends.partition_point(end => end < size)],
+      edit scratch.found,
+    )
     at += size
     if size < batch_size * 64 { return }
   }
@@ -169,6 +170,13 @@ inline fn each_end(window: [u8], visit: fn(Size)) {
     }
 
     if left == 0 { return }
+  }
+}
+
+// The ends are counted from `offset` in the text. One at a control character isn't a word's.
+simd fn Changes.look_up_each(self, text: [u8], offset: Size, ends: [u16], edit found: DenseRow) {
+  for end in ends {
+    if text[offset + end].is_space() { @look_up(text[..offset + end], edit found) }
   }
 }
 
