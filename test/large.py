@@ -1,8 +1,11 @@
 #!/usr/bin/env python3
 """Runs each command of $PROGRAM on twenty thousand tests, and checks every line that it prints.
 
-With a file name as its argument, it only writes that suite there, for timing.
+It then does the same for a part of them in a file, which is read on all cores, with the branches
+spelled as kcov addresses and out of order. With a file name as its argument, it only writes the
+first suite there.
 """
+import itertools
 import os
 import random
 import subprocess
@@ -38,21 +41,24 @@ def make_tests():
 
 
 tests = make_tests()
+suite_file = "-"
 
 
 def write_suite(out):
     for test in tests:
         kind = "required" if test.is_required else "optional"
         out.write(f"{test.name} {test.ms}ms {test.flake}% {kind} ".encode())
-        out.write(b" ".join(path_texts[p] for p in sorted(test.paths)) + b"\n")
+        in_order = sorted(test.paths, key=None if suite_file == "-" else lambda p: p * 7919 % 12_007)
+        out.write(b" ".join(path_texts[p] for p in in_order) + b"\n")
 
 
 def run(*arguments, exit_code=0):
-    """Pipes the suite in, since it's gigabytes long, and returns the words of each line printed."""
+    """Returns the words of each line printed. The whole suite is gigabytes long, so it's piped."""
     with open("out", "w+") as out:
         command = [os.environ["PROGRAM"], *arguments]
         process = subprocess.Popen(command, stdin=subprocess.PIPE, stdout=out)
-        write_suite(process.stdin)
+        if suite_file == "-":
+            write_suite(process.stdin)
         process.stdin.close()
         assert process.wait() == exit_code, arguments
         out.seek(0)
@@ -87,11 +93,11 @@ def check_map(supersets):
         for other in supersets[test.name]:
             if other is not test and first[other.paths] is other:
                 expected.append([other.name, "contains", test.name])
-    assert sorted(run("map", "-")) == sorted(expected)
+    assert sorted(run("map", suite_file)) == sorted(expected)
 
 
 def check_redundant(supersets):
-    stand_ins = {words[0]: words[-1] for words in run("redundant", "-")}
+    stand_ins = {words[0]: words[-1] for words in run("redundant", suite_file)}
     for test in tests:
         choices = {
             other.name: other.ms
@@ -109,7 +115,7 @@ def check_select(holders, changed_paths):
     changes = [(branch, path) for path in changed_paths for branch in paths[path]]
     with open("changes", "w") as out:
         out.write("\n".join(branch for branch, _ in changes))
-    lines = run("select", "-", "changes", exit_code=1)
+    lines = run("select", suite_file, "changes", exit_code=1)
 
     running = {words[1] for words in lines if words[0] == "run"}
     ms_left = 600_000 - sum(test.ms for test in tests if test.name in running)
@@ -134,13 +140,25 @@ def check_select(holders, changed_paths):
         assert words[:2] == [outcome, branch] and (names is None or words[3] in names), words
 
 
-if len(sys.argv) > 1:
-    with open(sys.argv[1], "wb") as file:
-        write_suite(file)
-else:
+def check_all():
     holders = find_holders()
     supersets = find_supersets(holders)
     check_map(supersets)
     check_redundant(supersets)
     check_select(holders, range(0, len(paths), 97))
     check_select(holders, range(len(paths)))
+
+
+if len(sys.argv) > 1:
+    with open(sys.argv[1], "wb") as file:
+        write_suite(file)
+else:
+    check_all()
+
+    addresses = itertools.accumulate(rng.choice([5, 5, 9, 30]) for _ in itertools.count())
+    paths = [[hex(0xFFFFFFFF81400000 + next(addresses)) for _ in branches] for branches in paths]
+    path_texts = [" ".join(branches).encode() for branches in paths]
+    tests, suite_file = tests[:1500], "suite"
+    with open(suite_file, "wb") as file:
+        write_suite(file)
+    check_all()

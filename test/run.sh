@@ -29,6 +29,12 @@ expect_exit 0 "$PROGRAM" map suite
 diff expected out
 cat suite | expect_exit 0 "$PROGRAM" map -
 diff expected out
+expect_exit 0 "$PROGRAM" map - < suite
+diff expected out
+mkfifo pipe
+cat suite > pipe &
+expect_exit 0 "$PROGRAM" map pipe
+diff expected out
 
 expect_exit 2 "$PROGRAM" map missing
 expect_text err 'no such file or folder'
