@@ -12,9 +12,10 @@ const reach = 16
 // The text is read in blocks of 64 bytes. Their hashes can also load a little on each side.
 const window_size = reach + 64 + 8
 
-// The filter has about this many slots for each changed branch, until it would outgrow the cache.
-const slots_per_change = 64
-const max_slots = 1 << 19
+// The filter has about this many bits for each changed branch, until it would outgrow the cache.
+const bits_per_change = 256
+const max_bits = 1 << 19
+const filter_size = max_bits / 32
 
 // The blocks are tried this many at a time, before any of their words is looked up.
 const batch_size = 256
@@ -22,7 +23,7 @@ const batch_size = 256
 pub type Changes {
   numbers: Map<List<u8>, u32>,
   hasher: Hasher,
-  filter: List<u8>,  // 1 at each changed branch's hash, and otherwise 0
+  filter: List<u32>,  // a bit is set for each changed branch's hash
 }
 
 // Hashes the same number of bytes from the end of every word, by two loads that may overlap.
@@ -30,7 +31,7 @@ type Hasher { near: Back, far: Back, multiplier: u64, shift: Shift }
 
 type Back = Int where 1 <= it <= reach
 type Shift = Int where 45 <= it < 64
-type Hash = Int where 0 <= it < max_slots
+type Hash = Int where 0 <= it < max_bits
 
 // A load goes past a word that's shorter than 8 bytes. The multiplier shifts those bytes out.
 fn Hasher.new(shortest_word: Int, word_count: Size) -> Hasher {
@@ -39,7 +40,7 @@ fn Hasher.new(shortest_word: Int, word_count: Size) -> Hasher {
     near,
     far: min(shortest_word, reach),
     multiplier: 0x9e37_79b9_7f4a_7c15 <<% (64 - 8 * near),
-    shift: 64 - min((word_count + 1) * slots_per_change, max_slots - 1).bit_width(),
+    shift: 64 - min((word_count + 1) * bits_per_change, max_bits - 1).bit_width(),
   }
 }
 
@@ -55,13 +56,14 @@ pub fn Changes.of(names: [Text]) -> Changes {
   var changes = Changes {
     numbers: Map(),
     hasher: Hasher.new(names.map(name => name.size).min() else reach, names.size),
-    filter: List.filled(max_slots, 0),
+    filter: List.filled(filter_size, 0),
   }
 
   for number, name in names {
     changes.numbers[name.bytes] = u32(number)
     padded = concat([[u8(0); reach], name, [u8(0); 8]])
-    changes.filter[changes.hasher.hash(padded, reach + name.size)] = 1
+    hash = changes.hasher.hash(padded, reach + name.size)
+    changes.filter[hash / 32] |= u32(1) << (hash % 32)
   }
 
   changes
@@ -118,14 +120,14 @@ fn Changes.read_blocks(self, text: [u8], start: Size, edit at: Size, edit scratc
 // It stops at a newline. The first block begins `reach` bytes in.
 simd fn Changes.try_blocks(self, batch: [u8], edit passed: [u8; batch_size]) -> Size {
   hasher = @hasher
-  filter = @filter[..max_slots]
+  filter = @filter[..filter_size]
   passed = [0; batch_size]
   block_count = min((batch.size - window_size + 64) / 64, batch_size)
   for block in 0..block_count {
     window = batch[block * 64..][..window_size]
-    var any: u8 = 0
-    each_end(window, end => any |= filter[hasher.hash(window, reach + end)])
-    passed[block] = any
+    var any: u32 = 0
+    each_end(window, end => any |= bits_from(filter, hasher.hash(window, reach + end)))
+    passed[block] = u8(any & 1)
     newlines = masks.bitmask_x64(k => window[reach + k] == '\n')
     if newlines != 0 { return block * 64 + masks.first_set_bit(newlines) }
   }
@@ -137,7 +139,7 @@ simd fn Changes.try_blocks(self, batch: [u8], edit passed: [u8; batch_size]) -> 
 // number.
 simd fn Changes.list_ends(self, batch: [u8], passed: [u8; batch_size], edit ends: [u16]) -> Size {
   hasher = @hasher
-  filter = @filter[..max_slots]
+  filter = @filter[..filter_size]
   var count = 0
   for group in 0..batch_size / 64 {
     var marked = masks.bitmask_x64(k => passed[group * 64 + k] != 0)
@@ -146,7 +148,7 @@ simd fn Changes.list_ends(self, batch: [u8], passed: [u8; batch_size], edit ends
       window = batch[offset..][..window_size]
       each_end(window, end => {
         ends[count] = u16(offset + end)
-        count += Int(filter[hasher.hash(window, reach + end)]) & Int(end < 64)
+        count += Int(bits_from(filter, hasher.hash(window, reach + end))) & Int(end < 64)
       })
 
       marked = masks.clear_first_set_bit(marked)
@@ -155,6 +157,9 @@ simd fn Changes.list_ends(self, batch: [u8], passed: [u8; batch_size], edit ends
 
   count
 }
+
+// The hash's own bit is the lowest, and the rest mean nothing.
+inline fn bits_from(filter: [u32], hash: Hash) -> u32 { filter[hash / 32] >> (hash % 32) }
 
 // Passes on the place of each space or control character in a window's block. They go four at a
 // time, which is usually all of them, so that no branch depends on their number. The spare ones

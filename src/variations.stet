@@ -15,6 +15,8 @@ pub type Variation {
 
   // The row in brief. It has all the bits of any subset's summary.
   pub readonly summary: u64,
+
+  // `removed` in brief, which tells most variations on one base apart.
   pub readonly removed_folded: u64 = 0,
 }
 
