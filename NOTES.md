@@ -6,6 +6,7 @@
 - **Is a branch covered if only an unreliable test in the run reaches it?** Here it is, with a mark. That happens only if no reliable test that reaches it fits in the time.
 - **Is a test with no branches redundant?** As a set, it's contained in every test, and the map says so. But its coverage may just have failed to record, so it's never dropped.
 - **Does a quick run have to be the quickest?** Finding that is NP-hard, so here it needn't be. A branch can be skipped although some other choice of tests would have covered everything in time.
+- **Does SIMD have to compare whole rows?** Here it compares every pair on a 64-bit summary of each row, which rules out nearly all of them. The rest are settled exactly, a word at a time, which is quicker for rows this sparse.
 
 ## Rules that must always hold
 1. The map says that one test contains another exactly when it exercises every branch that the other does.

@@ -52,7 +52,22 @@ The required tests always run. Reliable tests are added next, and unreliable one
 Summaries go to standard error, so `awk '$1 == "run" { print $2 }'` gives a test runner its list. The exit code is 1 if a change isn't covered or the required tests are over the budget, 2 for bad input, and 3 if output was lost.
 
 ## Speed
-Coverage is kept as rows of bits, which are compared 512 at a time, with AVX2 or AVX-512 where the processor has them. `test/large.py FILE` writes a 2 GB suite of 20,000 tests that each reach about 5,000 of 200,000 branches. On four cores, with the file in the page cache, `map` and `redundant` take 2 to 3 seconds and 300 MB for it, and `select` takes 1.5 seconds and 20 MB for 200 changes. Most of that time goes to reading it.
+These times are for 20,000 tests that each reach about 4,000 of 200,000 branches, in a file of 1.5 to 1.8 GB that's in the page cache. They're from four busy cores, which take 0.07 s just to read the file.
+
+| Command | Time | Memory |
+|-|-|-|
+| `map` or `redundant` | 0.35 s | 50 MB, or 40 MB for kcov addresses |
+| `select`, for 200 changes | 0.17 s | 11 MB |
+| `select`, for 5,000 changes | 0.23 s | 15 MB |
+
+`bench/make_load.py` writes such a suite, and `bench/measure.py` times builds on it.
+
+Coverage is kept as rows of bits, and a test that's a variation on another keeps only its differences. Every pair of tests is compared on a summary of their rows, 512 pairs at a time, with AVX2 or AVX-512 where the processor has them. The pairs that pass are then compared exactly.
+
+The answers are the same in these cases, but they cost more:
+- A pipe is read on one core, and takes about a second. A file is read on all of them, even after `<`.
+- `map` and `redundant` are quickest on branches that differ in their last few digits, as line numbers and addresses do. Other names, such as hashes, take several times the time and the memory.
+- If no test is like another, they take about 145 MB.
 
 ## What's proved, and what's tested
 Proved, for any suite once it has been read:
@@ -65,6 +80,6 @@ Only tested, against plain sets, on generated suites and on the one of 20,000 te
 - The bit rows hold the right branches, and the map matches a plain set comparison. The proofs above take those as they are.
 - Every test that can be dropped is found.
 - A run fits its budget, and a branch is skipped only if no test that reaches it still fits.
-- Reading the files, and printing the answers.
+- Reading the files, and printing the answers. Reading on several cores is tested on up to 1,500 tests.
 
-That unreliable tests' coverage never changes which reliable tests run is tested on small generated suites.
+Two things are tested only on small generated suites: that unreliable tests' coverage never changes which reliable tests run, and that `select` picks what a plain greedy search does.
