@@ -25,6 +25,7 @@ pub fn plan(loaded: Suite<Row>, change_count: Size, budget: Duration, limit: Fla
   }
 
   claim result.outcomes.size == change_count and are_true(result.outcomes, loaded, result.runs)
+  claim name_reliable_tests(result.outcomes, loaded, result.runs, limit)
 
   runs = choose_run(loaded, budget, limit)
   outcomes = find_outcomes(loaded, runs, change_count, limit)
@@ -99,6 +100,29 @@ spec fn are_true(outcomes: [Outcome], loaded: Suite<Row>, runs: [Bool]) -> Bool 
   }
 }
 
+// The test that's named for a covered branch is over the limit only if all those in the run that
+// reach it are.
+spec fn name_reliable_tests(
+  outcomes: [Outcome],
+  loaded: Suite<Row>,
+  runs: [Bool],
+  limit: FlakeRate,
+) -> Bool {
+  every branch, outcome in outcomes {
+    if outcome is :covered(named) {
+      every i in 0..runs.size {
+        if runs[i] and reaches(loaded, i, branch) and is_within(loaded, i, limit) {
+          is_within(loaded, named, limit)
+        }
+      }
+    }
+  }
+}
+
+spec fn is_within(loaded: Suite<Row>, position: Int, limit: FlakeRate) -> Bool {
+  0 <= position < loaded.tests.size and loaded.tests[position].flake.percent <= limit.percent
+}
+
 // Returns the outcome of each changed branch. It's worked out from the run alone, so it's true
 // however the run was chosen.
 fn find_outcomes(
@@ -110,15 +134,19 @@ fn find_outcomes(
   require runs.size == loaded.tests.size
   claim result.size == change_count
   claim are_true(result, loaded, runs)
+  claim name_reliable_tests(result, loaded, runs, limit)
 
-  runners = best_reaching(loaded, runs, change_count, (a, b) => {
-    (not a.is_reliable(limit), a.time) < (not b.is_reliable(limit), b.time)
-  })
+  runners = best_reaching(
+    loaded,
+    runs,
+    change_count,
+    listed => (not listed.is_reliable(limit), listed.time),
+  )
 
   // Only the tests that reach a branch with no runner can be named for one.
   could_add =
     parallel.map(loaded.coverage, row => row.numbers().any(branch => runners[branch] is none))
-  quickest = best_reaching(loaded, could_add, change_count, (a, b) => a.time < b.time)
+  quickest = best_reaching(loaded, could_add, change_count, listed => (false, listed.time))
   List.filled_by(change_count, branch => {
     if runners[branch] is some(named) { return Outcome.covered(named) }
     if quickest[branch] is some(named) { return Outcome.skipped(named) }
@@ -138,15 +166,38 @@ spec fn are_found(best: [Int?], loaded: Suite<Row>, eligible: [Bool], end: Int) 
   }
 }
 
-// Returns, for each branch, the best of the eligible tests that reach it.
+// Whether a test is only a last resort, and then its time.
+type Cost = (Bool, Duration)
+
+// No eligible test before position `end` reaches a branch at less cost than the one found for it.
+spec fn are_cheapest(
+  best: [Int?],
+  loaded: Suite<Row>,
+  eligible: [Bool],
+  end: Int,
+  cost: fn(Test) -> Cost,
+) -> Bool {
+  eligible.size == loaded.tests.size and end <= eligible.size and every branch, found in best {
+    if found is some(named) {
+      0 <= named < eligible.size and every i in 0..end {
+        if eligible[i] and reaches(loaded, i, branch) {
+          cost(loaded.tests[named]) <= cost(loaded.tests[i])
+        }
+      }
+    }
+  }
+}
+
+// Returns, for each branch, the cheapest of the eligible tests that reach it.
 fn best_reaching(
   loaded: Suite<Row>,
   eligible: [Bool],
   change_count: Size,
-  is_better: pure fn(Test, Test) -> Bool,
+  cost: pure fn(Test) -> Cost,
 ) -> List<Int?> {
   require eligible.size == loaded.tests.size
   claim result.size == change_count and are_found(result, loaded, eligible, eligible.size)
+  claim are_cheapest(result, loaded, eligible, eligible.size, cost)
 
   var best: List<Int?> = List.filled(change_count, none)
   for i, row in loaded.coverage {
@@ -154,9 +205,15 @@ fn best_reaching(
     branches = row.numbers()
     for k, branch in branches {
       invariant best.size == change_count and are_found(best, loaded, eligible, i)
-      invariant every seen in branches[..k] { 0 <= seen < best.size and best[seen] is not none }
+      invariant are_cheapest(best, loaded, eligible, i, cost)
+      invariant every seen in branches[..k] {
+        0 <= seen < best.size
+          and best[seen] is some(named)
+          and 0 <= named < eligible.size
+          and cost(loaded.tests[named]) <= cost(loaded.tests[i])
+      }
 
-      if best[branch] is some(rival) and not is_better(loaded.tests[i], loaded.tests[rival]) {
+      if best[branch] is some(rival) and cost(loaded.tests[rival]) <= cost(loaded.tests[i]) {
         continue
       }
 
