@@ -2,13 +2,36 @@
 //
 // A test reaches a small part of a subsystem, so its Row keeps only the words that have a bit set.
 // One side of each comparison is a DenseRow, which has every word, so that no search is needed.
+part proofs/rows
+
 import masks
+
+// A plain set. Each type here has a `set()` that says which one it stands for, for claims to use.
+pub type Numbers = SpecSet<Int>
+
+pub spec fn no_numbers() -> Numbers { SpecSet<Int>() }
 
 // Holds the numbers from `at * 64` up to the start of the next word.
 pub data Word { at: u32, bits: u64 }
 
+pub spec fn Word.set(self) -> Numbers {
+  opaque
+
+  claim every n: Int {
+    result.has(n) == (n >= 0 and n / 64 == @at and has_bit(@bits, n % 64))
+  }
+
+  claim result.size() == @bits.count_ones()
+
+  @low_set(64)
+}
+
 // The words are packed in ascending order, with the same few bytes for each `at` and `bits`.
 pub type Row { packed: List<u8> = [], layout: Layout = Layout {}, pub readonly size: Size = 0 }
+  claim are_ascending(@layout.unpack(@packed, 0))
+  claim @size == set_of(@layout.unpack(@packed, 0)).size()
+
+pub spec fn Row.set(self) -> Numbers { set_of(@layout.unpack(@packed, 0)) }
 
 type AtSize = u8 where 1 <= it <= 4
 type BitsSize = u8 where 1 <= it <= 8
@@ -19,13 +42,31 @@ const widest_word = 12
 
 pub type DenseRow { words: List<u64> }
 
+pub spec fn DenseRow.set(self) -> Numbers {
+  opaque
+
+  claim every n: Int { result.has(n) == words_have(@words, n) }
+
+  numbers_below(64 * @words.size).filter(n => words_have(@words, n))
+}
+
+spec fn words_have(words: [u64], n: Int) -> Bool {
+  n >= 0 and n / 64 < words.size and has_bit(words[n / 64], n % 64)
+}
+
 pub fn Row.empty() -> Row { Row {} }
 
 // The words have to be in ascending order, and none may be empty.
 pub simd fn Row.of_words(words: [Word]) -> Row {
+  proved require are_ascending(words)
+  claim result.set() == set_of(words)
+
   last = words.last() else return Row {}
   var any_bits: u64 = 1, size = 0
-  for word in words {
+  for i, word in words {
+    invariant any_bits != 0 and every earlier in words[..i] { earlier.bits <= any_bits }
+    invariant size == words[..i].sum(each => each.bits.count_ones())
+
     any_bits |= word.bits
     size += word.bits.count_ones()
   }
@@ -35,27 +76,71 @@ pub simd fn Row.of_words(words: [Word]) -> Row {
     bits_size: u8(any_bits.bit_width().ceil_div(8)),
   }
 
+  prove last.at <= layout.at_mask() and any_bits <= layout.bits_mask()
   stride = layout.at_size + layout.bits_size
   var packed = List.filled((words.size - 1) * stride + widest_word, u8(0))
   for i, word in words {
-    packed.store_le32(i * stride, word.at)
-    packed.store_le64(i * stride + layout.at_size, word.bits)
+    invariant every j in 0..i { layout.word_at(packed, j * stride) == words[j] }
+
+    layout.store(edit packed, i * stride, word)
   }
 
+  proof unpacks(layout, packed, words, 0)
   Row { packed, layout, size }
 }
 
+// It writes past the word's end, so words have to be stored in order.
+inline fn Layout.store(self, edit packed: [u8], offset: Size, word: Word) {
+  proved require offset + widest_word <= packed.size
+  proved require word.at <= @at_mask() and word.bits <= @bits_mask()
+  claim @word_at(packed, offset) == word
+  claim every earlier in 0..=offset - @stride() {
+    @word_at(packed, earlier) == @word_at(old packed, earlier)
+  } by {
+    word_is_kept(self, old packed, packed, earlier)
+  }
+
+  packed.store_le32(offset, word.at)
+  packed.store_le64(offset + @at_size, word.bits)
+  prove packed.load_le32(offset) & @at_mask() == word.at by { cases @at_size }
+  prove packed.load_le64(offset + @at_size) == word.bits
+}
+
+inline fn Layout.load(self, packed: [u8], offset: Size) -> Word {
+  proved require offset + widest_word <= packed.size
+  claim result == @word_at(packed, offset)
+
+  Word {
+    at: packed.load_le32(offset) & (0xffff_ffff >> (32 - 8 * @at_size)),
+    bits: packed.load_le64(offset + @at_size) & (u64.max_value() >> (64 - 8 * @bits_size)),
+  }
+}
+
 pub type Words { packed: [u8], layout: Layout, offset: Size = 0 }
+  claim are_ascending(@layout.unpack(@packed, @offset))
+
+// The numbers in the words that are still to come.
+pub spec fn Words.set(self) -> Numbers { set_of(@layout.unpack(@packed, @offset)) }
+
+// What's still to come is the row from word `end` on.
+pub spec fn Words.is_at(self, row: Row, end: Int) -> Bool {
+  end >= 0 and every n: Int { @set().has(n) == (row.set().has(n) and n >= 64 * end) }
+}
 
 pub Words is Iterator {
   inline fn next(edit self) -> Word? {
-    if @offset + widest_word > @packed.size { return none }
-    word = Word {
-      at: @packed.load_le32(@offset) & (0xffff_ffff >> (32 - 8 * @layout.at_size)),
-      bits: @packed.load_le64(@offset + @layout.at_size)
-        & (u64.max_value() >> (64 - 8 * @layout.bits_size)),
+    claim if result is some(word) {
+      word.set().has(64 * word.at + word.bits.trailing_zeros())
+        and (old self).set() == word.set().union(@set())
+        and every n: Int {
+          if @set().has(n) { n >= 64 * (word.at + 1) }
+        }
+    } else {
+      (old self).set() == no_numbers() and @set() == no_numbers()
     }
 
+    if @offset + widest_word > @packed.size { return none }
+    word = @layout.load(@packed, @offset)
     @offset += @layout.at_size + @layout.bits_size
     word
   }
@@ -119,7 +204,7 @@ pub inline fn Row.prefetch(self) {
 // Returns a width that has room for every number in the row.
 pub fn Row.width(self) -> Size {
   if @packed.size < widest_word { return 0 }
-  last = Words { ..@words(), offset: @packed.size - widest_word }.first() else return 0
+  last = @layout.load(@packed, @packed.size - widest_word)
   (Int(last.at) + 1) * 64
 }
 
@@ -181,25 +266,49 @@ pub simd fn DenseRow.count_missing_past(self, row: Row, limit: Size) -> Size {
 
 // Returns the row's numbers that aren't in this set.
 pub fn DenseRow.missing(self, row: Row) -> Row {
+  claim result.set() == row.set().difference(@set())
+
   var words = List<Word>()
+  spec wanted = row.set().difference(@set())
+  spec var end = 0
+  proof list_none(words, wanted)
   for word in row.words() {
-    if not @has_word(word) {
-      words.push(Word { ..word, bits: word.bits & ~@words[word.at] })
-    }
+    invariant _rest.is_at(row, end) and are_listed(words, wanted, end)
+
+    absent = Word { ..word, bits: word.bits & ~@words[word.at] }
+    spec before = words
+    if absent.bits != 0 { words.push(absent) }
+    proof list_next(before, wanted, end, absent, words)
+    spec end = word.at + 1
   }
 
+  proof list_all(words, wanted, end)
   Row.of_words(words)
 }
 
 // Returns the numbers in this set, and leaves it empty.
 pub fn DenseRow.take_row(edit self) -> Row {
+  claim result.set() == (old self).set() and @set() == no_numbers()
+
   var words = List<Word>()
+  spec wanted = @set()
+  proof list_none(words, wanted)
   for at, edit bits in @words {
+    invariant are_listed(words, wanted, at)
+    invariant @words.size == old @words.size and every k in 0..@words.size {
+      @words[k] == if k < at { 0 } else { (old @words)[k] }
+    }
+
+    spec before = words
     if bits != 0 {
       words.push(Word { at: u32(at), bits: replace(edit bits, 0) })
+      proof list_next(before, wanted, at, words[before.size], words)
+    } else {
+      proof list_gap(words, wanted, at, at + 1)
     }
   }
 
+  proof list_all(words, wanted, @words.size)
   Row.of_words(words)
 }
 
@@ -213,10 +322,20 @@ pub type RowBuilder {
   in_use: List<u8> = [],   // 1 or 0 for each block, padded to a multiple of 64
   taken: List<Word> = [],  // scratch space
 }
+  claim @in_use.size % 64 == 0 and @blocks.size <= @in_use.size
+  claim every position, words in @blocks {
+    if @in_use[position] == 0 {
+      every k in 0..16 { words[k] == 0 }
+    }
+  }
+
+pub spec fn RowBuilder.set(self) -> Numbers { set_of_blocks(@blocks) }
 
 pub fn RowBuilder.new() -> RowBuilder { RowBuilder {} }
 
 pub fn RowBuilder.make_room(edit self, block_count: Size) {
+  claim @set() == (old self).set()
+
   @blocks.grow_to(block_count, [0; 16])
   @in_use.grow_to(block_count.round_up(64), 0)
 }
@@ -238,6 +357,9 @@ pub fn RowBuilder.add_all(edit self, row: Row) {
 
 // Removes the row's numbers from this set, and returns those that weren't in it.
 pub fn RowBuilder.subtract(edit self, row: Row) -> Row {
+  claim @set() == (old self).set().difference(row.set())
+  claim result.set() == row.set().difference((old self).set())
+
   @make_room(row.width().ceil_div(block_bits))
   @taken.grow_to(row.word_count(), Word { at: 0, bits: 0 })
   Row.of_words(@taken[..subtract_words(edit @blocks, row, edit @taken)])
@@ -245,55 +367,172 @@ pub fn RowBuilder.subtract(edit self, row: Row) -> Row {
 
 // Lists the parts of the row's words that weren't in the blocks, and returns their number.
 simd fn subtract_words(edit blocks: [Block], row: Row, edit absent: [Word]) -> Size {
+  spec had = set_of_blocks(old blocks)
+  spec wanted = row.set().difference(had)
+  claim set_of_blocks(blocks) == had.difference(row.set()) and keeps_zeros(old blocks, blocks)
+  claim result <= absent.size
+    and are_ascending(absent[..result])
+    and set_of(absent[..result]) == wanted
+
   var count = 0
+  spec var end = 0
+  proof list_none(absent[..count], wanted)
   for word in row.words() {
-    edit bits = blocks[word.at / 16][word.at % 16]
-    absent[count] = Word { ..word, bits: word.bits & ~bits }
-    count += Int(word.bits & ~bits != 0)
-    bits &= ~word.bits
+    invariant _rest.is_at(row, end)
+      and 0 <= count <= absent.size
+      and are_listed(absent[..count], wanted, end)
+    invariant keeps_zeros(old blocks, blocks)
+    invariant every n: Int {
+      set_of_blocks(blocks).has(n) == (had.has(n) and not (row.set().has(n) and n < 64 * end))
+    }
+
+    spec before = absent[..count]
+    missing = subtract_word(edit blocks, word)
+    absent[count] = missing
+    count += Int(missing.bits != 0)
+    proof list_next(before, wanted, end, missing, absent[..count])
+    spec end = word.at + 1
   }
 
+  proof list_all(absent[..count], wanted, end)
   count
+}
+
+inline fn subtract_word(edit blocks: [Block], word: Word) -> Word {
+  spec had = set_of_blocks(old blocks)
+  claim set_of_blocks(blocks) == had.difference(word.set()) and keeps_zeros(old blocks, blocks)
+  claim result.at == word.at and result.set() == word.set().difference(had)
+
+  edit bits = blocks[word.at / 16][word.at % 16]
+  missing = Word { ..word, bits: word.bits & ~bits }
+  bits &= ~word.bits
+  missing
+}
+
+pub spec fn is_block_of(set: Numbers, position: Int, words: Block) -> Bool {
+  every n: Int {
+    if n >= 0 and n / block_bits == position { set.has(n) == has_bit(words[n / 64 % 16], n % 64) }
+  }
 }
 
 // Passes on the position and the words of each block that may hold a number.
 pub inline fn RowBuilder.each_block(self, visit: fn(Size, Block)) {
-  each_in_use(@in_use, position => visit(position, @blocks[position]))
+  for position in (InUse { marks: @in_use }) { visit(position, @blocks[position]) }
 }
 
-inline fn each_in_use(in_use: [u8], visit: fn(Size)) {
-  for group in 0..in_use.size / 64 {
-    marks = in_use.chunk(group, 64)
-    var left = masks.bitmask_x64(k => marks[k] != 0)
-    while left != 0 {
-      visit(group * 64 + masks.first_set_bit(left))
-      left = masks.clear_first_set_bit(left)
+// Yields the position of each mark that isn't 0. `left` has those to come of the 64 before `end`.
+type InUse { marks: [u8], end: Size = 0, left: u64 = 0 }
+
+spec fn InUse.has(self, position: Int) -> Bool {
+  if position < @end {
+    has_bit(@left, position - @end + 64)
+  } else {
+    position < @marks.size and @marks[position] != 0
+  }
+}
+
+InUse is Iterator {
+  inline fn next(edit self) -> Size? {
+    claim every position: Int {
+      if result is some(first) {
+        (old self).has(position) == (position == first or @has(position))
+          and (position > first or not @has(position))
+      } else {
+        not (old self).has(position) and not @has(position)
+      }
     }
+
+    while @left == 0 {
+      invariant every position: Int { @has(position) == (old self).has(position) }
+
+      if @end >= @marks.size { return none }
+      marks = @marks[@end..][..64]
+      @left = masks.bitmask_x64(k => marks[k] != 0)
+      @end += 64
+    }
+
+    first = @end - 64 + masks.first_set_bit(@left)
+    @left = masks.clear_first_set_bit(@left)
+    first
   }
 }
 
 // Returns the numbers in this set, and leaves it empty.
 pub simd fn RowBuilder.take_row(edit self) -> Row {
-  var count = 0
-  each_in_use(@in_use, position => {
-    edit words = @blocks[position]
-    var any: u64 = 0
-    for k in 0..16 { any |= words[k] }
-    if any == 0 { return }
+  claim result.set() == (old self).set() and @set() == no_numbers()
 
-    // Every word is stored, and an empty one is overwritten, since a branch would be unpredictable.
-    if @taken.size < count + 16 { @taken.grow_by(count + 16, Word { at: 0, bits: 0 }) }
-    edit next = @taken[count..count + 16]
-    var kept = 0
-    for k, bits in words {
-      next[kept] = Word { at: u32(position * 16 + k), bits }
-      kept += Int(bits != 0)
+  var count = 0
+  spec wanted = @set()
+  spec var done = 0
+  proof list_none(@taken[..count], wanted)
+  for position in (InUse { marks: @in_use }) {
+    invariant 0 <= done <= @blocks.size and @blocks.size == old @blocks.size
+    invariant every p: Int {
+      _rest.has(p) == (done <= p < @in_use.size and @in_use[p] != 0)
     }
 
-    count += kept
-    words = [0; 16]
-  })
+    invariant every p in 0..@blocks.size {
+      every k in 0..16 {
+        @blocks[p][k] == if p < done { 0 } else { (old @blocks)[p][k] }
+      }
+    }
 
+    invariant 0 <= count <= @taken.size and are_listed(@taken[..count], wanted, 16 * done)
+
+    proof list_gap(@taken[..count], wanted, 16 * done, 16 * position)
+    count = take_block(edit @blocks[position], position, edit @taken, count, proof_only(wanted))
+    spec done = position + 1
+  }
+
+  proof list_all(@taken[..count], wanted, 16 * done)
   @in_use.fill(0)
   Row.of_words(@taken[..count])
+}
+
+// Moves the block's words to `taken`, after the first `count`, and returns the new count.
+inline fn take_block(
+  edit words: Block,
+  position: Size,
+  edit taken: List<Word>,
+  count: Size,
+  wanted: ProofOnly<Numbers>,
+) -> Size {
+  proved require count <= taken.size and are_listed(taken[..count], wanted, 16 * position)
+  proved require is_block_of(wanted, position, words)
+  claim result <= taken.size and are_listed(taken[..result], wanted, 16 * (position + 1))
+  claim every k in 0..16 { words[k] == 0 }
+
+  var any: u64 = 0
+  for k in 0..16 {
+    invariant if any == 0 {
+      every j in 0..k { words[j] == 0 }
+    }
+
+    any |= words[k]
+  }
+
+  if any == 0 {
+    proof list_gap(taken[..count], wanted, 16 * position, 16 * (position + 1))
+    return count
+  }
+
+  // Every word is stored, and an empty one is overwritten, since a branch would be unpredictable.
+  spec earlier = taken[..count]
+  if taken.size < count + 16 { taken.grow_by(count + 16, Word { at: 0, bits: 0 }) }
+  edit next = taken[count..count + 16]
+  var kept = 0
+  for k, bits in words {
+    invariant 0 <= kept <= k and are_listed(earlier + next[..kept], wanted, 16 * position + k)
+
+    spec before = earlier + next[..kept]
+    word = Word { at: u32(position * 16 + k), bits }
+    next[kept] = word
+    kept += Int(bits != 0)
+    proof list_next(before, wanted, word.at, word, earlier + next[..kept])
+  }
+
+  spec all = earlier + next[..kept]
+  prove taken[..count + kept] == all
+  words = [0; 16]
+  count + kept
 }
