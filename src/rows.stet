@@ -146,7 +146,11 @@ pub Words is Iterator {
   }
 }
 
-pub inline fn Row.words(self) -> Words { Words { packed: @packed, layout: @layout } }
+pub inline fn Row.words(self) -> Words {
+  claim result.set() == @set()
+
+  Words { packed: @packed, layout: @layout }
+}
 
 fn Row.word_count(self) -> Size {
   if @packed.is_empty() { return 0 }
@@ -154,35 +158,103 @@ fn Row.word_count(self) -> Size {
 }
 
 // Returns the first of the row's numbers, in ascending order, that passes the test.
-pub inline fn Row.first_where(self, is_wanted: fn(Int) -> Bool) -> Int? {
+pub inline fn Row.first_where(self, is_wanted: pure fn(Int) -> Bool) -> Int? {
+  claim if result is some(first) { @set().has(first) and is_wanted(first) }
+  claim every n: Int {
+    if @set().has(n) and n < (result else n + 1) { not is_wanted(n) }
+  }
+
   for word in @words() {
-    var left = word.bits
-    while left != 0 {
-      number = Int(word.at) * 64 + left.trailing_zeros()
+    invariant @set().has_all(_rest.set())
+    invariant every n: Int {
+      if @set().has(n) and not _rest.set().has(n) { not is_wanted(n) }
+    }
+
+    var left = copy word
+    while left.bits != 0 {
+      invariant word.set().has_all(left.set())
+      invariant every n: Int {
+        if word.set().has(n) and not left.set().has(n) { not is_wanted(n) }
+      }
+
+      number = left.take_first()
       if is_wanted(number) { return number }
-      left &= left - 1
     }
   }
 
   none
 }
 
+inline fn Word.take_first(edit self) -> Int {
+  proved require @bits != 0
+  claim (old self).set().has(result) and @set() == (old self).set().without(result)
+  claim every n: Int {
+    if @set().has(n) { n > result }
+  }
+
+  first = Int(@at) * 64 + masks.first_set_bit(@bits)
+  @bits = masks.clear_first_set_bit(@bits)
+  first
+}
+
 // Returns each number once, in ascending order.
 pub simd fn Row.numbers(self) -> List<Int> {
-  var numbers = List.filled(@size, 0), count = 0
-  _ = @first_where(number => {
-    numbers[count] = number
-    count += 1
-    false
-  })
+  claim result.size == @size and every n: Int { result.has(n) == @set().has(n) }
 
+  var numbers = List.filled(@size, 0), count = 0
+  spec var seen = no_numbers()
+  for word in @words() {
+    invariant @set().has_all(_rest.set()) and seen == @set().difference(_rest.set())
+    invariant are_first(numbers, count, seen) and numbers.size == @size
+
+    spec earlier = seen
+    var left = copy word
+    while left.bits != 0 {
+      invariant word.set().has_all(left.set())
+        and seen == earlier.union(word.set().difference(left.set()))
+      invariant are_first(numbers, count, seen) and numbers.size == @size
+
+      numbers[count] = left.take_first()
+      spec seen = seen.with_key(numbers[count])
+      count += 1
+    }
+  }
+
+  prove seen == @set()
   numbers
+}
+
+inline fn folded_bit(at: u32) -> Int { Int((at *% 0x9e37_79b1) >> 26) }
+
+pub spec fn is_folded(set: Numbers, folded: u64) -> Bool {
+  opaque
+
+  every bit in 0..64 {
+    has_bit(folded, bit) == any n: Int { set.has(n) and folds_to(n / 64) == bit }
+  }
 }
 
 // Folds the row into one word, which has all the bits that any subset's does.
 pub fn Row.folded(self) -> u64 {
+  claim is_folded(@set(), result)
+
   var folded: u64 = 0
-  for word in @words() { folded |= u64(1) << Int((word.at *% 0x9e37_79b1) >> 26) }
+  for word in @words() {
+    invariant @set().has_all(_rest.set())
+    invariant every n: Int {
+      if @set().has(n) { _rest.set().has(n) or has_bit(folded, folds_to(n / 64)) }
+    }
+
+    invariant every bit in 0..64 {
+      if has_bit(folded, bit) {
+        any n: Int { @set().has(n) and folds_to(n / 64) == bit }
+      }
+    }
+
+    prove folds_to(word.at) == folded_bit(word.at)
+    folded |= u64(1) << folded_bit(word.at)
+  }
+
   folded
 }
 
@@ -217,29 +289,63 @@ pub fn width_of(rows: [Row]) -> Size {
 
 // Returns an empty set. The rows that it's used with must have no number that's `width` or more.
 pub fn DenseRow.new(width: Size) -> DenseRow {
+  claim result.set() == no_numbers()
+
   DenseRow { words: List.filled(width.ceil_div(64), 0) }
 }
 
 pub inline fn DenseRow.has(self, number: Size) -> Bool {
+  claim result == @set().has(number)
+
   (@words[number / 64] >> (number % 64)) & 1 == 1
 }
 
 pub inline fn DenseRow.add(edit self, number: Size) {
+  claim @set() == (old self).set().with_key(number)
+
   @words[number / 64] |= u64(1) << (number % 64)
 }
 
 pub simd fn DenseRow.add_all(edit self, row: Row) {
-  for word in row.words() { @words[word.at] |= word.bits }
+  claim @set() == (old self).set().union(row.set())
+
+  for word in row.words() {
+    invariant @set().union(_rest.set()) == (old self).set().union(row.set())
+
+    @words[word.at] |= word.bits
+  }
 }
 
 pub simd fn DenseRow.remove_all(edit self, row: Row) {
-  for word in row.words() { @words[word.at] &= ~word.bits }
+  claim @set() == (old self).set().difference(row.set())
+
+  for word in row.words() {
+    invariant @set().difference(_rest.set()) == (old self).set().difference(row.set())
+
+    @words[word.at] &= ~word.bits
+  }
 }
 
-pub inline fn DenseRow.has_word(self, word: Word) -> Bool { word.bits & ~@words[word.at] == 0 }
+pub inline fn DenseRow.has_word(self, word: Word) -> Bool {
+  claim result == @set().has_all(word.set())
+
+  absent = @absent_part(word)
+  prove absent.bits == 0 or absent.set().has(64 * absent.at + absent.bits.trailing_zeros())
+  absent.bits == 0
+}
+
+inline fn DenseRow.absent_part(self, word: Word) -> Word {
+  claim result.at == word.at and result.set() == word.set().difference(@set())
+
+  Word { ..word, bits: word.bits & ~@words[word.at] }
+}
 
 pub simd fn DenseRow.has_all(self, row: Row) -> Bool {
+  claim result == @set().has_all(row.set())
+
   for word in row.words() {
+    invariant _rest.set().difference(@set()) == row.set().difference(@set())
+
     if not @has_word(word) { return false }
   }
 
@@ -248,20 +354,43 @@ pub simd fn DenseRow.has_all(self, row: Row) -> Bool {
 
 // Returns how many of the row's numbers aren't in this set.
 pub simd fn DenseRow.count_missing(self, row: Row) -> Size {
-  var count = 0
-  for word in row.words() { count += (word.bits & ~@words[word.at]).count_ones() }
+  claim result == row.set().difference(@set()).size()
+
+  var count = 0, rest = row.words()
+  while @count_next(edit rest) is some(more) {
+    invariant count + rest.set().difference(@set()).size() == row.set().difference(@set()).size()
+
+    count += more
+  }
+
   count
 }
 
 // Like `count_missing`, but it may stop counting once it's past `limit`.
 pub simd fn DenseRow.count_missing_past(self, row: Row, limit: Size) -> Size {
-  var count = 0
-  for word in row.words() {
-    count += (word.bits & ~@words[word.at]).count_ones()
+  claim min(limit + 1, row.set().difference(@set()).size())
+    <= result
+    <= row.set().difference(@set()).size()
+
+  var count = 0, rest = row.words()
+  while @count_next(edit rest) is some(more) {
+    invariant count + rest.set().difference(@set()).size() == row.set().difference(@set()).size()
+
+    count += more
     if count > limit { break }
   }
 
   count
+}
+
+// Takes the next word, and returns how many of its numbers aren't in this set.
+inline fn DenseRow.count_next(self, edit rest: Words) -> Int? {
+  claim (old rest).set().difference(@set()).size()
+    == if result is some(count) { count + rest.set().difference(@set()).size() } else { 0 }
+
+  absent = @absent_part(try rest.next())
+  proof sizes_add((old rest).set().difference(@set()), absent.set(), rest.set().difference(@set()))
+  absent.bits.count_ones()
 }
 
 // Returns the row's numbers that aren't in this set.
@@ -275,7 +404,7 @@ pub fn DenseRow.missing(self, row: Row) -> Row {
   for word in row.words() {
     invariant _rest.is_at(row, end) and are_listed(words, wanted, end)
 
-    absent = Word { ..word, bits: word.bits & ~@words[word.at] }
+    absent = @absent_part(word)
     spec before = words
     if absent.bits != 0 { words.push(absent) }
     proof list_next(before, wanted, end, absent, words)
@@ -331,7 +460,11 @@ pub type RowBuilder {
 
 pub spec fn RowBuilder.set(self) -> Numbers { set_of_blocks(@blocks) }
 
-pub fn RowBuilder.new() -> RowBuilder { RowBuilder {} }
+pub fn RowBuilder.new() -> RowBuilder {
+  claim result.set() == no_numbers()
+
+  RowBuilder {}
+}
 
 pub fn RowBuilder.make_room(edit self, block_count: Size) {
   claim @set() == (old self).set()
@@ -347,12 +480,26 @@ pub inline fn RowBuilder.block(edit self, position: Size) -> edit Block {
 }
 
 pub inline fn RowBuilder.add(edit self, number: Size) {
+  claim @set() == (old self).set().with_key(number)
+
   @block(number / block_bits)[number / 64 % 16] |= u64(1) << (number % 64)
 }
 
 pub fn RowBuilder.add_all(edit self, row: Row) {
+  claim @set() == (old self).set().union(row.set())
+
   @make_room(row.width().ceil_div(block_bits))
-  for word in row.words() { @block(word.at / 16)[word.at % 16] |= word.bits }
+  for word in row.words() {
+    invariant @set().union(_rest.set()) == (old self).set().union(row.set())
+
+    @add_word(word)
+  }
+}
+
+inline fn RowBuilder.add_word(edit self, word: Word) {
+  claim @set() == (old self).set().union(word.set())
+
+  @block(word.at / 16)[word.at % 16] |= word.bits
 }
 
 // Removes the row's numbers from this set, and returns those that weren't in it.

@@ -160,3 +160,48 @@ spec fn keeps_zeros(before: [Block], after: [Block]) -> Bool {
     }
   }
 }
+
+pub proof fn sizes_add(whole: Numbers, one: Numbers, other: Numbers) {
+  require every n: Int {
+    whole.has(n) == (one.has(n) or other.has(n)) and not (one.has(n) and other.has(n))
+  }
+
+  claim whole.size() == one.size() + other.size()
+
+  prove one.intersection(other) == no_numbers() and whole == one.union(other)
+}
+
+// A subset is smaller, unless it's the whole set.
+pub proof fn subset_size(outer: Numbers, inner: Numbers) {
+  require outer.has_all(inner)
+  claim inner.size() <= outer.size() and (inner.size() == outer.size()) == inner.has_all(outer)
+
+  sizes_add(outer, inner, outer.difference(inner))
+}
+
+spec fn folds_to(at: Int) -> Int {
+  opaque
+
+  if 0 <= at <= u32.max_value() { folded_bit(u32(at)) } else { 0 }
+}
+
+pub proof fn subset_folds_inside(
+  outer: Numbers,
+  outer_folded: u64,
+  inner: Numbers,
+  inner_folded: u64,
+) {
+  require is_folded(outer, outer_folded), is_folded(inner, inner_folded)
+  claim if outer.has_all(inner) { inner_folded & ~outer_folded == 0 }
+
+  extra = inner_folded & ~outer_folded
+  bit = extra.trailing_zeros()
+  prove extra == 0 or (has_bit(inner_folded, bit) and not has_bit(outer_folded, bit))
+}
+
+// The list begins with the set's numbers, of which there are `count`.
+spec fn are_first(numbers: [Int], count: Int, set: Numbers) -> Bool {
+  count == set.size()
+    and count <= numbers.size
+    and every n: Int { numbers[..count].has(n) == set.has(n) }
+}
