@@ -54,7 +54,11 @@ spec fn words_have(words: [u64], n: Int) -> Bool {
   n >= 0 and n / 64 < words.size and has_bit(words[n / 64], n % 64)
 }
 
-pub fn Row.empty() -> Row { Row {} }
+pub fn Row.empty() -> Row {
+  claim result.set() == no_numbers()
+
+  Row {}
+}
 
 // The words have to be in ascending order, and none may be empty.
 pub simd fn Row.of_words(words: [Word]) -> Row {
@@ -556,21 +560,35 @@ inline fn subtract_word(edit blocks: [Block], word: Word) -> Word {
   missing
 }
 
-pub spec fn is_block_of(set: Numbers, position: Int, words: Block) -> Bool {
+spec fn is_block_of(set: Numbers, position: Int, words: Block) -> Bool {
   every n: Int {
     if n >= 0 and n / block_bits == position { set.has(n) == has_bit(words[n / 64 % 16], n % 64) }
   }
 }
 
-// Passes on the position and the words of each block that may hold a number.
-pub inline fn RowBuilder.each_block(self, visit: fn(Size, Block)) {
-  for position in (InUse { marks: @in_use }) { visit(position, @blocks[position]) }
+// Yields the position of each block that may hold a number.
+pub inline fn RowBuilder.positions(self) -> InUse {
+  claim every n: Int {
+    if @set().has(n) { n >= 0 and result.has(n / block_bits) }
+  }
+
+  InUse { marks: @in_use }
+}
+
+pub inline fn RowBuilder.bits_at(self, position: Size, word: Size) -> u64 {
+  claim every n: Int {
+    if n >= 0 and n / block_bits == position and n / 64 % 16 == word {
+      @set().has(n) == has_bit(result, n % 64)
+    }
+  }
+
+  @blocks[position][word]
 }
 
 // Yields the position of each mark that isn't 0. `left` has those to come of the 64 before `end`.
-type InUse { marks: [u8], end: Size = 0, left: u64 = 0 }
+pub type InUse { marks: [u8], end: Size = 0, left: u64 = 0 }
 
-spec fn InUse.has(self, position: Int) -> Bool {
+pub spec fn InUse.has(self, position: Int) -> Bool {
   if position < @end {
     has_bit(@left, position - @end + 64)
   } else {
@@ -578,7 +596,7 @@ spec fn InUse.has(self, position: Int) -> Bool {
   }
 }
 
-InUse is Iterator {
+pub InUse is Iterator {
   inline fn next(edit self) -> Size? {
     claim every position: Int {
       if result is some(first) {

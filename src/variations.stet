@@ -2,15 +2,15 @@
 //
 // Most tests are small variations on another, so that saves most of the memory, and most of the
 // work of comparing two of them. Any base gives the same answers, so it's only guessed at.
-import ./rows { Row, RowBuilder }
+import ./rows { Numbers, Row, RowBuilder, block_bits, no_numbers }
 
 // A base's id is its position in the one Bases.
 pub data Base { id: Size, row: Frozen<Row> }
 
 pub type Variation {
   pub readonly base: Base,
-  pub readonly added: Row = Row.empty(),    // what it has that its base doesn't
-  pub readonly removed: Row = Row.empty(),  // what its base has that it doesn't
+  pub readonly added: Row,    // what it has that its base doesn't
+  pub readonly removed: Row,  // what its base has that it doesn't
   pub readonly size: Size,
 
   // The row in brief. It has all the bits of any subset's summary.
@@ -18,6 +18,23 @@ pub type Variation {
 
   // `removed` in brief, which tells most variations on one base apart.
   pub readonly removed_folded: u64 = 0,
+}
+  claim @base.row.set().has_all(@removed.set())
+  claim every n: Int { not (@base.row.set().has(n) and @added.set().has(n)) }
+  claim @size == varied(@base.row, @added, @removed).size()
+  claim is_summary(varied(@base.row, @added, @removed), @summary)
+  claim rows.is_folded(@removed.set(), @removed_folded)
+
+pub spec fn Variation.set(self) -> Numbers { varied(@base.row, @added, @removed) }
+
+spec fn varied(base: Row, added: Row, removed: Row) -> Numbers {
+  opaque
+
+  claim every n: Int {
+    result.has(n) == (added.set().has(n) or (base.set().has(n) and not removed.set().has(n)))
+  }
+
+  base.set().difference(removed.set()).union(added.set())
 }
 
 // The least hash in each of 8 classes, among a sample of a row's words. Rows that share most of
@@ -60,6 +77,8 @@ pub fn Bases.find(self, sketch: Sketch) -> Base? {
 }
 
 pub fn Bases.add(edit self, sketch: Sketch, take row: Frozen<Row>) -> Base {
+  claim identical(result.row, old row)
+
   id = @rows.size
   for hash in sketch { @slots[slot_of(hash)] = u32(id) }
   @sketches.push(sketch)
@@ -77,11 +96,22 @@ pub fn Variation.take_from(
   offered: Base?,
   add_base: fn(take Frozen<Row>) -> Base,
 ) -> Variation {
+  proved require is_summary(found.set(), summary)
+  claim result.set() == (old found).set() and found.set() == no_numbers()
+
+  spec wanted = found.set()
   if offered is some(base) {
     removed = found.subtract(base.row)
     added = found.take_row()
     size = base.row.size - removed.size + added.size
     if (added.size + removed.size) * most_difference <= size {
+      proof {
+        kept = base.row.set().intersection(wanted)
+        rows.sizes_add(base.row.set(), kept, removed.set())
+        rows.sizes_add(varied(base.row, added, removed), kept, added.set())
+        same_summary(wanted, varied(base.row, added, removed), summary)
+      }
+
       return Variation { removed_folded: removed.folded(), base, added, removed, size, summary }
     }
 
@@ -91,21 +121,74 @@ pub fn Variation.take_from(
   }
 
   row = found.take_row()
-  Variation { size: row.size, base: add_base(Frozen.of(row)), summary }
+  base = add_base(Frozen.of(row))
+  empty = Row.empty()
+  prove varied(base.row, empty, empty) == base.row.set() and rows.is_folded(empty.set(), 0)
+  proof same_summary(wanted, varied(base.row, empty, empty), summary)
+  Variation { size: base.row.size, base, added: empty, removed: empty, summary }
+}
+
+// Picks the word of a block that's sampled, times 64, plus the bit of a summary that it stands for.
+inline fn choice_for(position: u32) -> Int { Int((position *% 0x9e37_79b1) >> 22) }
+
+// Having this number sets this bit of a row's summary.
+spec fn marks(n: Int, bit: Int) -> Bool {
+  if n < 0 or n / block_bits > u32.max_value() { return false }
+  choice = choice_for(u32(n / block_bits))
+  n / 64 % 16 == choice / 64 and bit == choice % 64
+}
+
+pub spec fn is_summary(set: Numbers, summary: u64) -> Bool {
+  opaque
+
+  every bit in 0..64 {
+    has_bit(summary, bit) == any n: Int { set.has(n) and marks(n, bit) }
+  }
+}
+
+proof fn same_summary(set: Numbers, same: Numbers, summary: u64) {
+  require is_summary(set, summary), set == same
+  claim is_summary(same, summary)
+}
+
+// Comparing summaries never rules out a true subset.
+pub proof fn subset_is_in_summary(outer: Variation, inner: Variation) {
+  require outer.set().has_all(inner.set())
+  claim every bit in 0..64 {
+    if has_bit(inner.summary, bit) { has_bit(outer.summary, bit) }
+  }
 }
 
 // Returns a row's summary and its sketch. Both come from one word of each block, which is the same
 // for every row. That word stands for one bit of the summary, which is set unless it's empty.
 pub simd fn sample(found: RowBuilder) -> (u64, Sketch) {
+  claim is_summary(found.set(), result.0)
+
   var summary: u64 = 0, sketch = [no_hash; 8]
-  found.each_block((position, words) => {
-    choice = Int((u32(position) *% 0x9e37_79b1) >> 22)
-    bits = words[choice / 64]
+  for position in found.positions() {
+    invariant every bit in 0..64 {
+      if has_bit(summary, bit) {
+        any n: Int { found.set().has(n) and marks(n, bit) }
+      }
+    }
+
+    invariant every bit in 0..64 {
+      every n: Int {
+        if found.set().has(n) and marks(n, bit) {
+          has_bit(summary, bit) or _rest.has(n / block_bits)
+        }
+      }
+    }
+
+    choice = choice_for(u32(position))
+    bits = found.bits_at(position, choice / 64)
+    spec first = position * block_bits + choice / 64 * 64 + bits.trailing_zeros()
+    prove if bits != 0 { found.set().has(first) and marks(first, choice % 64) }
     summary |= u64(Int(bits != 0)) << (choice % 64)
     mixed = (bits +% u64(position) *% 0xc2b2_ae3d_27d4_eb4f).mul_high(0x9e37_79b9_7f4a_7c15)
     hash = u32.wrap(mixed +% (mixed >> 32))
     sketch[hash % 8] = min(sketch[hash % 8], hash | (u32(Int(bits != 0)) -% 1))
-  })
+  }
 
   (summary, sketch)
 }

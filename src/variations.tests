@@ -25,7 +25,8 @@ test "a row that's too unlike the base that it was offered becomes a base" {
   offered = bases.add([0; 8], Frozen.of(samples.row_of([1, 2, 5000])))
   found.make_room(1)
   for number in [2, 3] { found.add(number) }
-  row = Variation.take_from(edit found, 0, offered, (take bits) => bases.add([0; 8], bits))
+  (summary, _) = sample(found)
+  row = Variation.take_from(edit found, summary, offered, (take bits) => bases.add([0; 8], bits))
   expect row.base.id == 1 and numbers_of(row) == [2, 3]
   expect found.take_row().size == 0
 }
