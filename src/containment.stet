@@ -7,9 +7,11 @@
 // - Rows with the same base are taken together, and only their differences are compared.
 // - A row contains all that its subsets do, so their finished answers are merged in, not
 //   recomputed.
+part proofs/containment
+
 import masks
 import parallel
-import ./rows { DenseRow, Row, Word }
+import ./rows { DenseRow, Row, Word, no_numbers }
 import ./variations { Variation }
 
 // The rows are searched in waves, from the smallest, and each wave is shared out in batches. A row
@@ -42,6 +44,7 @@ pub fn subsets_of_each(all: [Variation], batch_count: Int = default_batch_count)
   require batch_count > 0
 
   ranking = rank(all)
+  if not ids_are_distinct(all, ranking.base_count) { panic("two bases have the same id") }
   var subsets = List.filled(all.size, Row.empty())
   for wave in ranking.by_turn.chunks(wave_size(all.size)) {
     batches = wave.chunks(wave.size.ceil_div(batch_count)).list()
@@ -52,6 +55,16 @@ pub fn subsets_of_each(all: [Variation], batch_count: Int = default_batch_count)
   }
 
   subsets
+}
+
+// The search tells bases apart by their ids alone. Those were handed out to several cores, where a
+// proof can't follow them.
+fn ids_are_distinct(all: [Variation], base_count: Size) -> Bool {
+  claim if result { all_agree(all) }
+
+  var holders = List.filled(base_count, 0)
+  for i, row in all { holders[row.base.id] = i }
+  not parallel.map(all, row => row.base.row == all[holders[row.base.id]].base.row).has(false)
 }
 
 fn wave_size(row_count: Size) -> Size { row_count / wave_count + 1 }
@@ -137,9 +150,17 @@ simd fn rarest_word(row: Row, holders: [u32]) -> Word {
 // Finds the subsets of each row in `batch`, which is a stretch of the ranking's turns. In `known`,
 // a row that isn't finished yet has no subsets.
 simd fn find_subsets(all: [Variation], ranking: Ranking, batch: [u32], known: [Row]) -> List<Row> {
+  proved require all_agree(all)
+
   var outer = Outer.new(ranking), found = DenseRow.new(all.size), finished = List<Row>()
   var passed = List<u32>()
   for k, position in batch {
+    invariant if k == 0 {
+      outer.bits.set() == no_numbers()
+    } else {
+      batch[k - 1] < all.size and outer.bits.set() == all[batch[k - 1]].set()
+    }
+
     row = all[position]
     if k > 0 { outer.change(all[batch[k - 1]], row) } else { outer.begin(row) }
 
@@ -147,6 +168,8 @@ simd fn find_subsets(all: [Variation], ranking: Ranking, batch: [u32], known: [R
     if k > 0 and outer.contains(all[batch[k - 1]]) { found.add_all(finished[k - 1]) }
     find_candidates(ranking, row, outer.bits, edit passed)
     for inner in passed {
+      invariant outer.bits.set() == row.set() and every other in all { outer.knows(other) }
+
       if found.has(inner) or not outer.contains(all[inner]) { continue }
       found.add(inner)
       turn = Int(ranking.turns[inner]) - Int(ranking.turns[batch[0]])
@@ -202,6 +225,7 @@ type Outer {
   lacks: List<Lack>,  // by base
   version: Int = 0,   // changes with the row
 }
+  claim every lack in @lacks { lack.version <= @version }
 
 // How many of a base's numbers the outer row lacks, if it's still that version.
 data Lack {
@@ -212,15 +236,23 @@ data Lack {
 }
 
 fn Outer.new(ranking: Ranking) -> Outer {
+  claim result.bits.set() == no_numbers()
+
   Outer { bits: DenseRow.new(ranking.width), lacks: List.filled(ranking.base_count, Lack {}) }
 }
 
 fn Outer.begin(edit self, row: Variation) {
+  proved require @bits.set() == no_numbers()
+  claim @is_set_to(row)
+
   @bits.add_all(row.base.row)
   @vary(row)
 }
 
 fn Outer.change(edit self, from: Variation, to: Variation) {
+  proved require @bits.set() == from.set() and agree(from, to)
+  claim @is_set_to(to)
+
   @bits.remove_all(from.added)
   if from.base.id == to.base.id {
     @bits.add_all(from.removed)
@@ -233,6 +265,9 @@ fn Outer.change(edit self, from: Variation, to: Variation) {
 
 // Turns the row's base into the row.
 fn Outer.vary(edit self, row: Variation) {
+  proved require @bits.set() == row.base.row.set()
+  claim @is_set_to(row)
+
   @bits.remove_all(row.removed)
   @bits.add_all(row.added)
   @version += 1
@@ -242,11 +277,31 @@ fn Outer.vary(edit self, row: Variation) {
     is_exact: true,
     folded: row.removed_folded,
   }
+
+  prove @bits.set() == row.set()
+  prove every inner: Variation {
+    if inner.base.row.set() == row.base.row.set() { @lacks[row.base.id].is_true(@bits, inner) }
+  } by {
+    prove inner.base.row.set().difference(@bits.set()) == row.removed.set()
+    rows.subset_folds_inside(
+      inner.removed.set(),
+      inner.removed_folded,
+      row.removed.set(),
+      row.removed_folded,
+    )
+  }
 }
 
 // The outer row has to have all that the inner one adds, and lack nothing of its base but what it
 // removes.
 inline fn Outer.contains(edit self, inner: Variation) -> Bool {
+  proved require @knows(inner)
+  claim result == @bits.set().has_all(inner.set()) and identical(@bits, old @bits)
+  claim every other: Variation {
+    if (old self).knows(other) and agree(inner, other) { @knows(other) }
+  }
+
+  proof containment_by_counts(@bits.set(), inner)
   edit lack = @lacks[inner.base.id]
   if lack.version != @version { lack = Lack { version: @version } }
   most = inner.removed.size

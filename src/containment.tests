@@ -86,3 +86,8 @@ test "rows are found in every tile" {
   positions = List.filled_by(codes.size, i => i)
   expect fast_subsets(sets) == codes.map(outer => positions.filter(i => codes[i] & ~outer == 0))
 }
+
+test "two bases with the same id are noticed, since they'd give a wrong map" {
+  all = samples.variations_of([[1]]) + samples.variations_of([[2]])
+  expect not ids_are_distinct(all, 1)
+}
