@@ -43,8 +43,8 @@ type Ranking {
 pub fn subsets_of_each(all: [Variation], batch_count: Int = default_batch_count) -> List<Row> {
   require batch_count > 0
 
+  if not ids_are_distinct(all) { panic("two bases have the same id") }
   ranking = rank(all)
-  if not ids_are_distinct(all, ranking.base_count) { panic("two bases have the same id") }
   var subsets = List.filled(all.size, Row.empty())
   for wave in ranking.by_turn.chunks(wave_size(all.size)) {
     batches = wave.chunks(wave.size.ceil_div(batch_count)).list()
@@ -59,56 +59,138 @@ pub fn subsets_of_each(all: [Variation], batch_count: Int = default_batch_count)
 
 // The search tells bases apart by their ids alone. Those were handed out to several cores, where a
 // proof can't follow them.
-fn ids_are_distinct(all: [Variation], base_count: Size) -> Bool {
+fn ids_are_distinct(all: [Variation]) -> Bool {
   claim if result { all_agree(all) }
 
-  var holders = List.filled(base_count, 0)
+  var holders = List.filled(count_bases(all), 0)
   for i, row in all { holders[row.base.id] = i }
   not parallel.map(all, row => row.base.row == all[holders[row.base.id]].base.row).has(false)
 }
 
+fn count_bases(all: [Variation]) -> Size { all.map(row => row.base.id + 1).max() else 0 }
+
 fn wave_size(row_count: Size) -> Size { row_count / wave_count + 1 }
 
-fn rank(all: [Variation]) -> Ranking {
-  var by_place = List.filled_by(all.size, i => u32(i))
-  by_place.sort_by_int(i => all[i].size)
-  var by_turn = by_place, turns = by_place
-  by_turn.parallel_chunks(
-    wave_size(all.size),
-    (_, edit wave) => wave.sort_by_int(i => all[i].base.id),
-  )
-  for turn, i in by_turn { turns[i] = u32(turn) }
-
-  var width = 64, base_count = 0
-  for row in all {
-    width = max(width, max(row.base.row.width(), row.added.width()))
-    base_count = max(base_count, row.base.id + 1)
+fn order_by_size(all: [Variation]) -> List<u32> {
+  claim is_order(result, all.size) and every i in result { i < all.size }
+  claim every b in 0..result.size {
+    every a in 0..b { all[result[a]].size <= all[result[b]].size }
   }
 
-  holders = count_holders(all, width)
-  families = by_turn.chunks_by(i => all[i].base.id)
-  probes = parallel.map(families, family => probes_of(all, family, holders)).flatten()
-  summaries = parallel.map(by_place.chunks(tile_size).list(), part => tile_of(all, part))
+  var by_place = List.filled_by(all.size, i => u32(i))
+  spec unsorted = by_place
+  prove every i in 0..all.size {
+    any position in unsorted { position == i }
+  } by {
+    prove unsorted[i] == i
+  }
+
+  by_place.sort_by_int(i => all[i].size)
+  proof reordering(unsorted, by_place, all.size)
+  by_place
+}
+
+fn order_by_turn(all: [Variation], by_place: [u32]) -> List<u32> {
+  proved require is_order(by_place, all.size)
+  claim is_order(result, all.size)
+
+  var by_turn = copy by_place
+  by_turn.parallel_chunks(wave_size(all.size), (_, edit wave) => {
+    invariant is_permutation(by_turn, by_place)
+
+    wave.sort_by_int(i => all[i].base.id)
+  })
+
+  proof reordering(by_place, by_turn, all.size)
+  by_turn
+}
+
+fn inverse_of(order: [u32]) -> List<u32> {
+  proved require is_order(order, order.size)
+  claim result.size == order.size and are_inverse(order, result)
+
+  var inverse = copy order
+  for turn, i in order {
+    invariant inverse.size == order.size and every earlier in 0..turn {
+      order[earlier] < inverse.size and inverse[order[earlier]] == earlier
+    }
+
+    inverse[i] = u32(turn)
+  }
+
+  inverse
+}
+
+fn rank(all: [Variation]) -> Ranking {
+  proved require all_agree(all)
+  claim result.ranks(all)
+
+  by_place = order_by_size(all)
+  by_turn = order_by_turn(all, by_place)
+  turns = inverse_of(by_turn)
+
+  var width = 64
+  for row in all {
+    width = max(width, max(row.base.row.width(), row.added.width()))
+  }
+
+  probes = find_probes(all, by_turn, width)
+  summaries = tiles_of(all, by_place)
   Ranking {
     sizes: by_place.map(i => all[i].size),
-    probes: by_place.map(i => probes[turns[i]]),
+    probes: by_place.map(i => probes[i]),
     by_place,
     summaries,
     by_turn,
     turns,
-    base_count,
+    base_count: count_bases(all),
     width,
   }
 }
 
+fn tiles_of(all: [Variation], by_place: [u32]) -> List<Tile> {
+  claim every place, i in by_place {
+    i < all.size
+      and result.get(place / tile_size) is some(tile)
+      and is_lane_of(tile, place % tile_size, all[i].summary)
+  }
+
+  parts = by_place.chunks(tile_size).list()
+  prove every place, i in by_place {
+    parts.get(place / tile_size) is some(part) and part.get(place % tile_size) == i
+  }
+
+  parallel.map(parts, part => tile_of(all, part))
+}
+
 fn tile_of(all: [Variation], positions: [u32]) -> Tile {
+  claim every k, i in positions { i < all.size and is_lane_of(result, k, all[i].summary) }
+
   var tile = [[u64(0); 8]; 64]
   for k, i in positions {
-    summary = all[i].summary
-    for bit in 0..64 { tile[bit][k / 64] |= ((summary >> bit) & 1) << (k % 64) }
+    invariant k <= tile_size and every lane in 0..tile_size {
+      if lane < k {
+        positions[lane] < all.size and is_lane_of(tile, lane, all[positions[lane]].summary)
+      } else {
+        is_lane_of(tile, lane, 0)
+      }
+    }
+
+    set_lane(edit tile, k, all[i].summary)
   }
 
   tile
+}
+
+inline fn set_lane(edit tile: Tile, lane: Size, summary: u64) {
+  require lane < tile_size
+  claim only_gains(old tile, tile, lane, summary)
+
+  for bit in 0..64 {
+    invariant only_gains(old tile, tile, lane, summary)
+
+    tile[bit][lane / 64] |= ((summary >> bit) & 1) << (lane % 64)
+  }
 }
 
 // Returns about how many of a sample of the rows have something in each word.
@@ -122,21 +204,65 @@ fn count_holders(all: [Variation], width: Size) -> List<u32> {
   holders
 }
 
-// Returns a rare word of each of these rows, which have the same base, or part of one. What a row
-// adds is best, since that also tells it from its family.
+// Returns a rare word of each row, or part of one, by position.
+fn find_probes(all: [Variation], by_turn: [u32], width: Size) -> List<Word> {
+  proved require all_agree(all) and every i in by_turn { i < all.size }
+  claim are_probes(all, result)
+
+  holders = count_holders(all, width)
+  families = by_turn.chunks_by(i => all[i].base.id)
+  found = parallel.map(families, family => probes_of(all, family, holders))
+  var probes = List.filled(all.size, Word { at: 0, bits: 0 })
+  for number, family in families {
+    for k, i in family {
+      invariant are_probes(all, probes)
+
+      prove all[i].base.id == all[family[0]].base.id
+      probes[i] = found[number][k]
+    }
+  }
+
+  probes
+}
+
+// These rows have the same base, so it's only searched once.
 fn probes_of(all: [Variation], family: [u32], holders: [u32]) -> List<Word> {
+  claim result.size == family.size and every k, i in family {
+    i < all.size
+      and family[0] < all.size
+      and if identical(all[i].base.row, all[family[0]].base.row) {
+        all[i].set().has_all(result[k].set())
+      }
+  }
+
   shared_word = rarest_word(all[family[0]].base.row, holders)
-  family.map(i => {
-    if all[i].added.size > 0 { return rarest_word(all[i].added, holders) }
-    gone = all[i].removed.words().first_where(word => word.at == shared_word.at)?.bits else 0
-    Word { ..shared_word, bits: shared_word.bits & ~gone }
-  })
+  family.map(i => probe_of(all[i], shared_word, holders))
+}
+
+// What a row adds is best, since that also tells it from its family.
+fn probe_of(row: Variation, shared_word: Word, holders: [u32]) -> Word {
+  claim if row.base.row.set().has_all(shared_word.set()) { row.set().has_all(result.set()) }
+
+  if row.added.size > 0 { return rarest_word(row.added, holders) }
+  for gone in row.removed.words() {
+    invariant every n: Int {
+      if row.removed.set().has(n) and n / 64 == shared_word.at { _rest.set().has(n) }
+    }
+
+    if gone.at == shared_word.at { return Word { ..gone, bits: shared_word.bits & ~gone.bits } }
+  }
+
+  shared_word
 }
 
 // A word with more bits counts as rarer. An empty row gets an empty word.
 simd fn rarest_word(row: Row, holders: [u32]) -> Word {
+  claim row.set().has_all(result.set())
+
   var rarest = Word { at: 0, bits: 0 }, its_holders = 1, its_bits = 0
   for word in row.words() {
+    invariant row.set().has_all(rarest.set()) and row.set().has_all(_rest.set())
+
     (count, bits) = (Int(holders[word.at]), word.bits.count_ones())
     if count == 0 { return word }
     if count * its_bits < its_holders * bits {

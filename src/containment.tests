@@ -89,5 +89,5 @@ test "rows are found in every tile" {
 
 test "two bases with the same id are noticed, since they'd give a wrong map" {
   all = samples.variations_of([[1]]) + samples.variations_of([[2]])
-  expect not ids_are_distinct(all, 1)
+  expect not ids_are_distinct(all)
 }

@@ -41,3 +41,73 @@ proof fn containment_by_counts(outer: rows.Numbers, inner: Variation) {
   rows.subset_size(inner.removed.set(), of_removed)
   rows.subset_size(of_base, of_removed)
 }
+
+// The list has each position below `count` once.
+spec fn is_order(positions: [u32], count: Int) -> Bool {
+  opaque
+
+  positions.size == count
+    and (every i in positions { i < count })
+    and (every i in 0..count {
+      any position in positions { position == i }
+    })
+    and every b in 0..count {
+      every a in 0..b { positions[a] != positions[b] }
+    }
+}
+
+proof fn reordering(before: [u32], after: [u32], count: Int) {
+  require is_order(before, count), is_permutation(after, before)
+  claim is_order(after, count)
+}
+
+// Each list undoes the other.
+spec fn are_inverse(a: [u32], b: [u32]) -> Bool {
+  opaque
+
+  a.size == b.size and every i in 0..a.size {
+    a[i] < b.size and b[a[i]] == i and b[i] < a.size and a[b[i]] == i
+  }
+}
+
+// A lane has no bit that its row's summary doesn't.
+spec fn is_lane_of(tile: Tile, lane: Int, summary: u64) -> Bool {
+  0 <= lane < tile_size and every bit in 0..64 {
+    if has_bit(tile[bit][lane / 64], lane % 64) { has_bit(summary, bit) }
+  }
+}
+
+spec fn Ranking.describes(self, place: Int, row: Variation) -> Bool {
+  opaque
+
+  @sizes.get(place) == row.size
+    and @probes.get(place) is some(probe)
+    and row.set().has_all(probe.set())
+    and @summaries.get(place / tile_size) is some(tile)
+    and is_lane_of(tile, place % tile_size, row.summary)
+}
+
+spec fn Ranking.ranks(self, all: [Variation]) -> Bool {
+  is_order(@by_place, all.size)
+    and @turns.size == all.size
+    and are_inverse(@by_turn, @turns)
+    and @sizes.sorted((a, b) => a < b)
+    and every place, i in @by_place { i < all.size and @describes(place, all[i]) }
+}
+
+// Any new bit is in that lane, and is one of the summary's.
+spec fn only_gains(before: Tile, after: Tile, lane: Int, summary: u64) -> Bool {
+  every bit in 0..64 {
+    every k in 0..8 {
+      every j in 0..64 {
+        if has_bit(after[bit][k], j) {
+          has_bit(before[bit][k], j) or (k * 64 + j == lane and has_bit(summary, bit))
+        }
+      }
+    }
+  }
+}
+
+spec fn are_probes(all: [Variation], probes: [Word]) -> Bool {
+  probes.size == all.size and every i, probe in probes { all[i].set().has_all(probe.set()) }
+}
