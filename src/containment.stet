@@ -39,22 +39,70 @@ type Ranking {
   width: Size,
 }
 
+// The plain set comparison: `found` has the position of each row that `outer` has all the numbers
+// of, and nothing else.
+pub spec fn are_subsets_of(outer: Variation, all: [Variation], found: Row) -> Bool {
+  opaque
+
+  every i: Int {
+    found.set().has(i) == (0 <= i < all.size and outer.set().has_all(all[i].set()))
+  }
+}
+
+pub spec fn is_map_of(all: [Variation], subsets: [Row]) -> Bool {
+  subsets.size == all.size and every i, row in all { are_subsets_of(row, all, subsets[i]) }
+}
+
 // Returns, for each row, the positions of the rows that it contains. That includes its own.
 pub fn subsets_of_each(all: [Variation], batch_count: Int = default_batch_count) -> List<Row> {
   require batch_count > 0
+  claim is_map_of(all, result)
 
   if not ids_are_distinct(all) { panic("two bases have the same id") }
   ranking = rank(all)
-  var subsets = List.filled(all.size, Row.empty())
-  for wave in ranking.by_turn.chunks(wave_size(all.size)) {
-    batches = wave.chunks(wave.size.ceil_div(batch_count)).list()
-    answers = parallel.map(batches, batch => find_subsets(all, ranking, batch, subsets))
-    for number, batch in take answers {
-      for k, found in take batch { subsets[batches[number][k]] = found }
-    }
+  var subsets = List.filled(all.size, Row.empty()), done: Size = 0
+  while done < all.size {
+    invariant are_known(all, ranking, subsets, done)
+
+    end = min(done + wave_size(all.size), all.size)
+    search_wave(all, ranking, divide(done, end, batch_count), edit subsets)
+    done = end
   }
 
   subsets
+}
+
+// Returns where each batch of these turns begins, and then where the last one ends.
+fn divide(start: Size, end: Size, batch_count: Int) -> List<Size> {
+  require start <= end, batch_count > 0
+  claim result.first() == start and result.last() == end
+
+  List.filled_by(batch_count + 1, number => start + (end - start) * number / batch_count)
+}
+
+fn search_wave(all: [Variation], ranking: Ranking, cuts: [Size], edit subsets: [Row]) {
+  proved require all_agree(all) and ranking.ranks(all)
+  proved require cuts.size > 0 and are_known(all, ranking, subsets, cuts[0])
+  claim are_known(all, ranking, subsets, cuts[cuts.size - 1])
+
+  answers = parallel.filled_by(
+    cuts.size - 1,
+    number => find_subsets(all, ranking, cuts[number], cuts[number + 1], subsets),
+  )
+  spec batches = answers
+  prove every number, batch in batches {
+    batch.size == cuts[number + 1] - cuts[number] and are_answers(all, ranking, cuts[number], batch)
+  }
+
+  for number, batch in take answers {
+    invariant are_known(all, ranking, subsets, cuts[number])
+
+    for k, found in take batch {
+      invariant are_known(all, ranking, subsets, cuts[number] + k)
+
+      subsets[ranking.by_turn[cuts[number] + k]] = found
+    }
+  }
 }
 
 // The search tells bases apart by their ids alone. Those were handed out to several cores, where a
@@ -273,13 +321,21 @@ simd fn rarest_word(row: Row, holders: [u32]) -> Word {
   rarest
 }
 
-// Finds the subsets of each row in `batch`, which is a stretch of the ranking's turns. In `known`,
-// a row that isn't finished yet has no subsets.
-simd fn find_subsets(all: [Variation], ranking: Ranking, batch: [u32], known: [Row]) -> List<Row> {
-  proved require all_agree(all)
+// Finds the subsets of each row whose turn is from `start` up to `end`. In `known`, a row that
+// isn't finished yet has no subsets.
+simd fn find_subsets(
+  all: [Variation],
+  ranking: Ranking,
+  start: Size,
+  end: Size,
+  known: [Row],
+) -> List<Row> {
+  proved require all_agree(all) and ranking.ranks(all) and are_sound(all, known)
+  claim result.size == end - start and are_answers(all, ranking, start, result)
 
   var outer = Outer.new(ranking), found = DenseRow.new(all.size), finished = List<Row>()
   var passed = List<u32>()
+  batch = ranking.by_turn[start..end]
   for k, position in batch {
     invariant if k == 0 {
       outer.bits.set() == no_numbers()
@@ -287,22 +343,38 @@ simd fn find_subsets(all: [Variation], ranking: Ranking, batch: [u32], known: [R
       batch[k - 1] < all.size and outer.bits.set() == all[batch[k - 1]].set()
     }
 
+    invariant finished.size == k and are_answers(all, ranking, start, finished)
+    invariant found.set() == no_numbers()
+
     row = all[position]
     if k > 0 { outer.change(all[batch[k - 1]], row) } else { outer.begin(row) }
 
     // The row before is the likeliest to have an answer that settles a lot.
-    if k > 0 and outer.contains(all[batch[k - 1]]) { found.add_all(finished[k - 1]) }
+    if k > 0 and outer.contains(all[batch[k - 1]]) {
+      proof subsets_pass_up(row, all[batch[k - 1]], all, finished[k - 1].set())
+      found.add_all(finished[k - 1])
+    }
+
     find_candidates(ranking, row, outer.bits, edit passed)
-    for inner in passed {
+    proof subsets_pass(all, ranking, row, outer.bits, passed)
+    for tried, inner in passed {
       invariant outer.bits.set() == row.set() and every other in all { outer.knows(other) }
+      invariant are_inside(row, all, found.set())
+      invariant every i in passed[..tried] {
+        if i < all.size and row.set().has_all(all[i].set()) { found.set().has(i) }
+      }
 
       if found.has(inner) or not outer.contains(all[inner]) { continue }
       found.add(inner)
-      turn = Int(ranking.turns[inner]) - Int(ranking.turns[batch[0]])
-      found.add_all(finished.get(turn) else known[inner])
+      theirs = finished.get(Int(ranking.turns[inner]) - start) else known[inner]
+      proof answer_is_sound(all, ranking, start, finished, inner)
+      proof subsets_pass_up(row, all[inner], all, theirs.set())
+      found.add_all(theirs)
     }
 
-    finished.push(found.take_row())
+    answer = found.take_row()
+    prove are_subsets_of(row, all, answer)
+    finished.push(answer)
   }
 
   finished
@@ -316,33 +388,77 @@ simd fn find_candidates(
   bits: DenseRow,
   edit passed: List<u32>,
 ) {
+  proved require ranking.sizes.sorted((a, b) => a < b)
+  claim have_passed(ranking, outer, bits, passed, 0)
+
   passed.clear()
   end = ranking.sizes.partition_point(size => size <= outer.size)
+  prove every place, size in ranking.sizes {
+    if size <= outer.size { place < end }
+  }
+
   for tile in reverse 0..end.ceil_div(tile_size) {
-    // A row is ruled out by any bit that its summary has and the outer one's lacks.
-    var ruled_out = [u64(0); 8], absent = ~outer.summary
-    vectors = ranking.summaries[tile]
-    while absent != 0 {
-      vector = vectors[masks.first_set_bit(absent)]
-      for k in 0..8 { ruled_out[k] |= vector[k] }
-      absent = masks.clear_first_set_bit(absent)
+    invariant have_passed(ranking, outer, bits, passed, tile * tile_size)
+
+    ruled_out = rule_out(ranking.summaries[tile], outer.summary)
+    var all_out = u64.max_value()
+    for k in 0..8 {
+      invariant if all_out == u64.max_value() {
+        every j in 0..k { ruled_out[j] == all_out }
+      }
+
+      all_out &= ruled_out[k]
     }
 
-    var all_out = u64.max_value()
-    for k in 0..8 { all_out &= ruled_out[k] }
+    prove every place in tile * tile_size..(tile + 1) * tile_size {
+      if ranking.fits(place, outer, bits) {
+        place < end and not has_bit(ruled_out[place % tile_size / 64], place % 64)
+      }
+    }
+
     if all_out == u64.max_value() { continue }
     for k in reverse 0..8 {
+      invariant have_passed(ranking, outer, bits, passed, tile * tile_size + k * 64)
+
+      first = tile * tile_size + k * 64
       var fitting = ~ruled_out[k]
       while fitting != 0 {
+        invariant every place in first..ranking.by_place.size {
+          if ranking.fits(place, outer, bits) {
+            has_bit(fitting, place - first) or passed.has(ranking.by_place[place])
+          }
+        }
+
         lane = fitting.bit_width() - 1
         fitting ^= u64(1) << lane
-        place = tile * tile_size + k * 64 + lane
+        place = first + lane
         if place < end and bits.has_word(ranking.probes[place]) {
           passed.push(ranking.by_place[place])
         }
       }
     }
   }
+}
+
+// A row is ruled out by any bit that its summary has and the outer one's lacks.
+inline fn rule_out(tile: Tile, summary: u64) -> [u64; 8] {
+  claim spares_subsets(result, tile, summary)
+
+  var ruled_out = [u64(0); 8], absent = ~summary
+  while absent != 0 {
+    invariant absent & summary == 0 and spares_subsets(ruled_out, tile, summary)
+
+    vector = tile[masks.first_set_bit(absent)]
+    for k in 0..8 {
+      invariant spares_subsets(ruled_out, tile, summary)
+
+      ruled_out[k] |= vector[k]
+    }
+
+    absent = masks.clear_first_set_bit(absent)
+  }
+
+  ruled_out
 }
 
 // The row whose subsets are being sought.

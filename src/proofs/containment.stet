@@ -111,3 +111,103 @@ spec fn only_gains(before: Tile, after: Tile, lane: Int, summary: u64) -> Bool {
 spec fn are_probes(all: [Variation], probes: [Word]) -> Bool {
   probes.size == all.size and every i, probe in probes { all[i].set().has_all(probe.set()) }
 }
+
+spec fn spares_subsets(ruled_out: [u64; 8], tile: Tile, summary: u64) -> Bool {
+  every lane in 0..tile_size {
+    if is_lane_of(tile, lane, summary) { not has_bit(ruled_out[lane / 64], lane % 64) }
+  }
+}
+
+// The row at this place passes all the quick tests for being a subset of the outer one.
+spec fn Ranking.fits(self, place: Int, outer: Variation, bits: DenseRow) -> Bool {
+  opaque
+
+  @sizes.get(place) is some(size)
+    and size <= outer.size
+    and @probes.get(place) is some(probe)
+    and bits.set().has_all(probe.set())
+    and @summaries.get(place / tile_size) is some(tile)
+    and is_lane_of(tile, place % tile_size, outer.summary)
+}
+
+spec fn have_passed(
+  ranking: Ranking,
+  outer: Variation,
+  bits: DenseRow,
+  passed: [u32],
+  from: Int,
+) -> Bool {
+  every place, i in ranking.by_place {
+    if place >= from and ranking.fits(place, outer, bits) { passed.has(i) }
+  }
+}
+
+// No quick test rules out a true subset.
+proof fn subsets_pass(
+  all: [Variation],
+  ranking: Ranking,
+  outer: Variation,
+  bits: DenseRow,
+  passed: [u32],
+) {
+  require ranking.ranks(all),
+    bits.set() == outer.set(),
+    have_passed(ranking, outer, bits, passed, 0)
+  claim every i, inner in all {
+    if outer.set().has_all(inner.set()) {
+      any position in passed { position == i }
+    }
+  }
+
+  prove every place, i in ranking.by_place {
+    if outer.set().has_all(all[i].set()) { ranking.fits(place, outer, bits) }
+  } by {
+    variations.subset_is_in_summary(outer, all[i])
+  }
+}
+
+// Each of these positions is a subset's, though some subsets may be missing.
+spec fn are_inside(outer: Variation, all: [Variation], positions: rows.Numbers) -> Bool {
+  every i: Int {
+    if positions.has(i) { 0 <= i < all.size and outer.set().has_all(all[i].set()) }
+  }
+}
+
+proof fn subsets_pass_up(
+  outer: Variation,
+  inner: Variation,
+  all: [Variation],
+  positions: rows.Numbers,
+) {
+  require outer.set().has_all(inner.set()), are_inside(inner, all, positions)
+  claim are_inside(outer, all, positions)
+}
+
+spec fn are_sound(all: [Variation], subsets: [Row]) -> Bool {
+  subsets.size == all.size and every i, row in all { are_inside(row, all, subsets[i].set()) }
+}
+
+// No row has a wrong subset, and those whose turns come before `end` have all of theirs.
+spec fn are_known(all: [Variation], ranking: Ranking, subsets: [Row], end: Int) -> Bool {
+  are_sound(all, subsets) and ranking.turns.size == all.size and every i, row in all {
+    if ranking.turns[i] < end { are_subsets_of(row, all, subsets[i]) }
+  }
+}
+
+// These are the subsets of the rows whose turns begin at `start`.
+spec fn are_answers(all: [Variation], ranking: Ranking, start: Int, answers: [Row]) -> Bool {
+  every k, found in answers {
+    ranking.by_turn.get(start + k) is some(i)
+      and i < all.size
+      and are_subsets_of(all[i], all, found)
+  }
+}
+
+proof fn answer_is_sound(all: [Variation], ranking: Ranking, start: Int, answers: [Row], i: Int) {
+  require ranking.ranks(all), are_answers(all, ranking, start, answers), 0 <= i < all.size
+  claim if answers.get(ranking.turns[i] - start) is some(found) {
+    are_inside(all[i], all, found.set())
+  }
+
+  prove ranking.by_turn[ranking.turns[i]] == i
+}
