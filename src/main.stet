@@ -66,7 +66,7 @@ fn print(write: fn(fn([u8]) fails io.Error) fails io.Error) {
 fn run_map(file: cli.FileOrDash) -> u8 {
   loaded = read_suite(file)
   subsets = containment.subsets_of_each(loaded.coverage)
-  print(add => report.write_map(loaded.tests, subsets, add))
+  print(add => report.write_map(loaded, subsets, add))
   0
 }
 

@@ -1,5 +1,6 @@
 // Finds tests that can all be dropped together, and the test that stays in place of each.
 import ./catalog { FlakeRate, Test }
+import ./containment
 import ./rows { Row }
 import ./suite { Suite }
 import ./variations { Variation }
@@ -50,7 +51,22 @@ spec fn are_sound(
 // replace it. `subsets[i]` holds the tests that test i contains.
 pub fn find_stand_ins(loaded: Suite<Variation>, subsets: [Row], limit: FlakeRate) -> List<Int?> {
   require subsets.size == loaded.tests.size
+  proved require containment.is_map_of(loaded.coverage, subsets)
   claim result.size == loaded.tests.size
+
+  // Dropping them all loses no branch, and no branch loses its last reliable test.
+  claim every i, row in loaded.coverage {
+    every branch: Int {
+      if row.set().has(branch) {
+        any kept, other in loaded.tests {
+          result[kept] is none
+            and loaded.coverage[kept].set().has(branch)
+            and (other.flake.percent <= limit.percent
+              or loaded.tests[i].flake.percent > limit.percent)
+        }
+      }
+    }
+  }
 
   // A dropped test is contained in one that stays.
   claim every dropped, stand_in in result {
@@ -59,9 +75,9 @@ pub fn find_stand_ins(loaded: Suite<Variation>, subsets: [Row], limit: FlakeRate
     }
   }
 
-  // A required test stays.
+  // A required test stays, and so does one with no branches.
   claim every i, listed in loaded.tests {
-    if listed.is_required { result[i] is none }
+    if listed.is_required or loaded.coverage[i].set().is_empty() { result[i] is none }
   }
 
   // A test is never dropped for one that's both over the limit and flakier than it.
@@ -76,6 +92,9 @@ pub fn find_stand_ins(loaded: Suite<Variation>, subsets: [Row], limit: FlakeRate
   var stand_ins: List<Int?> = List.filled(tests.size, none), stays = List.filled(tests.size, false)
   for outer in keeping_order(loaded, limit) {
     invariant are_sound(stand_ins, stays, tests, subsets, limit)
+    invariant every i, row in loaded.coverage {
+      if row.size == 0 { stand_ins[i] is none }
+    }
 
     if stand_ins[outer] is not none { continue }
     stays[outer] = true

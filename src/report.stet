@@ -1,13 +1,19 @@
 // Words each command's answer. A line has one fact, so that grep and awk can pick it out.
 import time
 import ./catalog { FlakeRate, Test }
+import ./containment
 import ./rows { Row }
 import ./selection { Plan }
+import ./suite { Suite }
+import ./variations { Variation }
 
 // Tests with the same coverage are listed as equal to the first of them, which then stands for them
 // all. Otherwise a few thousand copies of one test would take millions of lines.
-pub fn write_map<E>(tests: [Test], subsets: [Row], add: fn([u8]) fails E) {
-  firsts = List.filled_by(tests.size, i => first_equal(subsets, i))
+pub fn write_map<E>(loaded: Suite<Variation>, subsets: [Row], add: fn([u8]) fails E) {
+  proved require containment.is_map_of(loaded.coverage, subsets)
+
+  tests = loaded.tests
+  firsts = List.filled_by(tests.size, i => first_equal(loaded.coverage, subsets, i))
   for outer, outer_test in tests {
     if firsts[outer] != outer {
       add("{outer_test.name} equals {tests[firsts[outer]].name}\n")
@@ -25,10 +31,17 @@ pub fn write_map<E>(tests: [Test], subsets: [Row], add: fn([u8]) fails E) {
   }
 }
 
-// A test's subset is equal to it if the two contain as many tests.
-fn first_equal(subsets: [Row], position: Int) -> Int {
-  subsets[position].first_where(inner => subsets[inner].size == subsets[position].size)
+// Returns the first test that has the same branches as this one.
+fn first_equal(all: [Variation], subsets: [Row], position: Size) -> Int {
+  require position < all.size
+  proved require containment.is_map_of(all, subsets)
+  claim 0 <= result < all.size and all[result].set() == all[position].set()
+  claim every i in 0..result { all[i].set() != all[position].set() }
+
+  first = subsets[position].first_where(inner => all[inner].size == all[position].size)
     else panic("every test contains itself")
+  proof rows.subset_size(all[position].set(), all[first].set())
+  first
 }
 
 pub fn write_redundant<E>(tests: [Test], stand_ins: [Int?], add: fn([u8]) fails E) {
