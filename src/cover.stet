@@ -4,6 +4,8 @@
 // The best answer is NP-hard to find, so this is greedy: it keeps taking the test that adds the
 // most branches per second. That alone can spend time on small tests and leave no room for one that
 // does it all, so it also tries starting from each of the widest tests, and keeps the best attempt.
+part proofs/cover
+
 import parallel
 import ./rows { DenseRow, Row }
 import ./suite { Suite }
@@ -16,11 +18,41 @@ const tier_count = 256
 data Offer { position: Int, gain: Int, time: Duration, flake_percent: F64 }
 
 type Attempt {
+  done: DenseRow,  // what was covered before any pick
+  budget: Duration,
   picks: List<Int> = [],
   covered: DenseRow,
   gain: Int = 0,
   time: Duration = 0s,
   has_passed_over: Bool = false,  // whether an offer has been left out for time
+}
+
+pub spec fn reaches(loaded: Suite<Row>, position: Int, branch: Int) -> Bool {
+  0 <= position < loaded.coverage.size and loaded.coverage[position].set().has(branch)
+}
+
+pub spec fn reach(loaded: Suite<Row>, picks: [Int], branch: Int) -> Bool {
+  opaque
+
+  any pick in picks { reaches(loaded, pick, branch) }
+}
+
+// Claims add up microseconds, since a sum of Durations is clamped.
+pub spec fn micros(loaded: Suite<Row>, position: Int) -> Int {
+  claim result >= 0
+
+  if 0 <= position < loaded.tests.size { loaded.tests[position].time.micros() } else { 0 }
+}
+
+pub spec fn total_micros(loaded: Suite<Row>, picks: [Int]) -> Int {
+  claim result >= 0
+
+  picks.sum(pick => micros(loaded, pick))
+}
+
+pub spec fn fit(loaded: Suite<Row>, picks: [Int], budget: Duration) -> Bool {
+  picks.all_distinct(pick => pick)
+    and (picks.is_empty() or total_micros(loaded, picks) <= budget.micros())
 }
 
 // Returns some of `candidates`, which are positions in the suite, to cover what `done` lacks. They
@@ -31,7 +63,29 @@ pub fn choose(
   done: DenseRow,
   budget: Duration,
 ) -> List<Int> {
-  offers = parallel
+  claim fit(loaded, result, budget)
+
+  offers = offers_of(loaded, candidates, done, budget)
+  starts: List<Offer?> = [none] + widest(offers).map(offer => some(offer))
+  useful = without_copies(loaded, offers)
+  var tiers = List.filled(tier_count, List<u32>())
+  for i, offer in useful { tiers[tier_of(offer.time, offer.gain)].push(u32(i)) }
+
+  attempts = parallel.map(starts, start => attempt_from(start, loaded, done, useful, tiers, budget))
+  best = attempts.min_by(attempt => (-attempt.gain, attempt.time, attempt.picks.size))
+    else panic("there's always the attempt with no first test")
+  best.picks
+}
+
+fn offers_of(
+  loaded: Suite<Row>,
+  candidates: [Int],
+  done: DenseRow,
+  budget: Duration,
+) -> List<Offer> {
+  claim every offer in result { offer.is_true(loaded) and offer.time <= budget }
+
+  parallel
     .map(candidates, position => Offer {
       position,
       gain: done.count_missing(loaded.coverage[position]),
@@ -39,33 +93,42 @@ pub fn choose(
       flake_percent: loaded.tests[position].flake.percent,
     })
     .into_filtered(offer => offer.gain > 0 and offer.time <= budget)
-  starts: List<Offer?> = [none] + widest(offers).map(offer => some(offer))
-  useful = without_copies(loaded, offers)
-  var tiers = List.filled(tier_count, List<u32>())
-  for i, offer in useful { tiers[tier_of(offer.time, offer.gain)].push(u32(i)) }
+}
 
-  attempts = parallel.map(starts, start => {
-    var attempt = Attempt { covered: done }
-    if start is some(offer) { attempt.pick(loaded, offer) }
-    attempt.fill(loaded, useful, tiers, budget)
+fn attempt_from(
+  start: Offer?,
+  loaded: Suite<Row>,
+  done: DenseRow,
+  offers: [Offer],
+  tiers: [List<u32>],
+  budget: Duration,
+) -> Attempt {
+  proved require if start is some(offer) { offer.is_true(loaded) and offer.time <= budget }
+  proved require every offer in offers { offer.is_true(loaded) }
+  claim result.is_true(loaded) and identical(result.done, done) and result.budget == budget
 
-    // The time that pruning frees may make room for more.
-    while attempt.prune(loaded, done) {
-      if attempt.has_passed_over { attempt.fill(loaded, useful, tiers, budget) }
-    }
+  var attempt = Attempt { done, budget, covered: done }
+  if start is some(offer) { attempt.pick(loaded, offer) }
+  attempt.fill(loaded, offers, tiers)
 
-    attempt
-  })
+  // The time that pruning frees may make room for more.
+  while attempt.prune(loaded) {
+    invariant attempt.is_true(loaded) and identical(attempt.done, done) and attempt.budget == budget
 
-  best = attempts.min_by(attempt => (-attempt.gain, attempt.time, attempt.picks.size))
-    else panic("there's always the attempt with no first test")
-  best.picks
+    if attempt.has_passed_over { attempt.fill(loaded, offers, tiers) }
+  }
+
+  attempt
 }
 
 // Returns the offers with the most branches, and of those the quickest and then the first.
 fn widest(offers: [Offer]) -> List<Offer> {
+  claim every offer in result { offer.is_among(offers) }
+
   var best = List<Offer>()
   for offer in offers {
+    invariant every other in best { other.is_among(offers) }
+
     var place = best.size
     while place > 0 and (-offer.gain, offer.time) < (-best[place - 1].gain, best[place - 1].time) {
       place -= 1
@@ -82,9 +145,13 @@ fn widest(offers: [Offer]) -> List<Offer> {
 
 // Of tests with the same branches, only the best can ever be picked, since it fits if any does.
 fn without_copies(loaded: Suite<Row>, offers: [Offer]) -> List<Offer> {
+  claim every offer in result { offer.is_among(offers) }
+
   hashes = parallel.map(offers, offer => loaded.coverage[offer.position].hash())
   var kept = List<Offer>(), places = Map<u64, Size>()
   for i, offer in offers {
+    invariant every other in kept { other.is_among(offers) }
+
     place = places.get_or_insert(hashes[i], kept.size)
     if place == kept.size
         or loaded.coverage[kept[place].position] != loaded.coverage[offer.position] {
@@ -115,6 +182,11 @@ fn is_better(a: Offer, b: Offer) -> Bool {
 
 // The offer's gain has to be up to date.
 fn Attempt.pick(edit self, loaded: Suite<Row>, offer: Offer) {
+  proved require @is_true(loaded) and offer.is_true(loaded) and offer.time <= @budget - @time
+  proved require not @picks.has(offer.position)
+  claim @is_true(loaded) and @follows(old self)
+
+  proof one_more(loaded, @picks, offer.position)
   @picks.push(offer.position)
   @covered.add_all(loaded.coverage[offer.position])
   @gain += offer.gain
@@ -124,25 +196,30 @@ fn Attempt.pick(edit self, loaded: Suite<Row>, offer: Offer) {
 // Adds tests until none that would add a branch fits. Since gains only fall, an offer has to be
 // counted again only when its tier comes up, and only those that stay in it are sorted exactly.
 // `first_tiers` holds each offer's position, in the tier for its first gain.
-fn Attempt.fill(
-  edit self,
-  loaded: Suite<Row>,
-  offers: [Offer],
-  first_tiers: [List<u32>],
-  budget: Duration,
-) {
+fn Attempt.fill(edit self, loaded: Suite<Row>, offers: [Offer], first_tiers: [List<u32>]) {
+  proved require @is_true(loaded) and every offer in offers { offer.is_true(loaded) }
+  claim @is_true(loaded) and @follows(old self)
+
   var tiers = copy first_tiers, queue = Heap.of(List<(Offer, u32)>(), is_ahead)
   for tier in 0..tier_count {
+    invariant @is_true(loaded) and @follows(old self) and queue.items().is_empty()
+
     waiting = tiers[tier].take()
     for k, i in waiting {
+      invariant @is_true(loaded) and @follows(old self)
+      invariant every entry in queue.items() { entry.0.is_true(loaded) }
+
       if waiting.get(k + 4) is some(ahead) { loaded.coverage[offers[ahead].position].prefetch() }
-      offer = @recount(loaded, offers[i], budget) else continue
+      offer = @recount(loaded, offers[i]) else continue
       later = tier_of(offer.time, offer.gain)
       if later > tier { tiers[later].push(i) } else { queue.push((offer, i), is_ahead) }
     }
 
     while queue.pop(is_ahead) is some((counted, i)) {
-      offer = @recount(loaded, counted, budget) else continue
+      invariant @is_true(loaded) and @follows(old self)
+      invariant every entry in queue.items() { entry.0.is_true(loaded) }
+
+      offer = @recount(loaded, counted) else continue
       later = tier_of(offer.time, offer.gain)
       if offer.gain == counted.gain {
         @pick(loaded, offer)
@@ -158,8 +235,17 @@ fn Attempt.fill(
 fn is_ahead(a: (Offer, u32), b: (Offer, u32)) -> Bool { is_better(a.0, b.0) }
 
 // Returns the offer with its gain up to date, unless it no longer fits or adds a branch.
-inline fn Attempt.recount(edit self, loaded: Suite<Row>, offer: Offer, budget: Duration) -> Offer? {
-  if offer.time > budget - @time {
+inline fn Attempt.recount(edit self, loaded: Suite<Row>, offer: Offer) -> Offer? {
+  proved require @is_true(loaded) and offer.is_true(loaded)
+  claim @is_true(loaded) and @follows(old self)
+  claim if result is some(fresh) {
+    fresh.position == offer.position
+      and fresh.time == offer.time
+      and offer.time <= @budget - @time
+      and not @picks.has(offer.position)
+  }
+
+  if offer.time > @budget - @time {
     @has_passed_over = true
     return none
   }
@@ -169,27 +255,51 @@ inline fn Attempt.recount(edit self, loaded: Suite<Row>, offer: Offer, budget: D
 }
 
 // Removes picks that the others cover, from the slowest down, and returns true if there were any.
-fn Attempt.prune(edit self, loaded: Suite<Row>, done: DenseRow) -> Bool {
+fn Attempt.prune(edit self, loaded: Suite<Row>) -> Bool {
+  proved require @is_true(loaded)
+  claim @is_true(loaded) and @follows(old self)
+  claim identical(@covered, old @covered) and (result or @time == old @time)
+
   by_time = @picks.sorted_by(position => loaded.tests[position].time)
-
-  // For each pick, these are the branches that no quicker one has.
-  var quicker = done
-  own_branches = by_time.map(position => {
-    own = quicker.missing(loaded.coverage[position])
-    quicker.add_all(loaded.coverage[position])
-    own
-  })
-
-  var slower = done
+  proof reordering(loaded, @picks, by_time)
+  own_branches = new_branches(loaded, @done, by_time)
+  var slower = copy @done
   @picks.clear()
   for k, position in reverse by_time {
+    invariant is_union(slower, @done, loaded, @picks)
+    invariant is_union(@covered, slower, loaded, by_time[..k])
+    invariant @time.micros() == total_micros(loaded, by_time[..k]) + total_micros(loaded, @picks)
+    invariant @picks.all_distinct(pick => pick)
+      and every pick in @picks { not by_time[..k].has(pick) }
+    invariant @time <= old @time and @picks.size + k <= by_time.size
+    invariant @time == old @time or @picks.size + k < by_time.size
+
+    proof one_further(loaded, by_time, k)
     if slower.has_all(own_branches[k]) {
       @time -= loaded.tests[position].time
     } else {
+      proof one_more(loaded, @picks, position)
       slower.add_all(loaded.coverage[position])
       @picks.push(position)
     }
   }
 
   @picks.size < by_time.size
+}
+
+// Returns, for each pick, the branches that neither `done` nor an earlier one has.
+fn new_branches(loaded: Suite<Row>, done: DenseRow, picks: [Int]) -> List<Row> {
+  claim result.size == picks.size and are_own_branches(result, loaded, done, picks)
+
+  var earlier = copy done, own = List<Row>()
+  for k, position in picks {
+    invariant own.size == k and are_own_branches(own, loaded, done, picks)
+    invariant is_union(earlier, done, loaded, picks[..k])
+
+    proof one_further(loaded, picks, k)
+    own.push(earlier.missing(loaded.coverage[position]))
+    earlier.add_all(loaded.coverage[position])
+  }
+
+  own
 }

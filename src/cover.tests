@@ -86,10 +86,10 @@ fn plain_choose(loaded: Suite<Row>, budget: Duration) -> List<Int> {
   firsts = offers.sorted_by(offer => (-offer.gain, offer.time)).first_items(extra_starts)
   starts: List<Offer?> = [none] + firsts.map(offer => some(offer))
   attempts = starts.map(start => {
-    var attempt = Attempt { covered: done }
+    var attempt = Attempt { done, budget, covered: done }
     if start is some(offer) { attempt.pick(loaded, offer) }
     plain_fill(edit attempt, loaded, offers, budget)
-    while attempt.prune(loaded, done) { plain_fill(edit attempt, loaded, offers, budget) }
+    while attempt.prune(loaded) { plain_fill(edit attempt, loaded, offers, budget) }
     attempt
   })
 

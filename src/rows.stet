@@ -359,6 +359,9 @@ pub simd fn DenseRow.has_all(self, row: Row) -> Bool {
 // Returns how many of the row's numbers aren't in this set.
 pub simd fn DenseRow.count_missing(self, row: Row) -> Size {
   claim result == row.set().difference(@set()).size()
+  claim (result == 0) == @set().has_all(row.set()) by {
+    subset_size(row.set().difference(@set()), no_numbers())
+  }
 
   var count = 0, rest = row.words()
   while @count_next(edit rest) is some(more) {

@@ -1,7 +1,7 @@
 // Plans the run for a patch. The suite's rows hold only the changed branches, numbered from 0.
 import parallel
 import ./catalog { FlakeRate, Test }
-import ./cover
+import ./cover { reaches }
 import ./rows { DenseRow, Row }
 import ./suite { Suite }
 
@@ -27,6 +27,10 @@ pub fn plan(loaded: Suite<Row>, change_count: Size, budget: Duration, limit: Fla
   claim result.outcomes.size == change_count and are_true(result.outcomes, loaded, result.runs)
   claim name_reliable_tests(result.outcomes, loaded, result.runs, limit)
 
+  // The time that's reported is the run's, and it fits unless only required tests run.
+  claim result.time.micros() == run_micros(loaded.tests, result.runs) and result.budget == budget
+  claim keeps_to(budget, loaded.tests, result.runs)
+
   runs = choose_run(loaded, budget, limit)
   outcomes = find_outcomes(loaded, runs, change_count, limit)
   Plan { time: time_of(loaded.tests, runs), runs, outcomes, budget }
@@ -44,6 +48,8 @@ fn choose_run(loaded: Suite<Row>, budget: Duration, limit: FlakeRate) -> List<Bo
   claim every i, listed in loaded.tests {
     if listed.is_required { result[i] }
   }
+
+  claim keeps_to(budget, loaded.tests, result)
 
   // Reliable tests go first, and see nothing that an unreliable one covers, even a required one.
   // The unreliable ones then get the branches and the time that are left.
@@ -65,6 +71,8 @@ fn add_tests(
     if (old runs)[i] { runs[i] }
   }
 
+  claim runs == old runs or run_micros(loaded.tests, runs) <= budget.micros()
+
   var done = DenseRow.new(rows.width_of(loaded.coverage)), candidates = List<Int>()
   for i, listed in loaded.tests {
     if not is_trusted(listed) { continue }
@@ -72,20 +80,62 @@ fn add_tests(
   }
 
   time_left = budget - time_of(loaded.tests, runs)
-  for picked in cover.choose(loaded, candidates, done, time_left) { runs[picked] = true }
+  add_picks(edit runs, loaded, cover.choose(loaded, candidates, done, time_left))
+}
+
+fn add_picks(edit runs: [Bool], loaded: Suite<Row>, picks: [Int]) {
+  require runs.size == loaded.tests.size
+  claim every i in 0..runs.size { runs[i] == ((old runs)[i] or picks.has(i)) }
+  claim run_micros(loaded.tests, runs)
+    <= run_micros(loaded.tests, old runs) + cover.total_micros(loaded, picks)
+
+  for k, picked in picks {
+    invariant every i in 0..runs.size { runs[i] == ((old runs)[i] or picks[..k].has(i)) }
+    invariant run_micros(loaded.tests, runs)
+      <= run_micros(loaded.tests, old runs) + cover.total_micros(loaded, picks[..k])
+
+    proof if runs.get(picked) == false { one_more_runs(loaded.tests, runs, picked) }
+    runs[picked] = true
+  }
 }
 
 fn time_of(tests: [Test], runs: [Bool]) -> Duration {
+  proved require suite.can_be_timed(tests)
+  claim result.micros() == run_micros(tests, runs)
+
   var total = 0s
   for i, listed in tests {
+    invariant total.micros() == run_micros(tests[..i], runs)
+
+    prove tests[..i + 1][..i] == tests[..i]
+    prove suite.can_be_timed(tests[..i + 1])
     if runs[i] { total += listed.time }
   }
 
   total
 }
 
-spec fn reaches(loaded: Suite<Row>, position: Int, branch: Int) -> Bool {
-  0 <= position < loaded.coverage.size and loaded.coverage[position].numbers().has(branch)
+// The exact time of a run.
+spec fn run_micros(tests: [Test], runs: [Bool]) -> Int {
+  opaque
+
+  claim 0 <= result <= tests.sum(listed => listed.time.micros())
+
+  last = tests.last() else return 0
+  run_micros(tests[..tests.size - 1], runs)
+    + if runs.get(tests.size - 1) == true { last.time.micros() } else { 0 }
+}
+
+proof fn one_more_runs(tests: [Test], runs: [Bool], added: Int) {
+  require 0 <= added < runs.size, not runs[added]
+  claim run_micros(tests, runs.with_item_at(added, true))
+    == run_micros(tests, runs) + if added < tests.size { tests[added].time.micros() } else { 0 }
+
+  if tests.size > 0 { one_more_runs(tests[..tests.size - 1], runs, added) }
+}
+
+spec fn keeps_to(budget: Duration, tests: [Test], runs: [Bool]) -> Bool {
+  run_micros(tests, runs) <= budget.micros() or runs == tests.map(listed => listed.is_required)
 }
 
 spec fn are_true(outcomes: [Outcome], loaded: Suite<Row>, runs: [Bool]) -> Bool {

@@ -2,12 +2,18 @@
 import ./catalog { Problem, Test }
 
 // `coverage[i]` holds the branches that `tests[i]` exercises.
-pub data Suite<R> { tests: List<Test>, coverage: List<R> } where tests.size == coverage.size
+pub data Suite<R> { tests: List<Test>, coverage: List<R> }
+  where tests.size == coverage.size,
+    tests.sum(listed => listed.time.micros()) <= max_total_time.micros()
 
 pub data BadLine { number: Int, problem: Problem }
 
 // A Duration can't hold much more than this, so a larger total would come out wrong.
 const max_total_time = 36_000 * 365 * 24h
+
+pub spec fn can_be_timed(tests: [Test]) -> Bool {
+  tests.sum(listed => listed.time.micros()) <= max_total_time.micros()
+}
 
 // Some of a suite's lines in a row, which can be parsed without the rest. They stop at a bad one.
 pub type Part<R: Owned> {
