@@ -85,8 +85,15 @@ fn plain_choose(loaded: Suite<Row>, budget: Duration) -> List<Int> {
     .filter(offer => offer.gain > 0 and offer.time <= budget)
   firsts = offers.sorted_by(offer => (-offer.gain, offer.time)).first_items(extra_starts)
   starts: List<Offer?> = [none] + firsts.map(offer => some(offer))
+  blank = Attempt {
+    done,
+    budget,
+    candidates: proof_only(range_list(0, loaded.tests.size)),
+    covered: done,
+  }
+
   attempts = starts.map(start => {
-    var attempt = Attempt { done, budget, covered: done }
+    var attempt = blank
     if start is some(offer) { attempt.pick(loaded, offer) }
     plain_fill(edit attempt, loaded, offers, budget)
     while attempt.prune(loaded) { plain_fill(edit attempt, loaded, offers, budget) }

@@ -31,6 +31,15 @@ pub fn plan(loaded: Suite<Row>, change_count: Size, budget: Duration, limit: Fla
   claim result.time.micros() == run_micros(loaded.tests, result.runs) and result.budget == budget
   claim keeps_to(budget, loaded.tests, result.runs)
 
+  // No branch is skipped while a test that reaches it would still fit.
+  claim every branch, outcome in result.outcomes {
+    every i, listed in loaded.tests {
+      if outcome is :skipped(_) and reaches(loaded, i, branch) {
+        result.time.micros() + listed.time.micros() > budget.micros()
+      }
+    }
+  }
+
   runs = choose_run(loaded, budget, limit)
   outcomes = find_outcomes(loaded, runs, change_count, limit)
   Plan { time: time_of(loaded.tests, runs), runs, outcomes, budget }
@@ -50,6 +59,7 @@ fn choose_run(loaded: Suite<Row>, budget: Duration, limit: FlakeRate) -> List<Bo
   }
 
   claim keeps_to(budget, loaded.tests, result)
+  claim is_full(result, loaded, budget, _ => true)
 
   // Reliable tests go first, and see nothing that an unreliable one covers, even a required one.
   // The unreliable ones then get the branches and the time that are left.
@@ -64,7 +74,7 @@ fn add_tests(
   edit runs: [Bool],
   loaded: Suite<Row>,
   budget: Duration,
-  is_trusted: fn(Test) -> Bool,
+  is_trusted: pure fn(Test) -> Bool,
 ) {
   require runs.size == loaded.tests.size
   claim every i in 0..runs.size {
@@ -72,27 +82,46 @@ fn add_tests(
   }
 
   claim runs == old runs or run_micros(loaded.tests, runs) <= budget.micros()
+  claim is_full(runs, loaded, budget, is_trusted)
 
   var done = DenseRow.new(rows.width_of(loaded.coverage)), candidates = List<Int>()
   for i, listed in loaded.tests {
+    invariant every j: Int {
+      candidates.has(j) == (0 <= j < i and is_trusted(loaded.tests[j]) and not runs[j])
+    }
+
+    invariant every branch: Int {
+      done.set().has(branch) == any j in 0..i {
+        runs[j] and is_trusted(loaded.tests[j]) and reaches(loaded, j, branch)
+      }
+    }
+
     if not is_trusted(listed) { continue }
     if runs[i] { done.add_all(loaded.coverage[i]) } else { candidates.push(i) }
   }
 
   time_left = budget - time_of(loaded.tests, runs)
-  add_picks(edit runs, loaded, cover.choose(loaded, candidates, done, time_left))
+  picks = cover.choose(loaded, candidates, done, time_left)
+  add_picks(edit runs, loaded, picks)
+  prove every branch: Int {
+    if done.set().has(branch) or cover.reach(loaded, picks, branch) {
+      is_checked(branch, runs, loaded, is_trusted)
+    }
+  }
 }
 
 fn add_picks(edit runs: [Bool], loaded: Suite<Row>, picks: [Int]) {
   require runs.size == loaded.tests.size
+  proved require picks.all_distinct(pick => pick)
+    and every pick in picks { runs.get(pick) == false }
   claim every i in 0..runs.size { runs[i] == ((old runs)[i] or picks.has(i)) }
   claim run_micros(loaded.tests, runs)
-    <= run_micros(loaded.tests, old runs) + cover.total_micros(loaded, picks)
+    == run_micros(loaded.tests, old runs) + cover.total_micros(loaded, picks)
 
   for k, picked in picks {
     invariant every i in 0..runs.size { runs[i] == ((old runs)[i] or picks[..k].has(i)) }
     invariant run_micros(loaded.tests, runs)
-      <= run_micros(loaded.tests, old runs) + cover.total_micros(loaded, picks[..k])
+      == run_micros(loaded.tests, old runs) + cover.total_micros(loaded, picks[..k])
 
     proof if runs.get(picked) == false { one_more_runs(loaded.tests, runs, picked) }
     runs[picked] = true
@@ -132,6 +161,36 @@ proof fn one_more_runs(tests: [Test], runs: [Bool], added: Int) {
     == run_micros(tests, runs) + if added < tests.size { tests[added].time.micros() } else { 0 }
 
   if tests.size > 0 { one_more_runs(tests[..tests.size - 1], runs, added) }
+}
+
+spec fn is_checked(
+  branch: Int,
+  runs: [Bool],
+  loaded: Suite<Row>,
+  is_trusted: fn(Test) -> Bool,
+) -> Bool {
+  opaque
+
+  any i, listed in loaded.tests {
+    runs.get(i) == true and is_trusted(listed) and reaches(loaded, i, branch)
+  }
+}
+
+// A trusted test doesn't fit if it reaches a branch that no trusted test in the run does.
+spec fn is_full(
+  runs: [Bool],
+  loaded: Suite<Row>,
+  budget: Duration,
+  is_trusted: fn(Test) -> Bool,
+) -> Bool {
+  runs.size == loaded.tests.size and every i, listed in loaded.tests {
+    every branch: Int {
+      if is_trusted(listed) and reaches(loaded, i, branch) {
+        run_micros(loaded.tests, runs) + listed.time.micros() > budget.micros()
+          or is_checked(branch, runs, loaded, is_trusted)
+      }
+    }
+  }
 }
 
 spec fn keeps_to(budget: Duration, tests: [Test], runs: [Bool]) -> Bool {
