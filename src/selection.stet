@@ -40,6 +40,8 @@ pub fn plan(loaded: Suite<Row>, change_count: Size, budget: Duration, limit: Fla
     }
   }
 
+  claim puts_reliable_first(result.runs, loaded, budget, limit)
+
   runs = choose_run(loaded, budget, limit)
   outcomes = find_outcomes(loaded, runs, change_count, limit)
   Plan { time: time_of(loaded.tests, runs), runs, outcomes, budget }
@@ -60,12 +62,15 @@ fn choose_run(loaded: Suite<Row>, budget: Duration, limit: FlakeRate) -> List<Bo
 
   claim keeps_to(budget, loaded.tests, result)
   claim is_full(result, loaded, budget, _ => true)
+  claim puts_reliable_first(result, loaded, budget, limit)
 
   // Reliable tests go first, and see nothing that an unreliable one covers, even a required one.
   // The unreliable ones then get the branches and the time that are left.
   var runs = loaded.tests.map(listed => listed.is_required)
   add_tests(edit runs, loaded, budget, listed => listed.is_reliable(limit))
+  spec early = runs
   add_tests(edit runs, loaded, budget, _ => true)
+  proof more_take_longer(loaded.tests, early, without_optional_unreliable(runs, loaded, limit))
   runs
 }
 
@@ -78,7 +83,7 @@ fn add_tests(
 ) {
   require runs.size == loaded.tests.size
   claim every i in 0..runs.size {
-    if (old runs)[i] { runs[i] }
+    if (old runs)[i] { runs[i] } else { not runs[i] or is_trusted(loaded.tests[i]) }
   }
 
   claim runs == old runs or run_micros(loaded.tests, runs) <= budget.micros()
@@ -191,6 +196,45 @@ spec fn is_full(
       }
     }
   }
+}
+
+// If a reliable test reaches a branch and no reliable one in the run does, then it wouldn't fit
+// even with every optional unreliable test taken out of the run.
+spec fn puts_reliable_first(
+  runs: [Bool],
+  loaded: Suite<Row>,
+  budget: Duration,
+  limit: FlakeRate,
+) -> Bool {
+  firm = without_optional_unreliable(runs, loaded, limit)
+  every i, listed in loaded.tests {
+    every branch: Int {
+      if is_within(loaded, i, limit) and reaches(loaded, i, branch) {
+        run_micros(loaded.tests, firm) + listed.time.micros() > budget.micros()
+          or any j in 0..runs.size {
+            runs[j] and is_within(loaded, j, limit) and reaches(loaded, j, branch)
+          }
+      }
+    }
+  }
+}
+
+spec fn without_optional_unreliable(runs: [Bool], loaded: Suite<Row>, limit: FlakeRate) -> [Bool] {
+  range_list(0, runs.size).map(
+    i => runs.get(i) == true
+      and (loaded.tests.get(i)?.is_required == true or is_within(loaded, i, limit))
+  )
+}
+
+proof fn more_take_longer(tests: [Test], fewer: [Bool], more: [Bool]) {
+  require fewer.size == more.size,
+    every i in 0..fewer.size {
+      if fewer[i] { more[i] }
+    }
+
+  claim run_micros(tests, fewer) <= run_micros(tests, more)
+
+  if tests.size > 0 { more_take_longer(tests[..tests.size - 1], fewer, more) }
 }
 
 spec fn keeps_to(budget: Duration, tests: [Test], runs: [Bool]) -> Bool {
