@@ -3,8 +3,11 @@
 // Nearly all of a suite's words aren't changed branches, so they're never even split apart. The
 // bytes before each space are hashed and tried against a filter, which turns most of them away.
 // The filter never turns a changed branch away, and what it lets through is looked up in full.
+part proofs/changes
+
 import masks
 import ./rows { DenseRow, Row }
+import ./words
 
 // A word's hash depends on at most this many of its last bytes.
 const reach = 16
@@ -25,9 +28,14 @@ pub type Changes {
   hasher: Hasher,
   filter: List<u32>,  // a bit is set for each changed branch's hash
 }
+  claim @filter.size == filter_size
+  claim every name, _ in @numbers { is_filtered(name, @hasher, @filter) }
 
 // Hashes the same number of bytes from the end of every word, by two loads that may overlap.
 type Hasher { near: Back, far: Back, multiplier: u64, shift: Shift }
+  claim @near == min(@far, 8) and @multiplier == golden_ratio <<% (64 - 8 * @near)
+
+const golden_ratio: u64 = 0x9e37_79b9_7f4a_7c15
 
 type Back = Int where 1 <= it <= reach
 type Shift = Int where 45 <= it < 64
@@ -35,17 +43,20 @@ type Hash = Int where 0 <= it < max_bits
 
 // A load goes past a word that's shorter than 8 bytes. The multiplier shifts those bytes out.
 fn Hasher.new(shortest_word: Int, word_count: Size) -> Hasher {
+  claim result.far <= shortest_word
+
   near = min(shortest_word, 8)
   Hasher {
     near,
     far: min(shortest_word, reach),
-    multiplier: 0x9e37_79b9_7f4a_7c15 <<% (64 - 8 * near),
+    multiplier: golden_ratio <<% (64 - 8 * near),
     shift: 64 - min((word_count + 1) * bits_per_change, max_bits - 1).bit_width(),
   }
 }
 
 inline fn Hasher.hash(self, text: [u8], end: Size) -> Hash {
   require reach <= end, end + 8 <= text.size
+  claim result == @hash_at(text, end)
 
   far = text.load_le64(end - @far)
   Int(((text.load_le64(end - @near) +% far +% (far <<% 3)) *% @multiplier) >> @shift)
@@ -53,20 +64,41 @@ inline fn Hasher.hash(self, text: [u8], end: Size) -> Hash {
 
 // Numbers the branches by their positions. Each has to be one word, and none may repeat.
 pub fn Changes.of(names: [Text]) -> Changes {
-  var changes = Changes {
-    numbers: Map(),
-    hasher: Hasher.new(names.map(name => name.size).min() else reach, names.size),
-    filter: List.filled(filter_size, 0),
+  claim every word: List<u8> {
+    if result.number_of(word) is some(number) {
+      names.get(number)?.bytes == word
+    } else {
+      every name in names { name.bytes != word }
+    }
   }
 
+  hasher = Hasher.new(names.map(name => name.size).min() else reach, names.size)
+  var numbers = Map<List<u8>, u32>(), filter = List.filled(filter_size, u32(0))
   for number, name in names {
-    changes.numbers[name.bytes] = u32(number)
-    padded = concat([[u8(0); reach], name, [u8(0); 8]])
-    hash = changes.hasher.hash(padded, reach + name.size)
-    changes.filter[hash / 32] |= u32(1) << (hash % 32)
+    invariant filter.size == filter_size
+    invariant every word, earlier in numbers {
+      is_filtered(word, hasher, filter) and names.get(earlier)?.bytes == word
+    }
+
+    invariant every earlier in names[..number] { numbers.has(earlier.bytes) }
+
+    numbers[name.bytes] = u32(number)
+    text = concat([[u8(0); reach], name, [u8(0); 8]])
+    prove text == padded(name.bytes)
+    let_through(edit filter, hasher.hash(text, reach + name.size))
   }
 
-  changes
+  Changes { numbers, hasher, filter }
+}
+
+pub spec fn Changes.number_of(self, word: [u8]) -> u32? { @numbers.get(word) }
+
+fn let_through(edit filter: [u32], hash: Hash) {
+  claim every other: Int {
+    if other == hash or lets_through(old filter, other) { lets_through(filter, other) }
+  }
+
+  filter[hash / 32] |= u32(1) << (hash % 32)
 }
 
 // What one core needs for reading rows.

@@ -1,0 +1,49 @@
+// What the words of a line are, for claims about the code that reads them without splitting it.
+
+// Reading from `start`, the line ends at `end`.
+pub spec fn is_line(text: [u8], start: Int, end: Int) -> Bool {
+  is_in_line(text, start, end) and (end == text.size or text[end] == '\n')
+}
+
+pub spec fn is_in_line(text: [u8], start: Int, end: Int) -> Bool {
+  0 <= start <= end <= text.size and every k in start..end { text[k] != '\n' }
+}
+
+pub spec fn is_gap(text: [u8], at: Int) -> Bool {
+  at == text.size or (0 <= at < text.size and text[at].is_space())
+}
+
+// Reading from `start`, this whole word ends at `end`.
+pub spec fn ends_at(word: [u8], text: [u8], start: Int, end: Int) -> Bool {
+  opaque
+
+  from = end - word.size
+  0 <= start <= from < end <= text.size
+    and text[from..end] == word
+    and (from == start or is_gap(text, from - 1))
+    and is_gap(text, end)
+    and every k in from..end { not text[k].is_space() }
+}
+
+// Those are the words that std finds.
+pub proof fn are_listed(word: [u8], text: [u8], start: Int, end: Int) {
+  require 0 <= start <= end <= text.size, is_gap(text, end)
+  decreases end - start
+  claim text[start..end].word_list().has(word)
+    == any at in start..end + 1 { ends_at(word, text, start, at) }
+
+  line = text[start..end]
+  from = start + line.word_start(0)
+  prove every k in start..from { line[k - start].is_space() and text[k].is_space() }
+  if from == end { return }
+  to = start + line.word_end(from - start + 1)
+  prove every k in from..to { not line[k - start].is_space() and not text[k].is_space() }
+  prove line[to - start..] == text[to..end] and line[from - start..to - start] == text[from..to]
+  prove line.word_list() == [text[from..to]] + text[to..end].word_list()
+  are_listed(word, text, to, end)
+  prove ends_at(text[from..to], text, start, to)
+  prove every at in start..end + 1 {
+    ends_at(word, text, start, at)
+      == (ends_at(word, text, to, at) or (at == to and word == text[from..to]))
+  }
+}
