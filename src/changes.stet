@@ -6,7 +6,7 @@
 part proofs/changes
 
 import masks
-import ./rows { DenseRow, Row }
+import ./rows { DenseRow, Row, no_numbers }
 import ./words
 
 // A word's hash depends on at most this many of its last bytes.
@@ -22,6 +22,10 @@ const filter_size = max_bits / 32
 
 // The blocks are tried this many at a time, before any of their words is looked up.
 const batch_size = 256
+
+// A block's ends are taken this many at a time, which is usually all of them, so that no branch
+// depends on their number. The spare ones are 64.
+const ends_at_once = 4
 
 pub type Changes {
   numbers: Map<List<u8>, u32>,
@@ -102,47 +106,91 @@ fn let_through(edit filter: [u32], hash: Hash) {
 }
 
 // What one core needs for reading rows.
-pub type Scratch {
-  found: DenseRow,
+pub type Scratch { found: DenseRow, batch: Batch }
+  claim @found.set() == no_numbers()
+
+type Batch {
   passed: [u8; batch_size] = [0; batch_size],  // for each block, whether any word passed the filter
   ends: List<u16>,                             // where the words that passed end
 }
 
 pub fn Changes.new_scratch(self) -> Scratch {
-  Scratch { found: DenseRow.new(@numbers.size), ends: List.filled(batch_size * 64 + 1, 0) }
+  Scratch {
+    found: DenseRow.new(@numbers.size),
+    batch: Batch { ends: List.filled(batch_size * 64 + 1, 0) },
+  }
 }
 
 // Returns the changed branches among the words from `at` to the end of that line, and moves `at`
 // there.
 pub fn Changes.read_row(self, text: [u8], edit at: Size, edit scratch: Scratch) -> Row {
+  claim words.is_line(text, old at, at)
+  claim every number: Int {
+    result.set().has(number) == any word in text[old at..at].word_list() {
+      @number_of(word) is some(its) and its == number
+    }
+  }
+
+  start = at
+  @find_all(text, edit at, edit scratch.batch, edit scratch.found)
+  proof are_the_lines_words(self, text, start, at, scratch.found)
+  scratch.found.take_row()
+}
+
+fn Changes.find_all(self, text: [u8], edit at: Size, edit scratch: Batch, edit found: DenseRow) {
+  require at <= text.size
+  proved require found.set() == no_numbers()
+  claim words.is_line(text, old at, at) and @has_read(text, old at, at + 1, found)
+
   start = at
   loop {
-    if at >= reach { @read_blocks(text, start, edit at, edit scratch) }
+    invariant words.is_in_line(text, start, at) and @has_read(text, start, at, found)
+
+    if at >= reach { @read_blocks(text, start, edit at, edit scratch, edit found) }
 
     // This is the end of the line, or too near an end of the text for a whole window.
-    is_last = at == text.size or text[at] == '\n'
-    if is_last or text[at].is_space() { @look_up(text[start..at], edit scratch.found) }
-    if is_last { return scratch.found.take_row() }
+    @look_up(text, start, at, edit found)
+    if at == text.size or text[at] == '\n' { return }
     at += 1
   }
 }
 
 // Moves `at` to the end of the line, or to where there's no room for a window, and finds each
 // changed branch that ends on the way. The line's words begin at `start`.
-fn Changes.read_blocks(self, text: [u8], start: Size, edit at: Size, edit scratch: Scratch) {
+fn Changes.read_blocks(
+  self,
+  text: [u8],
+  start: Size,
+  edit at: Size,
+  edit scratch: Batch,
+  edit found: DenseRow,
+) {
   require reach <= at
+  proved require words.is_in_line(text, start, at) and @has_read(text, start, at, found)
+  claim words.is_in_line(text, start, at) and @has_read(text, start, at, found)
 
   loop {
+    invariant reach <= at
+      and words.is_in_line(text, start, at)
+      and @has_read(text, start, at, found)
+
     batch = text[at - reach..]
     size = @try_blocks(batch, edit scratch.passed)
     count = @list_ends(batch, scratch.passed, edit scratch.ends)
     ends = scratch.ends[..count]
-    @look_up_each(
-      text[start..],
-      at - start,
-      ends[..ends.partition_point(end => end < size)],
-      edit scratch.found,
-    )
+    prove every end in at..at + size { text[end] != '\n' } by {
+      prove text[end] == batch[end - at + reach]
+    }
+
+    prove every end in at..at + size {
+      if passes(@hasher, @filter, text, end) {
+        any listed in ends { at + listed == end }
+      }
+    } by {
+      passes_in_part(@hasher, @filter, text, at - reach, text.size, end - at + reach)
+    }
+
+    @look_up_each(text, start, at, size, ends, edit found)
     at += size
     if size < batch_size * 64 { return }
   }
@@ -151,38 +199,90 @@ fn Changes.read_blocks(self, text: [u8], start: Size, edit at: Size, edit scratc
 // Marks the blocks in which some word passes the filter, and returns how many bytes it has tried.
 // It stops at a newline. The first block begins `reach` bytes in.
 simd fn Changes.try_blocks(self, batch: [u8], edit passed: [u8; batch_size]) -> Size {
+  claim result <= batch_size * 64 and (result == 0 or reach + result + 8 <= batch.size)
+  claim every k in reach..reach + result { batch[k] != '\n' }
+  claim are_marked(@hasher, @filter, batch, passed, result)
+
   hasher = @hasher
   filter = @filter[..filter_size]
+  prove filter == @filter
   passed = [0; batch_size]
   block_count = min((batch.size - window_size + 64) / 64, batch_size)
   for block in 0..block_count {
-    window = batch[block * 64..][..window_size]
-    var any: u32 = 0
-    each_end(window, end => any |= bits_from(filter, hasher.hash(window, reach + end)))
-    passed[block] = u8(any & 1)
+    invariant every k in reach..reach + block * 64 { batch[k] != '\n' }
+    invariant are_marked(hasher, filter, batch, passed, block * 64)
+
+    window = batch[block * 64..block * 64 + window_size]
+    passed[block] = try_block(hasher, filter, window)
+    prove every end in reach + block * 64..reach + block * 64 + 64 {
+      batch[end] == window[end - block * 64]
+        and if passes(hasher, filter, batch, end) { passed[block] != 0 }
+    } by {
+      passes_in_part(hasher, filter, batch, block * 64, block * 64 + window_size, end - block * 64)
+    }
+
     newlines = masks.bitmask_x64(k => window[reach + k] == '\n')
+    prove every end in reach + block * 64..reach + block * 64 + 64 {
+      has_bit(newlines, end - reach - block * 64) == (batch[end] == '\n')
+    }
+
     if newlines != 0 { return block * 64 + masks.first_set_bit(newlines) }
   }
 
   block_count * 64
 }
 
+// Returns 1 if some word in the window's block passes the filter, and usually 0 if none does.
+inline fn try_block(hasher: Hasher, filter: [u32], window: [u8]) -> u8 {
+  require window.size == window_size
+  claim every end in reach..reach + 64 {
+    if passes(hasher, filter, window, end) { result != 0 }
+  }
+
+  var left = ends_in(window), any: u32 = 0
+  loop {
+    for _ in 0..ends_at_once {
+      invariant every end in reach..reach + 64 {
+        if passes(hasher, filter, window, end) { has_bit(left, end - reach) or any & 1 == 1 }
+      }
+
+      any |= bits_from(filter, hasher.hash(window, reach + masks.first_set_bit(left)))
+      left = masks.clear_first_set_bit(left)
+    }
+
+    if left == 0 { return u8(any & 1) }
+  }
+}
+
 // Lists where each word that passes the filter ends, in the marked blocks, and returns their
 // number.
 simd fn Changes.list_ends(self, batch: [u8], passed: [u8; batch_size], edit ends: [u16]) -> Size {
+  claim result <= ends.size
+    and are_listed(@hasher, @filter, batch, passed, ends[..result], batch_size * 64)
+
   hasher = @hasher
   filter = @filter[..filter_size]
-  var count = 0
+  prove filter == @filter
+  var count: Size = 0
   for group in 0..batch_size / 64 {
-    var marked = masks.bitmask_x64(k => passed[group * 64 + k] != 0)
-    while marked != 0 {
-      offset = (group * 64 + masks.first_set_bit(marked)) * 64
-      window = batch[offset..][..window_size]
-      each_end(window, end => {
-        ends[count] = u16(offset + end)
-        count += Int(bits_from(filter, hasher.hash(window, reach + end))) & Int(end < 64)
-      })
+    invariant count <= ends.size
+      and are_listed(hasher, filter, batch, passed, ends[..count], group * 64 * 64)
 
+    var marked = masks.bitmask_x64(k => passed[group * 64 + k] != 0)
+    spec var next = group * 64
+    while marked != 0 {
+      invariant group * 64 <= next <= group * 64 + 64
+      invariant every block in group * 64..group * 64 + 64 {
+        has_bit(marked, block - group * 64) == (block >= next and passed[block] != 0)
+      }
+
+      invariant count <= ends.size
+        and are_listed(hasher, filter, batch, passed, ends[..count], next * 64)
+
+      block = group * 64 + masks.first_set_bit(marked)
+      prove block >= next and passed[block] != 0
+      count = list_block(hasher, filter, batch, proof_only(passed), block * 64, edit ends, count)
+      spec next = block + 1
       marked = masks.clear_first_set_bit(marked)
     }
   }
@@ -190,42 +290,143 @@ simd fn Changes.list_ends(self, batch: [u8], passed: [u8; batch_size], edit ends
   count
 }
 
-// The hash's own bit is the lowest, and the rest mean nothing.
-inline fn bits_from(filter: [u32], hash: Hash) -> u32 { filter[hash / 32] >> (hash % 32) }
+// Adds the ends in the block at `offset` to the first `listed`, and returns the new count.
+inline fn list_block(
+  hasher: Hasher,
+  filter: [u32],
+  batch: [u8],
+  passed: ProofOnly<[u8; batch_size]>,
+  offset: Size,
+  edit ends: [u16],
+  listed: Size,
+) -> Size {
+  proved require listed <= ends.size
+    and are_listed(hasher, filter, batch, passed, ends[..listed], offset)
+  claim result <= ends.size
+    and are_listed(hasher, filter, batch, passed, ends[..result], offset + 64)
 
-// Passes on the place of each space or control character in a window's block. They go four at a
-// time, which is usually all of them, so that no branch depends on their number. The spare ones
-// are 64.
-inline fn each_end(window: [u8], visit: fn(Size)) {
-  require window.size == window_size
+  window = batch[offset..offset + window_size]
+  var left = ends_in(window), count = listed
+  prove every end in reach + offset..reach + offset + 64 {
+    passes(hasher, filter, batch, end)
+      == (has_bit(left, end - offset - reach)
+        and lets_through(filter, hasher.hash_at(window, end - offset)))
+  } by {
+    passes_in_part(hasher, filter, batch, offset, offset + window_size, end - offset)
+  }
 
-  var left = masks.bitmask_x64(k => window[reach + k] <= ' ')
+  spec all = left
+  spec var done = 0
   loop {
-    for _ in 0..4 {
-      visit(masks.first_set_bit(left))
+    for _ in 0..ends_at_once {
+      invariant 0 <= done <= 64
+        and every k in 0..64 { has_bit(left, k) == (k >= done and has_bit(all, k)) }
+      invariant 0 <= count <= ends.size
+        and are_listed(hasher, filter, batch, passed, ends[..count], offset + done)
+
+      end = masks.first_set_bit(left)
+      spec before = ends[..count]
+      ends[count] = u16(offset + end)
+      count += Int(bits_from(filter, hasher.hash(window, reach + end))) & Int(end < 64)
+      proof if end < 64 {
+        list_next(
+          hasher,
+          filter,
+          batch,
+          passed,
+          before,
+          offset + done,
+          u16(offset + end),
+          ends[..count],
+        )
+      } else {
+        prove ends[..count] == before
+      }
+
+      spec done = if end < 64 { end + 1 } else { done }
       left = masks.clear_first_set_bit(left)
     }
 
-    if left == 0 { return }
+    if left == 0 { return count }
   }
 }
 
-// The ends are counted from `offset` in the text. One at a control character isn't a word's.
-simd fn Changes.look_up_each(self, text: [u8], offset: Size, ends: [u16], edit found: DenseRow) {
-  for end in ends {
-    if text[offset + end].is_space() { @look_up(text[..offset + end], edit found) }
-  }
+// The hash's own bit is the lowest, and the rest mean nothing.
+inline fn bits_from(filter: [u32], hash: Hash) -> u32 {
+  claim (result & 1 == 1) == lets_through(filter, hash)
+
+  filter[hash / 32] >> (hash % 32)
 }
 
-// Adds the word that `text` ends with, if it's a changed branch.
-inline fn Changes.look_up(self, text: [u8], edit found: DenseRow) {
-  if @numbers.get(text[last_word_start(text)..]) is some(number) { found.add(number) }
+// Has a bit for each space or control character in a window's block.
+inline fn ends_in(window: [u8]) -> u64 {
+  require window.size == window_size
+  claim every end in reach..reach + 64 { has_bit(result, end - reach) == (window[end] <= ' ') }
+
+  masks.bitmask_x64(k => window[reach + k] <= ' ')
+}
+
+// The ends are counted from `offset` in the text, and only those before `size` are on the line.
+simd fn Changes.look_up_each(
+  self,
+  text: [u8],
+  start: Size,
+  offset: Size,
+  size: Size,
+  ends: [u16],
+  edit found: DenseRow,
+) {
+  proved require max(start, reach) <= offset and (size == 0 or offset + size + 8 <= text.size)
+  proved require @has_read(text, start, offset, found) and ends.sorted((a, b) => a <= b)
+  proved require every end in offset..offset + size {
+    if passes(@hasher, @filter, text, end) {
+      any listed in ends { offset + listed == end }
+    }
+  }
+
+  claim @has_read(text, start, offset + size, found)
+
+  spec var done = 0
+  for k, end in ends {
+    invariant done == (if k == 0 { 0 } else { ends[k - 1] + 1 }) and done <= size
+    invariant @has_read(text, start, offset + done, found)
+
+    if end >= size { break }
+    proof none_passes(self, text, start, offset + done, offset + end, found)
+    @look_up(text, start, offset + end, edit found)
+    spec done = end + 1
+  }
+
+  proof none_passes(self, text, start, offset + done, offset + size, found)
+}
+
+// If a word ends at `end` and is a changed branch, adds it. A control character doesn't end one.
+inline fn Changes.look_up(self, text: [u8], start: Size, end: Size, edit found: DenseRow) {
+  proved require start <= end and @has_read(text, start, end, found)
+  claim @has_read(text, start, end + 1, found)
+
+  if end != text.size and not text[end].is_space() { return }
+  from = start + last_word_start(text[start..end])
+  proof words.last_word(text, start, from, end)
+  prove every number: Int {
+    @ends_at(number, text, start, end)
+      == (@numbers.get(text[from..end]) is some(its) and its == number)
+  }
+
+  if @numbers.get(text[from..end]) is some(number) { found.add(number) }
 }
 
 inline fn last_word_start(text: [u8]) -> Size {
+  claim words.is_last_start(text, result)
+
   if text.size >= 64 {
     last_bytes = text[text.size - 64..]
-    gap = masks.bitmask_x64(k => last_bytes[k] <= ' ').bit_width()
+    gaps = masks.bitmask_x64(k => last_bytes[k] <= ' ')
+    gap = gaps.bit_width()
+    prove every k in text.size - 64 + gap..text.size {
+      not has_bit(gaps, k - text.size + 64) and text[k] > ' '
+    }
+
     if gap > 0 and last_bytes[gap - 1].is_space() { return text.size - 64 + gap }
   }
 

@@ -47,3 +47,22 @@ pub proof fn are_listed(word: [u8], text: [u8], start: Int, end: Int) {
       == (ends_at(word, text, to, at) or (at == to and word == text[from..to]))
   }
 }
+
+pub spec fn is_last_start(text: [u8], from: Int) -> Bool {
+  0 <= from <= text.size
+    and (from == 0 or text[from - 1].is_space())
+    and every k in from..text.size { not text[k].is_space() }
+}
+
+pub proof fn last_word(text: [u8], start: Int, from: Int, end: Int) {
+  require 0 <= start <= end <= text.size,
+    is_gap(text, end),
+    is_last_start(text[start..end], from - start)
+  claim every word: List<u8> {
+    ends_at(word, text, start, end) == (from < end and word == text[from..end])
+  }
+
+  prove every k in from..end {
+    text[k] == text[start..end][k - start] and not text[k].is_space()
+  }
+}
