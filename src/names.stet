@@ -10,58 +10,12 @@
 import masks
 import ./catalog { spaces }
 import ./rows { RowBuilder, block_bits }
+import ./shapes { Shape, decimal_pair, hex_digit, hex_pair, shape_of }
 
 // Beyond this many stems, names can't be sharing them much, and new ones are looked up whole.
 const default_max_stems = 1 << 14
 
 const hint_count = 1 << 15
-
-table Shape  | digits: Size {
-  whole      | 0
-  short_line | 2  // decimal digits
-  line       | 3  // decimal digits
-  address    | 3  // hex digits, in a name that begins with 0x
-}
-
-// Stands for a byte that isn't a digit. It's too large for any shape's digits.
-const not_digits = 4096
-
-const hex_digits = digit_values(16)
-const decimal_pairs = pair_values(10)
-const hex_pairs = pair_values(16)
-
-fn digit_values(radix: Int) -> [u16; 256] {
-  var values = [u16(not_digits); 256]
-  for value, digit in "0123456789abcdef".bytes[..radix] { values[digit] = u16(value) }
-  values
-}
-
-// The index is two bytes, read as a little-endian number.
-fn pair_values(radix: Int) -> [u16; 65_536] {
-  var values = [u16(not_digits); 65_536]
-  digits = "0123456789abcdef".bytes[..radix]
-  for high, first in digits {
-    for low, second in digits {
-      values[Int(first) + 256 * Int(second)] = u16(high * radix + low)
-    }
-  }
-
-  values
-}
-
-// Returns a name's shape, and the value of its digits.
-fn shape_of(name: [u8]) -> (Shape, Int) {
-  if name.size < 3 { return (:whole, 0) }
-  first = Int(hex_digits[name[name.size - 3]])
-  pair = name.load_le16(name.size - 2)
-  if name.starts_with("0x") and first < 16 and hex_pairs[pair] < 256 {
-    return (:address, first * 256 + hex_pairs[pair])
-  }
-
-  last_two = Int(decimal_pairs[pair])
-  if last_two >= 100 { return (:whole, 0) }
-  if first < 10 { (:line, first * 100 + last_two) } else { (:short_line, last_two) }
-}
 
 // Few addresses are branches, so a stem's 4,096 don't get a number each. The first digit picks a
 // word of the block. The last two are sought among that word's 64 *lanes*, and pick the bit. Lane 0
@@ -340,8 +294,8 @@ simd fn Names.read_runs(self, text: [u8], start: Size, edit found: RowBuilder) -
     if stem.shape is :address {
       lower = @pages[stem.lower]
       loop {
-        word = Int(hex_digits[text[at + size - 3]])
-        ending = hex_pairs[text.load_le16(at + size - 2)]
+        word = hex_digit(text[at + size - 3])
+        ending = hex_pair(text, at + size - 2)
         if word >= 16 or ending >= 256 { return at }
         lanes = if stem.upper == 0 {
           matches(lower[word], u8(ending))
@@ -361,7 +315,7 @@ simd fn Names.read_runs(self, text: [u8], start: Size, edit found: RowBuilder) -
       zero = if stem.shape is :line { '0' } else { text[at + size - 3] }
       loop {
         hundreds = Int(text[at + size - 3] -% zero)
-        value = hundreds * 100 + decimal_pairs[text.load_le16(at + size - 2)]
+        value = hundreds * 100 + decimal_pair(text, at + size - 2)
         if value >= 1000 { return at }
         words[value / 64] |= u64(1) << (value % 64)
 
