@@ -9,6 +9,7 @@
 // a name the same number.
 import masks
 import ./catalog { spaces }
+import ./numbering { Spelling }
 import ./rows { RowBuilder, block_bits }
 import ./shapes { Shape, decimal_pair, hex_digit, hex_pair, shape_of }
 
@@ -49,7 +50,7 @@ pub type Names {
 
 // Stems, whole names and addresses, in the order that they get their numbers. Any may repeat.
 pub type Journal {
-  spellings: List<(Shape, List<u8>)> = [],
+  spellings: List<Spelling> = [],
   addresses: List<u32> = [],  // a stem's position times 4,096, plus the digits' value
 }
 
@@ -178,8 +179,10 @@ fn Names.has_room_for_stem(self) -> Bool { @stems.size <= @max_stems }
 
 fn Unknown.add_spelling(edit self, name: [u8], shape: Shape) {
   spelling = name[..name.size - shape.digits]
-  if not (@needs.spellings.last() is some(last) and last.0 == shape and last.1 == spelling) {
-    @needs.spellings.push((shape, copy spelling))
+  if not (@needs.spellings.last() is some(last)
+      and last.shape == shape
+      and last.bytes == spelling) {
+    @needs.spellings.push(Spelling { shape, bytes: spelling })
   }
 
   @add_name(name)
@@ -196,7 +199,7 @@ fn Unknown.add_name(edit self, name: [u8]) {
 }
 
 fn Names.follow(edit self, news: Journal) {
-  for (shape, spelling) in news.spellings {
+  for Spelling { shape, bytes: spelling } in news.spellings {
     if @known[Int(shape)].has(spelling) { continue }
     if shape is :whole {
       @add_whole(spelling)
