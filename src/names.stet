@@ -7,9 +7,11 @@
 //
 // Each core has its own Names. A Names changes only by following the one Journal, so they all give
 // a name the same number.
+part proofs/names
+
 import masks
 import ./catalog { spaces }
-import ./numbering { Spelling }
+import ./numbering { Book, Entry, History, Spelling, lanes_of }
 import ./rows { RowBuilder, block_bits }
 import ./shapes { Shape, decimal_pair, hex_digit, hex_pair, shape_of }
 
@@ -26,7 +28,7 @@ const hint_count = 1 << 15
 // upper one out keeps more of them in the cache.
 type Page = [[u8; 32]; 16]
 
-const empty_page: Page = [[0; 32]; 16]
+fn empty_page() -> Page { [[0; 32]; 16] }
 
 type Stem {
   spelling: [u8; 64] = [0; 64],  // as much as fits
@@ -38,14 +40,24 @@ type Stem {
 }
 
 pub type Names {
-  max_stems: Size,
-  known: List<Map<List<u8>, u32>>,  // by shape, each stem's position or each whole name's number
-  stems: List<Stem> = [Stem {}],  // the first matches no name
-  pages: List<Page> = [empty_page],  // the first stays empty
+  tables: Tables,
   hints: List<u16>,  // by a hash of a name's stem, the position of the last one seen
+  progress: Progress = Progress {},
+}
+  claim @tables.is_valid()
+  claim @progress.spellings == @tables.history.spellings.size
+  claim @progress.addresses == @tables.history.addresses.size
+
+pub spec fn Names.history(self) -> History { @tables.history }
+
+type Tables {
+  max_stems: Size,
+  known: List<Map<List<u8>, u32>>,     // by shape, each stem's position or each whole name's number
+  stems: List<Stem> = [Stem {}],       // the first matches no name
+  pages: List<Page> = [empty_page()],  // the first stays empty
   block_count: Size = 0,
   next_whole: Size = 0,  // the next number for a whole name, unless its block is full
-  progress: Progress = Progress {},
+  history: ProofOnly<History>,
 }
 
 // Stems, whole names and addresses, in the order that they get their numbers. Any may repeat.
@@ -74,8 +86,15 @@ pub fn Journal.exchange(edit self, progress: Progress, take needs: Journal) -> J
 
 pub fn Names.new(max_stems: Size = default_max_stems) -> Names {
   require max_stems <= u16.max_value()
+  claim result.history() == History { max_stems }
 
-  Names { max_stems, known: Shape.all.map(_ => Map()), hints: List.filled(hint_count, 0) }
+  tables = Tables {
+    max_stems,
+    known: Shape.all.map(_ => Map()),
+    history: proof_only(History { max_stems }),
+  }
+
+  Names { tables, hints: List.filled(hint_count, 0) }
 }
 
 // Adds the number of each name from `at` to the end of that line, and moves `at` there. `exchange`
@@ -98,7 +117,7 @@ pub fn Names.read_line(
 }
 
 fn Names.read_known(edit self, text: [u8], edit at: Size, edit found: RowBuilder) -> Unknown {
-  found.make_room(@block_count)
+  found.make_room(@tables.block_count)
   var unknown = Unknown {}
   loop {
     at = @read_runs(text, at, edit found)
@@ -107,7 +126,7 @@ fn Names.read_known(edit self, text: [u8], edit at: Size, edit found: RowBuilder
     name = text[at..at + size]
     at += max(size, 1)
     if size == 0 or @read_by_stem(name, edit found, edit unknown) { continue }
-    if @known[Int(Shape.whole)].position(name) is some(position) {
+    if @tables.known[Int(Shape.whole)].position(name) is some(position) {
       at = @read_wholes(text, at, position, edit found)
     } else {
       unknown.add_spelling(name, :whole)
@@ -125,23 +144,23 @@ fn Names.read_by_stem(
 ) -> Bool {
   (shape, value) = shape_of(name)
   if shape is :whole { return false }
-  position = @known[Int(shape)].get(name[..name.size - shape.digits]) else {
-    if @has_room_for_stem() { unknown.add_spelling(name, shape) }
-    return @has_room_for_stem()
+  position = @tables.known[Int(shape)].get(name[..name.size - shape.digits]) else {
+    if @tables.has_room_for_stem() { unknown.add_spelling(name, shape) }
+    return @tables.has_room_for_stem()
   }
 
   @hints[hint_for(name)] = u16(position)
-  stem = @stems[position]
+  stem = @tables.stems[position]
   if shape is not :address {
     found.add(stem.block * block_bits + value)
     return true
   }
 
   word = value / 256
-  lane = masks.first_set_bit(@lanes_with(stem, word, u8(value % 256)))
+  lane = @tables.lane_of(position, word, u8(value % 256))
   if lane < 64 {
     found.add(stem.block * block_bits + word * 64 + lane)
-  } else if @free_lane(stem, word) < 64 {
+  } else if @tables.free_lane(position, word) < 64 {
     unknown.add_address(name, Int(position) * 4096 + value)
   } else {
     return false
@@ -159,7 +178,7 @@ simd fn Names.read_wholes(
   position: Size,
   edit found: RowBuilder,
 ) -> Size {
-  wholes = @known[Int(Shape.whole)]
+  wholes = @tables.known[Int(Shape.whole)]
   var at = end, last = position
   loop {
     found.add(wholes.value_at(last))
@@ -175,7 +194,7 @@ simd fn Names.read_wholes(
   }
 }
 
-fn Names.has_room_for_stem(self) -> Bool { @stems.size <= @max_stems }
+fn Tables.has_room_for_stem(self) -> Bool { @stems.size <= @max_stems }
 
 fn Unknown.add_spelling(edit self, name: [u8], shape: Shape) {
   spelling = name[..name.size - shape.digits]
@@ -199,65 +218,209 @@ fn Unknown.add_name(edit self, name: [u8]) {
 }
 
 fn Names.follow(edit self, news: Journal) {
-  for Spelling { shape, bytes: spelling } in news.spellings {
-    if @known[Int(shape)].has(spelling) { continue }
-    if shape is :whole {
-      @add_whole(spelling)
-    } else if @has_room_for_stem() {
-      @add_stem(shape, spelling)
-    }
-  }
+  claim @history() == (old self).history().then(news.spellings, news.addresses)
 
-  @add_addresses(news.addresses)
+  @tables.add_spellings(news.spellings)
+  @tables.add_addresses(news.addresses)
   @progress.spellings += news.spellings.size
   @progress.addresses += news.addresses.size
 }
 
-fn Names.new_block(edit self) -> Size {
+fn Tables.add_spellings(edit self, spellings: [Spelling]) {
+  proved require @is_valid()
+  claim @is_valid() and @history == (old @history).then(spellings, [])
+
+  for k, spelling in spellings {
+    invariant @is_valid() and @history == (old @history).then(spellings[..k], [])
+
+    @add_spelling(spelling)
+  }
+}
+
+fn Tables.add_spelling(edit self, spelling: Spelling) {
+  proved require @is_valid()
+  claim @is_valid() and @history == (old @history).then([spelling], [])
+
+  proof numbering.book_after(@history, spelling)
+  is_new = not @known[Int(spelling.shape)].has(spelling.bytes)
+  prove is_new == not @history.book().entries.has(spelling)
+  if is_new and spelling.shape is :whole {
+    @add_whole(spelling)
+  } else if is_new and @has_room_for_stem() {
+    @add_stem(spelling)
+  } else {
+    @history = proof_only(@history.then([spelling], []))
+  }
+}
+
+inline fn Tables.new_block(edit self) -> Size {
   @block_count += 1
   @block_count - 1
 }
 
-fn Names.add_whole(edit self, name: [u8]) {
+fn Tables.add_whole(edit self, name: Spelling) {
+  spec book = (old @history).book()
+  proved require @is_valid() and name.shape is :whole and not book.entries.has(name)
+  claim @is_valid() and @history == (old @history).then([name], [])
+
+  proof numbering.book_after(@history, name)
   if @next_whole % block_bits == 0 { @next_whole = @new_block() * block_bits }
-  @known[Int(Shape.whole)][name] = u32(@next_whole)
+  @known[Int(Shape.whole)][name.bytes] = u32(@next_whole)
   @next_whole += 1
+  prove spell(@known, @stems, book.with_whole(name))
+  @history = proof_only(@history.then([name], []))
 }
 
-fn Names.add_stem(edit self, shape: Shape, spelling: [u8]) {
-  var stem = Stem { size: spelling.size, shape, block: @new_block() }
-  for k, byte in spelling.first_items(64) { stem.spelling[k] = byte }
-  if shape is :address { stem.lower = @new_page() }
-  @known[Int(shape)][spelling] = u32(@stems.size)
+fn Tables.add_stem(edit self, spelling: Spelling) {
+  spec book = (old @history).book()
+  require shapes.is_stem(spelling.shape, spelling.bytes)
+  proved require @is_valid() and @has_room_for_stem() and not book.entries.has(spelling)
+  claim @is_valid() and @history == (old @history).then([spelling], [])
+
+  proof numbering.book_after(@history, spelling)
+  @known[Int(spelling.shape)][spelling.bytes] = u32(@stems.size)
+  stem = Stem {
+    spelling: first_64(spelling.bytes),
+    size: spelling.bytes.size,
+    shape: spelling.shape,
+    block: @new_block(),
+    lower: if spelling.shape is :address { @new_page() } else { 0 },
+  }
+
   @stems.push(stem)
+  prove spell(@known, @stems, book.with_stem(spelling))
+  prove have_own_pages(@stems, @pages)
+  prove have_lanes(@stems, @pages, @history.addresses) by {
+    unused_stem(@history.addresses, old @stems.size)
+  }
+
+  @history = proof_only(@history.then([spelling], []))
 }
 
-fn Names.new_page(edit self) -> Size {
-  @pages.push(empty_page)
+fn first_64(bytes: [u8]) -> [u8; 64] {
+  claim if bytes.size <= 64 { result[..bytes.size] == bytes }
+
+  var first = [u8(0); 64]
+  for k, byte in bytes.first_items(64) { first[k] = byte }
+  first
+}
+
+inline fn Tables.new_page(edit self) -> Size {
+  @pages.push(empty_page())
   @pages.size - 1
 }
 
-simd fn Names.add_addresses(edit self, addresses: [u32]) {
-  for address in addresses {
-    (position, word, ending) = (address / 4096, address / 256 % 16, u8(address % 256))
-    lane = @free_lane(@stems[position], word)
-    if lane == 64 or @lanes_with(@stems[position], word, ending) != 0 { continue }
-    if lane >= 32 and @stems[position].upper == 0 { @stems[position].upper = @new_page() }
-    page = if lane < 32 { @stems[position].lower } else { @stems[position].upper }
-    @pages[page][word][lane % 32] = ending
+simd fn Tables.add_addresses(edit self, addresses: [u32]) {
+  proved require @is_valid()
+  claim @is_valid() and @history == (old @history).then([], addresses)
+
+  for k, address in addresses {
+    invariant @is_valid() and @history == (old @history).then([], addresses[..k])
+
+    @add_address(address)
   }
 }
 
+inline fn Tables.add_address(edit self, address: u32) {
+  proved require @is_valid()
+  claim @is_valid() and @history == (old @history).then([], [address])
+
+  (position, word, ending) = (address / 4096, address / 256 % 16, u8(address % 256))
+  lane = @free_lane(position, word)
+  if lane < 64 and @lane_of(position, word, ending) == 64 {
+    if lane >= 32 and @stems[position].upper == 0 { @add_upper_page(position) }
+    set_lane(edit @pages, @stems, position, word, lane, ending)
+  }
+
+  proof numbering.lanes_after(@history.addresses, address)
+  prove have_lanes(@stems, @pages, @history.addresses + [address])
+  @history = proof_only(@history.then([], [address]))
+}
+
+fn Tables.add_upper_page(edit self, position: Size) {
+  require position < @stems.size
+  proved require @is_valid() and @stems[position].upper == 0
+  claim @is_valid() and @history == old @history and @stems.size == old @stems.size
+
+  @stems[position].upper = @new_page()
+  prove spell(@known, @stems, @history.book())
+  prove have_own_pages(@stems, @pages)
+}
+
+inline fn set_lane(
+  edit pages: [Page],
+  stems: [Stem],
+  position: Size,
+  word: Size,
+  lane: Size,
+  ending: u8,
+) {
+  proved require have_own_pages(stems, pages) and lane < 64
+  claim have_own_pages(stems, pages)
+  claim every i, stem in stems {
+    every w in 0..16 {
+      every k in 0..64 {
+        stem.lane(pages, w, k)
+          == if i == position and w == word and k == lane {
+            ending
+          } else {
+            stem.lane(old pages, w, k)
+          }
+      }
+    }
+  }
+
+  page = if lane < 32 { stems[position].lower } else { stems[position].upper }
+  if page == 0 { panic("only an address's stem is given lanes") }
+  pages[page][word][lane % 32] = ending
+}
+
 // Returns 64 if there's none.
-inline fn Names.free_lane(self, stem: Stem, word: Size) -> Int {
-  masks.first_set_bit(@lanes_with(stem, word, 0) & ~1)
+inline fn Tables.free_lane(self, position: Size, word: Size) -> Int {
+  require position < @stems.size, word < 16
+  proved require @is_valid()
+  claim result == lanes_of(@history.addresses, position, word).size
+
+  mask = @lanes_with(@stems[position], word, 0)
+  spec lanes = lanes_of(@history.addresses, position, word)
+  prove is_mask_of(mask, lanes, 0)
+  prove every lane in 0..64 { has_bit(mask & ~1, lane) == (lane >= lanes.size) }
+  prove lanes.size == 64 or has_bit(mask & ~1, lanes.size)
+  masks.first_set_bit(mask & ~1)
 }
 
-inline fn Names.lanes_with(self, stem: Stem, word: Size, ending: u8) -> u64 {
-  matches(@pages[stem.lower][word], ending) | (matches(@pages[stem.upper][word], ending) << 32)
+// Returns 64 if the ending has none.
+inline fn Tables.lane_of(self, position: Size, word: Size, ending: u8) -> Int {
+  require position < @stems.size, word < 16
+  proved require @is_valid()
+  claim result == (lanes_of(@history.addresses, position, word).find(ending) else 64)
+
+  mask = @lanes_with(@stems[position], word, ending)
+  spec lanes = lanes_of(@history.addresses, position, word)
+  prove is_mask_of(mask, lanes, ending)
+  prove if lanes.find(ending) is some(lane) { has_bit(mask, lane) } else { ending != 0 }
+  masks.first_set_bit(mask)
 }
 
-inline fn matches(lanes: [u8; 32], ending: u8) -> u64 { masks.bitmask_x32(k => lanes[k] == ending) }
+inline fn Tables.lanes_with(self, stem: Stem, word: Size, ending: u8) -> u64 {
+  claim every lane in 0..64 {
+    has_bit(result, lane) == (stem.lane(@pages, word, lane) == ending)
+  }
+
+  (lower, upper) =
+    (matches(@pages[stem.lower][word], ending), matches(@pages[stem.upper][word], ending))
+  prove every lane in 0..64 {
+    has_bit(lower | (upper <<% 32), lane) == (has_bit(lower, lane) or has_bit(upper, lane - 32))
+  }
+
+  lower | (upper <<% 32)
+}
+
+inline fn matches(lanes: [u8; 32], ending: u8) -> u64 {
+  claim every k in 0..64 { has_bit(result, k) == (k < 32 and lanes[k] == ending) }
+
+  masks.bitmask_x32(k => lanes[k] == ending)
+}
 
 // Hashes all but the last three bytes of a name, or enough of them to tell most stems apart.
 inline fn hint_for(name: [u8]) -> Size {
@@ -286,7 +449,7 @@ simd fn Names.read_runs(self, text: [u8], start: Size, edit found: RowBuilder) -
     size = masks.first_set_bit(masks.bitmask_x64(k => first[k] <= ' '))
     if size < 3 or size == 64 or text[at + size] is not ' ' | '\t' { return at }
 
-    stem = @stems[hints[hint_for(text[at..at + size])]]
+    stem = @tables.stems[hints[hint_for(text[at..at + size])]]
     if stem.size + stem.shape.digits != size or stem.size > 63 { return at }
     in_stem = (u64(1) << stem.size) - 1
     if masks.bitmask_x64(k => first[k] != stem.spelling[k]) & in_stem != 0 { return at }
@@ -295,7 +458,7 @@ simd fn Names.read_runs(self, text: [u8], start: Size, edit found: RowBuilder) -
     alike = in_stem | (u64(1) << size)
     edit words = found.block(stem.block)
     if stem.shape is :address {
-      lower = @pages[stem.lower]
+      lower = @tables.pages[stem.lower]
       loop {
         word = hex_digit(text[at + size - 3])
         ending = hex_pair(text, at + size - 2)
@@ -303,7 +466,7 @@ simd fn Names.read_runs(self, text: [u8], start: Size, edit found: RowBuilder) -
         lanes = if stem.upper == 0 {
           matches(lower[word], u8(ending))
         } else {
-          @lanes_with(stem, word, u8(ending))
+          @tables.lanes_with(stem, word, u8(ending))
         }
 
         if lanes == 0 { return at }

@@ -21,6 +21,10 @@ pub spec fn History.leads_to(self, later: History) -> Bool {
     and @addresses.is_prefix_of(later.addresses)
 }
 
+pub spec fn History.then(self, spellings: [Spelling], addresses: [u32]) -> History {
+  History { ..self, spellings: @spellings + spellings, addresses: @addresses + addresses }
+}
+
 // Returns none if the name needs more from the Journal.
 pub spec fn History.number_of(self, name: [u8]) -> Int? {
   opaque
@@ -118,6 +122,28 @@ pub spec fn lanes_of(addresses: [u32], position: Int, word: Int) -> [u8] {
 
 pub spec fn with_ending(lanes: [u8], ending: u8) -> [u8] {
   if lanes.size < 64 and not lanes.has(ending) { lanes + [ending] } else { lanes }
+}
+
+pub proof fn book_after(history: History, spelling: Spelling) {
+  claim identical(
+    history.then([spelling], []).book(),
+    history.book().after(spelling, history.max_stems),
+  )
+
+  prove (history.spellings + [spelling])[..history.spellings.size] == history.spellings
+}
+
+pub proof fn lanes_after(addresses: [u32], address: u32) {
+  claim every position: Int {
+    every word in 0..16 {
+      lanes = lanes_of(addresses, position, word)
+      is_its = address / 4096 == position and address / 256 % 16 == word
+      lanes_of(addresses + [address], position, word)
+        == if is_its { with_ending(lanes, u8(address % 256)) } else { lanes }
+    }
+  }
+
+  prove (addresses + [address])[..addresses.size] == addresses
 }
 
 spec fn end_of(spelling: Spelling, entry: Entry) -> Int {

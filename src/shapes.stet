@@ -132,3 +132,15 @@ pub proof fn splitting_loses_nothing(a: [u8], b: [u8]) {
     prove if k < stem_of(a).size { stem_of(a)[k] == stem_of(b)[k] }
   }
 }
+
+// Says whether these bytes are the stem of every name that adds this shape's digits to them.
+pub fn is_stem(shape: Shape, bytes: [u8]) -> Bool {
+  is_hex = bytes.size >= 2 and bytes[0] == '0' and bytes[1] == 'x'
+  match shape {
+    :whole => false
+    :short_line =>
+      bytes.last() is some(last) and last is not '0'..='9' and not (is_hex and last is 'a'..='f')
+    :line => not is_hex
+    :address => is_hex
+  }
+}
