@@ -12,8 +12,9 @@ part proofs/names
 import masks
 import ./catalog { spaces }
 import ./numbering { Book, Entry, History, Spelling, lanes_of }
-import ./rows { RowBuilder, block_bits }
+import ./rows { Block, Numbers, RowBuilder, block_bits, block_set }
 import ./shapes { Shape, decimal_pair, hex_digit, hex_pair, shape_of }
+import ./words
 
 // Beyond this many stems, names can't be sharing them much, and new ones are looked up whole.
 const default_max_stems = 1 << 14
@@ -30,11 +31,14 @@ type Page = [[u8; 32]; 16]
 
 fn empty_page() -> Page { [[0; 32]; 16] }
 
+// A row has room for the numbers in this many blocks.
+type BlockPosition = Int where 0 <= it < 1 << 28
+
 type Stem {
   spelling: [u8; 64] = [0; 64],  // as much as fits
   size: Size = 0,
   shape: Shape = :whole,
-  block: Size = 0,
+  block: BlockPosition = 0,
   lower: Size = 0,  // the position of each of its pages, or 0 if it has none
   upper: Size = 0,
 }
@@ -441,56 +445,189 @@ inline fn hint_for(name: [u8]) -> Size {
 // Reads names for as long as the hints lead to their stems and they have numbers, and returns where
 // it stopped. That may be at a space, but it's never past the end of the line.
 simd fn Names.read_runs(self, text: [u8], start: Size, edit found: RowBuilder) -> Size {
+  require start <= text.size
+  claim is_read(@history(), text, start, (old found).set(), result, found.set())
+
   hints = @hints[..hint_count]
   var at = start
   while at + 64 <= text.size {
+    invariant is_read(@history(), text, start, (old found).set(), at, found.set())
+
     var first = [u8(0); 64]
-    for k in 0..64 { first[k] = text[at + k] }
-    size = masks.first_set_bit(masks.bitmask_x64(k => first[k] <= ' '))
+    for k in 0..64 {
+      invariant every j in 0..k { first[j] == text[at + j] }
+
+      first[k] = text[at + k]
+    }
+
+    size = size_of_first(first)
     if size < 3 or size == 64 or text[at + size] is not ' ' | '\t' { return at }
 
-    stem = @tables.stems[hints[hint_for(text[at..at + size])]]
+    position = hints[hint_for(text[at..at + size])]
+    stem = @tables.stems[position]
     if stem.size + stem.shape.digits != size or stem.size > 63 { return at }
-    in_stem = (u64(1) << stem.size) - 1
-    if masks.bitmask_x64(k => first[k] != stem.spelling[k]) & in_stem != 0 { return at }
+    if differ(first, stem.spelling, first_bits(stem.size)) { return at }
 
-    // The run goes on while names have the first one's stem, and its space in the same place.
-    alike = in_stem | (u64(1) << size)
-    edit words = found.block(stem.block)
-    if stem.shape is :address {
-      lower = @tables.pages[stem.lower]
-      loop {
-        word = hex_digit(text[at + size - 3])
-        ending = hex_pair(text, at + size - 2)
-        if word >= 16 or ending >= 256 { return at }
-        lanes = if stem.upper == 0 {
-          matches(lower[word], u8(ending))
-        } else {
-          @tables.lanes_with(stem, word, u8(ending))
-        }
-
-        if lanes == 0 { return at }
-        words[word] |= lanes & (0 -% lanes)
-
-        at += size + 1
-        if at + 64 > text.size { return at }
-        if masks.bitmask_x64(k => text[at + k] != first[k]) & alike != 0 { break }
-      }
+    spec (from, before) = (at, found.set())
+    edit block = found.block(stem.block)
+    spec had = block_set(stem.block, block)
+    can_go_on = if stem.shape is :address {
+      @tables.read_addresses(position, first, size, text, edit at, edit block)
     } else {
-      // A short line has no hundreds digit. The byte in that place is its stem's, and counts as 0.
-      zero = if stem.shape is :line { '0' } else { text[at + size - 3] }
-      loop {
-        hundreds = Int(text[at + size - 3] -% zero)
-        value = hundreds * 100 + decimal_pair(text, at + size - 2)
-        if value >= 1000 { return at }
-        words[value / 64] |= u64(1) << (value % 64)
-
-        at += size + 1
-        if at + 64 > text.size { return at }
-        if masks.bitmask_x64(k => text[at + k] != first[k]) & alike != 0 { break }
-      }
+      @tables.read_lines(position, first, size, text, edit at, edit block)
     }
+
+    spec has = block_set(stem.block, block)
+    proof read_block(
+      @history(),
+      text,
+      start,
+      (old found).set(),
+      from,
+      before,
+      at,
+      found.set(),
+      had,
+      has,
+    )
+    if not can_go_on { return at }
   }
 
   at
+}
+
+// Reads a run of addresses, which goes on while names have the first one's stem, and its space in
+// the same place. Returns false if it stops at a name that it can't read, or too near the end.
+inline fn Tables.read_addresses(
+  self,
+  position: Size,
+  first: [u8; 64],
+  size: Size,
+  text: [u8],
+  edit at: Size,
+  edit block: Block,
+) -> Bool {
+  require position < @stems.size, size == @stems[position].size + @stems[position].shape.digits
+  spec had = block_set(@stems[position].block, old block)
+  proved require @is_valid() and @stems[position].shape is :address
+  proved require @stems[position].begins(first, 0) and @stems[position].begins(text, at)
+  claim is_read(@history, text, old at, had, at, block_set(@stems[position].block, block))
+
+  stem = @stems[position]
+  alike = first_bits(stem.size) | (u64(1) << size)
+  lower = @pages[stem.lower]
+  loop {
+    invariant stem.begins(text, at)
+      and is_read(@history, text, old at, had, at, block_set(stem.block, block))
+
+    word = hex_digit(text[at + size - 3])
+    ending = hex_pair(text, at + size - 2)
+    if word >= 16 or ending >= 256 { return false }
+    lanes = if stem.upper == 0 {
+      matches(lower[word], u8(ending))
+    } else {
+      @lanes_with(stem, word, u8(ending))
+    }
+
+    if lanes == 0 { return false }
+    spec before = block_set(stem.block, block)
+    block[word] |= lanes & (0 -% lanes)
+    proof {
+      lane = masks.first_set_bit(lanes)
+      prove lanes & (0 -% lanes) == u64(1) << lane
+      first_lane(self, position, word, u8(ending), lane)
+      name_in_run(self, position, text, at, 256 * word + ending)
+      read_word(@history, text, old at, had, at, before, at + size, block_set(stem.block, block))
+      read_gap(@history, text, old at, had, at + size, block_set(stem.block, block))
+    }
+
+    at += size + 1
+    if at + 64 > text.size { return false }
+    if not stem.begins_again(first, alike, text, at) { return true }
+  }
+}
+
+// The same, for names that end in line numbers.
+inline fn Tables.read_lines(
+  self,
+  position: Size,
+  first: [u8; 64],
+  size: Size,
+  text: [u8],
+  edit at: Size,
+  edit block: Block,
+) -> Bool {
+  require position < @stems.size, size == @stems[position].size + @stems[position].shape.digits
+  spec had = block_set(@stems[position].block, old block)
+  proved require @is_valid() and @stems[position].shape is not :address
+  proved require @stems[position].begins(first, 0) and @stems[position].begins(text, at)
+  claim is_read(@history, text, old at, had, at, block_set(@stems[position].block, block))
+
+  stem = @stems[position]
+  alike = first_bits(stem.size) | (u64(1) << size)
+
+  // A short line has no hundreds digit. The byte in that place is its stem's, and counts as 0.
+  zero = if stem.shape is :line { '0' } else { text[at + size - 3] }
+  loop {
+    invariant stem.begins(text, at)
+      and is_read(@history, text, old at, had, at, block_set(stem.block, block))
+
+    prove stem.shape is :line or (zero == stem.spelling[size - 3] and zero == text[at + size - 3])
+    hundreds = Int(text[at + size - 3] -% zero)
+    value = hundreds * 100 + decimal_pair(text, at + size - 2)
+    if value >= 1000 { return false }
+    spec before = block_set(stem.block, block)
+    block[value / 64] |= u64(1) << (value % 64)
+    proof {
+      name_in_run(self, position, text, at, value)
+      read_word(@history, text, old at, had, at, before, at + size, block_set(stem.block, block))
+      read_gap(@history, text, old at, had, at + size, block_set(stem.block, block))
+    }
+
+    at += size + 1
+    if at + 64 > text.size { return false }
+    if not stem.begins_again(first, alike, text, at) { return true }
+  }
+}
+
+// `alike` has a bit for each byte of the stem, and one for the space after its digits.
+inline fn Stem.begins_again(self, first: [u8; 64], alike: u64, text: [u8], at: Size) -> Bool {
+  require at + 64 <= text.size
+  proved require @begins(first, 0)
+  proved require every k in 0..64 {
+    has_bit(alike, k) == (k < @size or k == @size + @shape.digits)
+  }
+
+  claim if result { @begins(text, at) }
+
+  not differ(text[at..at + 64], first, alike)
+}
+
+// Says whether any of the chosen bytes differ.
+inline fn differ(a: [u8], b: [u8; 64], chosen: u64) -> Bool {
+  require a.size == 64
+  claim result or every k in 0..64 {
+    if has_bit(chosen, k) { a[k] == b[k] }
+  }
+
+  unequal = masks.bitmask_x64(k => a[k] != b[k])
+  prove every k in 0..64 {
+    has_bit(unequal & chosen, k) == (has_bit(chosen, k) and a[k] != b[k])
+  }
+
+  unequal & chosen != 0
+}
+
+inline fn first_bits(count: Size) -> u64 {
+  require count < 64
+  claim every k in 0..64 { has_bit(result, k) == (k < count) }
+
+  (u64(1) << count) - 1
+}
+
+// Returns the place of the first space or control character, or 64.
+inline fn size_of_first(bytes: [u8; 64]) -> Size {
+  claim result <= 64 and every k in 0..result { bytes[k] > ' ' }
+
+  masks.first_set_bit(masks.bitmask_x64(k => bytes[k] <= ' '))
 }

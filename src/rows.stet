@@ -452,6 +452,17 @@ pub const block_bits = 1024
 
 pub type Block = [u64; 16]
 
+pub spec fn block_set(position: Int, words: Block) -> Numbers {
+  opaque
+
+  claim every n: Int {
+    result.has(n) == (n >= 0 and n / block_bits == position and has_bit(words[n / 64 % 16], n % 64))
+  }
+
+  numbers_below((position + 1) * block_bits)
+    .filter(n => n >= 0 and n / block_bits == position and has_bit(words[n / 64 % 16], n % 64))
+}
+
 // A dense set that remembers which of its blocks are in use, so that it's quick to empty.
 pub type RowBuilder {
   blocks: List<Block> = [],

@@ -144,3 +144,24 @@ pub fn is_stem(shape: Shape, bytes: [u8]) -> Bool {
     :address => is_hex
   }
 }
+
+// The value of a shape's digits that end at `end`, if those bytes are digits.
+pub spec fn value_at(shape: Shape, text: [u8], end: Int) -> Int? {
+  if end < 3 or end > text.size { return none }
+  (a, b, c) = (text[end - 3], text[end - 2], text[end - 1])
+  if shape is :address {
+    address = 256 * digit(a, 16) + pair(b, c, 16)
+    return if address < 4096 { address } else { none }
+  }
+
+  line = pair(b, c, 10) + if shape is :line { 100 * digit(a, 10) } else { 0 }
+  if line < 1000 { line } else { none }
+}
+
+pub proof fn stem_takes_any_digits(shape: Shape, name: [u8]) {
+  require name.size >= 3, is_stem(shape, name[..name.size - shape.digits])
+  claim if value_at(shape, name, name.size) is some(value) { split(name) == (shape, value) }
+
+  unfold split(name)
+  cases shape
+}

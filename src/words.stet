@@ -66,3 +66,51 @@ pub proof fn last_word(text: [u8], start: Int, from: Int, end: Int) {
     text[k] == text[start..end][k - start] and not text[k].is_space()
   }
 }
+
+pub spec fn line_end(text: [u8], at: Int) -> Int {
+  opaque
+
+  claim if 0 <= at <= text.size { is_line(text, at, result) }
+
+  if 0 <= at <= text.size { at + text[at..].find_or_end('\n') } else { at }
+}
+
+// The word is one of those from `at` to the end of that line.
+pub spec fn is_ahead(word: [u8], text: [u8], at: Int) -> Bool {
+  opaque
+
+  any end in at..line_end(text, at) + 1 { ends_at(word, text, at, end) }
+}
+
+pub proof fn pass_gap(text: [u8], at: Int) {
+  require 0 <= at < text.size, text[at].is_space(), text[at] != '\n'
+  claim line_end(text, at + 1) == line_end(text, at)
+  claim every word: List<u8> { is_ahead(word, text, at + 1) == is_ahead(word, text, at) }
+
+  prove line_end(text, at + 1) == line_end(text, at)
+  prove every word: List<u8> {
+    every end in at..text.size + 1 {
+      ends_at(word, text, at + 1, end) == ends_at(word, text, at, end)
+    }
+  }
+}
+
+pub spec fn is_word(text: [u8], at: Int, end: Int) -> Bool {
+  0 <= at < end <= text.size and is_gap(text, end) and every k in at..end { not text[k].is_space() }
+}
+
+pub proof fn pass_word(text: [u8], at: Int, end: Int) {
+  require is_word(text, at, end)
+  claim line_end(text, end) == line_end(text, at)
+  claim every word: List<u8> {
+    is_ahead(word, text, at) == (word == text[at..end] or is_ahead(word, text, end))
+  }
+
+  prove line_end(text, end) == line_end(text, at) and ends_at(text[at..end], text, at, end)
+  prove every word: List<u8> {
+    every later in at..text.size + 1 {
+      ends_at(word, text, at, later)
+        == (ends_at(word, text, end, later) or (later == end and word == text[at..end]))
+    }
+  }
+}

@@ -98,3 +98,146 @@ proof fn unused_stem(addresses: [u32], position: Int) {
 spec fn is_mask_of(mask: u64, lanes: [u8], ending: u8) -> Bool {
   every lane in 0..64 { has_bit(mask, lane) == ((lanes.get(lane) else 0) == ending) }
 }
+
+// Some word that's still ahead on the line has this number.
+spec fn is_owed(n: Int, history: History, text: [u8], at: Int) -> Bool {
+  opaque
+
+  any word: List<u8> {
+    words.is_ahead(word, text, at) and history.number_of(word) == n
+  }
+}
+
+// Every word from `from` up to `to` has a number, and those are what `after` adds to `before`.
+spec fn is_read(
+  history: History,
+  text: [u8],
+  from: Int,
+  before: Numbers,
+  to: Int,
+  after: Numbers,
+) -> Bool {
+  opaque
+
+  0 <= to <= text.size
+    and words.line_end(text, to) == words.line_end(text, from)
+    and (every word: List<u8> {
+      if history.number_of(word) is none {
+        words.is_ahead(word, text, to) == words.is_ahead(word, text, from)
+      }
+    })
+    and every n: Int {
+      (after.has(n) or is_owed(n, history, text, to))
+        == (before.has(n) or is_owed(n, history, text, from))
+    }
+}
+
+proof fn read_gap(
+  history: History,
+  text: [u8],
+  from: Int,
+  first: Numbers,
+  at: Int,
+  found: Numbers,
+) {
+  require is_read(history, text, from, first, at, found)
+  require 0 <= at < text.size, text[at].is_space(), text[at] != '\n'
+  claim is_read(history, text, from, first, at + 1, found)
+
+  words.pass_gap(text, at)
+  prove every n: Int {
+    is_owed(n, history, text, at + 1) == is_owed(n, history, text, at)
+  }
+}
+
+proof fn read_word(
+  history: History,
+  text: [u8],
+  from: Int,
+  first: Numbers,
+  at: Int,
+  before: Numbers,
+  end: Int,
+  after: Numbers,
+) {
+  require is_read(history, text, from, first, at, before), words.is_word(text, at, end)
+  require history.number_of(text[at..end]) is some(number)
+    and 0 <= number <= Int.max_value()
+    and after == before.with_key(number)
+  claim is_read(history, text, from, first, end, after)
+
+  words.pass_word(text, at, end)
+  prove words.is_ahead(text[at..end], text, at)
+  prove every n: Int {
+    is_owed(n, history, text, at)
+      == (history.number_of(text[at..end]) == n or is_owed(n, history, text, end))
+  }
+}
+
+proof fn read_block(
+  history: History,
+  text: [u8],
+  from: Int,
+  first: Numbers,
+  at: Int,
+  before: Numbers,
+  end: Int,
+  after: Numbers,
+  had: Numbers,
+  has: Numbers,
+) {
+  require is_read(history, text, from, first, at, before), is_read(history, text, at, had, end, has)
+  require before.has_all(had), after == before.difference(had).union(has)
+  claim is_read(history, text, from, first, end, after)
+}
+
+// The text has this stem, then room for its digits, and then a space or a tab.
+spec fn Stem.begins(self, text: [u8], at: Int) -> Bool {
+  end = at + @size + @shape.digits
+  at >= 0
+    and at + 3 <= end < min(at + 64, text.size)
+    and text[end] is ' ' | '\t'
+    and every k in 0..@size { text[at + k] == @spelling[k] and @spelling[k] > ' ' }
+}
+
+proof fn name_in_run(tables: Tables, position: Int, text: [u8], at: Int, value: Int) {
+  require tables.is_valid(), 0 <= position < tables.stems.size
+
+  spec stem = tables.stems[position]
+  spec end = at + stem.size + stem.shape.digits
+  spec number = tables.history.number_of(text[at..end])
+
+  require stem.begins(text, at), shapes.value_at(stem.shape, text, end) == value
+
+  claim words.is_word(text, at, end)
+  claim if stem.shape is not :address {
+    number == stem.block * block_bits + value
+  } else if lanes_of(tables.history.addresses, position, value / 256).find(u8(value % 256))
+      is some(lane) {
+    number == stem.block * block_bits + value / 256 * 64 + lane
+  }
+
+  name = text[at..end]
+  prove stem.is_entered_at(position, tables.history.book())
+  prove every k in at..at + stem.size { text[k] == stem.spelling[k - at] and text[k] > ' ' }
+  prove name[..stem.size] == stem.spelling[..stem.size]
+  shapes.stem_takes_any_digits(stem.shape, name)
+  prove shapes.split(name) == (stem.shape, value)
+  prove numbering.stem_in(name) == Spelling { shape: stem.shape, bytes: stem.spelling[..stem.size] }
+}
+
+proof fn first_lane(tables: Tables, position: Int, word: Int, ending: u8, lane: Int) {
+  require tables.is_valid(), 0 <= position < tables.stems.size, 0 <= word < 16, 0 <= lane < 64
+  require every k in 0..lane + 1 {
+    (tables.stems[position].lane(tables.pages, word, k) == ending) == (k == lane)
+  }
+
+  claim lanes_of(tables.history.addresses, position, word).find(ending) == lane
+
+  lanes = lanes_of(tables.history.addresses, position, word)
+  prove every k in 0..lane + 1 { ((lanes.get(k) else 0) == ending) == (k == lane) } by {
+    prove tables.stems[position].lane(tables.pages, word, k) == (lanes.get(k) else 0)
+  }
+
+  prove lanes.get(lane) == ending
+}
