@@ -49,6 +49,7 @@ pub type Names {
   progress: Progress = Progress {},
 }
   claim @tables.is_valid()
+  claim every name, _ in @tables.wholes() { @tables.history.is_whole(name) }
   claim @progress.spellings == @tables.history.spellings.size
   claim @progress.addresses == @tables.history.addresses.size
 
@@ -126,94 +127,148 @@ fn Names.read_known(edit self, text: [u8], edit at: Size, edit found: RowBuilder
   loop {
     at = @read_runs(text, at, edit found)
     if at == text.size or text[at] == '\n' { return unknown }
-    size = text[at..].find_in_or_end(spaces)
-    name = text[at..at + size]
-    at += max(size, 1)
-    if size == 0 or @read_by_stem(name, edit found, edit unknown) { continue }
-    if @tables.known[Int(Shape.whole)].position(name) is some(position) {
-      at = @read_wholes(text, at, position, edit found)
+    end = at + text[at..].find_in_or_end(spaces)
+    if end == at {
+      at += 1
+    } else if @read_name(text, at, end, edit found, edit unknown.needs) is some(next) {
+      at = next
     } else {
-      unknown.add_spelling(name, :whole)
+      unknown.add_name(text[at..end])
+      at = end
     }
   }
 }
 
-// Reads one name, and leaves a hint that lets `read_runs` read the next with the same stem. Returns
-// false if it has to be looked up whole.
-fn Names.read_by_stem(
+// Reads the name from `at` to `end`, and perhaps more, and returns where it stopped. It leaves a
+// hint that lets `read_runs` read the next with the same stem. If the name has no number yet, it
+// says what that needs, and returns none.
+fn Names.read_name(
   edit self,
-  name: [u8],
+  text: [u8],
+  at: Size,
+  end: Size,
   edit found: RowBuilder,
-  edit unknown: Unknown,
-) -> Bool {
-  (shape, value) = shape_of(name)
-  if shape is :whole { return false }
-  position = @tables.known[Int(shape)].get(name[..name.size - shape.digits]) else {
-    if @tables.has_room_for_stem() { unknown.add_spelling(name, shape) }
-    return @tables.has_room_for_stem()
-  }
-
-  @hints[hint_for(name)] = u16(position)
-  stem = @tables.stems[position]
-  if shape is not :address {
-    found.add(stem.block * block_bits + value)
-    return true
-  }
-
-  word = value / 256
-  lane = @tables.lane_of(position, word, u8(value % 256))
-  if lane < 64 {
-    found.add(stem.block * block_bits + word * 64 + lane)
-  } else if @tables.free_lane(position, word) < 64 {
-    unknown.add_address(name, Int(position) * 4096 + value)
+  edit needs: Journal,
+) -> Size? {
+  proved require words.is_word(text, at, end)
+  claim @history() == (old self).history()
+  claim if result is some(next) {
+    is_read(@history(), text, at, (old found).set(), next, found.set())
   } else {
-    return false
+    @history().number_of(text[at..end]) is none and identical(found, old found)
   }
 
-  true
+  name = text[at..end]
+  match @tables.look_up(name) {
+    :by_stem(position, number) => {
+      @hints[hint_for(name)] = u16(position)
+      found.add(number)
+      proof read_word(
+        @history(),
+        text,
+        at,
+        (old found).set(),
+        at,
+        (old found).set(),
+        end,
+        found.set(),
+      )
+      return end
+    }
+    :whole => {
+      if @tables.known[Int(Shape.whole)].position(name) is some(position) {
+        return @read_wholes(text, at, end, position, edit found)
+      }
+
+      proof whole_number(@tables, name)
+      needs.add_spelling(name, :whole)
+    }
+    :needs_stem(shape) => needs.add_spelling(name, shape)
+    :needs_lane(address) => needs.addresses.push(address)
+  }
+
+  none
 }
 
-// Adds the whole name that's at `position` in its Map, and ends at `end` in the text. Then reads
-// the known whole names after it, and returns where it stopped.
+type Lookup = by_stem(position: Size, number: Size) | whole | needs_stem(Shape) | needs_lane(u32)
+
+inline fn Tables.look_up(self, name: [u8]) -> Lookup {
+  proved require @is_valid()
+  claim match result {
+    :by_stem(_, number) => @history.number_of(name) == number
+    :whole => @history.is_whole(name)
+    :needs_stem(_) | :needs_lane(_) => @history.number_of(name) is none
+  }
+
+  (shape, value) = shape_of(name)
+  if shape is :whole { return :whole }
+  spelling = name[..name.size - shape.digits]
+  prove numbering.stem_in(name) == Spelling { shape, bytes: spelling }
+  position = @known[Int(shape)].get(spelling) else {
+    return if @has_room_for_stem() { :needs_stem(shape) } else { :whole }
+  }
+
+  first = @stems[position].block * block_bits
+  prove @history.book().entries.get(numbering.stem_in(name)) == Entry { position, first }
+  if shape is not :address { return :by_stem(position, first + value) }
+  word = value / 256
+  lane = @lane_of(position, word, u8(value % 256))
+  if lane < 64 { return :by_stem(position, first + word * 64 + lane) }
+  if @free_lane(position, word) < 64 {
+    :needs_lane(u32(Int(position) * 4096 + value))
+  } else {
+    :whole
+  }
+}
+
+// Adds the whole name that's at `position` in its Map, and runs from `start` to `end` in the text.
+// Then reads the known whole names after it, and returns where it stopped.
 simd fn Names.read_wholes(
   self,
   text: [u8],
+  start: Size,
   end: Size,
   position: Size,
   edit found: RowBuilder,
 ) -> Size {
+  proved require @tables.has_whole_at(position, text, start, end)
+  claim is_read(@history(), text, start, (old found).set(), result, found.set())
+
   wholes = @tables.known[Int(Shape.whole)]
-  var at = end, last = position
+  var from = start, at = end, last = position
   loop {
+    invariant @tables.has_whole_at(last, text, from, at)
+    invariant is_read(@history(), text, start, (old found).set(), from, found.set())
+
+    spec before = found.set()
     found.add(wholes.value_at(last))
+    proof {
+      whole_number(@tables, text[from..at])
+      read_word(@history(), text, start, (old found).set(), from, before, at, found.set())
+    }
+
     if at == text.size or text[at] == '\n' { return at }
-    name = text[at + 1..][..text[at + 1..].find_in_or_end(spaces)]
+    from = at + 1
+    name = text[from..from + text[from..].find_in_or_end(spaces)]
+    if name.is_empty() { return at }
 
     // The Map is in the order that names were first seen, so one is often just after the last.
     soon = min(last + 3, wholes.size)
     last += 1
     while last < soon and wholes.key_at(last) != name { last += 1 }
     if last == soon { last = wholes.position(name) else return at }
-    at += 1 + name.size
+    proof read_gap(@history(), text, start, (old found).set(), at, found.set())
+    at = from + name.size
   }
 }
 
 fn Tables.has_room_for_stem(self) -> Bool { @stems.size <= @max_stems }
 
-fn Unknown.add_spelling(edit self, name: [u8], shape: Shape) {
-  spelling = name[..name.size - shape.digits]
-  if not (@needs.spellings.last() is some(last)
-      and last.shape == shape
-      and last.bytes == spelling) {
-    @needs.spellings.push(Spelling { shape, bytes: spelling })
+fn Journal.add_spelling(edit self, name: [u8], shape: Shape) {
+  bytes = name[..name.size - shape.digits]
+  if not (@spellings.last() is some(last) and last.shape == shape and last.bytes == bytes) {
+    @spellings.push(Spelling { shape, bytes })
   }
-
-  @add_name(name)
-}
-
-fn Unknown.add_address(edit self, name: [u8], address: Size) {
-  @needs.addresses.push(u32(address))
-  @add_name(name)
 }
 
 fn Unknown.add_name(edit self, name: [u8]) {
@@ -226,8 +281,25 @@ fn Names.follow(edit self, news: Journal) {
 
   @tables.add_spellings(news.spellings)
   @tables.add_addresses(news.addresses)
+
+  // `read_wholes` trusts any whole name that it finds, so none may also have a number by its stem.
+  if not @tables.has_only_true_wholes(news) { panic("the journal gives a name two numbers") }
+  proof wholes_stay_whole(old @tables, @tables, news.spellings, news.addresses)
   @progress.spellings += news.spellings.size
   @progress.addresses += news.addresses.size
+}
+
+fn Tables.has_only_true_wholes(self, news: Journal) -> Bool {
+  proved require @is_valid()
+  claim if result { are_true_wholes(news.spellings, @history) }
+
+  for k, spelling in news.spellings {
+    invariant are_true_wholes(news.spellings[..k], @history)
+
+    if spelling.shape is :whole and @look_up(spelling.bytes) is not :whole { return false }
+  }
+
+  true
 }
 
 fn Tables.add_spellings(edit self, spellings: [Spelling]) {

@@ -74,3 +74,14 @@ test "words are split where a list of changes splits them" {
     expect team.numbers(0, line).size == Set.of(line.words().list()).size
   }
 }
+
+test "a whole name that also has a stem is noticed" {
+  tables = Names.new().tables
+  expect tables.has_only_true_wholes(Journal {
+    spellings: [Spelling { shape: :whole, bytes: "taken".bytes }],
+  })
+
+  expect not tables.has_only_true_wholes(Journal {
+    spellings: [Spelling { shape: :whole, bytes: "a.c:57".bytes }],
+  })
+}

@@ -252,3 +252,17 @@ pub proof fn number_is_kept(history: History, later: History, name: [u8]) {
     lanes_are_kept(history.addresses, later.addresses, stem.position, value / 256)
   }
 }
+
+pub proof fn entry_was_asked_for(history: History, more: [Spelling], spelling: Spelling) {
+  decreases more.size
+  claim if history.then(more, []).book().entries.has(spelling) {
+    history.book().entries.has(spelling) or more.has(spelling)
+  }
+
+  if more.last() is some(last) {
+    earlier = more[..more.size - 1]
+    entry_was_asked_for(history, earlier, spelling)
+    book_after(history.then(earlier, []), last)
+    prove history.then(earlier, []).then([last], []) == history.then(more, [])
+  }
+}

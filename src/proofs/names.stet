@@ -241,3 +241,39 @@ proof fn first_lane(tables: Tables, position: Int, word: Int, ending: u8, lane: 
 
   prove lanes.get(lane) == ending
 }
+
+spec fn Tables.wholes(self) -> Map<List<u8>, u32> { @known.get(Int(Shape.whole)) else Map() }
+
+spec fn Tables.has_whole_at(self, position: Int, text: [u8], start: Int, end: Int) -> Bool {
+  words.is_word(text, start, end)
+    and @wholes().entry_list().get(position) is some(entry)
+    and entry.key == text[start..end]
+}
+
+spec fn are_true_wholes(spellings: [Spelling], history: History) -> Bool {
+  every spelling in spellings {
+    if spelling.shape is :whole { history.is_whole(spelling.bytes) }
+  }
+}
+
+proof fn whole_number(tables: Tables, name: [u8]) {
+  require tables.is_valid()
+  claim tables.wholes().has(name) == tables.history.book().entries.has(numbering.whole(name))
+  claim if tables.history.is_whole(name) {
+    tables.history.number_of(name) == tables.wholes().get(name).map(number => Int(number))
+  }
+}
+
+proof fn wholes_stay_whole(before: Tables, after: Tables, spellings: [Spelling], addresses: [u32]) {
+  require before.is_valid(),
+    after.is_valid(),
+    after.history == before.history.then(spellings, addresses)
+  require every name, _ in before.wholes() { before.history.is_whole(name) }
+  require are_true_wholes(spellings, after.history)
+  claim every name, _ in after.wholes() { after.history.is_whole(name) } by {
+    whole_number(before, name)
+    whole_number(after, name)
+    numbering.number_is_kept(before.history, after.history, name)
+    numbering.entry_was_asked_for(before.history, spellings, numbering.whole(name))
+  }
+}
