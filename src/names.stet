@@ -12,7 +12,7 @@ part proofs/names
 import masks
 import ./catalog { spaces }
 import ./numbering { Book, Entry, History, Spelling, lanes_of }
-import ./rows { Block, Numbers, RowBuilder, block_bits, block_set }
+import ./rows { Block, Numbers, RowBuilder, block_bits, block_set, no_numbers }
 import ./shapes { Shape, decimal_pair, hex_digit, hex_pair, shape_of }
 import ./words
 
@@ -76,11 +76,22 @@ pub type Progress { spellings: Size = 0, addresses: Size = 0 }
 
 // The names on a line that have no number yet, and what they need from the Journal.
 type Unknown { names: List<u8> = [], needs: Journal = Journal {} }
+  claim words.is_open_line(@names)
 
 pub fn Journal.new() -> Journal { Journal {} }
 
+pub spec fn Journal.history(self, max_stems: Int) -> History {
+  History { max_stems, spellings: @spellings, addresses: @addresses }
+}
+
 // Adds `needs`, and returns all that comes after `progress`.
 pub fn Journal.exchange(edit self, progress: Progress, take needs: Journal) -> Journal {
+  claim (old @spellings).is_prefix_of(@spellings) and (old @addresses).is_prefix_of(@addresses)
+  claim progress.spellings <= @spellings.size
+    and result.spellings == @spellings[progress.spellings..]
+  claim progress.addresses <= @addresses.size
+    and result.addresses == @addresses[progress.addresses..]
+
   @spellings.append(take needs.spellings)
   @addresses.extend(needs.addresses)
   Journal {
@@ -111,28 +122,89 @@ pub fn Names.read_line(
   edit found: RowBuilder,
   exchange: fn(Progress, take Journal) -> Journal,
 ) {
+  claim words.is_line(text, old at, at) and (old self).history().leads_to(@history())
+  claim if (old found).set() == no_numbers() { @history().numbers(text[old at..at], found.set()) }
+
   var unknown = @read_known(text, edit at, edit found)
 
   // A name may need a stem, then a lane, and then a number of its own if the lanes ran out.
   while not unknown.names.is_empty() {
-    @follow(exchange(@progress, replace(edit unknown.needs, Journal {})))
+    invariant (old self).history().leads_to(@history())
+    invariant is_sorted_out(@history(), text, old at, (old found).set(), found.set(), unknown.names)
+
+    spec (earlier, before, waiting) = (@history(), found.set(), unknown.names)
+    @catch_up(replace(edit unknown.needs, Journal {}), exchange)
     var from: Size = 0
     unknown = @read_known(unknown.names, edit from, edit found)
+    proof read_again(
+      earlier,
+      @history(),
+      text,
+      old at,
+      (old found).set(),
+      before,
+      waiting,
+      found.set(),
+      unknown.names,
+    )
+  }
+
+  proof if (old found).set() == no_numbers() {
+    all_are_read(@tables, text, old at, (old found).set(), found.set(), unknown.names)
   }
 }
 
+inline fn Names.catch_up(
+  edit self,
+  take needs: Journal,
+  exchange: fn(Progress, take Journal) -> Journal,
+) {
+  @follow(exchange(@progress, needs))
+}
+
+// Nothing calls this. It shows that if `exchange` does call that method, a reader's history is
+// always a beginning of the Journal, whatever other readers have added meanwhile.
+pub fn reader_keeps_to_journal(edit names: Names, edit journal: Journal, take needs: Journal) {
+  spec before = (old journal).history((old names).history().max_stems)
+  proved require names.history().leads_to(before)
+  claim names.history() == journal.history(before.max_stems) and before.leads_to(names.history())
+
+  names.catch_up(needs, (progress, take more) => journal.exchange(progress, more))
+}
+
+// Reads the names that have numbers, and returns the rest.
 fn Names.read_known(edit self, text: [u8], edit at: Size, edit found: RowBuilder) -> Unknown {
+  spec history = (old self).history()
+  spec first = (old found).set()
+  require at <= text.size
+  claim @history() == history and at == words.line_end(text, old at)
+  claim is_sorted_out(history, text, old at, first, found.set(), result.names)
+
   found.make_room(@tables.block_count)
   var unknown = Unknown {}
+  spec line = Line { history, text, start: at, first }
   loop {
+    invariant @history() == history and line.is_at(at, found.set(), unknown.names)
+
+    spec (from, before) = (at, found.set())
     at = @read_runs(text, at, edit found)
-    if at == text.size or text[at] == '\n' { return unknown }
+    proof pass_known(line, from, before, at, found.set(), unknown.names)
+    if at == text.size or text[at] == '\n' {
+      proof end_line(line, at, found.set(), unknown.names)
+      return unknown
+    }
+
     end = at + text[at..].find_in_or_end(spaces)
+    spec so_far = found.set()
     if end == at {
+      proof read_gap(history, text, at, so_far, at, so_far)
+      proof pass_known(line, at, so_far, at + 1, so_far, unknown.names)
       at += 1
     } else if @read_name(text, at, end, edit found, edit unknown.needs) is some(next) {
+      proof pass_known(line, at, so_far, next, found.set(), unknown.names)
       at = next
     } else {
+      proof pass_unknown(line, at, end, so_far, unknown.names)
       unknown.add_name(text[at..end])
       at = end
     }
@@ -272,6 +344,9 @@ fn Journal.add_spelling(edit self, name: [u8], shape: Shape) {
 }
 
 fn Unknown.add_name(edit self, name: [u8]) {
+  proved require words.is_word(name, 0, name.size)
+  claim @names == old @names + name + [' ']
+
   @names.extend(name)
   @names.push(' ')
 }

@@ -1,6 +1,6 @@
 // Says which number a name has, for claims to use. That depends on the Journal's entries alone, and
 // not on which core follows them or how many it takes at a time. names.stet is proved to match it.
-import ./rows { block_bits }
+import ./rows { Numbers, block_bits }
 import ./shapes { Shape, split, stem_of }
 
 // A stem, or a whole name.
@@ -46,6 +46,16 @@ pub spec fn History.is_whole(self, name: [u8]) -> Bool {
   stem = @book().entries.get(stem_in(name)) else return @book().stem_count >= @max_stems
   lanes = lanes_of(@addresses, stem.position, value / 256)
   shape is :address and lanes.size == 64 and not lanes.has(u8(value % 256))
+}
+
+// Every word of the line has a number, and the row has those and no others.
+pub spec fn History.numbers(self, line: [u8], row: Numbers) -> Bool {
+  (every word in line.word_list() { @number_of(word) is some(number) and row.has(number) })
+    and every n: Int {
+      if row.has(n) {
+        any word in line.word_list() { @number_of(word) == n }
+      }
+    }
 }
 
 // Any two readers of one Journal give a name the same number, and give no other name that number.

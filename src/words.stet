@@ -114,3 +114,26 @@ pub proof fn pass_word(text: [u8], at: Int, end: Int) {
     }
   }
 }
+
+// A word can be added at the end of this line.
+pub spec fn is_open_line(text: [u8]) -> Bool {
+  is_in_line(text, 0, text.size) and (text.is_empty() or text[text.size - 1] == ' ')
+}
+
+pub proof fn add_word(line: [u8], added: [u8]) {
+  require is_open_line(line), is_word(added, 0, added.size)
+  claim every word: List<u8> {
+    is_ahead(word, line + added + [' '], 0) == (word == added or is_ahead(word, line, 0))
+  }
+
+  longer = line + added + [' ']
+  end = longer.size - 1
+  prove longer[line.size..end] == added and is_word(longer, line.size, end)
+  prove line_end(line, 0) == line.size and line_end(longer, 0) == longer.size
+  prove ends_at(added, longer, 0, end)
+  prove every word: List<u8> {
+    every at in 0..longer.size + 1 {
+      ends_at(word, longer, 0, at) == (ends_at(word, line, 0, at) or (at == end and word == added))
+    }
+  }
+}

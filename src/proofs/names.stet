@@ -277,3 +277,154 @@ proof fn wholes_stay_whole(before: Tables, after: Tables, spellings: [Spelling],
     numbering.entry_was_asked_for(before.history, spellings, numbering.whole(name))
   }
 }
+
+// The line's words that have numbers have been added to `first`, and the rest are in `unknown`.
+spec fn is_sorted_out(
+  history: History,
+  text: [u8],
+  start: Int,
+  first: Numbers,
+  found: Numbers,
+  unknown: [u8],
+) -> Bool {
+  opaque
+
+  (every n: Int {
+    found.has(n) == (first.has(n) or is_owed(n, history, text, start))
+  })
+    and every word: List<u8> {
+      words.is_ahead(word, unknown, 0)
+        == (words.is_ahead(word, text, start) and history.number_of(word) is none)
+    }
+}
+
+spec data Line { history: History, text: List<u8>, start: Int, first: Numbers }
+
+// The same, as far as `at`.
+spec fn Line.is_at(self, at: Int, found: Numbers, unknown: [u8]) -> Bool {
+  opaque
+
+  0 <= at <= @text.size
+    and words.line_end(@text, at) == words.line_end(@text, @start)
+    and (every n: Int {
+      (found.has(n) or is_owed(n, @history, @text, at))
+        == (@first.has(n) or is_owed(n, @history, @text, @start))
+    })
+    and every word: List<u8> {
+      (words.is_ahead(word, unknown, 0)
+          or (words.is_ahead(word, @text, at) and @history.number_of(word) is none))
+        == (words.is_ahead(word, @text, @start) and @history.number_of(word) is none)
+    }
+}
+
+proof fn pass_known(
+  line: Line,
+  from: Int,
+  before: Numbers,
+  to: Int,
+  after: Numbers,
+  unknown: [u8],
+) {
+  require line.is_at(from, before, unknown),
+    is_read(line.history, line.text, from, before, to, after)
+  claim line.is_at(to, after, unknown)
+}
+
+proof fn pass_unknown(line: Line, at: Int, end: Int, found: Numbers, unknown: [u8]) {
+  require line.is_at(at, found, unknown),
+    words.is_open_line(unknown),
+    words.is_word(line.text, at, end)
+  require line.text.size <= Size.max_items(), line.history.number_of(line.text[at..end]) is none
+  claim line.is_at(end, found, unknown + line.text[at..end] + [' '])
+
+  words.pass_word(line.text, at, end)
+  words.add_word(unknown, line.text[at..end])
+  prove every n: Int {
+    is_owed(n, line.history, line.text, at) == is_owed(n, line.history, line.text, end)
+  }
+}
+
+proof fn end_line(line: Line, at: Int, found: Numbers, unknown: [u8]) {
+  require line.is_at(at, found, unknown), words.is_line(line.text, at, at)
+  claim at == words.line_end(line.text, line.start)
+  claim is_sorted_out(line.history, line.text, line.start, line.first, found, unknown)
+
+  prove words.line_end(line.text, at) == at
+  prove every word: List<u8> { not words.is_ahead(word, line.text, at) }
+  prove every n: Int { not is_owed(n, line.history, line.text, at) }
+}
+
+proof fn read_again(
+  earlier: History,
+  history: History,
+  text: [u8],
+  start: Int,
+  first: Numbers,
+  before: Numbers,
+  waiting: [u8],
+  found: Numbers,
+  unknown: [u8],
+) {
+  require earlier.leads_to(history), is_sorted_out(earlier, text, start, first, before, waiting)
+  require is_sorted_out(history, waiting, 0, before, found, unknown)
+  claim is_sorted_out(history, text, start, first, found, unknown)
+
+  prove every word: List<u8> {
+    earlier.number_of(word) is none or earlier.number_of(word) == history.number_of(word)
+  } by {
+    numbering.number_is_kept(earlier, history, word)
+  }
+
+  prove every n: Int {
+    is_owed(n, history, text, start)
+      == (is_owed(n, earlier, text, start) or is_owed(n, history, waiting, 0))
+  }
+}
+
+proof fn number_fits(tables: Tables, name: [u8]) {
+  require tables.is_valid()
+  claim if tables.history.number_of(name) is some(number) { 0 <= number < 1 << 38 }
+
+  whole_number(tables, name)
+}
+
+proof fn all_are_read(
+  tables: Tables,
+  text: [u8],
+  start: Int,
+  first: Numbers,
+  found: Numbers,
+  unknown: [u8],
+) {
+  spec history = tables.history
+
+  require tables.is_valid()
+  require 0 <= start <= text.size <= Size.max_items(), first == no_numbers(), unknown.is_empty()
+  require is_sorted_out(history, text, start, first, found, unknown)
+
+  claim history.numbers(text[start..words.line_end(text, start)], found)
+
+  end = words.line_end(text, start)
+  prove every word: List<u8> { not words.is_ahead(word, unknown, 0) }
+  prove every word: List<u8> {
+    text[start..end].word_list().has(word) == words.is_ahead(word, text, start)
+  } by {
+    words.are_listed(word, text, start, end)
+  }
+
+  prove every word in text[start..end].word_list() {
+    word.size <= text.size and words.is_ahead(word, text, start)
+  } by {
+    words.are_listed(word, text, start, end)
+  }
+
+  prove every word in text[start..end].word_list() {
+    history.number_of(word) is some(number) and 0 <= number < 1 << 38
+  } by {
+    number_fits(tables, word)
+  }
+
+  prove every word in text[start..end].word_list() {
+    history.number_of(word) is some(number) and found.has(number)
+  }
+}
