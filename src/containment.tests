@@ -68,8 +68,8 @@ test "matches a plain set comparison, whichever bases the rows get" (
     offered = added.get(Sim.below(added.size + 1)).map(base => copy base)
     (summary, sketch) = variations.sample(found)
     Variation.take_from(edit found, summary, offered, (take row) => {
-      added.push(bases.add(sketch, row))
-      added[added.size - 1]
+      added.push(Base { id: bases.add(sketch, row), row })
+      added[added.size - 1].id
     })
   })
 

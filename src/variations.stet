@@ -76,25 +76,25 @@ pub fn Bases.find(self, sketch: Sketch) -> Base? {
   best.map(id => Base { id, row: @rows[id] })
 }
 
-pub fn Bases.add(edit self, sketch: Sketch, take row: Frozen<Row>) -> Base {
-  claim identical(result.row, old row)
-
+// Returns the new base's id.
+pub fn Bases.add(edit self, sketch: Sketch, take row: Frozen<Row>) -> Size {
   id = @rows.size
   for hash in sketch { @slots[slot_of(hash)] = u32(id) }
   @sketches.push(sketch)
   @rows.push(row)
-  Base { id, row: @rows[id] }
+  id
 }
 
 fn slot_of(hash: u32) -> Size { hash / 8 % slot_count }
 
 // Returns the numbers in `found`, whose summary is given, and leaves it empty. They're kept as a
-// variation on the offered base if they're near enough, and otherwise passed to `add_base`.
+// variation on the offered base if they're near enough, and otherwise passed to `add_base`, which
+// returns an id for them.
 pub fn Variation.take_from(
   edit found: RowBuilder,
   summary: u64,
   offered: Base?,
-  add_base: fn(take Frozen<Row>) -> Base,
+  add_base: fn(take Frozen<Row>) -> Size,
 ) -> Variation {
   proved require is_summary(found.set(), summary)
   claim result.set() == (old found).set() and found.set() == no_numbers()
@@ -120,8 +120,8 @@ pub fn Variation.take_from(
     found.add_all(added)
   }
 
-  row = found.take_row()
-  base = add_base(Frozen.of(row))
+  row = Frozen.of(found.take_row())
+  base = Base { id: add_base(row), row }
   empty = Row.empty()
   prove varied(base.row, empty, empty) == base.row.set() and rows.is_folded(empty.set(), 0)
   proof same_summary(wanted, varied(base.row, empty, empty), summary)

@@ -22,7 +22,8 @@ test "the rows of a close family share a base" {
 
 test "a row that's too unlike the base that it was offered becomes a base" {
   var bases = Bases.new(), found = RowBuilder.new()
-  offered = bases.add([0; 8], Frozen.of(samples.row_of([1, 2, 5000])))
+  unlike = Frozen.of(samples.row_of([1, 2, 5000]))
+  offered = Base { id: bases.add([0; 8], unlike), row: unlike }
   found.make_room(1)
   for number in [2, 3] { found.add(number) }
   (summary, _) = sample(found)
