@@ -1,7 +1,9 @@
 // Plans the run for a patch. The suite's rows hold only the changed branches, numbered from 0.
+part proofs/selection
+
 import parallel
 import ./catalog { FlakeRate, Test }
-import ./cover { reaches }
+import ./cover { micros, reaches }
 import ./rows { DenseRow, Row }
 import ./suite { Suite }
 
@@ -26,6 +28,7 @@ pub fn plan(loaded: Suite<Row>, change_count: Size, budget: Duration, limit: Fla
 
   claim result.outcomes.size == change_count and are_true(result.outcomes, loaded, result.runs)
   claim name_reliable_tests(result.outcomes, loaded, result.runs, limit)
+  claim name_quickest_tests(result.outcomes, loaded, result.runs, limit)
 
   // The time that's reported is the run's, and it fits unless only required tests run.
   claim result.time.micros() == run_micros(loaded.tests, result.runs) and result.budget == budget
@@ -160,44 +163,6 @@ spec fn run_micros(tests: [Test], runs: [Bool]) -> Int {
     + if runs.get(tests.size - 1) == true { last.time.micros() } else { 0 }
 }
 
-proof fn one_more_runs(tests: [Test], runs: [Bool], added: Int) {
-  require 0 <= added < runs.size, not runs[added]
-  claim run_micros(tests, runs.with_item_at(added, true))
-    == run_micros(tests, runs) + if added < tests.size { tests[added].time.micros() } else { 0 }
-
-  if tests.size > 0 { one_more_runs(tests[..tests.size - 1], runs, added) }
-}
-
-spec fn is_checked(
-  branch: Int,
-  runs: [Bool],
-  loaded: Suite<Row>,
-  is_trusted: fn(Test) -> Bool,
-) -> Bool {
-  opaque
-
-  any i, listed in loaded.tests {
-    runs.get(i) == true and is_trusted(listed) and reaches(loaded, i, branch)
-  }
-}
-
-// A trusted test doesn't fit if it reaches a branch that no trusted test in the run does.
-spec fn is_full(
-  runs: [Bool],
-  loaded: Suite<Row>,
-  budget: Duration,
-  is_trusted: fn(Test) -> Bool,
-) -> Bool {
-  runs.size == loaded.tests.size and every i, listed in loaded.tests {
-    every branch: Int {
-      if is_trusted(listed) and reaches(loaded, i, branch) {
-        run_micros(loaded.tests, runs) + listed.time.micros() > budget.micros()
-          or is_checked(branch, runs, loaded, is_trusted)
-      }
-    }
-  }
-}
-
 // If a reliable test reaches a branch and no reliable one in the run does, then it wouldn't fit
 // even with every optional unreliable test taken out of the run.
 spec fn puts_reliable_first(
@@ -224,17 +189,6 @@ spec fn without_optional_unreliable(runs: [Bool], loaded: Suite<Row>, limit: Fla
     i => runs.get(i) == true
       and (loaded.tests.get(i)?.is_required == true or is_within(loaded, i, limit))
   )
-}
-
-proof fn more_take_longer(tests: [Test], fewer: [Bool], more: [Bool]) {
-  require fewer.size == more.size,
-    every i in 0..fewer.size {
-      if fewer[i] { more[i] }
-    }
-
-  claim run_micros(tests, fewer) <= run_micros(tests, more)
-
-  if tests.size > 0 { more_take_longer(tests[..tests.size - 1], fewer, more) }
 }
 
 spec fn keeps_to(budget: Duration, tests: [Test], runs: [Bool]) -> Bool {
@@ -272,6 +226,30 @@ spec fn name_reliable_tests(
   }
 }
 
+// No test that reaches a skipped branch is quicker than the one that's named. For a covered branch,
+// that's among the tests in the run that are on the same side of the limit.
+spec fn name_quickest_tests(
+  outcomes: [Outcome],
+  loaded: Suite<Row>,
+  runs: [Bool],
+  limit: FlakeRate,
+) -> Bool {
+  every branch, outcome in outcomes {
+    every i in 0..runs.size {
+      if reaches(loaded, i, branch) {
+        match outcome {
+          :covered(named) => if runs[i]
+              and is_within(loaded, i, limit) == is_within(loaded, named, limit) {
+            micros(loaded, named) <= micros(loaded, i)
+          }
+          :skipped(named) => micros(loaded, named) <= micros(loaded, i)
+          :untested => true
+        }
+      }
+    }
+  }
+}
+
 spec fn is_within(loaded: Suite<Row>, position: Int, limit: FlakeRate) -> Bool {
   0 <= position < loaded.tests.size and loaded.tests[position].flake.percent <= limit.percent
 }
@@ -288,6 +266,7 @@ fn find_outcomes(
   claim result.size == change_count
   claim are_true(result, loaded, runs)
   claim name_reliable_tests(result, loaded, runs, limit)
+  claim name_quickest_tests(result, loaded, runs, limit)
 
   runners = best_reaching(
     loaded,
@@ -307,39 +286,8 @@ fn find_outcomes(
   })
 }
 
-// Each branch has an eligible test that reaches it, unless none before position `end` does.
-spec fn are_found(best: [Int?], loaded: Suite<Row>, eligible: [Bool], end: Int) -> Bool {
-  eligible.size == loaded.coverage.size and end <= eligible.size and every branch, found in best {
-    match found {
-      some(named) => reaches(loaded, named, branch) and eligible[named]
-      none => every i in 0..end {
-        if eligible[i] { not reaches(loaded, i, branch) }
-      }
-    }
-  }
-}
-
 // Whether a test is only a last resort, and then its time.
 type Cost = (Bool, Duration)
-
-// No eligible test before position `end` reaches a branch at less cost than the one found for it.
-spec fn are_cheapest(
-  best: [Int?],
-  loaded: Suite<Row>,
-  eligible: [Bool],
-  end: Int,
-  cost: fn(Test) -> Cost,
-) -> Bool {
-  eligible.size == loaded.tests.size and end <= eligible.size and every branch, found in best {
-    if found is some(named) {
-      0 <= named < eligible.size and every i in 0..end {
-        if eligible[i] and reaches(loaded, i, branch) {
-          cost(loaded.tests[named]) <= cost(loaded.tests[i])
-        }
-      }
-    }
-  }
-}
 
 // Returns, for each branch, the cheapest of the eligible tests that reach it.
 fn best_reaching(
