@@ -66,14 +66,15 @@ inline fn Hasher.hash(self, text: [u8], end: Size) -> Hash {
   Int(((text.load_le64(end - @near) +% far +% (far <<% 3)) *% @multiplier) >> @shift)
 }
 
-// Numbers the branches by their positions. Each has to be one word, and none may repeat.
+// Numbers the branches by their positions. Each has to be one word.
 pub fn Changes.of(names: [Text]) -> Changes {
+  proved require names.all_distinct(name => name)
+  claim every position, name in names {
+    result.number_of(name.bytes) is some(number) and number == position
+  }
+
   claim every word: List<u8> {
-    if result.number_of(word) is some(number) {
-      names.get(number)?.bytes == word
-    } else {
-      every name in names { name.bytes != word }
-    }
+    if result.number_of(word) is some(number) { names.get(number)?.bytes == word }
   }
 
   hasher = Hasher.new(names.map(name => name.size).min() else reach, names.size)

@@ -69,8 +69,10 @@ pub fn read_all(path: Path?, sizes: Sizes = Sizes {}) -> Suite<Variation> {
   }
 }
 
-// Keeps only the changed branches, numbered by their positions. None of them may repeat.
+// Keeps only the changed branches, numbered by their positions.
 pub fn read_only(changed: [Text], path: Path?) -> Suite<Row> {
+  proved require changed.all_distinct(name => name)
+
   wanted = Changes.of(changed)
   reading.read_suite(
     path,

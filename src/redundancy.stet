@@ -41,7 +41,7 @@ spec fn are_sound(
         0 <= kept < tests.size
           and stays[kept]
           and not stays[dropped]
-          and subsets[kept].numbers().has(dropped)
+          and subsets[kept].set().has(dropped)
           and may_replace(tests[kept], tests[dropped], limit)
       }
     }
@@ -71,7 +71,7 @@ pub fn find_stand_ins(loaded: Suite<Variation>, subsets: [Row], limit: FlakeRate
   // A dropped test is contained in one that stays.
   claim every dropped, stand_in in result {
     if stand_in is some(kept) {
-      0 <= kept < result.size and result[kept] is none and subsets[kept].numbers().has(dropped)
+      0 <= kept < result.size and result[kept] is none and subsets[kept].set().has(dropped)
     }
   }
 

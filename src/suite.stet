@@ -110,6 +110,8 @@ pub fn Loader.finish(take self) -> Suite<R> {
 
 // Returns each changed branch once. There are no comments here, so that none can hide a branch.
 pub fn read_changes(text: [u8]) -> List<Text> {
+  claim if succeeds { result.all_distinct(name => name) }
+
   var changes = Set<Text>()
   for index, line in without_byte_order_mark(text).lines() {
     for word in line.words() {
