@@ -1,5 +1,6 @@
 // These tests run the real main on a simulated machine.
 import server/scenarios { CommandResult, run_command, start_command }
+import ./samples { Budget, Sample }
 
 const demo_suite: [u8] = embed "../demo/suite.txt"
 
@@ -128,5 +129,115 @@ test "a reader that goes away ends the tool with 141" with scenarios {
     process = start_command("map suite")
     process.close_output()
     expect process.wait_for_exit(1m) == 141
+  })
+}
+
+// The proofs stop before the fields are read and the answers are worded. So these tests write a
+// suite out, and check what's printed against the rules alone.
+type Samples = List<Sample> where it.size <= 8
+
+// There's a name of each shape. No sample has the last.
+const branch_names = [
+  "a.c:57", "a.c:157", "a.c:1157", "0xffff81400a3c", "0xffff81400a00", "x", "a.c:58",
+]
+
+fn with_suite(all: [Sample], scene: fn()) {
+  text = List.filled_by(all.size, i => {
+    kind = if all[i].is_required() { "required" } else { "optional" }
+    branches = all[i].branches.map(branch => branch_names[branch]).join(" ")
+    "t{i} {all[i].seconds * 1000}ms {all[i].flakes.percent}% {kind} {branches}\n"
+  })
+
+  scenarios.run(main, autostart: false, files: [("suite", text.join(""))], scene)
+}
+
+fn positions(count: Size) -> List<Int> { List.filled_by(count, i => i) }
+
+fn contains(outer: Sample, inner: Sample) -> Bool {
+  inner.branches.all(branch => outer.branches.has(branch))
+}
+
+fn plain_map(all: [Sample]) -> Text {
+  firsts = all.map(one => all.find_where(other => contains(one, other) and contains(other, one)))
+  var text = ""
+  for i, outer in all {
+    if firsts[i] is some(first) and first != i {
+      text.add("t{i} equals t{first}\n")
+      continue
+    }
+
+    for j, inner in all {
+      if j != i and firsts[j] == j and contains(outer, inner) { text.add("t{i} contains t{j}\n") }
+    }
+  }
+
+  text
+}
+
+test "map prints a plain set comparison" (all: Samples) with scenarios {
+  with_suite(all, () => expect run_command("map suite") == CommandResult { stdout: plain_map(all) })
+}
+
+fn position_of(name: Str) -> Int {
+  name.trim_prefix("t").to_int() else panic("not a test's name")
+}
+
+test "redundant prints only tests that can all be deleted" (all: Samples) with scenarios {
+  with_suite(all, () => {
+    result = run_command("redundant suite")
+    pairs = result.stdout.lines().map(line => {
+      [dropped, "is", "covered", "by", kept] = line.words().list() else panic("an unknown line")
+      (position_of(dropped), position_of(kept))
+    })
+
+    expect result.exit_code == 0 and result.stderr.starts_with("redundant: {pairs.size} of ")
+    for (dropped, kept) in pairs {
+      expect pairs.all(pair => pair.0 != kept) and contains(all[kept], all[dropped])
+      expect not all[dropped].is_required()
+      expect all[kept].is_reliable() or not all[dropped].is_reliable()
+    }
+  })
+}
+
+fn mark(sample: Sample) -> Str {
+  if sample.is_reliable() { "" } else { " unreliable" }
+}
+
+fn plain_outcome(all: [Sample], running: [Int], branch: Int) -> Text {
+  name = branch_names[branch]
+  reaching = positions(all.size).filter(i => all[i].branches.any(other => other == branch))
+  in_run = reaching.filter(i => running.has(i))
+  if in_run.min_by(i => (not all[i].is_reliable(), all[i].seconds)) is some(best) {
+    return "covered {name} by t{best}{mark(all[best])}\n"
+  }
+
+  quickest = reaching.min_by(i => all[i].seconds) else return "untested {name}\n"
+  "skipped {name} needs t{quickest} {all[quickest].seconds}s{mark(all[quickest])}\n"
+}
+
+type Change = Int where 0 <= it < 7
+
+test "select prints each change once, with what its run does for it" (
+  all: Samples,
+  changes: List<Change>,
+  budget: Budget,
+) with scenarios {
+  with_suite(all, () => {
+    input = changes.map(branch => branch_names[branch]).join("\n")
+    result = run_command("select suite - --budget {budget}s", input: input)
+    running =
+      positions(all.size).filter(i => all[i].is_required() or result.stdout.contains("run t{i} "))
+    runs = running.map(i => {
+      required = if all[i].is_required() { " required" } else { "" }
+      "run t{i} {all[i].seconds}s{required}{mark(all[i])}\n"
+    })
+
+    outcomes = Set.of(changes).keys().map(branch => plain_outcome(all, running, branch))
+    expect result.stdout == (runs + outcomes).join("")
+
+    fits = running.sum(i => all[i].seconds) <= budget
+    expect fits or running.all(i => all[i].is_required())
+    expect result.exit_code
+      == if fits and outcomes.all(line => line.starts_with("covered")) { 0 } else { 1 }
   })
 }
