@@ -2,8 +2,8 @@
 """Runs each command of $PROGRAM on twenty thousand tests, and checks every line that it prints.
 
 It then does the same for a part of them in a file, which is read on all cores, with the branches
-spelled as kcov addresses and out of order. With a file name as its argument, it only writes the
-first suite there.
+out of order. Those are spelled as kcov addresses, and then so that the lanes and the stems run out
+while the cores are reading. With a file name as its argument, it only writes the first suite there.
 """
 import itertools
 import os
@@ -149,6 +149,22 @@ def check_all():
     check_select(holders, range(len(paths)))
 
 
+def check_file(test_count, names):
+    """Checks the first tests in a file, with each branch renamed to the next of these names."""
+    global paths, path_texts, tests, suite_file
+    paths = [[next(names) for _ in branches] for branches in paths]
+    path_texts = [" ".join(branches).encode() for branches in paths]
+    tests, suite_file = tests[:test_count], "suite"
+    with open(suite_file, "wb") as file:
+        write_suite(file)
+    check_all()
+
+
+def crowded_name(number):
+    """Half are addresses with no gaps between them, and the rest have a stem each."""
+    return hex(0xFFFFFFFF81400000 + number // 2) if number % 2 else f"file{number}.c:57"
+
+
 if len(sys.argv) > 1:
     with open(sys.argv[1], "wb") as file:
         write_suite(file)
@@ -156,9 +172,5 @@ else:
     check_all()
 
     addresses = itertools.accumulate(rng.choice([5, 5, 9, 30]) for _ in itertools.count())
-    paths = [[hex(0xFFFFFFFF81400000 + next(addresses)) for _ in branches] for branches in paths]
-    path_texts = [" ".join(branches).encode() for branches in paths]
-    tests, suite_file = tests[:1500], "suite"
-    with open(suite_file, "wb") as file:
-        write_suite(file)
-    check_all()
+    check_file(1500, (hex(0xFFFFFFFF81400000 + offset) for offset in addresses))
+    check_file(600, map(crowded_name, itertools.count()))

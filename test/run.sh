@@ -39,5 +39,11 @@ diff expected out
 expect_exit 2 "$PROGRAM" map missing
 expect_text err 'no such file or folder'
 
+# An answer that's cut short mustn't look like a whole one.
+if [ -w /dev/full ]; then
+  expect_exit 3 sh -c '"$PROGRAM" map suite > /dev/full'
+  expect_text err 'the output is incomplete'
+fi
+
 expect_exit 0 "$PROGRAM" --help
 expect_text out usage
