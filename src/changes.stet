@@ -80,16 +80,8 @@ pub fn Changes.of(names: [Text]) -> Changes {
   hasher = Hasher.new(names.map(name => name.size).min() else reach, names.size)
   var numbers = Map<List<u8>, u32>(), filter = List.filled(filter_size, u32(0))
   for number, name in names {
-    invariant filter.size == filter_size
-    invariant every word, earlier in numbers {
-      is_filtered(word, hasher, filter) and names.get(earlier)?.bytes == word
-    }
-
-    invariant every earlier in names[..number] { numbers.has(earlier.bytes) }
-
     numbers[name.bytes] = u32(number)
     text = concat([[u8(0); reach], name, [u8(0); 8]])
-    prove text == padded(name.bytes)
     let_through(edit filter, hasher.hash(text, reach + name.size))
   }
 
@@ -145,6 +137,7 @@ fn Changes.find_all(self, text: [u8], edit at: Size, edit scratch: Batch, edit f
 
   start = at
   loop {
+    // Going by blocks or by bytes, each changed branch that ends before `at` has been found.
     invariant words.is_in_line(text, start, at) and @has_read(text, start, at, found)
 
     if at >= reach { @read_blocks(text, start, edit at, edit scratch, edit found) }
@@ -171,17 +164,10 @@ fn Changes.read_blocks(
   claim words.is_in_line(text, start, at) and @has_read(text, start, at, found)
 
   loop {
-    invariant reach <= at
-      and words.is_in_line(text, start, at)
-      and @has_read(text, start, at, found)
-
     batch = text[at - reach..]
     size = @try_blocks(batch, edit scratch.passed)
     count = @list_ends(batch, scratch.passed, edit scratch.ends)
     ends = scratch.ends[..count]
-    prove every end in at..at + size { text[end] != '\n' } by {
-      prove text[end] == batch[end - at + reach]
-    }
 
     prove every end in at..at + size {
       if passes(@hasher, @filter, text, end) {
@@ -206,7 +192,6 @@ simd fn Changes.try_blocks(self, batch: [u8], edit passed: [u8; batch_size]) -> 
 
   hasher = @hasher
   filter = @filter[..filter_size]
-  prove filter == @filter
   passed = [0; batch_size]
   block_count = min((batch.size - window_size + 64) / 64, batch_size)
   for block in 0..block_count {
@@ -223,9 +208,6 @@ simd fn Changes.try_blocks(self, batch: [u8], edit passed: [u8; batch_size]) -> 
     }
 
     newlines = masks.bitmask_x64(k => window[reach + k] == '\n')
-    prove every end in reach + block * 64..reach + block * 64 + 64 {
-      has_bit(newlines, end - reach - block * 64) == (batch[end] == '\n')
-    }
 
     if newlines != 0 { return block * 64 + masks.first_set_bit(newlines) }
   }
@@ -263,12 +245,8 @@ simd fn Changes.list_ends(self, batch: [u8], passed: [u8; batch_size], edit ends
 
   hasher = @hasher
   filter = @filter[..filter_size]
-  prove filter == @filter
   var count: Size = 0
   for group in 0..batch_size / 64 {
-    invariant count <= ends.size
-      and are_listed(hasher, filter, batch, passed, ends[..count], group * 64 * 64)
-
     var marked = masks.bitmask_x64(k => passed[group * 64 + k] != 0)
     spec var next = group * 64
     while marked != 0 {
@@ -281,7 +259,6 @@ simd fn Changes.list_ends(self, batch: [u8], passed: [u8; batch_size], edit ends
         and are_listed(hasher, filter, batch, passed, ends[..count], next * 64)
 
       block = group * 64 + masks.first_set_bit(marked)
-      prove block >= next and passed[block] != 0
       count = list_block(hasher, filter, batch, proof_only(passed), block * 64, edit ends, count)
       spec next = block + 1
       marked = masks.clear_first_set_bit(marked)
@@ -312,8 +289,6 @@ inline fn list_block(
     passes(hasher, filter, batch, end)
       == (has_bit(left, end - offset - reach)
         and lets_through(filter, hasher.hash_at(window, end - offset)))
-  } by {
-    passes_in_part(hasher, filter, batch, offset, offset + window_size, end - offset)
   }
 
   spec all = left
@@ -340,8 +315,6 @@ inline fn list_block(
           u16(offset + end),
           ends[..count],
         )
-      } else {
-        prove ends[..count] == before
       }
 
       spec done = if end < 64 { end + 1 } else { done }
@@ -390,15 +363,12 @@ simd fn Changes.look_up_each(
   spec var done = 0
   for k, end in ends {
     invariant done == (if k == 0 { 0 } else { ends[k - 1] + 1 }) and done <= size
-    invariant @has_read(text, start, offset + done, found)
 
     if end >= size { break }
     proof none_passes(self, text, start, offset + done, offset + end, found)
     @look_up(text, start, offset + end, edit found)
     spec done = end + 1
   }
-
-  proof none_passes(self, text, start, offset + done, offset + size, found)
 }
 
 // If a word ends at `end` and is a changed branch, adds it. A control character doesn't end one.
@@ -424,9 +394,6 @@ inline fn last_word_start(text: [u8]) -> Size {
     last_bytes = text[text.size - 64..]
     gaps = masks.bitmask_x64(k => last_bytes[k] <= ' ')
     gap = gaps.bit_width()
-    prove every k in text.size - 64 + gap..text.size {
-      not has_bit(gaps, k - text.size + 64) and text[k] > ' '
-    }
 
     if gap > 0 and last_bytes[gap - 1].is_space() { return text.size - 64 + gap }
   }

@@ -126,15 +126,8 @@ fn order_by_size(all: [Variation]) -> List<u32> {
   }
 
   var by_place = List.filled_by(all.size, i => u32(i))
-  spec unsorted = by_place
-  prove every i in 0..all.size {
-    any position in unsorted { position == i }
-  } by {
-    prove unsorted[i] == i
-  }
 
   by_place.sort_by_int(i => all[i].size)
-  proof reordering(unsorted, by_place, all.size)
   by_place
 }
 
@@ -149,7 +142,6 @@ fn order_by_turn(all: [Variation], by_place: [u32]) -> List<u32> {
     wave.sort_by_int(i => all[i].base.id)
   })
 
-  proof reordering(by_place, by_turn, all.size)
   by_turn
 }
 
@@ -158,13 +150,7 @@ fn inverse_of(order: [u32]) -> List<u32> {
   claim result.size == order.size and are_inverse(order, result)
 
   var inverse = copy order
-  for turn, i in order {
-    invariant inverse.size == order.size and every earlier in 0..turn {
-      order[earlier] < inverse.size and inverse[order[earlier]] == earlier
-    }
-
-    inverse[i] = u32(turn)
-  }
+  for turn, i in order { inverse[i] = u32(turn) }
 
   inverse
 }
@@ -235,8 +221,6 @@ inline fn set_lane(edit tile: Tile, lane: Size, summary: u64) {
   claim only_gains(old tile, tile, lane, summary)
 
   for bit in 0..64 {
-    invariant only_gains(old tile, tile, lane, summary)
-
     tile[bit][lane / 64] |= ((summary >> bit) & 1) << (lane % 64)
   }
 }
@@ -265,7 +249,6 @@ fn find_probes(all: [Variation], by_turn: [u32], width: Size) -> List<Word> {
     for k, i in family {
       invariant are_probes(all, probes)
 
-      prove all[i].base.id == all[family[0]].base.id
       probes[i] = found[number][k]
     }
   }
@@ -418,8 +401,6 @@ simd fn find_candidates(
 
     if all_out == u64.max_value() { continue }
     for k in reverse 0..8 {
-      invariant have_passed(ranking, outer, bits, passed, tile * tile_size + k * 64)
-
       first = tile * tile_size + k * 64
       var fitting = ~ruled_out[k]
       while fitting != 0 {
@@ -449,11 +430,7 @@ inline fn rule_out(tile: Tile, summary: u64) -> [u64; 8] {
     invariant absent & summary == 0 and spares_subsets(ruled_out, tile, summary)
 
     vector = tile[masks.first_set_bit(absent)]
-    for k in 0..8 {
-      invariant spares_subsets(ruled_out, tile, summary)
-
-      ruled_out[k] |= vector[k]
-    }
+    for k in 0..8 { ruled_out[k] |= vector[k] }
 
     absent = masks.clear_first_set_bit(absent)
   }

@@ -156,8 +156,6 @@ fn tiers_of(offers: [Offer]) -> List<List<u32>> {
 
   var tiers = List.filled(tier_count, List<u32>())
   for i, offer in offers {
-    invariant tiers.size == tier_count and every earlier in 0..i { is_in_tiers(tiers, 0, earlier) }
-
     add_to_tier(edit tiers, tier_of(offer.time, offer.gain), u32(i))
   }
 
@@ -182,8 +180,6 @@ fn widest(offers: [Offer]) -> List<Offer> {
 
   var best = List<Offer>()
   for offer in offers {
-    invariant every other in best { other.is_among(offers) }
-
     var place = best.size
     while place > 0 and (-offer.gain, offer.time) < (-best[place - 1].gain, best[place - 1].time) {
       place -= 1
@@ -265,7 +261,6 @@ fn Attempt.pick(edit self, loaded: Suite<Row>, offer: Offer) {
     }
   }
 
-  proof one_more(loaded, @picks, offer.position)
   @picks.push(offer.position)
   @covered.add_all(loaded.coverage[offer.position])
   @gain += offer.gain
@@ -281,7 +276,6 @@ fn Attempt.fill(edit self, loaded: Suite<Row>, offers: [Offer], first_tiers: [Li
 
   var tiers = copy first_tiers, queue = Heap.of(List<(Offer, u32)>(), is_ahead)
   for tier in 0..tier_count {
-    invariant @is_true(loaded) and @follows(old self)
     invariant tiers.size == tier_count and queue.items().is_empty()
     invariant every j, other in offers {
       @is_past(loaded, other.position) or is_in_tiers(tiers, tier, j)
@@ -289,8 +283,6 @@ fn Attempt.fill(edit self, loaded: Suite<Row>, offers: [Offer], first_tiers: [Li
 
     waiting = take_tier(edit tiers, tier)
     for k, i in waiting {
-      invariant @is_true(loaded) and @follows(old self)
-      invariant tiers.size == tier_count and are_recounts(queue.items(), offers)
       invariant every j, other in offers {
         @is_past(loaded, other.position)
           or is_in_tiers(tiers, tier + 1, j)
@@ -305,7 +297,6 @@ fn Attempt.fill(edit self, loaded: Suite<Row>, offers: [Offer], first_tiers: [Li
     }
 
     while dequeue(edit queue) is some((counted, i)) {
-      invariant @is_true(loaded) and @follows(old self)
       invariant tiers.size == tier_count and are_recounts(queue.items(), offers)
       invariant every j, other in offers {
         @is_past(loaded, other.position)

@@ -129,7 +129,7 @@ pub fn Names.read_line(
 
   // A name may need a stem, then a lane, and then a number of its own if the lanes ran out.
   while not unknown.names.is_empty() {
-    invariant (old self).history().leads_to(@history())
+    // Each of the line's words is either found or still unknown.
     invariant is_sorted_out(@history(), text, old at, (old found).set(), found.set(), unknown.names)
 
     spec (earlier, before, waiting) = (@history(), found.set(), unknown.names)
@@ -186,9 +186,7 @@ fn Names.read_known(edit self, text: [u8], edit at: Size, edit found: RowBuilder
   loop {
     invariant @history() == history and line.is_at(at, found.set(), unknown.names)
 
-    spec (from, before) = (at, found.set())
     at = @read_runs(text, at, edit found)
-    proof pass_known(line, from, before, at, found.set(), unknown.names)
     if at == text.size or text[at] == '\n' {
       proof end_line(line, at, found.set(), unknown.names)
       return unknown
@@ -198,10 +196,8 @@ fn Names.read_known(edit self, text: [u8], edit at: Size, edit found: RowBuilder
     spec so_far = found.set()
     if end == at {
       proof read_gap(history, text, at, so_far, at, so_far)
-      proof pass_known(line, at, so_far, at + 1, so_far, unknown.names)
       at += 1
     } else if @read_name(text, at, end, edit found, edit unknown.needs) is some(next) {
-      proof pass_known(line, at, so_far, next, found.set(), unknown.names)
       at = next
     } else {
       proof pass_unknown(line, at, end, so_far, unknown.names)
@@ -252,7 +248,6 @@ fn Names.read_name(
         return @read_wholes(text, at, end, position, edit found)
       }
 
-      proof whole_number(@tables, name)
       needs.add_spelling(name, :whole)
     }
     :needs_stem(shape) => needs.add_spelling(name, shape)
@@ -275,7 +270,6 @@ inline fn Tables.look_up(self, name: [u8]) -> Lookup {
   (shape, value) = shape_of(name)
   if shape is :whole { return :whole }
   spelling = name[..name.size - shape.digits]
-  prove numbering.stem_in(name) == Spelling { shape, bytes: spelling }
   position = @known[Int(shape)].get(spelling) else {
     return if @has_room_for_stem() { :needs_stem(shape) } else { :whole }
   }
@@ -368,9 +362,7 @@ fn Tables.has_only_true_wholes(self, news: Journal) -> Bool {
   proved require @is_valid()
   claim if result { are_true_wholes(news.spellings, @history) }
 
-  for k, spelling in news.spellings {
-    invariant are_true_wholes(news.spellings[..k], @history)
-
+  for spelling in news.spellings {
     if spelling.shape is :whole and @look_up(spelling.bytes) is not :whole { return false }
   }
 
@@ -381,20 +373,14 @@ fn Tables.add_spellings(edit self, spellings: [Spelling]) {
   proved require @is_valid()
   claim @is_valid() and @history == (old @history).then(spellings, [])
 
-  for k, spelling in spellings {
-    invariant @is_valid() and @history == (old @history).then(spellings[..k], [])
-
-    @add_spelling(spelling)
-  }
+  for spelling in spellings { @add_spelling(spelling) }
 }
 
 fn Tables.add_spelling(edit self, spelling: Spelling) {
   proved require @is_valid()
   claim @is_valid() and @history == (old @history).then([spelling], [])
 
-  proof numbering.book_after(@history, spelling)
   is_new = not @known[Int(spelling.shape)].has(spelling.bytes)
-  prove is_new == not @history.book().entries.has(spelling)
   if is_new and spelling.shape is :whole {
     @add_whole(spelling)
   } else if is_new and @has_room_for_stem() {
@@ -414,11 +400,9 @@ fn Tables.add_whole(edit self, name: Spelling) {
   proved require @is_valid() and name.shape is :whole and not book.entries.has(name)
   claim @is_valid() and @history == (old @history).then([name], [])
 
-  proof numbering.book_after(@history, name)
   if @next_whole % block_bits == 0 { @next_whole = @new_block() * block_bits }
   @known[Int(Shape.whole)][name.bytes] = u32(@next_whole)
   @next_whole += 1
-  prove spell(@known, @stems, book.with_whole(name))
   @history = proof_only(@history.then([name], []))
 }
 
@@ -428,7 +412,6 @@ fn Tables.add_stem(edit self, spelling: Spelling) {
   proved require @is_valid() and @has_room_for_stem() and not book.entries.has(spelling)
   claim @is_valid() and @history == (old @history).then([spelling], [])
 
-  proof numbering.book_after(@history, spelling)
   @known[Int(spelling.shape)][spelling.bytes] = u32(@stems.size)
   stem = Stem {
     spelling: first_64(spelling.bytes),
@@ -439,7 +422,6 @@ fn Tables.add_stem(edit self, spelling: Spelling) {
   }
 
   @stems.push(stem)
-  prove spell(@known, @stems, book.with_stem(spelling))
   prove have_own_pages(@stems, @pages)
   prove have_lanes(@stems, @pages, @history.addresses) by {
     unused_stem(@history.addresses, old @stems.size)
@@ -465,11 +447,7 @@ simd fn Tables.add_addresses(edit self, addresses: [u32]) {
   proved require @is_valid()
   claim @is_valid() and @history == (old @history).then([], addresses)
 
-  for k, address in addresses {
-    invariant @is_valid() and @history == (old @history).then([], addresses[..k])
-
-    @add_address(address)
-  }
+  for address in addresses { @add_address(address) }
 }
 
 inline fn Tables.add_address(edit self, address: u32) {
@@ -534,9 +512,7 @@ inline fn Tables.free_lane(self, position: Size, word: Size) -> Int {
 
   mask = @lanes_with(@stems[position], word, 0)
   spec lanes = lanes_of(@history.addresses, position, word)
-  prove is_mask_of(mask, lanes, 0)
   prove every lane in 0..64 { has_bit(mask & ~1, lane) == (lane >= lanes.size) }
-  prove lanes.size == 64 or has_bit(mask & ~1, lanes.size)
   masks.first_set_bit(mask & ~1)
 }
 
@@ -549,7 +525,6 @@ inline fn Tables.lane_of(self, position: Size, word: Size, ending: u8) -> Int {
   mask = @lanes_with(@stems[position], word, ending)
   spec lanes = lanes_of(@history.addresses, position, word)
   prove is_mask_of(mask, lanes, ending)
-  prove if lanes.find(ending) is some(lane) { has_bit(mask, lane) } else { ending != 0 }
   masks.first_set_bit(mask)
 }
 
@@ -560,9 +535,6 @@ inline fn Tables.lanes_with(self, stem: Stem, word: Size, ending: u8) -> u64 {
 
   (lower, upper) =
     (matches(@pages[stem.lower][word], ending), matches(@pages[stem.upper][word], ending))
-  prove every lane in 0..64 {
-    has_bit(lower | (upper <<% 32), lane) == (has_bit(lower, lane) or has_bit(upper, lane - 32))
-  }
 
   lower | (upper <<% 32)
 }
@@ -719,7 +691,6 @@ inline fn Tables.read_lines(
     invariant stem.begins(text, at)
       and is_read(@history, text, old at, had, at, block_set(stem.block, block))
 
-    prove stem.shape is :line or (zero == stem.spelling[size - 3] and zero == text[at + size - 3])
     hundreds = Int(text[at + size - 3] -% zero)
     value = hundreds * 100 + decimal_pair(text, at + size - 2)
     if value >= 1000 { return false }
@@ -758,9 +729,6 @@ inline fn differ(a: [u8], b: [u8; 64], chosen: u64) -> Bool {
   }
 
   unequal = masks.bitmask_x64(k => a[k] != b[k])
-  prove every k in 0..64 {
-    has_bit(unequal & chosen, k) == (has_bit(chosen, k) and a[k] != b[k])
-  }
 
   unequal & chosen != 0
 }

@@ -69,6 +69,7 @@ pub proof fn readers_agree(one: History, a: [u8], other: History, b: [u8], journ
   if journal.number_of(a) == journal.number_of(b) { number_is_unique(journal, a, b) }
 }
 
+// What some spellings have been given, and what the next one would get.
 pub spec data Book {
   entries: SpecMap<Spelling, Entry> = SpecMap<Spelling, Entry>(),
   stem_count: Int = 0,
@@ -134,15 +135,6 @@ pub spec fn with_ending(lanes: [u8], ending: u8) -> [u8] {
   if lanes.size < 64 and not lanes.has(ending) { lanes + [ending] } else { lanes }
 }
 
-pub proof fn book_after(history: History, spelling: Spelling) {
-  claim identical(
-    history.then([spelling], []).book(),
-    history.book().after(spelling, history.max_stems),
-  )
-
-  prove (history.spellings + [spelling])[..history.spellings.size] == history.spellings
-}
-
 pub proof fn lanes_after(addresses: [u32], address: u32) {
   claim every position: Int {
     every word in 0..16 {
@@ -152,8 +144,6 @@ pub proof fn lanes_after(addresses: [u32], address: u32) {
         == if is_its { with_ending(lanes, u8(address % 256)) } else { lanes }
     }
   }
-
-  prove (addresses + [address])[..addresses.size] == addresses
 }
 
 spec fn end_of(spelling: Spelling, entry: Entry) -> Int {
@@ -178,7 +168,6 @@ spec fn Book.is_sound(self) -> Bool {
 proof fn book_is_sound(spellings: [Spelling], max_stems: Int) {
   claim book_of(spellings, max_stems).is_sound()
 
-  unfold book_of(spellings, max_stems)
   if spellings.size > 0 { book_is_sound(spellings[..spellings.size - 1], max_stems) }
 }
 
@@ -204,8 +193,6 @@ proof fn number_is_unique(history: History, a: [u8], b: [u8]) {
     number_is_in_entry(history, b)
   }
 
-  prove history.is_whole(a) == history.is_whole(b)
-
   if not history.is_whole(a) { shapes.splitting_loses_nothing(a, b) }
 }
 
@@ -226,12 +213,8 @@ proof fn entries_are_kept(
     after.entries.get(spelling) == before.entries.get(spelling)
   }
 
-  if later.size == spellings.size {
-    prove later == spellings
-    return
-  }
+  if later.size == spellings.size { return }
 
-  unfold book_of(later, max_stems)
   entries_are_kept(spellings, later[..later.size - 1], max_stems, spelling)
 }
 
@@ -240,12 +223,8 @@ proof fn lanes_are_kept(addresses: [u32], later: [u32], position: Int, word: Int
   decreases later.size
   claim lanes_of(addresses, position, word).is_prefix_of(lanes_of(later, position, word))
 
-  if later.size == addresses.size {
-    prove later == addresses
-    return
-  }
+  if later.size == addresses.size { return }
 
-  unfold lanes_of(later, position, word)
   lanes_are_kept(addresses, later[..later.size - 1], position, word)
 }
 
@@ -272,7 +251,5 @@ pub proof fn entry_was_asked_for(history: History, more: [Spelling], spelling: S
   if more.last() is some(last) {
     earlier = more[..more.size - 1]
     entry_was_asked_for(history, earlier, spelling)
-    book_after(history.then(earlier, []), last)
-    prove history.then(earlier, []).then([last], []) == history.then(more, [])
   }
 }

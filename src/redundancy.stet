@@ -92,9 +92,6 @@ pub fn find_stand_ins(loaded: Suite<Variation>, subsets: [Row], limit: FlakeRate
   var stand_ins: List<Int?> = List.filled(tests.size, none), stays = List.filled(tests.size, false)
   for outer in keeping_order(loaded, limit) {
     invariant are_sound(stand_ins, stays, tests, subsets, limit)
-    invariant every i, row in loaded.coverage {
-      if row.size == 0 { stand_ins[i] is none }
-    }
 
     if stand_ins[outer] is not none { continue }
     stays[outer] = true

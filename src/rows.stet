@@ -106,7 +106,7 @@ inline fn Layout.store(self, edit packed: [u8], offset: Size, word: Word) {
 
   packed.store_le32(offset, word.at)
   packed.store_le64(offset + @at_size, word.bits)
-  prove packed.load_le32(offset) & @at_mask() == word.at by { cases @at_size }
+  prove packed.load_le32(offset) & @at_mask() == word.at
   prove packed.load_le64(offset + @at_size) == word.bits
 }
 
@@ -209,7 +209,6 @@ pub simd fn Row.numbers(self) -> List<Int> {
   spec var seen = no_numbers()
   for word in @words() {
     invariant @set().has_all(_rest.set()) and seen == @set().difference(_rest.set())
-    invariant are_first(numbers, count, seen) and numbers.size == @size
 
     spec earlier = seen
     var left = copy word
@@ -407,7 +406,6 @@ pub fn DenseRow.missing(self, row: Row) -> Row {
   var words = List<Word>()
   spec wanted = row.set().difference(@set())
   spec var end = 0
-  proof list_none(words, wanted)
   for word in row.words() {
     invariant _rest.is_at(row, end) and are_listed(words, wanted, end)
 
@@ -418,7 +416,6 @@ pub fn DenseRow.missing(self, row: Row) -> Row {
     spec end = word.at + 1
   }
 
-  proof list_all(words, wanted, end)
   Row.of_words(words)
 }
 
@@ -428,7 +425,6 @@ pub fn DenseRow.take_row(edit self) -> Row {
 
   var words = List<Word>()
   spec wanted = @set()
-  proof list_none(words, wanted)
   for at, edit bits in @words {
     invariant are_listed(words, wanted, at)
     invariant @words.size == old @words.size and every k in 0..@words.size {
@@ -439,8 +435,6 @@ pub fn DenseRow.take_row(edit self) -> Row {
     if bits != 0 {
       words.push(Word { at: u32(at), bits: replace(edit bits, 0) })
       proof list_next(before, wanted, at, words[before.size], words)
-    } else {
-      proof list_gap(words, wanted, at, at + 1)
     }
   }
 
@@ -541,12 +535,10 @@ simd fn subtract_words(edit blocks: [Block], row: Row, edit absent: [Word]) -> S
 
   var count = 0
   spec var end = 0
-  proof list_none(absent[..count], wanted)
   for word in row.words() {
     invariant _rest.is_at(row, end)
       and 0 <= count <= absent.size
       and are_listed(absent[..count], wanted, end)
-    invariant keeps_zeros(old blocks, blocks)
     invariant every n: Int {
       set_of_blocks(blocks).has(n) == (had.has(n) and not (row.set().has(n) and n < 64 * end))
     }
@@ -643,7 +635,6 @@ pub simd fn RowBuilder.take_row(edit self) -> Row {
   var count = 0
   spec wanted = @set()
   spec var done = 0
-  proof list_none(@taken[..count], wanted)
   for position in (InUse { marks: @in_use }) {
     invariant 0 <= done <= @blocks.size and @blocks.size == old @blocks.size
     invariant every p: Int {
@@ -690,10 +681,7 @@ inline fn take_block(
     any |= words[k]
   }
 
-  if any == 0 {
-    proof list_gap(taken[..count], wanted, 16 * position, 16 * (position + 1))
-    return count
-  }
+  if any == 0 { return count }
 
   // Every word is stored, and an empty one is overwritten, since a branch would be unpredictable.
   spec earlier = taken[..count]
@@ -701,8 +689,6 @@ inline fn take_block(
   edit next = taken[count..count + 16]
   var kept = 0
   for k, bits in words {
-    invariant 0 <= kept <= k and are_listed(earlier + next[..kept], wanted, 16 * position + k)
-
     spec before = earlier + next[..kept]
     word = Word { at: u32(position * 16 + k), bits }
     next[kept] = word

@@ -142,10 +142,6 @@ fn time_of(tests: [Test], runs: [Bool]) -> Duration {
 
   var total = 0s
   for i, listed in tests {
-    invariant total.micros() == run_micros(tests[..i], runs)
-
-    prove tests[..i + 1][..i] == tests[..i]
-    prove suite.can_be_timed(tests[..i + 1])
     if runs[i] { total += listed.time }
   }
 

@@ -119,18 +119,6 @@ pub spec fn stem_of(name: [u8]) -> [u8] { name[..name.size - split(name).0.digit
 pub proof fn splitting_loses_nothing(a: [u8], b: [u8]) {
   require split(a) == split(b), stem_of(a) == stem_of(b)
   claim a == b
-
-  unfold split(a)
-  unfold split(b)
-  prove a.size == b.size
-  prove if split(a).0.digits >= 2 {
-    a[a.size - 1] == b[a.size - 1] and a[a.size - 2] == b[a.size - 2]
-  }
-
-  prove if split(a).0.digits == 3 { a[a.size - 3] == b[a.size - 3] }
-  prove every k in 0..a.size { a[k] == b[k] } by {
-    prove if k < stem_of(a).size { stem_of(a)[k] == stem_of(b)[k] }
-  }
 }
 
 // Says whether these bytes are the stem of every name that adds this shape's digits to them.
@@ -161,7 +149,4 @@ pub spec fn value_at(shape: Shape, text: [u8], end: Int) -> Int? {
 pub proof fn stem_takes_any_digits(shape: Shape, name: [u8]) {
   require name.size >= 3, is_stem(shape, name[..name.size - shape.digits])
   claim if value_at(shape, name, name.size) is some(value) { split(name) == (shape, value) }
-
-  unfold split(name)
-  cases shape
 }

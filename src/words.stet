@@ -34,18 +34,9 @@ pub proof fn are_listed(word: [u8], text: [u8], start: Int, end: Int) {
 
   line = text[start..end]
   from = start + line.word_start(0)
-  prove every k in start..from { line[k - start].is_space() and text[k].is_space() }
   if from == end { return }
   to = start + line.word_end(from - start + 1)
-  prove every k in from..to { not line[k - start].is_space() and not text[k].is_space() }
-  prove line[to - start..] == text[to..end] and line[from - start..to - start] == text[from..to]
-  prove line.word_list() == [text[from..to]] + text[to..end].word_list()
   are_listed(word, text, to, end)
-  prove ends_at(text[from..to], text, start, to)
-  prove every at in start..end + 1 {
-    ends_at(word, text, start, at)
-      == (ends_at(word, text, to, at) or (at == to and word == text[from..to]))
-  }
 }
 
 pub spec fn is_last_start(text: [u8], from: Int) -> Bool {
@@ -60,10 +51,6 @@ pub proof fn last_word(text: [u8], start: Int, from: Int, end: Int) {
     is_last_start(text[start..end], from - start)
   claim every word: List<u8> {
     ends_at(word, text, start, end) == (from < end and word == text[from..end])
-  }
-
-  prove every k in from..end {
-    text[k] == text[start..end][k - start] and not text[k].is_space()
   }
 }
 
@@ -86,13 +73,6 @@ pub proof fn pass_gap(text: [u8], at: Int) {
   require 0 <= at < text.size, text[at].is_space(), text[at] != '\n'
   claim line_end(text, at + 1) == line_end(text, at)
   claim every word: List<u8> { is_ahead(word, text, at + 1) == is_ahead(word, text, at) }
-
-  prove line_end(text, at + 1) == line_end(text, at)
-  prove every word: List<u8> {
-    every end in at..text.size + 1 {
-      ends_at(word, text, at + 1, end) == ends_at(word, text, at, end)
-    }
-  }
 }
 
 pub spec fn is_word(text: [u8], at: Int, end: Int) -> Bool {
@@ -105,14 +85,6 @@ pub proof fn pass_word(text: [u8], at: Int, end: Int) {
   claim every word: List<u8> {
     is_ahead(word, text, at) == (word == text[at..end] or is_ahead(word, text, end))
   }
-
-  prove line_end(text, end) == line_end(text, at) and ends_at(text[at..end], text, at, end)
-  prove every word: List<u8> {
-    every later in at..text.size + 1 {
-      ends_at(word, text, at, later)
-        == (ends_at(word, text, end, later) or (later == end and word == text[at..end]))
-    }
-  }
 }
 
 // A word can be added at the end of this line.
@@ -124,16 +96,5 @@ pub proof fn add_word(line: [u8], added: [u8]) {
   require is_open_line(line), is_word(added, 0, added.size)
   claim every word: List<u8> {
     is_ahead(word, line + added + [' '], 0) == (word == added or is_ahead(word, line, 0))
-  }
-
-  longer = line + added + [' ']
-  end = longer.size - 1
-  prove longer[line.size..end] == added and is_word(longer, line.size, end)
-  prove line_end(line, 0) == line.size and line_end(longer, 0) == longer.size
-  prove ends_at(added, longer, 0, end)
-  prove every word: List<u8> {
-    every at in 0..longer.size + 1 {
-      ends_at(word, longer, 0, at) == (ends_at(word, line, 0, at) or (at == end and word == added))
-    }
   }
 }

@@ -30,14 +30,8 @@ proof fn same_ending(hasher: Hasher, a: [u8], a_end: Int, b: [u8], b_end: Int) {
   require a[a_end - hasher.far..a_end] == b[b_end - hasher.far..b_end]
   claim hasher.hash_at(a, a_end) == hasher.hash_at(b, b_end)
 
-  prove every k in a_end - hasher.far..a_end { a[k] == b[k - a_end + b_end] } by {
-    prove a[a_end - hasher.far..a_end][k - a_end + hasher.far] == a[k]
-  }
-
   same_low_bytes(a, a_end - hasher.near, b, b_end - hasher.near, hasher.near)
-  same_low_bytes(a, a_end - hasher.far, b, b_end - hasher.far, hasher.near)
   mixes_low_bytes(hasher, a.load_le64(a_end - hasher.near), a.load_le64(a_end - hasher.far))
-  mixes_low_bytes(hasher, b.load_le64(b_end - hasher.near), b.load_le64(b_end - hasher.far))
 }
 
 spec fn low_bytes(word: u64, count: Int) -> u64 {
@@ -49,7 +43,7 @@ spec fn low_bytes(word: u64, count: Int) -> u64 {
 proof fn same_low_bytes(a: [u8], i: Int, b: [u8], j: Int, count: Int) {
   require 1 <= count <= 8, 0 <= i <= a.size - 8, 0 <= j <= b.size - 8
   require every k in i..i + count { a[k] == b[k - i + j] }
-  claim low_bytes(a.load_le64(i), count) == low_bytes(b.load_le64(j), count) by { cases count }
+  claim low_bytes(a.load_le64(i), count) == low_bytes(b.load_le64(j), count)
 }
 
 proof fn mixes_low_bytes(hasher: Hasher, near: u64, far: u64) {
@@ -75,17 +69,12 @@ pub proof fn changed_branch_passes(changes: Changes, name: [u8], text: [u8], sta
     reach <= end <= text.size - 8
   claim passes(changes.hasher, changes.filter, text, end)
 
-  far = changes.hasher.far
-  prove is_filtered(name, changes.hasher, changes.filter)
-  prove text[end - far..end] == name[name.size - far..]
   same_ending(changes.hasher, text, end, padded(name), reach + name.size)
 }
 
 proof fn passes_in_part(hasher: Hasher, filter: [u32], text: [u8], from: Int, to: Int, end: Int) {
   require 0 <= from, reach <= end <= to - from - 8, to <= text.size
   claim passes(hasher, filter, text[from..to], end) == passes(hasher, filter, text, from + end)
-
-  same_ending(hasher, text[from..to], end, text, from + end)
 }
 
 spec fn Changes.ends_at(self, number: Int, text: [u8], start: Int, end: Int) -> Bool {

@@ -38,7 +38,6 @@ proof fn containment_by_counts(outer: rows.Numbers, inner: Variation) {
   claim outer.has_all(inner.set())
     == (outer.has_all(inner.added.set()) and of_base.size() == of_removed.size())
 
-  rows.subset_size(inner.removed.set(), of_removed)
   rows.subset_size(of_base, of_removed)
 }
 
@@ -54,11 +53,6 @@ spec fn is_order(positions: [u32], count: Int) -> Bool {
     and every b in 0..count {
       every a in 0..b { positions[a] != positions[b] }
     }
-}
-
-proof fn reordering(before: [u32], after: [u32], count: Int) {
-  require is_order(before, count), is_permutation(after, before)
-  claim is_order(after, count)
 }
 
 // Each list undoes the other.
@@ -208,6 +202,4 @@ proof fn answer_is_sound(all: [Variation], ranking: Ranking, start: Int, answers
   claim if answers.get(ranking.turns[i] - start) is some(found) {
     are_inside(all[i], all, found.set())
   }
-
-  prove ranking.by_turn[ranking.turns[i]] == i
 }

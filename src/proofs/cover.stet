@@ -55,10 +55,6 @@ proof fn one_further(loaded: Suite<Row>, picks: [Int], k: Int) {
     reach(loaded, picks[..k + 1], n)
       == (reach(loaded, picks[..k], n) or reaches(loaded, picks[k], n))
   }
-
-  prove picks[..k + 1] == picks[..k] + [picks[k]]
-
-  one_more(loaded, picks[..k], picks[k])
 }
 
 proof fn reordering(loaded: Suite<Row>, before: [Int], after: [Int]) {
@@ -160,8 +156,4 @@ proof fn nothing_more_fits(attempt: Attempt, loaded: Suite<Row>, offers: [Offer]
   require attempt.is_true(loaded), attempt.is_full(loaded, offers)
   require are_offered(attempt.candidates, offers, loaded, attempt.done, attempt.budget)
   claim leave_no_room(attempt.picks, loaded, attempt.candidates, attempt.done, attempt.budget)
-
-  prove every other in attempt.candidates {
-    attempt.is_past(loaded, other) or micros(loaded, other) > attempt.budget.micros()
-  }
 }

@@ -145,9 +145,6 @@ proof fn read_gap(
   claim is_read(history, text, from, first, at + 1, found)
 
   words.pass_gap(text, at)
-  prove every n: Int {
-    is_owed(n, history, text, at + 1) == is_owed(n, history, text, at)
-  }
 }
 
 proof fn read_word(
@@ -167,11 +164,6 @@ proof fn read_word(
   claim is_read(history, text, from, first, end, after)
 
   words.pass_word(text, at, end)
-  prove words.is_ahead(text[at..end], text, at)
-  prove every n: Int {
-    is_owed(n, history, text, at)
-      == (history.number_of(text[at..end]) == n or is_owed(n, history, text, end))
-  }
 }
 
 proof fn read_block(
@@ -217,13 +209,10 @@ proof fn name_in_run(tables: Tables, position: Int, text: [u8], at: Int, value: 
     number == stem.block * block_bits + value / 256 * 64 + lane
   }
 
-  name = text[at..end]
   prove stem.is_entered_at(position, tables.history.book())
-  prove every k in at..at + stem.size { text[k] == stem.spelling[k - at] and text[k] > ' ' }
-  prove name[..stem.size] == stem.spelling[..stem.size]
-  shapes.stem_takes_any_digits(stem.shape, name)
-  prove shapes.split(name) == (stem.shape, value)
-  prove numbering.stem_in(name) == Spelling { shape: stem.shape, bytes: stem.spelling[..stem.size] }
+
+  // A name that matches the run's stem would also have been split there if it were read alone.
+  shapes.stem_takes_any_digits(stem.shape, text[at..end])
 }
 
 proof fn first_lane(tables: Tables, position: Int, word: Int, ending: u8, lane: Int) {
@@ -233,13 +222,6 @@ proof fn first_lane(tables: Tables, position: Int, word: Int, ending: u8, lane: 
   }
 
   claim lanes_of(tables.history.addresses, position, word).find(ending) == lane
-
-  lanes = lanes_of(tables.history.addresses, position, word)
-  prove every k in 0..lane + 1 { ((lanes.get(k) else 0) == ending) == (k == lane) } by {
-    prove tables.stems[position].lane(tables.pages, word, k) == (lanes.get(k) else 0)
-  }
-
-  prove lanes.get(lane) == ending
 }
 
 spec fn Tables.wholes(self) -> Map<List<u8>, u32> { @known.get(Int(Shape.whole)) else Map() }
@@ -271,8 +253,6 @@ proof fn wholes_stay_whole(before: Tables, after: Tables, spellings: [Spelling],
   require every name, _ in before.wholes() { before.history.is_whole(name) }
   require are_true_wholes(spellings, after.history)
   claim every name, _ in after.wholes() { after.history.is_whole(name) } by {
-    whole_number(before, name)
-    whole_number(after, name)
     numbering.number_is_kept(before.history, after.history, name)
     numbering.entry_was_asked_for(before.history, spellings, numbering.whole(name))
   }
@@ -317,19 +297,6 @@ spec fn Line.is_at(self, at: Int, found: Numbers, unknown: [u8]) -> Bool {
     }
 }
 
-proof fn pass_known(
-  line: Line,
-  from: Int,
-  before: Numbers,
-  to: Int,
-  after: Numbers,
-  unknown: [u8],
-) {
-  require line.is_at(from, before, unknown),
-    is_read(line.history, line.text, from, before, to, after)
-  claim line.is_at(to, after, unknown)
-}
-
 proof fn pass_unknown(line: Line, at: Int, end: Int, found: Numbers, unknown: [u8]) {
   require line.is_at(at, found, unknown),
     words.is_open_line(unknown),
@@ -339,19 +306,12 @@ proof fn pass_unknown(line: Line, at: Int, end: Int, found: Numbers, unknown: [u
 
   words.pass_word(line.text, at, end)
   words.add_word(unknown, line.text[at..end])
-  prove every n: Int {
-    is_owed(n, line.history, line.text, at) == is_owed(n, line.history, line.text, end)
-  }
 }
 
 proof fn end_line(line: Line, at: Int, found: Numbers, unknown: [u8]) {
   require line.is_at(at, found, unknown), words.is_line(line.text, at, at)
   claim at == words.line_end(line.text, line.start)
   claim is_sorted_out(line.history, line.text, line.start, line.first, found, unknown)
-
-  prove words.line_end(line.text, at) == at
-  prove every word: List<u8> { not words.is_ahead(word, line.text, at) }
-  prove every n: Int { not is_owed(n, line.history, line.text, at) }
 }
 
 proof fn read_again(
@@ -374,18 +334,6 @@ proof fn read_again(
   } by {
     numbering.number_is_kept(earlier, history, word)
   }
-
-  prove every n: Int {
-    is_owed(n, history, text, start)
-      == (is_owed(n, earlier, text, start) or is_owed(n, history, waiting, 0))
-  }
-}
-
-proof fn number_fits(tables: Tables, name: [u8]) {
-  require tables.is_valid()
-  claim if tables.history.number_of(name) is some(number) { 0 <= number < 1 << 38 }
-
-  whole_number(tables, name)
 }
 
 proof fn all_are_read(
@@ -410,18 +358,6 @@ proof fn all_are_read(
     text[start..end].word_list().has(word) == words.is_ahead(word, text, start)
   } by {
     words.are_listed(word, text, start, end)
-  }
-
-  prove every word in text[start..end].word_list() {
-    word.size <= text.size and words.is_ahead(word, text, start)
-  } by {
-    words.are_listed(word, text, start, end)
-  }
-
-  prove every word in text[start..end].word_list() {
-    history.number_of(word) is some(number) and 0 <= number < 1 << 38
-  } by {
-    number_fits(tables, word)
   }
 
   prove every word in text[start..end].word_list() {

@@ -65,15 +65,9 @@ proof fn word_is_kept(layout: Layout, before: [u8], after: [u8], offset: Int) {
   require 0 <= offset, offset + widest_word <= before.size, before.size == after.size
   require every k in offset..offset + layout.stride() { before[k] == after[k] }
   claim layout.word_at(before, offset) == layout.word_at(after, offset)
-  prove before.load_le32(offset) & layout.at_mask()
-      == after.load_le32(offset) & layout.at_mask() by {
-    cases layout.at_size
-  }
 
   prove before.load_le64(offset + layout.at_size) & layout.bits_mask()
-      == after.load_le64(offset + layout.at_size) & layout.bits_mask() by {
-    cases layout.bits_size
-  }
+    == after.load_le64(offset + layout.at_size) & layout.bits_mask()
 }
 
 proof fn unpacks(layout: Layout, packed: [u8], words: [Word], from: Int) {
@@ -115,11 +109,6 @@ spec fn are_listed(words: [Word], set: Numbers, end: Int) -> Bool {
     and every n: Int { set_of(words).has(n) == (set.has(n) and 0 <= n < 64 * end) }
 }
 
-proof fn list_none(words: [Word], set: Numbers) {
-  require words.is_empty()
-  claim are_listed(words, set, 0)
-}
-
 proof fn list_next(words: [Word], set: Numbers, end: Int, word: Word, after: [Word]) {
   require are_listed(words, set, end), 0 <= end <= word.at
   require every n: Int {
@@ -129,7 +118,6 @@ proof fn list_next(words: [Word], set: Numbers, end: Int, word: Word, after: [Wo
   require after == if word.bits == 0 { words } else { words + [word] }
   claim are_listed(after, set, word.at + 1)
 
-  unfold are_listed(words, set, end)
   prove every n: Int {
     set_of(after).has(n) == (set_of(words).has(n) or word.set().has(n))
   }
@@ -193,10 +181,6 @@ pub proof fn subset_folds_inside(
 ) {
   require is_folded(outer, outer_folded), is_folded(inner, inner_folded)
   claim if outer.has_all(inner) { inner_folded & ~outer_folded == 0 }
-
-  extra = inner_folded & ~outer_folded
-  bit = extra.trailing_zeros()
-  prove extra == 0 or (has_bit(inner_folded, bit) and not has_bit(outer_folded, bit))
 }
 
 // The list begins with the set's numbers, of which there are `count`.
