@@ -4,6 +4,7 @@
 - **Where does "unreliable" begin?** The spec gives each test a rate, and no line. Here a test is unreliable if it fails at random in more than 1% of its runs, and `--flake-limit` moves the line.
 - **What if the required tests alone take longer than the budget?** They all run, and the command says that it's over the budget and exits with 1.
 - **Is a branch covered if only an unreliable test in the run reaches it?** Here it is, with a mark. That happens only if no reliable test that reaches it fits in the time.
+- **What if a required unreliable test uses up time that a reliable one needs?** Rules 3 and 4 then disagree. Here the required test runs and its time counts, so the reliable one can be left out.
 - **Is a test with no branches redundant?** As a set, it's contained in every test, and the map says so. But its coverage may just have failed to record, so it's never dropped.
 - **Does a quick run have to be the quickest?** Finding that is NP-hard, so here it needn't be. A branch can be skipped although some other choice of tests would have covered everything in time.
 - **Does SIMD have to compare whole rows?** Here it compares every pair on a 64-bit summary of each row, which rules out nearly all of them. The rest are settled exactly, a word at a time, which is quicker for rows this sparse.

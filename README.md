@@ -70,16 +70,37 @@ The answers are the same in these cases, but they cost more:
 - If no test is like another, they take about 145 MB.
 
 ## What's proved, and what's tested
-Proved, for any suite once it has been read:
-- A required test is never called redundant, and is in every run.
-- A redundant test's stand-in is a test that stays, and the map says that it contains it.
-- A reliable test's stand-in is reliable, and an unreliable stand-in is no flakier than the test that it replaces.
-- Every changed branch gets one outcome. It's covered if a test in the run reaches it, untested if no test does, and otherwise skipped.
+The proofs are about the answers that are given. That a command always gets to its answer, with no panic, and how long it takes, are only tested.
 
-Only tested, against plain sets, on generated suites and on the one of 20,000 tests:
-- The bit rows hold the right branches, and the map matches a plain set comparison. The proofs above take those as they are.
-- Every test that can be dropped is found.
-- A run fits its budget, and a branch is skipped only if no test that reaches it still fits.
-- Reading the files, and printing the answers. Reading on several cores is tested on up to 1,500 tests.
+### Proved
+The numbers are those of the rules in NOTES.md. Each function's claims are at its top.
+
+| Rule | For any suite | Where |
+|-|-|-|
+| 1 | A test's row holds a number for each of its branches, and no others. | `Reader.read_row` |
+| 1 | If the cores follow one journal of names, they all give a name the same number, and no other name that number. So one row contains another exactly when its test has all of the other's branches. | `rows_compare_as_their_words`, `reader_keeps_to_journal` |
+| 1 | The map has every pair of rows in which one contains the other, and no other pair. | `subsets_of_each` |
+| 1 | The test that's found for `equals` is the first with the same branches. | `first_equal` |
+| 2 | Dropping all the redundant tests loses no branch. Each one's stand-in stays, and contains it. A test with no branches stays. | `find_stand_ins` |
+| 3 | No branch loses its last reliable test. A stand-in is reliable, or else no flakier than the test that it replaces. | `find_stand_ins` |
+| 3 | If no reliable test in the run reaches a changed branch, none that reaches it would fit, even with the optional unreliable tests taken out. | `plan` |
+| 4 | A required test is never redundant, and is in every run. | `find_stand_ins`, `plan` |
+| 5 | `select` finds exactly the changed branches among a test's branches. Its filter turns none away. | `Changes.of`, `Changes.read_row` |
+| 5 | Every changed branch gets one outcome. It's covered if a test in the run reaches it, untested if no test does, and otherwise skipped. | `read_changes`, `plan` |
+| 5 | A covered branch names the quickest reliable test in the run that reaches it, or else the quickest unreliable one. A skipped one names the quickest test that reaches it. | `plan` |
+| 6 | A run fits its budget unless only required tests are in it, and no test that reaches a skipped branch would still fit. | `plan` |
+
+### Checked on every call
+The proofs can't follow a value from one core to another, so these are checked as `map` and `redundant` run. A failure stops the command before it prints an answer.
+- Two base rows with the same id are the same row.
+- Each entry that a core takes from the journal makes sense: a stem is one, only an address is given a lane, and a name that's numbered whole has no number by its stem.
+
+### Only tested
+The proofs of reading begin at a line's branches, and end at that line's row. The others begin at a list of tests and their rows, and end before anything is printed. These jobs lie around them:
+- Dividing a file into lines among the cores, reading each test's first four fields and the list of changes, and keeping each row with its own test.
+- That the cores do share one journal, and one limit on stems. Reading on several cores is tested on up to 1,500 tests.
+- Passing the options on, choosing the map's lines, wording the answers, and the exit codes.
+
+All three commands are checked against plain sets, on small generated suites and on one of 20,000 tests. So is the rule that every test that can be dropped is found.
 
 Two things are tested only on small generated suites: that unreliable tests' coverage never changes which reliable tests run, and that `select` picks what a plain greedy search does.
