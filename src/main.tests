@@ -1,5 +1,6 @@
 // These tests run the real main on a simulated machine.
-import server/scenarios { CommandResult, run_command, start_command }
+import sim
+import server/scenarios { CommandResult, main_host, run_command, start_command }
 import ./samples { Budget, Sample }
 
 const demo_suite: [u8] = embed "../demo/suite.txt"
@@ -129,6 +130,24 @@ test "a reader that goes away ends the tool with 141" with scenarios {
     process = start_command("map suite")
     process.close_output()
     expect process.wait_for_exit(1m) == 141
+  })
+}
+
+// Writes in place, as a shell's `>` does, so that a command that has the file open sees it.
+fn overwrite(path: Str, text: Str) { main_host().edit_disk(disk => disk.write_file(path, text)) }
+
+// Only b reaches z, both before the suite is written again and after.
+test "a test isn't called redundant for half of its line" with scenarios {
+  with_demo(() => {
+    overwrite("suite", "a 1s 0% optional x y\nb 1s 0% optional z\n")
+    (result, _) = sim.pause_at_file_operation(
+      each(1..=10),
+      1m,
+      () => run_command("redundant suite"),
+      _ => overwrite("suite", "a 1s 0% optional x y\nb 1s 0% optional x z\n"),
+    )
+
+    expect result.stdout == ""
   })
 }
 
