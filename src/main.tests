@@ -151,6 +151,41 @@ test "a test isn't called redundant for half of its line" with scenarios {
   })
 }
 
+// Each list has texts of the same size, and longer ones that a cut at that size would spoil.
+const suite_versions = [
+  "a 1s 0% optional x\n",
+  "b 2s 0% required y\n",
+  "a 1s 0% optional x\nb 2s 0% required y\n",
+  "c 3s 0% optional x y\n",
+]
+
+const changes_versions = ["x y\n", "y z\n", "x y\nz\n", "z xx y\n"]
+
+test "an input that's rewritten at any moment is read as one version, or refused" with scenarios {
+  with_demo(() => {
+    overwrite("suite", suite_versions[0])
+    overwrite("changes", changes_versions[0])
+    (path, versions) = each(("suite", suite_versions), ("changes", changes_versions))
+    overwrite(path, versions[each(0..4)])
+    before = run_command("select suite changes")
+
+    (operation, rewritten) = (each(1..=16), versions[each(0..4)])
+    (result, rewrite) = sim.pause_at_file_operation(
+      operation,
+      1m,
+      () => run_command("select suite changes"),
+      _ => overwrite(path, rewritten),
+    )
+
+    if operation == 16 { expect rewrite is none }  // So no operation was left out.
+    if rewrite is not none and result.exit_code == 2 {
+      expect result.stdout == "" and result.stderr.starts_with("covers: \"{path}\": ")
+    } else {
+      expect [before, run_command("select suite changes")].has(result)
+    }
+  })
+}
+
 // The proofs stop before the fields are read and the answers are worded. So these tests write a
 // suite out, and check what's printed against the rules alone.
 type Samples = List<Sample> where it.size <= 8
