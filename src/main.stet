@@ -5,6 +5,7 @@ import system
 import ./catalog { FlakeRate, RunningTime }
 import ./containment
 import ./coverage
+import ./reading
 import ./redundancy
 import ./report
 import ./selection
@@ -56,7 +57,7 @@ fn read_suite(file: cli.FileOrDash) -> Suite<Variation> {
 }
 
 fn read_changes(file: cli.FileOrDash) -> List<Text> {
-  blaming(file, () => suite.read_changes(io.reader_or_stdin(file.path()).read_all()))
+  blaming(file, () => suite.read_changes(reading.read_whole(file.path())))
 }
 
 fn print(write: fn(fn([u8]) fails io.Error) fails io.Error) {

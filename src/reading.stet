@@ -4,7 +4,7 @@
 // be in that core's cache when it's parsed. A pipe has to be read in order, on one core.
 import cores
 import io
-import ./suite { Loader, Part, Suite }
+import ./suite { BadLine, Loader, Part, Suite }
 
 // A line that's longer than `piece` is still read whole.
 pub data Sizes { piece: Positive = 384 << 10, least_stretch: Positive = 1 << 20 }
@@ -31,6 +31,17 @@ fn Dealer.deal(edit self) -> Stretch? {
 
 fn Dealer.stop(edit self) { @next = @end }
 
+// With no path this is standard input, or none if that isn't a file.
+fn open(path: Path?) -> io.File? {
+  if path is some(named) { io.open(named) } else { io.open_stdin() }
+}
+
+// Reads a short input at once. Unlike a Reader, a File begins again if it's rewritten meanwhile.
+pub fn read_whole(path: Path?) -> List<u8> {
+  file = open(path) else return io.read_stdin()
+  file.read_all()
+}
+
 // Reads standard input if there's no path. Each core gets its own state from `new_state`, and
 // passes it to `read_row`, which has to read from the given place to the end of that line.
 pub fn read_suite<S, R: Copy + Owned>(
@@ -39,13 +50,28 @@ pub fn read_suite<S, R: Copy + Owned>(
   read_row: concurrent fn(edit S, [u8], edit Size) -> R,
   sizes: Sizes = Sizes {},
 ) -> Suite<R> {
-  opened = if path is some(named) { some(io.open(named)) } else { io.open_stdin() }
-  file = take opened else return read_stream(io.stdin(), new_state(), read_row, sizes)
+  file = open(path) else return read_stream(io.stdin(), new_state(), read_row, sizes)
   stat = file.stat()
-  if stat.kind is :file and stat.size > 0 {
-    read_file(file, stat.size, new_state, read_row, sizes)
-  } else {
-    read_stream(file.into_reader(), new_state(), read_row, sizes)
+  loaded = {
+    if stat.kind is :file and stat.size > 0 {
+      read_file(file, stat.size, new_state, read_row, sizes)
+    } else {
+      read_stream(file.reader(), new_state(), read_row, sizes)
+    }
+  } catch BadLine(line) {
+    check_unchanged(file, stat)
+    fail line
+  }
+
+  check_unchanged(file, stat)
+  loaded
+}
+
+// A line that's caught half written can make its test look redundant, or a good suite look bad.
+fn check_unchanged(file: io.File, before: io.Stat) {
+  now = file.stat()
+  if now.kind is :file and (now.size, now.modified) != (before.size, before.modified) {
+    fail file.error(:changed)
   }
 }
 
@@ -70,7 +96,6 @@ fn read_stream<S, R: Copy + Owned>(
 
 fn whole_lines_size(text: [u8]) -> Size { (text.find_last('\n') else -1) + 1 }
 
-// Reads the first `size` bytes, even if the file grows.
 fn read_file<S, R: Copy + Owned>(
   file: io.File,
   size: Size,
@@ -151,7 +176,6 @@ fn first_line_start(file: io.File, stretch: Stretch, edit buffer: [u8]) -> Size 
   stretch.end
 }
 
-// A file that has become shorter is being changed, so its answer would be wrong.
 fn read_exactly(file: io.File, offset: Size, edit into: [u8]) {
-  if file.read_at(offset, edit into) < into.size { fail file.error(:busy) }
+  if file.read_at(offset, edit into) < into.size { fail file.error(:changed) }
 }

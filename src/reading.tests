@@ -73,9 +73,9 @@ test "the first of several bad lines is reported, whichever core finds one first
   })
 }
 
-test "a file that has shrunk is refused, and what's added to one is left out" {
+test "the cores read just the size that they're given, and fail if the file has shrunk" {
   Fs.files["suite"] = copy "a 1s 0% optional x\nb".bytes
   file = io.open("suite")
-  expect read_file(file, 30, () => 0, read_words, Sizes {}) fails io.Error { reason: :busy, .. }
+  expect read_file(file, 30, () => 0, read_words, Sizes {}) fails io.Error { reason: :changed, .. }
   expect read_file(file, 19, () => 0, read_words, Sizes {}).coverage == [["x"]]
 }
