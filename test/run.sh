@@ -36,6 +36,9 @@ cat suite > pipe &
 expect_exit 0 "$PROGRAM" map pipe
 diff expected out
 
+# A pipe can be read only once, so it can't be both inputs.
+echo 'smoke 1s 0% required x' | expect_exit 2 "$PROGRAM" select - /dev/stdin
+
 expect_exit 2 "$PROGRAM" map missing
 expect_text err 'no such file or folder'
 
