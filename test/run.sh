@@ -36,8 +36,27 @@ cat suite > pipe &
 expect_exit 0 "$PROGRAM" map pipe
 diff expected out
 
-# A pipe can be read only once, so it can't be both inputs.
-echo 'smoke 1s 0% required x' | expect_exit 2 "$PROGRAM" select - /dev/stdin
+# A pipe can be read only once, so it can't be both inputs, by any names. Two pipes can.
+echo 'smoke 1s 0% required x' > smoke
+printf 'run smoke 1s required\ncovered x by smoke\n' > expected
+for one in - /dev/stdin /dev/fd/0; do
+  for other in - /dev/stdin /dev/fd/0; do
+    cat smoke | expect_exit 2 "$PROGRAM" select "$one" "$other"
+    expect_text err "can't both be"
+  done
+
+  echo x > pipe &
+  cat smoke | expect_exit 0 "$PROGRAM" select "$one" pipe
+  diff expected out
+  echo x > pipe &
+  expect_exit 0 "$PROGRAM" select "$one" pipe < smoke
+  diff expected out
+  cat smoke > pipe &
+  echo x | expect_exit 0 "$PROGRAM" select pipe "$one"
+  diff expected out
+done
+
+expect_exit 2 timeout 60 "$PROGRAM" select pipe ./pipe
 
 expect_exit 2 "$PROGRAM" map missing
 expect_text err 'no such file or folder'
