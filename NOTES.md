@@ -29,3 +29,4 @@
 - A suite's blank lines, and those that begin with `#`, are ignored. A list of changes has no comments.
 - The first bad line stops the command before it prints any answer. That includes a repeated test name, a time with no unit, a rate with no `%`, and a test or changed branch whose name has control characters or isn't UTF-8.
 - A suite's file is refused if its size or time changes while it's read, even by added lines. A list of changes that's rewritten meanwhile is read again.
+- The suite and the changes can't both be `-`, or one pipe by any other names.

@@ -89,6 +89,10 @@ fn run_select(
     fail Failure.bad_input("SUITE and CHANGES can't both be standard input")
   }
 
+  if blaming(suite_file, () => reading.are_one_pipe(suite_file.path(), changes_file.path())) {
+    fail Failure.bad_input("SUITE and CHANGES can't both be the same pipe")
+  }
+
   changed = read_changes(changes_file)
   loaded = blaming(suite_file, () => coverage.read_only(changed, suite_file.path()))
   plan = selection.plan(loaded, changed.size, options.budget, options.flake_limit)

@@ -36,6 +36,16 @@ fn open(path: Path?) -> io.File? {
   if path is some(named) { io.open(named) } else { io.open_stdin() }
 }
 
+// A pipe can have several names, such as - and /dev/stdin, but only the first read gets its text.
+pub fn are_one_pipe(first: Path?, second: Path?) -> Bool {
+  pipe_at(first) is some(one) and pipe_at(second) is some(other) and one.is_same_file(other)
+}
+
+fn pipe_at(path: Path?) -> io.Stat? {
+  stat = try io.stat(path else "/dev/stdin")
+  if stat.kind is :pipe { stat } else { none }
+}
+
 // Reads a short input at once. Unlike a Reader, a File begins again if it's rewritten meanwhile.
 pub fn read_whole(path: Path?) -> List<u8> {
   file = open(path) else return io.read_stdin()
