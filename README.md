@@ -85,8 +85,9 @@ The numbers are those of the rules in NOTES.md. Each function's claims are at it
 | 3 | No branch loses its last reliable test. A stand-in is reliable, or else no flakier than the test that it replaces. | `find_stand_ins` |
 | 3 | If no reliable test in the run reaches a changed branch, none that reaches it would fit, even with the optional unreliable tests taken out. | `plan` |
 | 4 | A required test is never redundant, and is in every run. | `find_stand_ins`, `plan` |
+| 5 | If a list of changes is accepted, the changed branches are exactly its words, once each. | `suite.read_changes` |
 | 5 | `select` finds exactly the changed branches among a test's branches. Its filter turns none away. | `Changes.of`, `Changes.read_row` |
-| 5 | Every changed branch gets one outcome. It's covered if a test in the run reaches it, untested if no test does, and otherwise skipped. | `read_changes`, `plan` |
+| 5 | Every changed branch gets one outcome. It's covered if a test in the run reaches it, untested if no test does, and otherwise skipped. | `plan` |
 | 5 | A covered branch names the quickest reliable test in the run that reaches it, or else the quickest unreliable one. A skipped one names the quickest test that reaches it. | `plan` |
 | 6 | A run fits its budget unless only required tests are in it, and no test that reaches a skipped branch would still fit. | `plan` |
 
@@ -97,7 +98,7 @@ The proofs can't follow a value from one core to another, so these are checked a
 
 ### Only tested
 The proofs of reading begin at a line's branches, and end at that line's row. The others begin at a list of tests and their rows, and end before anything is printed. These jobs lie around them:
-- Dividing a file into lines among the cores, reading each test's first four fields and the list of changes, and keeping each row with its own test.
+- Dividing a file into lines among the cores, reading each test's first four fields, which names are refused, and keeping each row with its own test.
 - That the cores do share one journal, and one limit on stems. Reading on several cores is tested on up to 1,500 tests.
 - Passing the options on, choosing the map's lines, wording the answers, and the exit codes.
 

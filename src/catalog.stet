@@ -35,6 +35,8 @@ pub table Problem | message: Str {
 
 // Reads a name that will be printed.
 pub fn read_name(word: [u8]) -> Str {
+  claim if succeeds { result.bytes == word }
+
   name = word.utf8() else fail Problem.bad_name
   for character in name.chars {
     if character.is_unsafe_to_print() { fail Problem.bad_name }

@@ -111,14 +111,31 @@ pub fn Loader.finish(take self) -> Suite<R> {
 // Returns each changed branch once. There are no comments here, so that none can hide a branch.
 pub fn read_changes(text: [u8]) -> List<Text> {
   claim if succeeds { result.all_distinct(name => name) }
+  claim if succeeds {
+    every name: Text {
+      result.has(name) == is_in_lines(name, without_byte_order_mark(text).lines())
+    }
+  }
 
   var changes = Set<Text>()
-  for index, line in without_byte_order_mark(text).lines() {
-    for word in line.words() {
+  lines = without_byte_order_mark(text).lines()
+  for index, line in lines {
+    invariant every other: Text { changes.has(other) == is_in_lines(other, lines[..index]) }
+
+    words = line.words().list()
+    for k, word in words {
+      invariant every other: Text {
+        changes.has(other) == (is_in_lines(other, lines[..index]) or words[..k].has(other.bytes))
+      }
+
       name = catalog.read_name(word) catch problem { fail BadLine { number: index + 1, problem } }
       changes.add(name)
     }
   }
 
   changes.keys()
+}
+
+spec fn is_in_lines(word: Str, lines: [[u8]]) -> Bool {
+  any line in lines { line.word_list().has(word.bytes) }
 }
