@@ -47,6 +47,16 @@ test "a run keeps to the budget, and leaves out nothing that fits" (
   }
 }
 
+// The claims would also allow a run that's padded up to the budget.
+test "each optional test in a run is needed for some branch" (all: List<Sample>, budget: Budget) {
+  runs = choose_run(samples.suite_of(all), budget * 1s, limit)
+  running = positions(all.size).filter(i => runs[i])
+  for i in running.filter(position => not all[position].is_required()) {
+    others = running.filter(j => j != i and (all[j].is_reliable() or not all[i].is_reliable()))
+    expect all[i].branches.any(branch => others.all(j => not all[j].branches.has(branch)))
+  }
+}
+
 test "what unreliable tests cover never changes which reliable ones run" (
   all: List<Sample>,
   budget: Budget,
