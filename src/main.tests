@@ -1,7 +1,7 @@
 // These tests run the real main on a simulated machine.
 import sim
 import server/scenarios { CommandResult, main_host, run_command, start_command }
-import ./samples { Budget, Sample }
+import ./samples { Budget, Flakes, Sample }
 
 const demo_suite: [u8] = embed "../demo/suite.txt"
 
@@ -45,6 +45,12 @@ test "finds the demo's redundant tests" with scenarios {
     // Once stress counts as reliable, it can replace rename.
     expect run_command("redundant suite --flake-limit 15%").stdout
       == lines(common) + "rename is covered by stress\n"
+    expect run_command("redundant suite --flake-limit 0%").stdout == lines([
+      "mount is covered by smoke",
+      "write-small is covered by write-large-v2",
+      "write-large is covered by write-large-v2",
+    ])
+
     expect run_command("redundant suite --flake-limit 15").exit_code == 2
   })
 }
@@ -236,9 +242,12 @@ fn position_of(name: Str) -> Int {
   name.trim_prefix("t").to_int() else panic("not a test's name")
 }
 
-test "redundant prints only tests that can all be deleted" (all: Samples) with scenarios {
+fn is_within(sample: Sample, limit: Flakes) -> Bool { sample.flakes.percent <= limit.percent }
+
+test "redundant prints only tests that can all be deleted" (all: Samples, limit: Flakes)
+    with scenarios {
   with_suite(all, () => {
-    result = run_command("redundant suite")
+    result = run_command("redundant suite --flake-limit {limit.percent}%")
     pairs = result.stdout.lines().map(line => {
       [dropped, "is", "covered", "by", kept] = line.words().list() else panic("an unknown line")
       (position_of(dropped), position_of(kept))
@@ -248,25 +257,25 @@ test "redundant prints only tests that can all be deleted" (all: Samples) with s
     for (dropped, kept) in pairs {
       expect pairs.all(pair => pair.0 != kept) and contains(all[kept], all[dropped])
       expect not all[dropped].is_required()
-      expect all[kept].is_reliable() or not all[dropped].is_reliable()
+      expect is_within(all[kept], limit) or not is_within(all[dropped], limit)
     }
   })
 }
 
-fn mark(sample: Sample) -> Str {
-  if sample.is_reliable() { "" } else { " unreliable" }
+fn mark(sample: Sample, limit: Flakes) -> Str {
+  if is_within(sample, limit) { "" } else { " unreliable" }
 }
 
-fn plain_outcome(all: [Sample], running: [Int], branch: Int) -> Text {
+fn plain_outcome(all: [Sample], running: [Int], branch: Int, limit: Flakes) -> Text {
   name = branch_names[branch]
   reaching = positions(all.size).filter(i => all[i].branches.any(other => other == branch))
   in_run = reaching.filter(i => running.has(i))
-  if in_run.min_by(i => (not all[i].is_reliable(), all[i].seconds)) is some(best) {
-    return "covered {name} by t{best}{mark(all[best])}\n"
+  if in_run.min_by(i => (not is_within(all[i], limit), all[i].seconds)) is some(best) {
+    return "covered {name} by t{best}{mark(all[best], limit)}\n"
   }
 
   quickest = reaching.min_by(i => all[i].seconds) else return "untested {name}\n"
-  "skipped {name} needs t{quickest} {all[quickest].seconds}s{mark(all[quickest])}\n"
+  "skipped {name} needs t{quickest} {all[quickest].seconds}s{mark(all[quickest], limit)}\n"
 }
 
 type Change = Int where 0 <= it < 7
@@ -275,19 +284,27 @@ test "select prints each change once, with what its run does for it" (
   all: Samples,
   changes: List<Change>,
   budget: Budget,
+  limit: Flakes,
 ) with scenarios {
   with_suite(all, () => {
     input = changes.map(branch => branch_names[branch]).join("\n")
-    result = run_command("select suite - --budget {budget}s", input: input)
+    options = "--budget {budget}s --flake-limit {limit.percent}%"
+    result = run_command("select suite - {options}", input: input)
     running =
       positions(all.size).filter(i => all[i].is_required() or result.stdout.contains("run t{i} "))
     runs = running.map(i => {
       required = if all[i].is_required() { " required" } else { "" }
-      "run t{i} {all[i].seconds}s{required}{mark(all[i])}\n"
+      "run t{i} {all[i].seconds}s{required}{mark(all[i], limit)}\n"
     })
 
-    outcomes = Set.of(changes).keys().map(branch => plain_outcome(all, running, branch))
+    outcomes = Set.of(changes).keys().map(branch => plain_outcome(all, running, branch, limit))
     expect result.stdout == (runs + outcomes).join("")
+
+    counts =
+      ["covered", "skipped", "untested"].map(word => outcomes.count(line => line.starts_with(word)))
+    expect result.stderr.ends_with(
+      ": {counts[0]} covered, {counts[1]} skipped for time, {counts[2]} untested\n"
+    )
 
     fits = running.sum(i => all[i].seconds) <= budget
     expect fits or running.all(i => all[i].is_required())

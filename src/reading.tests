@@ -79,3 +79,13 @@ test "the cores read just the size that they're given, and fail if the file has 
   expect read_file(file, 30, () => 0, read_words, Sizes {}) fails io.Error { reason: :changed, .. }
   expect read_file(file, 19, () => 0, read_words, Sizes {}).coverage == [["x"]]
 }
+
+test "a rewrite that keeps the file's size is noticed" {
+  Fs.write_file("suite", "a 1s 0% optional x")
+  file = io.open("suite")
+  before = file.stat()
+  check_unchanged(file, before)
+  Fs.time += 1
+  Fs.write_file("suite", "a 1s 0% optional y")
+  expect check_unchanged(file, before) fails io.Error { reason: :changed, .. }
+}
