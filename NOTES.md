@@ -1,12 +1,15 @@
 # Notes
 
 ## Open questions about the spec
+- **Should a suite have to end with a newline?** Here it needn't, so one that's cut off in a line, as when `zcat` dies, is taken as whole. Its last test can then be called redundant wrongly: try `head -c -14 demo/suite.txt`. Asking for the newline would catch nearly every cut, and refuse some handwritten files.
+- **Is every word after the kind a branch?** Here it is, even `#` or `required`. So a comment at the end of a line counts as coverage. And if two lines are run together, by a lone CR or by `cat` after a file with no last newline, the second test is lost, even a required one, and the first gets its branches. Refusing `#`, `required` and `optional` as branches would catch most of those.
+- **May a test be dropped for one that's too slow for the budget?** Here it may, since `redundant` has no budget. After it's deleted, `select` can skip a branch that it used to cover. A `--budget` for stand-ins would prevent most of that.
 - **Where does "unreliable" begin?** The spec gives each test a rate, and no line. Here a test is unreliable if it fails at random in more than 1% of its runs, and `--flake-limit` moves the line.
 - **What if the required tests alone take longer than the budget?** They all run, and the command says that it's over the budget and exits with 1.
-- **Is a branch covered if only an unreliable test in the run reaches it?** Here it is, with a mark. That happens only if no reliable test that reaches it fits in the time.
+- **Is a branch covered if only an unreliable test in the run reaches it?** Here it is, with a mark, and the command can exit with 0, even if that test fails in 100% of its runs. That happens only if no reliable test that reaches it fits in the time. It could exit with 1 instead.
 - **What if a required unreliable test uses up time that a reliable one needs?** Rules 3 and 4 then disagree. Here the required test runs and its time counts, so the reliable one can be left out.
 - **Is a test with no branches redundant?** As a set, it's contained in every test, and the map says so. But its coverage may just have failed to record, so it's never dropped.
-- **Does a quick run have to be the quickest?** Finding that is NP-hard, so here it needn't be. A branch can be skipped although some other choice of tests would have covered everything in time.
+- **Does a quick run have to be the quickest?** Finding that is NP-hard, so here it needn't be. A branch can be skipped although some other choice of tests would have covered everything in time. That happened on 4% of small random suites whose budget was just the least that would do.
 - **Does SIMD have to compare whole rows?** Here it compares every pair on a 64-bit summary of each row, which rules out nearly all of them. The rest are settled exactly, a word at a time, which is quicker for rows this sparse.
 
 ## Rules that must always hold
@@ -26,7 +29,7 @@
 - A covered branch names the quickest reliable test in the run that reaches it, or else the quickest unreliable one. A skipped branch names the quickest test that reaches it.
 - Tests are printed in the suite's order, and changed branches in the order that they first appear.
 - Branches are compared byte for byte, so a change that's spelled differently from the suite is untested. A repeated branch counts once.
-- A suite's blank lines, and those that begin with `#`, are ignored. A list of changes has no comments.
+- A suite's blank lines, and those that begin with `#`, are ignored. A list of changes has no comments. A byte-order mark is ignored only at the start of a file.
 - The first bad line stops the command before it prints any answer. That includes a repeated test name, a time with no unit, a rate with no `%`, and a test or changed branch whose name has control characters or isn't UTF-8.
 - A suite's file is refused if its size or time changes while it's read, even by added lines. A list of changes that's rewritten meanwhile is read again.
 - The suite and the changes can't both be `-`, or one pipe by any other names.

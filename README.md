@@ -11,7 +11,7 @@ A suite has a line for each test: its name, its running time, how often it fails
     smoke           2s     0%      required  super.c:40 inode.c:12
     stress          20s    15%     optional  super.c:40 namei.c:21 journal.c:9
 
-A list of changes is just branches, spelled as in the suite, with spaces or newlines between them. Either file may be `-` for standard input, so a compressed suite can be piped in.
+A list of changes is just branches, spelled as in the suite, with spaces or newlines between them. Either file may be `-` for standard input, so a compressed suite can be piped in. Use `set -o pipefail` then, since a suite that's cut short looks whole.
 
 A test is *unreliable* if it flakes more than `--flake-limit`, which is 1% by default.
 
@@ -49,7 +49,7 @@ All of these can be dropped together. An optional test is listed if one test tha
 
 The required tests always run. Reliable tests are added next, and unreliable ones get the branches and the time that are left. The budget is 10 minutes by default. The search is greedy, so the run is quick but not always the quickest.
 
-Summaries go to standard error, so `awk '$1 == "run" { print $2 }'` gives a test runner its list. The exit code is 1 if a change isn't covered or the required tests are over the budget, 2 for bad input, and 3 if output was lost.
+Summaries go to standard error, so `awk '$1 == "run" { print $2 }'` gives a test runner its list. The exit code is 1 if a change isn't covered or the required tests are over the budget, 2 for bad input, 3 if output was lost, and 141 if its reader went away, as after `| head`.
 
 ## Speed
 These times are for 20,000 tests that each reach about 4,000 of 200,000 branches, in a file of 1.5 to 1.8 GB that's in the page cache. They're from four busy cores, which take 0.07 s just to read the file.
@@ -68,6 +68,8 @@ The answers are the same in these cases, but they cost more:
 - A pipe is read on one core, and takes about a second. A file is read on all of them, even after `<`.
 - `map` and `redundant` are quickest on branches that differ in their last few digits, as line numbers and addresses do. Other names, such as hashes, take several times the time and the memory.
 - If no test is like another, they take about 145 MB.
+- If there are only a few thousand branches, and every test reaches nearly all of them, the summaries rule out few pairs, and they take up to about 6 s.
+- `select` slows down when a run needs thousands of tests, and took 20 s for 400,000 changes.
 
 ## What's proved, and what's tested
 The proofs are about the answers that are given. That a command always gets to its answer, with no panic, and how long it takes, are only tested.
@@ -99,9 +101,10 @@ The proofs can't follow a value from one core to another, so these are checked a
 ### Only tested
 The proofs of reading begin at a line's branches, and end at that line's row. The others begin at a list of tests and their rows, and end before anything is printed. These jobs lie around them:
 - Dividing a file into lines among the cores, reading each test's first four fields, which names are refused, and keeping each row with its own test.
+- Noticing that a file changed while it was read, or that both inputs are one pipe.
 - That the cores do share one journal, and one limit on stems. Reading on several cores is tested on up to 1,500 tests.
 - Passing the options on, choosing the map's lines, wording the answers, and the exit codes.
 
 All three commands are checked against plain sets, on small generated suites and on one of 20,000 tests. So is the rule that every test that can be dropped is found.
 
-Two things are tested only on small generated suites: that unreliable tests' coverage never changes which reliable tests run, and that `select` picks what a plain greedy search does.
+Nothing is proved about how quick a run is, beyond fitting its budget. Three things are tested only on small generated suites: that unreliable tests' coverage never changes which reliable tests run, that each optional test in a run is needed, and that `select` picks what a plain greedy search does.
