@@ -276,6 +276,7 @@ fn Attempt.fill(edit self, loaded: Suite<Row>, offers: [Offer], first_tiers: [Li
 
   var tiers = copy first_tiers, queue = Heap.of(List<(Offer, u32)>(), is_ahead)
   for tier in 0..tier_count {
+    // Between tiers nothing is queued, so an offer is either settled or waiting in a tier.
     invariant tiers.size == tier_count and queue.items().is_empty()
     invariant every j, other in offers {
       @is_past(loaded, other.position) or is_in_tiers(tiers, tier, j)

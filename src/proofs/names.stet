@@ -209,8 +209,6 @@ proof fn name_in_run(tables: Tables, position: Int, text: [u8], at: Int, value: 
     number == stem.block * block_bits + value / 256 * 64 + lane
   }
 
-  prove stem.is_entered_at(position, tables.history.book())
-
   // A name that matches the run's stem would also have been split there if it were read alone.
   shapes.stem_takes_any_digits(stem.shape, text[at..end])
 }
