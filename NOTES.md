@@ -4,27 +4,26 @@
 - **Should a suite have to end with a newline?** Here it needn't, so one that's cut off in a line, as when `zcat` dies, is taken as whole. Its last test can then be called redundant wrongly: try `head -c -14 demo/suite.txt`. Asking for the newline would catch nearly every cut, and refuse some handwritten files.
 - **Is every word after the kind a branch?** Here it is, even `#` or `required`. So a comment at the end of a line counts as coverage. And if two lines are run together, by a lone CR or by `cat` after a file with no last newline, the second test is lost, even a required one, and the first gets its branches. Refusing `#`, `required` and `optional` as branches would catch most of those.
 - **May a test be dropped for one that's too slow for the budget?** Here it may, since `redundant` has no budget. After it's deleted, `select` can skip a branch that it used to cover. A `--budget` for stand-ins would prevent most of that.
-- **Where does "unreliable" begin?** The spec gives each test a rate, and no line. Here a test is unreliable if it fails at random in more than 1% of its runs, and `--flake-limit` moves the line.
-- **What if the required tests alone take longer than the budget?** They all run, and the command says that it's over the budget and exits with 1.
-- **Is a branch covered if only an unreliable test in the run reaches it?** Here it is, with a mark, and the command can exit with 0, even if that test fails in 100% of its runs. That happens only if no reliable test that reaches it fits in the time. It could exit with 1 instead.
-- **What if a required unreliable test uses up time that a reliable one needs?** Rules 3 and 4 then disagree. Here the required test runs and its time counts, so the reliable one can be left out.
-- **Is a test with no branches redundant?** As a set, it's contained in every test, and the map says so. But its coverage may just have failed to record, so it's never dropped.
-- **Does a quick run have to be the quickest?** Finding that is NP-hard, so here it needn't be. A branch can be skipped although some other choice of tests would have covered everything in time. That happened on 4% of small random suites whose budget was just the least that would do.
-- **Does SIMD have to compare whole rows?** Here it compares every pair on a 64-bit summary of each row, which rules out nearly all of them. The rest are settled exactly, a word at a time, which is quicker for rows this sparse.
 
 ## Rules that must always hold
 1. The map says that one test contains another exactly when it exercises every branch that the other does.
 2. If I delete every test that's called redundant, I lose no branch.
-3. An unreliable test is never the reason that a reliable one is dropped from the suite or left out of a run.
+3. An unreliable test is never the reason that a reliable one is dropped from the suite or left out of a run, with one exception: a required unreliable test runs and its time counts, even if that keeps a reliable test out.
 4. A required test is never dropped, and is in every run.
 5. Every changed branch is reported once: covered if a test in the run reaches it, untested if no test at all does, and otherwise skipped for time.
 6. A run fits in my budget unless the required tests alone don't, and no branch is skipped while a test that reaches it would still fit.
 
 ## Other rules
+- A test is unreliable if it fails at random in more than 1% of its runs, and `--flake-limit` moves that line.
+- SIMD compares every pair of tests on a 64-bit summary of each row. The pairs that it doesn't rule out are settled exactly, a word at a time.
+- A test with no branches is contained in every test, and the map says so. But it's never dropped, since its coverage may just have failed to record.
 - A test is redundant only if a single test replaces it, and not if several do between them. Its stand-in is the quickest that qualifies, and may be slower than it.
 - Of tests with the same coverage, the one that stays is reliable (or else the least flaky), then required, then the quickest, then the least flaky, then the first.
 - `select` may pick a redundant test, since it can be quicker than its stand-in.
 - A run's time is the sum of its tests' times, as if they ran one after another, once each.
+- If the required tests alone take longer than the budget, they all run, and `select` says so and exits with 1.
+- A run needn't be the quickest. So a branch can be skipped although some other choice of tests would have covered everything in time.
+- A branch that only unreliable tests in the run reach is covered, with a mark, and `select` can exit with 0, even if they fail in 100% of their runs.
 - A branch that only a required unreliable test covers still gets a reliable test, if one fits.
 - A covered branch names the quickest reliable test in the run that reaches it, or else the quickest unreliable one. A skipped branch names the quickest test that reaches it.
 - Tests are printed in the suite's order, and changed branches in the order that they first appear.
