@@ -131,6 +131,17 @@ test "a bad suite prints no answer, and exits with 2" with scenarios {
   })
 }
 
+// The cut takes off resize.c:130, which only resize reaches.
+test "a test isn't called redundant because its line was cut short" with scenarios {
+  with_demo(() => {
+    result = run_command("redundant -", input: demo_suite[..demo_suite.size - 14].utf8_lossy())
+    expect result == CommandResult {
+      exit_code: 2,
+      stderr: "covers: -:9: the last line has no newline, so the suite may be cut short\n",
+    }
+  })
+}
+
 test "a reader that goes away ends the tool with 141" with scenarios {
   with_demo(() => {
     process = start_command("map suite")
