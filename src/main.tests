@@ -212,14 +212,16 @@ const branch_names = [
   "a.c:57", "a.c:157", "a.c:1157", "0xffff81400a3c", "0xffff81400a00", "x", "a.c:58",
 ]
 
-fn with_suite(all: [Sample], scene: fn()) {
-  text = List.filled_by(all.size, i => {
+fn suite_lines(all: [Sample]) -> List<Text> {
+  List.filled_by(all.size, i => {
     kind = if all[i].is_required() { "required" } else { "optional" }
     branches = all[i].branches.map(branch => branch_names[branch]).join(" ")
-    "t{i} {all[i].seconds * 1000}ms {all[i].flakes.percent}% {kind} {branches}\n"
+    "t{i} {all[i].seconds * 1000}ms {all[i].flakes.percent}% {kind} {branches}"
   })
+}
 
-  scenarios.run(main, autostart: false, files: [("suite", text.join(""))], scene)
+fn with_suite(all: [Sample], scene: fn()) {
+  scenarios.run(main, autostart: false, files: [("suite", lines(suite_lines(all)))], scene)
 }
 
 fn positions(count: Size) -> List<Int> { List.filled_by(count, i => i) }
@@ -321,5 +323,38 @@ test "select prints each change once, with what its run does for it" (
     expect fits or running.all(i => all[i].is_required())
     expect result.exit_code
       == if fits and outcomes.all(line => line.starts_with("covered")) { 0 } else { 1 }
+  })
+}
+
+// Tries every command, on a file and on a pipe, and `select` with and without changes.
+fn expect_refused(text: [u8], line_number: Int, reason: Str) {
+  scenarios.write_file("suite", text)
+  scenarios.write_file("changes", branch_names.join(" "))
+  scenarios.write_file("empty", "")
+  for file in ["suite", "-"] {
+    commands = ["map {file}", "redundant {file}", "select {file} changes", "select {file} empty"]
+    for command in commands {
+      result = run_command(command, input: text)
+      expect result.exit_code == 2 and result.stdout == ""
+      expect result.stderr.starts_with("covers: {file}:{line_number}: ")
+      expect result.stderr.contains(reason) and result.stderr.lines().size == 1
+    }
+  }
+}
+
+test "wherever a suite is cut, only whole lines get an answer" (all: Samples) with scenarios {
+  var whole = sim.one_of(["", "\u{feff}"]) + ""
+  for line in suite_lines(all) {
+    whole.add(line + sim.one_of(["\n", "\r\n", "\n \n", "\n# a note\n"]))
+  }
+
+  text = whole.bytes[..Sim.below(whole.size + 1)]
+  with_suite(all, () => {
+    if text.last() is none | some('\n') {
+      kept = all[..text.lines().count(line => line.has('%'))]
+      expect run_command("map -", input: text) == CommandResult { stdout: plain_map(kept) }
+    } else {
+      expect_refused(text, text.count(byte => byte == '\n') + 1, "newline")
+    }
   })
 }

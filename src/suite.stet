@@ -33,6 +33,8 @@ pub fn Part.has_bad_line(self) -> Bool { @problem is not none }
 
 // `text` holds whole lines. `read_row` has to read from the given place to the end of that line.
 pub fn Part.add_lines(edit self, text: [u8], read_row: fn([u8], edit Size) -> R) {
+  claim if text.last() is some(last) and last != '\n' { @has_bad_line() }
+
   lines = if @is_first and @line_count == 0 { without_byte_order_mark(text) } else { text }
   var at: Size = 0
   while at < lines.size and not @has_bad_line() {
