@@ -1,7 +1,6 @@
 # Notes
 
 ## Open questions about the spec
-- **Should a suite have to end with a newline?** Here it needn't, so one that's cut off in a line, as when `zcat` dies, is taken as whole. Its last test can then be called redundant wrongly: try `head -c -14 demo/suite.txt`. Asking for the newline would catch nearly every cut, and refuse some handwritten files.
 - **Is every word after the kind a branch?** Here it is, even `#` or `required`. So a comment at the end of a line counts as coverage. And if two lines are run together, by a lone CR or by `cat` after a file with no last newline, the second test is lost, even a required one, and the first gets its branches. Refusing `#`, `required` and `optional` as branches would catch most of those.
 - **May a test be dropped for one that's too slow for the budget?** Here it may, since `redundant` has no budget. After it's deleted, `select` can skip a branch that it used to cover. A `--budget` for stand-ins would prevent most of that.
 
@@ -12,6 +11,7 @@
 4. A required test is never dropped, and is in every run.
 5. Every changed branch is reported once: covered if a test in the run reaches it, untested if no test at all does, and otherwise skipped for time.
 6. A run fits in my budget unless the required tests alone don't, and no branch is skipped while a test that reaches it would still fit.
+7. A suite that's cut inside a line gets no answer, from a file or a pipe, however large it is.
 
 ## Other rules
 - A test is unreliable if it fails at random in more than 1% of its runs, and `--flake-limit` moves that line.
@@ -28,7 +28,7 @@
 - A covered branch names the quickest reliable test in the run that reaches it, or else the quickest unreliable one. A skipped branch names the quickest test that reaches it.
 - Tests are printed in the suite's order, and changed branches in the order that they first appear.
 - Branches are compared byte for byte, so a change that's spelled differently from the suite is untested. A repeated branch counts once.
-- A suite's blank lines, and those that begin with `#`, are ignored. A list of changes has no comments. A byte-order mark is ignored only at the start of a file.
+- A suite's blank lines, and those that begin with `#`, are ignored. A list of changes has no comments. A byte-order mark is ignored only at the start of a file, and a suite that has nothing else counts as cut short.
 - The first bad line stops the command before it prints any answer. That includes a repeated test name, a time with no unit, a rate with no `%`, and a test or changed branch whose name has control characters or isn't UTF-8.
 - A suite's file is refused if its size or time changes while it's read, even by added lines. A list of changes that's rewritten meanwhile is read again.
 - The suite and the changes can't both be `-`, or one pipe by any other names.

@@ -11,7 +11,9 @@ A suite has a line for each test: its name, its running time, how often it fails
     smoke           2s     0%      required  super.c:40 inode.c:12
     stress          20s    15%     optional  super.c:40 namei.c:21 journal.c:9
 
-A list of changes is just branches, spelled as in the suite, with spaces or newlines between them. Either file may be `-` for standard input, so a compressed suite can be piped in. Use `set -o pipefail` then, since a suite that's cut short looks whole.
+A list of changes is just branches, spelled as in the suite, with spaces or newlines between them. Either file may be `-` for standard input, so a compressed suite can be piped in.
+
+A suite that isn't empty has to end with a newline, even after a comment or a blank line, so one that's cut inside a line is refused. A cut at the end of a line, or before the first, can't be seen, so use `set -o pipefail` with a pipe.
 
 A test is *unreliable* if it flakes more than `--flake-limit`, which is 1% by default.
 

@@ -116,7 +116,7 @@ test "select refuses bad arguments" with scenarios {
 
 test "a suite can come from standard input, and be empty" with scenarios {
   with_demo(() => {
-    expect run_command("map -", input: "a 1s 0% optional x\nb 1s 0% optional")
+    expect run_command("map -", input: "a 1s 0% optional x\nb 1s 0% optional\n")
       == CommandResult { stdout: "a contains b\n" }
     expect run_command("map -", input: "") == CommandResult {}
   })
@@ -134,7 +134,7 @@ test "a bad suite prints no answer, and exits with 2" with scenarios {
 // The cut takes off resize.c:130, which only resize reaches.
 test "a test isn't called redundant because its line was cut short" with scenarios {
   with_demo(() => {
-    result = run_command("redundant -", input: demo_suite[..demo_suite.size - 14].utf8_lossy())
+    result = run_command("redundant -", input: demo_suite[..demo_suite.size - 14])
     expect result == CommandResult {
       exit_code: 2,
       stderr: "covers: -:9: the last line has no newline, so the suite may be cut short\n",

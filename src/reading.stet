@@ -4,7 +4,7 @@
 // be in that core's cache when it's parsed. A pipe has to be read in order, on one core.
 import cores
 import io
-import ./suite { BadLine, Loader, Part, Suite }
+import ./suite { BadLine, Loader, Part, Suite, whole_lines_size }
 
 // A line that's longer than `piece` is still read whole.
 pub data Sizes { piece: Positive = 384 << 10, least_stretch: Positive = 1 << 20 }
@@ -103,8 +103,6 @@ fn read_stream<S, R: Copy + Owned>(
     input.skip(size)
   }
 }
-
-fn whole_lines_size(text: [u8]) -> Size { (text.find_last('\n') else -1) + 1 }
 
 fn read_file<S, R: Copy + Owned>(
   file: io.File,

@@ -13,7 +13,8 @@ fn words_of(text: [u8]) -> List<Text> { text.words().map(word => word.utf8_lossy
 // Takes the whole text, a line at a time.
 fn plain_answer(text: Str) -> Answer {
   var tests = List<(Text, List<Text>)>()
-  for index, line in text.trim_prefix("\u{feff}").bytes.lines() {
+  lines = text.trim_prefix("\u{feff}").bytes.split('\n').list()
+  for index, line in lines[..lines.size - 1] {
     if line.trim().is_empty() or line.trim_start().starts_with("#") { continue }
     number = index + 1
     found = catalog.read_test(line) catch problem { return :bad(BadLine { number, problem }) }
@@ -24,7 +25,8 @@ fn plain_answer(text: Str) -> Answer {
     tests.push((found.name, copy words_of(line)[4..]))
   }
 
-  :tests(tests)
+  if text.is_empty() or text.ends_with("\n") { return :tests(tests) }
+  :bad(BadLine { number: lines.size, problem: :no_newline })
 }
 
 fn read_words(edit _state: Int, text: [u8], edit at: Size) -> List<Text> {

@@ -41,7 +41,7 @@ pub fn suite_of(samples: [Sample]) -> Suite<Row> {
   }
 }
 
-pub fn suite_from(lines: [Str]) -> Suite<Row> { suite_from_parts([lines.join("\n")]) }
+pub fn suite_from(lines: [Str]) -> Suite<Row> { suite_from_parts([lines.join("\n") + "\n"]) }
 
 pub fn suite_from_parts(parts: [Str]) -> Suite<Row> {
   var loader = Loader<Row>.new(), journal = Journal.new(), known = Names.new()

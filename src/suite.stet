@@ -31,11 +31,13 @@ pub fn Part.test_count(self) -> Size { @tests.size }
 
 pub fn Part.has_bad_line(self) -> Bool { @problem is not none }
 
-// `text` holds whole lines. `read_row` has to read from the given place to the end of that line.
+// `text` may stop inside a line only if the suite does. `read_row` has to read from the given place
+// to the end of that line.
 pub fn Part.add_lines(edit self, text: [u8], read_row: fn([u8], edit Size) -> R) {
   claim if text.last() is some(last) and last != '\n' { @has_bad_line() }
 
-  lines = if @is_first and @line_count == 0 { without_byte_order_mark(text) } else { text }
+  whole = text[..whole_lines_size(text)]
+  lines = if @is_first and @line_count == 0 { without_byte_order_mark(whole) } else { whole }
   var at: Size = 0
   while at < lines.size and not @has_bad_line() {
     @line_count += 1
@@ -56,7 +58,14 @@ pub fn Part.add_lines(edit self, text: [u8], read_row: fn([u8], edit Size) -> R)
     @line_numbers.push(@line_count)
     at += 1
   }
+
+  if whole.size < text.size and not @has_bad_line() {
+    @line_count += 1
+    @problem = :no_newline
+  }
 }
+
+pub fn whole_lines_size(text: [u8]) -> Size { (text.find_last('\n') else -1) + 1 }
 
 fn without_byte_order_mark(text: [u8]) -> [u8] { text.strip_prefix([0xef, 0xbb, 0xbf]) else text }
 

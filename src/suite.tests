@@ -10,7 +10,7 @@ fn numbers_in(loaded: Suite<Row>) -> List<List<Int>> {
 
 test "a branch has the same number in every test" {
   loaded =
-    load(["a 1s 0% optional x y x\r\n\n # note\n", "b 2s 1% required z\ty\nc 0s 0% optional"])
+    load(["a 1s 0% optional x y x\r\n\n # note\n", "b 2s 1% required z\ty\nc 0s 0% optional\n"])
   expect loaded.tests.map(each_test => each_test.name) == ["a", "b", "c"]
   expect numbers_in(loaded) == [[0, 1], [1, 2], []]
 }
@@ -20,6 +20,17 @@ test "lines are counted across pieces, with blanks and comments" {
     number: 4,
     problem: :bad_time,
   }
+}
+
+test "the last line needs a newline, whatever it holds" {
+  last: Str = each("b 1s 0% optional x", "b 1s 0% optional x\r", "b 1", "# note", " ", "\u{feff}")
+  expect load([last]) fails BadLine { number: 1, problem: :no_newline }
+  expect load(["a 1s 0% optional x\n", "\n{last}"]) fails BadLine {
+    number: 3,
+    problem: :no_newline,
+  }
+
+  expect load(["a\n{last}"]) fails BadLine { number: 1, problem: :bad_time }
 }
 
 test "two tests can't share a name" {
@@ -54,14 +65,14 @@ test "every word is a changed branch, and counts once" {
 
 test "a byte-order mark isn't part of the first name" {
   expect read_changes("\u{feff}a") == ["a"]
-  expect load(["\u{feff}a 1s 0% optional"]).tests[0].name == "a"
-  expect load(["\n", "\u{feff}a 1s 0% optional"]).tests[0].name == "\u{feff}a"
+  expect load(["\u{feff}a 1s 0% optional\n"]).tests[0].name == "a"
+  expect load(["\n", "\u{feff}a 1s 0% optional\n"]).tests[0].name == "\u{feff}a"
 }
 
 test "a test's branches are all that follows its kind, and a field can't be on the next line" {
   var part = Part<List<u8>>.new(true)
   part.add_lines(
-    "  a\t1s  0% required a.c:1  b.c:2\nb 1s 0% optional \nc 1s 0%\noptional",
+    "  a\t1s  0% required a.c:1  b.c:2\nb 1s 0% optional \nc 1s 0%\noptional\n",
     (text, edit at) => {
       branches = text[at..].cut('\n').0
       at += branches.size

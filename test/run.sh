@@ -18,11 +18,11 @@ expect_text() {
   grep -qF -- "$2" "$1" || { echo "expected '$2' in $1, but got: $(cat "$1")"; exit 1; }
 }
 
-# The first line is longer than the pieces that a suite is read in, and the last has no newline.
+# The first line is longer than the pieces that a suite is read in.
 {
   printf 'long 1s 0%% optional '
   seq -f 'branch-%.0f' 1 900000 | tr '\n' ' '
-  printf '\nends 1s 0%% optional branch-1 branch-900000\nother 1s 0%% optional branch-0'
+  printf '\nends 1s 0%% optional branch-1 branch-900000\nother 1s 0%% optional branch-0\n'
 } > suite
 echo 'long contains ends' > expected
 expect_exit 0 "$PROGRAM" map suite
@@ -35,6 +35,29 @@ mkfifo pipe
 cat suite > pipe &
 expect_exit 0 "$PROGRAM" map pipe
 diff expected out
+
+# Gives the file named damaged to each command, by name and by pipe, and expects this message.
+expect_refused() {
+  for command in map redundant select; do
+    changes=
+    if [ "$command" = select ]; then changes=/dev/null; fi
+    expect_exit 2 "$PROGRAM" "$command" damaged $changes
+    expect_text err "covers: damaged:$1"
+    diff /dev/null out
+    cat damaged | expect_exit 2 "$PROGRAM" "$command" - $changes
+    expect_text err "covers: -:$1"
+    diff /dev/null out
+  done
+}
+
+# The first two sizes are those of a piece and of a stretch.
+for size in 393216 1048576 5000000; do
+  head -c "$size" suite > damaged
+  expect_refused '1: the last line has no newline'
+done
+
+head -c -1 suite > damaged
+expect_refused '3: the last line has no newline'
 
 # A pipe can be read only once, so it can't be both inputs, by any names. Two pipes can.
 echo 'smoke 1s 0% required x' > smoke
