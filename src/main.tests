@@ -142,6 +142,30 @@ test "a test isn't called redundant because its line was cut short" with scenari
   })
 }
 
+test "a comment after a test isn't coverage" with scenarios {
+  with_demo(() => {
+    input = lines(["a 1s 0% optional x # should also reach z", "b 5s 0% optional z"])
+    expect run_command("redundant -", input: input).stdout == ""
+    expect_refused(input, 1, "`#`")
+    expect_refused(
+      "b 5s 0% optional z\na 1s 0% optional x #should also reach z\nc 1s 0% optional x",
+      2,
+      "`#`",
+    )
+  })
+}
+
+test "a test isn't lost in the line before it" with scenarios {
+  with_demo(() => {
+    expect_refused("a 1s 0% optional x ysmoke 2s 0% required z\n", 1, "`required`")
+    expect_refused(
+      "# required or optional\na 1s 0% optional x\rb 2s 0% optional z\r\n",
+      2,
+      "`optional`",
+    )
+  })
+}
+
 test "a reader that goes away ends the tool with 141" with scenarios {
   with_demo(() => {
     process = start_command("map suite")
