@@ -2,6 +2,7 @@
 import sim
 import server/scenarios { CommandResult, main_host, run_command, start_command }
 import ./samples { Budget, Flakes, Sample }
+import ./spellings
 
 const demo_suite: [u8] = embed "../demo/suite.txt"
 
@@ -163,6 +164,22 @@ test "a test isn't lost in the line before it" with scenarios {
       2,
       "`optional`",
     )
+  })
+}
+
+test "a test's name and a changed branch are never stray words" with scenarios {
+  with_demo(() => {
+    overwrite("suite", "required 1s 0% optional a#1 required.c:3 Optional\r\n")
+    result = run_command("select suite -", input: "a#1 required.c:3 Optional # required")
+    expect result.exit_code == 1
+    expect result.stdout == lines([
+      "run required 1s",
+      "covered a#1 by required",
+      "covered required.c:3 by required",
+      "covered Optional by required",
+      "untested #",
+      "untested required",
+    ])
   })
 }
 
@@ -379,6 +396,19 @@ test "wherever a suite is cut, only whole lines get an answer" (all: Samples) wi
       expect run_command("map -", input: text) == CommandResult { stdout: plain_map(kept) }
     } else {
       expect_refused(text, text.count(byte => byte == '\n') + 1, "newline")
+    }
+  })
+}
+
+test "a suite is refused at its first stray word, and for no other word" (count: u8)
+    with scenarios {
+  all = List.filled_by(count % 6, _ => spellings.any_doubtful_line())
+  text = List.filled_by(all.size, i => "t{i} 1s 0% optional{all[i]}\n").join("")
+  with_demo(() => {
+    if all.find_where(line => line.words().any(word => spellings.is_stray(word))) is some(first) {
+      expect_refused(text, first + 1, "a branch can't")
+    } else {
+      expect run_command("redundant -", input: text).exit_code == 0
     }
   })
 }
