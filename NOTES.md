@@ -1,7 +1,6 @@
 # Notes
 
 ## Open questions about the spec
-- **Is every word after the kind a branch?** Here it is, even `#` or `required`. So a comment at the end of a line counts as coverage. And if two lines are run together, by a lone CR or by `cat` after a file with no last newline, the second test is lost, even a required one, and the first gets its branches. Refusing `#`, `required` and `optional` as branches would catch most of those.
 - **May a test be dropped for one that's too slow for the budget?** Here it may, since `redundant` has no budget. After it's deleted, `select` can skip a branch that it used to cover. A `--budget` for stand-ins would prevent most of that.
 
 ## Rules that must always hold
@@ -11,7 +10,7 @@
 4. A required test is never dropped, and is in every run.
 5. Every changed branch is reported once: covered if a test in the run reaches it, untested if no test at all does, and otherwise skipped for time.
 6. A run fits in my budget unless the required tests alone don't, and no branch is skipped while a test that reaches it would still fit.
-7. A suite that's cut inside a line gets no answer, from a file or a pipe, however large it is.
+7. A suite that's cut inside a line, or has a stray word after a test's kind, gets no answer, from a file or a pipe, however large it is.
 
 ## Other rules
 - A test is unreliable if it fails at random in more than 1% of its runs, and `--flake-limit` moves that line.

@@ -5,11 +5,13 @@ Compares every test's branch coverage with every other's, finds the redundant te
     stet build -o tmp/covers
 
 ## The input
-A suite has a line for each test: its name, its running time, how often it fails at random, `required` or `optional`, and then the branches that it exercises. A branch is any word, such as `inode.c:57` or a kcov address. These lines are from demo/suite.txt:
+A suite has a line for each test: its name, its running time, how often it fails at random, `required` or `optional`, and then the branches that it exercises. A branch is a word, such as `inode.c:57` or a kcov address. These lines are from demo/suite.txt:
 
     # name          time   flakes  kind      branches
     smoke           2s     0%      required  super.c:40 inode.c:12
     stress          20s    15%     optional  super.c:40 namei.c:21 journal.c:9
+
+A test's line is refused if it has a *stray word* after its kind: one that begins with `#`, or is exactly `required` or `optional`. That catches a comment at the end of a line, and two tests' lines that are run together. `a#1`, `required.c:3` and `Optional` are branches.
 
 A list of changes is just branches, spelled as in the suite, with spaces or newlines between them. Either file may be `-` for standard input, so a compressed suite can be piped in.
 

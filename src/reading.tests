@@ -1,6 +1,7 @@
 import sim
 import system { FakeDisk }
 import ./catalog
+import ./spellings
 import ./suite { BadLine }
 
 with Fs, Disk, FileInfo, FileControl = FakeDisk.new()
@@ -18,11 +19,16 @@ fn plain_answer(text: Str) -> Answer {
     if line.trim().is_empty() or line.trim_start().starts_with("#") { continue }
     number = index + 1
     found = catalog.read_test(line) catch problem { return :bad(BadLine { number, problem }) }
+    branches = copy words_of(line)[4..]
+    if branches.any(word => spellings.is_stray(word)) {
+      return :bad(BadLine { number, problem: :stray_word })
+    }
+
     if tests.any(other => other.0 == found.name) {
       return :bad(BadLine { number, problem: :repeated_name })
     }
 
-    tests.push((found.name, copy words_of(line)[4..]))
+    tests.push((found.name, branches))
   }
 
   if text.is_empty() or text.ends_with("\n") { return :tests(tests) }
@@ -48,6 +54,7 @@ fn any_suite(line_count: Int) -> Text {
       1 => "t{Sim.below(i + 1)} 1s 0% optional"
       2 => "\u{feff}t{i} 1s 0% optional x"
       3..=6 => sim.one_of(["", " ", "#", " # t 1s 0% optional x"]) + ""
+      7 => "t{i} 1s 0% optional{spellings.any_doubtful_line()}"
       else => "t{i} 1s 0% optional{" b{i}".repeat(sim.one_of([0, 1, 2, 30]))}"
     })
 

@@ -42,14 +42,16 @@ pub fn any_line() -> Text {
 // This is the rule as README.md words it.
 pub fn is_stray(word: Str) -> Bool { word.starts_with("#") or word is "required" | "optional" }
 
-// Stray words, and branches that only look like them.
-pub const doubtful_words = [
-  "#", "#note", "#a.c:57", "required", "optional",
-  "a#1", "a#", "\u{1}#", "\u{b}required", "required\u{b}", "optional\u{0}", "required.c:3",
-  "Optional", "require", "unrequired", "optionally", "resolved", "original",
-]
+const strays = "# #note #a.c:57 required optional"
+
+const lookalikes = """
+  a#1 a# \u{1}# \u{b}required required\u{b} optional\u{0} required.c:3
+  Optional require unrequired optionally resolved original
+  """
+
+pub fn doubtful_words() -> List<Str> { strays.words().list() + lookalikes.words().list() }
 
 // One such word lies somewhere among this line's branches.
 pub fn any_doubtful_line() -> Text {
-  "{any_line()}{sim.one_of(gaps)}{sim.one_of(doubtful_words)}{any_line()}"
+  "{any_line()}{sim.one_of(gaps)}{sim.one_of(doubtful_words())}{any_line()}"
 }

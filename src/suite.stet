@@ -1,5 +1,6 @@
 // Parses the two inputs: a suite, which has a line for each test, and a list of changed branches.
 import ./catalog { Problem, Test }
+import ./strays
 
 // `coverage[i]` holds the branches that `tests[i]` exercises.
 pub data Suite<R> { tests: List<Test>, coverage: List<R> }
@@ -53,7 +54,14 @@ pub fn Part.add_lines(edit self, text: [u8], read_row: fn([u8], edit Size) -> R)
     }
 
     at += head.size
-    @coverage.push(read_row(lines, edit at))
+    start = at
+    row = read_row(lines, edit at)
+    if strays.has_stray_word(lines[start..at]) {
+      @problem = :stray_word
+      return
+    }
+
+    @coverage.push(row)
     @tests.push(found)
     @line_numbers.push(@line_count)
     at += 1

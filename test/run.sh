@@ -59,6 +59,11 @@ done
 head -c -1 suite > damaged
 expect_refused '3: the last line has no newline'
 
+sed 's/ branch-654321 / # /' suite > damaged
+expect_refused "1: a branch can't"
+{ cat suite; echo 'a 1s 0% optional xb 1s 0% required y'; } > damaged
+expect_refused "4: a branch can't"
+
 # A pipe can be read only once, so it can't be both inputs, by any names. Two pipes can.
 echo 'smoke 1s 0% required x' > smoke
 printf 'run smoke 1s required\ncovered x by smoke\n' > expected
