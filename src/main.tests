@@ -56,6 +56,18 @@ test "finds the demo's redundant tests" with scenarios {
   })
 }
 
+test "a quick test isn't dropped for one that a ten-minute run can't afford" with scenarios {
+  with_demo(() => {
+    input = lines(["quick 1s 0% optional x", "soak 25m 0% optional x y"])
+    expect run_command("redundant -", input: input)
+      == CommandResult { stderr: "redundant: 0 of 2 tests, 0s of 25m1s\n" }
+    expect run_command("redundant -", input: input + "long 11m 0% optional y\n") == CommandResult {
+      stdout: "long is covered by soak\n",
+      stderr: "redundant: 1 of 3 tests, 11m0s of 36m1s\n",
+    }
+  })
+}
+
 const demo_changes: [u8] = embed "../demo/changes.txt"
 
 test "selects a run for the demo's patch" with scenarios {
