@@ -20,14 +20,16 @@ type Command =
   | redundant(suite: cli.FileOrDash, RedundantOptions)  // list the tests that can all be dropped
   | select(suite: cli.FileOrDash, changes: cli.FileOrDash, SelectOptions)  // plan a patch's run
 
+const default_budget = 10m
 const default_flake_limit = FlakeRate { percent: 1.0 }
 
 data RedundantOptions {
+  budget: RunningTime = default_budget,          // how long a run may take
   flake_limit: FlakeRate = default_flake_limit,  // a test that flakes more than this is unreliable
 }
 
 data SelectOptions {
-  budget: RunningTime = 10m,                     // how long the run may take
+  budget: RunningTime = default_budget,          // how long the run may take
   flake_limit: FlakeRate = default_flake_limit,  // a test that flakes more than this is unreliable
 }
 
@@ -37,7 +39,9 @@ SelectOptions is cli.Cli {
   budget as "--budget TIME", flake_limit as "--flake-limit RATE"
 }
 
-RedundantOptions is cli.Cli { flake_limit as "--flake-limit RATE" }
+RedundantOptions is cli.Cli {
+  budget as "--budget TIME", flake_limit as "--flake-limit RATE"
+}
 
 // Each case holds the message for the user.
 type Failure = bad_input(Text) | lost_output(Text)
@@ -74,7 +78,7 @@ fn run_map(file: cli.FileOrDash) -> u8 {
 fn run_redundant(file: cli.FileOrDash, options: RedundantOptions) -> u8 {
   loaded = read_suite(file)
   subsets = containment.subsets_of_each(loaded.coverage)
-  stand_ins = redundancy.find_stand_ins(loaded, subsets, options.flake_limit)
+  stand_ins = redundancy.find_stand_ins(loaded, subsets, options.budget, options.flake_limit)
   print(add => report.write_redundant(loaded.tests, stand_ins, add))
   io.print_error(report.redundant_summary(loaded.tests, stand_ins))
   0

@@ -47,9 +47,20 @@ spec fn are_sound(
     }
 }
 
+// What it means to be affordable. Required tests all stay, so dropping others doesn't change it.
+spec fn can_run(judged: Test, tests: [Test], budget: Duration) -> Bool {
+  required = tests.sum(listed => if listed.is_required { listed.time.micros() } else { 0 })
+  judged.is_required or judged.time.micros() + required <= budget.micros()
+}
+
 // Returns none for a test that stays, and for any other, the quickest test that stays and may
 // replace it. `subsets[i]` holds the tests that test i contains.
-pub fn find_stand_ins(loaded: Suite<Variation>, subsets: [Row], limit: FlakeRate) -> List<Int?> {
+pub fn find_stand_ins(
+  loaded: Suite<Variation>,
+  subsets: [Row],
+  budget: Duration,
+  limit: FlakeRate,
+) -> List<Int?> {
   require subsets.size == loaded.tests.size
   proved require containment.is_map_of(loaded.coverage, subsets)
   claim result.size == loaded.tests.size
@@ -61,6 +72,21 @@ pub fn find_stand_ins(loaded: Suite<Variation>, subsets: [Row], limit: FlakeRate
         any kept, other in loaded.tests {
           result[kept] is none
             and loaded.coverage[kept].set().has(branch)
+            and (other.flake.percent <= limit.percent
+              or loaded.tests[i].flake.percent > limit.percent)
+        }
+      }
+    }
+  }
+
+  // No branch loses its last affordable test, or its last that's both affordable and reliable.
+  claim every i, row in loaded.coverage {
+    every branch: Int {
+      if row.set().has(branch) and can_run(loaded.tests[i], loaded.tests, budget) {
+        any kept, other in loaded.tests {
+          result[kept] is none
+            and loaded.coverage[kept].set().has(branch)
+            and can_run(other, loaded.tests, budget)
             and (other.flake.percent <= limit.percent
               or loaded.tests[i].flake.percent > limit.percent)
         }

@@ -1,11 +1,13 @@
 import ./containment
-import ./samples { Sample, limit }
+import ./samples { Branch, Sample, limit }
+import ./selection
 
-fn stand_ins_of(loaded: Suite<Row>) -> List<Int?> {
+fn stand_ins_of(loaded: Suite<Row>, budget: Duration = 24h) -> List<Int?> {
   coverage = samples.variations_of(loaded.coverage.map(row => row.numbers().map(n => u32(n))))
   find_stand_ins(
     Suite { tests: loaded.tests, coverage },
     containment.subsets_of_each(coverage),
+    budget,
     limit,
   )
 }
@@ -71,5 +73,27 @@ test "dropping them all loses no branch, and no reliable check of one" (all: Lis
       expect not reaching.is_empty()
       if sample.is_reliable() { expect reaching.any(other => other.is_reliable()) }
     }
+  }
+}
+
+type Assurance = reliable | unreliable | unchecked
+
+// Says how well the run for a patch to just this branch covers it.
+fn assurance(all: [Sample], branch: Branch, budget: Int) -> Assurance {
+  coverage =
+    all.map(sample => samples.row_of(sample.branches.filter(its => its == branch).map(_ => u32(0))))
+  loaded = Suite { tests: samples.tests_of(all), coverage }
+  :covered(named) = selection.plan(loaded, 1, budget * 1s, limit).outcomes[0] else return :unchecked
+  if all[named].is_reliable() { :reliable } else { :unreliable }
+}
+
+test "after dropping them all, a run covers any one branch as well as it did" (
+  all: List<Sample>,
+  branch: Branch,
+) {
+  for budget in samples.budgets_for(all) {
+    stand_ins = stand_ins_of(samples.suite_of(all), budget * 1s)
+    left = List.filled_by(all.size, i => i).filter(i => stand_ins[i] is none).map(i => all[i])
+    expect assurance(left, branch, budget) == assurance(all, branch, budget)
   }
 }

@@ -26,17 +26,30 @@ pub data Sample { seconds: Seconds, flakes: Flakes, kind: Kind, branches: List<B
 pub fn Sample.is_required(self) -> Bool { @kind is :required }
 pub fn Sample.is_reliable(self) -> Bool { @flakes is :none_seen | :rare | :at_limit }
 
+pub fn required_seconds(all: [Sample]) -> Int {
+  all.filter(sample => sample.is_required()).sum(sample => sample.seconds)
+}
+
+// These run from one that the required tests are over, to one that leaves time for any other test.
+pub fn budgets_for(all: [Sample]) -> List<Int> {
+  List.filled_by(8, k => required_seconds(all) - 1 + k).filter(budget => budget >= 0)
+}
+
 // The branches are spread out, over several words.
 pub const spacing = 300
 
+pub fn tests_of(samples: [Sample]) -> List<Test> {
+  List.filled_by(samples.size, i => Test {
+    name: "t{i}",
+    time: samples[i].seconds * 1s,
+    flake: FlakeRate { percent: samples[i].flakes.percent },
+    is_required: samples[i].is_required(),
+  })
+}
+
 pub fn suite_of(samples: [Sample]) -> Suite<Row> {
   Suite {
-    tests: List.filled_by(samples.size, i => Test {
-      name: "t{i}",
-      time: samples[i].seconds * 1s,
-      flake: FlakeRate { percent: samples[i].flakes.percent },
-      is_required: samples[i].is_required(),
-    }),
+    tests: tests_of(samples),
     coverage: samples.map(sample => row_of(sample.branches.map(branch => u32(branch * spacing)))),
   }
 }
