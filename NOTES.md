@@ -1,7 +1,7 @@
 # Notes
 
 ## Open questions about the spec
-- **May a test be dropped for one that's too slow for the budget?** Here it may, since `redundant` has no budget. After it's deleted, `select` can skip a branch that it used to cover. A `--budget` for stand-ins would prevent most of that.
+None.
 
 ## Rules that must always hold
 1. The map says that one test contains another exactly when it exercises every branch that the other does.
@@ -11,13 +11,14 @@
 5. Every changed branch is reported once: covered if a test in the run reaches it, untested if no test at all does, and otherwise skipped for time.
 6. A run fits in my budget unless the required tests alone don't, and no branch is skipped while a test that reaches it would still fit.
 7. A suite that's cut inside a line, or has a stray word after a test's kind, gets no answer, from a file or a pipe, however large it is.
+8. If I delete every test that's called redundant, each branch that an affordable test reached is still reached by an affordable test, and by an affordable reliable one if it was before.
 
 ## Other rules
 - A test is unreliable if it fails at random in more than 1% of its runs, and `--flake-limit` moves that line.
 - SIMD compares every pair of tests on a 64-bit summary of each row. The pairs that it doesn't rule out are settled exactly, a word at a time.
 - A test with no branches is contained in every test, and the map says so. But it's never dropped, since its coverage may just have failed to record.
 - A test is redundant only if a single test replaces it, and not if several do between them. Its stand-in is the quickest that qualifies, and may be slower than it.
-- Of tests with the same coverage, the one that stays is reliable (or else the least flaky), then required, then the quickest, then the least flaky, then the first.
+- Of tests with the same coverage, the one that stays is reliable (or else the least flaky), then required, then the quickest, then the least flaky, then the first. If it isn't affordable, the best of those that are stays too.
 - `select` may pick a redundant test, since it can be quicker than its stand-in.
 - A run's time is the sum of its tests' times, as if they ran one after another, once each.
 - If the required tests alone take longer than the budget, they all run, and `select` says so and exits with 1.

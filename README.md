@@ -37,6 +37,8 @@ Tests with the same coverage are listed as equal to the first of them, which sta
 
 All of these can be dropped together. An optional test is listed if one test that stays has all of its branches, and is either reliable or no flakier than it. So `rename` stays, although `stress` contains it.
 
+`redundant` takes the same `--budget` as `select`, which is 10 minutes by default. A test is *affordable* if it's required, or if its time plus that of all the required tests is at most the budget. An affordable test is dropped only for another, so a 1s test stays although a 25m one contains it.
+
 ## What to run for a patch
     $ tmp/covers select demo/suite.txt demo/changes.txt --budget 10m
     run smoke 2s required

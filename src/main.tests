@@ -68,6 +68,31 @@ test "a quick test isn't dropped for one that a ten-minute run can't afford" wit
   })
 }
 
+test "redundant takes a budget, and the required tests' time counts against it" with scenarios {
+  input = lines([
+    "smoke 20s 0% required s",
+    "a 1s 0% optional x",
+    "b 40s 0% optional x y",
+    "c 1s 0% optional z",
+    "d 41s 0% optional z w",
+    "e 1s 0% optional s",
+  ])
+
+  with_demo(() => {
+    expect run_command("redundant - --budget 1m", input: input) == CommandResult {
+      stdout: lines(["a is covered by b", "e is covered by smoke"]),
+      stderr: "redundant: 2 of 6 tests, 2s of 1m44s\n",
+    }
+
+    expect run_command("redundant - --budget 19s", input: input) == CommandResult {
+      stdout: lines(["a is covered by b", "c is covered by d", "e is covered by smoke"]),
+      stderr: "redundant: 3 of 6 tests, 3s of 1m44s\n",
+    }
+
+    expect run_command("redundant suite --budget={each("-1s", "10")}").exit_code == 2
+  })
+}
+
 const demo_changes: [u8] = embed "../demo/changes.txt"
 
 test "selects a run for the demo's patch" with scenarios {
@@ -313,7 +338,8 @@ fn is_within(sample: Sample, limit: Flakes) -> Bool { sample.flakes.percent <= l
 test "redundant prints only tests that can all be deleted" (all: Samples, limit: Flakes)
     with scenarios {
   with_suite(all, () => {
-    result = run_command("redundant suite --flake-limit {limit.percent}%")
+    (required, budget) = (samples.required_seconds(all), sim.one_of(samples.budgets_for(all)))
+    result = run_command("redundant suite --budget {budget}s --flake-limit {limit.percent}%")
     pairs = result.stdout.lines().map(line => {
       [dropped, "is", "covered", "by", kept] = line.words().list() else panic("an unknown line")
       (position_of(dropped), position_of(kept))
@@ -324,6 +350,7 @@ test "redundant prints only tests that can all be deleted" (all: Samples, limit:
       expect pairs.all(pair => pair.0 != kept) and contains(all[kept], all[dropped])
       expect not all[dropped].is_required()
       expect is_within(all[kept], limit) or not is_within(all[dropped], limit)
+      expect all[kept].fits(required, budget) or not all[dropped].fits(required, budget)
     }
   })
 }

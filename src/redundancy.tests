@@ -1,8 +1,9 @@
+import sim
 import ./containment
 import ./samples { Branch, Sample, limit }
 import ./selection
 
-fn stand_ins_of(loaded: Suite<Row>, budget: Duration = 24h) -> List<Int?> {
+fn stand_ins_of(loaded: Suite<Row>, budget: Duration) -> List<Int?> {
   coverage = samples.variations_of(loaded.coverage.map(row => row.numbers().map(n => u32(n))))
   find_stand_ins(
     Suite { tests: loaded.tests, coverage },
@@ -13,10 +14,10 @@ fn stand_ins_of(loaded: Suite<Row>, budget: Duration = 24h) -> List<Int?> {
 }
 
 // Returns, for example, "a>b" if a is dropped for b.
-fn drops(lines: [Str]) -> Text {
+fn drops(lines: [Str], budget: Duration = 10m) -> Text {
   loaded = samples.suite_from(lines)
   var found = List<Text>()
-  for i, stand_in in stand_ins_of(loaded) {
+  for i, stand_in in stand_ins_of(loaded, budget) {
     if stand_in is some(kept) {
       found.push("{loaded.tests[i].name}>{loaded.tests[kept].name}")
     }
@@ -43,19 +44,39 @@ test "a required test stays, and so does one with no branches" {
   expect drops(["a 1s 90% required x", "b 1s 0% required x", "c 1s 0% optional"]) == ""
 }
 
+test "two tests with the same coverage both stay if only the flakier is affordable" {
+  lines = ["slow 25m 0% optional x", "flaky 2s 5% optional x", "flakier 1s 9% optional x"]
+  expect drops(lines) == "flakier>flaky"
+  expect drops(lines, 25m) == "flaky>slow flakier>slow"
+}
+
+test "if the required tests are over the budget, only they are affordable" {
+  lines = [
+    "must 9s 0% required w",
+    "a 0s 0% optional x",
+    "b 5s 0% optional x y",
+    "c 0s 0% optional w",
+  ]
+  expect drops(lines, 9s) == "c>must"
+  expect drops(lines, 8s) == "a>b c>must"
+}
+
 // This is the rule as README.md words it.
-fn can_stand_in(kept: Sample, dropped: Sample) -> Bool {
+fn can_stand_in(kept: Sample, dropped: Sample, required_seconds: Int, budget: Int) -> Bool {
   not dropped.is_required()
     and not dropped.branches.is_empty()
     and dropped.branches.all(branch => kept.branches.has(branch))
     and (kept.is_reliable() or kept.flakes.percent <= dropped.flakes.percent)
+    and (kept.fits(required_seconds, budget) or not dropped.fits(required_seconds, budget))
 }
 
 test "each stand-in is the quickest, and nothing more could be dropped" (all: List<Sample>) {
-  stand_ins = stand_ins_of(samples.suite_of(all))
+  (required, budget) = (samples.required_seconds(all), sim.one_of(samples.budgets_for(all)))
+  stand_ins = stand_ins_of(samples.suite_of(all), budget * 1s)
   staying = List.filled_by(all.size, i => i).filter(i => stand_ins[i] is none)
   for i, sample in all {
-    choices = staying.filter(other => other != i and can_stand_in(all[other], sample))
+    choices =
+      staying.filter(other => other != i and can_stand_in(all[other], sample, required, budget))
     if stand_ins[i] is some(kept) {
       expect choices.has(kept) and choices.all(other => all[kept].seconds <= all[other].seconds)
     } else {
@@ -65,7 +86,7 @@ test "each stand-in is the quickest, and nothing more could be dropped" (all: Li
 }
 
 test "dropping them all loses no branch, and no reliable check of one" (all: List<Sample>) {
-  stand_ins = stand_ins_of(samples.suite_of(all))
+  stand_ins = stand_ins_of(samples.suite_of(all), sim.one_of(samples.budgets_for(all)) * 1s)
   left = List.filled_by(all.size, i => i).filter(i => stand_ins[i] is none).map(i => all[i])
   for sample in all {
     for branch in sample.branches {

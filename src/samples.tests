@@ -26,6 +26,10 @@ pub data Sample { seconds: Seconds, flakes: Flakes, kind: Kind, branches: List<B
 pub fn Sample.is_required(self) -> Bool { @kind is :required }
 pub fn Sample.is_reliable(self) -> Bool { @flakes is :none_seen | :rare | :at_limit }
 
+pub fn Sample.fits(self, required: Int, budget: Int) -> Bool {
+  @is_required() or @seconds + required <= budget
+}
+
 pub fn required_seconds(all: [Sample]) -> Int {
   all.filter(sample => sample.is_required()).sum(sample => sample.seconds)
 }

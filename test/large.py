@@ -96,14 +96,21 @@ def check_map(supersets):
     assert sorted(run("map", suite_file)) == sorted(expected)
 
 
-def check_redundant(supersets):
-    stand_ins = {words[0]: words[-1] for words in run("redundant", suite_file)}
+def check_redundant(supersets, budget_ms):
+    lines = run("redundant", suite_file, "--budget", f"{budget_ms}ms")
+    stand_ins = {words[0]: words[-1] for words in lines}
+    required_ms = sum(test.ms for test in tests if test.is_required)
+
+    def is_affordable(test):
+        return test.is_required or test.ms + required_ms <= budget_ms
+
     for test in tests:
         choices = {
             other.name: other.ms
             for other in supersets[test.name]
             if other is not test and other.name not in stand_ins and not test.is_required
             and (other.flake <= 1 or other.flake <= test.flake)
+            and (is_affordable(other) or not is_affordable(test))
         }
         if test.name in stand_ins:
             assert choices[stand_ins[test.name]] == min(choices.values()), test.name
@@ -144,7 +151,9 @@ def check_all():
     holders = find_holders()
     supersets = find_supersets(holders)
     check_map(supersets)
-    check_redundant(supersets)
+    check_redundant(supersets, 600_000)
+    # About half of the tests take over 3 s.
+    check_redundant(supersets, 3000 + sum(test.ms for test in tests if test.is_required))
     check_select(holders, range(0, len(paths), 97))
     check_select(holders, range(len(paths)))
 
