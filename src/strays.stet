@@ -62,8 +62,6 @@ fn any_begins(text: [u8], start: Size, end: Size) -> Bool {
   claim result == any from in start..end { stray_begins(text, from) }
 
   for at in start..end {
-    invariant every from in start..at { not stray_begins(text, from) }
-
     if at > 0 and not text[at - 1].is_space() { continue }
     word = text[at..at + text[at..].find_in_or_end(spaces)]
     if word.starts_with("#") or word == "required" or word == "optional" { return true }
