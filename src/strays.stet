@@ -40,8 +40,9 @@ inline fn has_suspect(text: [u8], at: Size) -> Bool {
 
   window = text[at..at + window_size]
   suspects = masks.bitmask_x64(k => {
-    window[k] <= ' '
-      and mismatch(window[k + 1], window[k + kind_size], window[k + kind_size + 1]) == 0
+    // If these loads came after the `and`, they'd be split into small vectors, which is far slower.
+    difference = mismatch(window[k + 1], window[k + kind_size], window[k + kind_size + 1])
+    window[k] <= ' ' and difference == 0
   })
 
   suspects != 0
