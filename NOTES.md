@@ -1,7 +1,7 @@
 # Notes
 
 ## Open questions about the spec
-None.
+- **Should a comment be refused if it has a lone CR?** Here it isn't, since only a test's line has stray words. So a test whose line is run together with a comment before it is lost, even a required one, as in `# note\rsmoke 2s 0% required z`. Refusing that wouldn't catch one that `cat` joined to a comment with no newline.
 
 ## Rules that must always hold
 1. The map says that one test contains another exactly when it exercises every branch that the other does.

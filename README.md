@@ -35,9 +35,9 @@ Tests with the same coverage are listed as equal to the first of them, which sta
     write-large-v2 is covered by write-large
     redundant: 3 of 8 tests, 55s of 27m5s
 
-All of these can be dropped together. An optional test is listed if one test that stays has all of its branches, and is either reliable or no flakier than it. So `rename` stays, although `stress` contains it.
+All of these can be dropped together. An optional test is listed if one test that stays has all of its branches, is either reliable or no flakier than it, and meets the budget's rule below. So `rename` stays, although `stress` contains it.
 
-`redundant` takes the same `--budget` as `select`, which is 10 minutes by default. A test is *affordable* if it's required, or if its time plus that of all the required tests is at most the budget. An affordable test is dropped only for another, so a 1s test stays although a 25m one contains it.
+`redundant` takes the same `--budget` as `select`, which is 10 minutes by default. A test is *affordable* if it's required, or if its time plus that of all the required tests is at most the budget. An affordable test is dropped only for an affordable one, so a 1s test stays although a 25m one contains it.
 
 ## What to run for a patch
     $ tmp/covers select demo/suite.txt demo/changes.txt --budget 10m
@@ -75,6 +75,7 @@ The answers are the same in these cases, but they cost more:
 - `map` and `redundant` are quickest on branches that differ in their last few digits, as line numbers and addresses do. Other names, such as hashes, take several times the time and the memory.
 - If no test is like another, they take about 145 MB.
 - If there are only a few thousand branches, and every test reaches nearly all of them, the summaries rule out few pairs, and they take up to about 6 s.
+- Looking for stray words takes about 0.01 s, but 0.15 s if most branches have the size and the first and last letters of `required` or `optional`.
 - `select` slows down when a run needs thousands of tests, and took 20 s for 400,000 changes.
 
 ## What's proved, and what's tested
@@ -98,6 +99,9 @@ The numbers are those of the rules in NOTES.md. Each function's claims are at it
 | 5 | Every changed branch gets one outcome. It's covered if a test in the run reaches it, untested if no test does, and otherwise skipped. | `plan` |
 | 5 | A covered branch names the quickest reliable test in the run that reaches it, or else the quickest unreliable one. A skipped one names the quickest test that reaches it. | `plan` |
 | 6 | A run fits its budget unless only required tests are in it, and no test that reaches a skipped branch would still fit. | `plan` |
+| 7 | If the text that's parsed stops inside a line, it's marked as having a bad line. | `Part.add_lines` |
+| 7 | A stray word is found among a line's branches exactly when there is one. | `has_stray_word` |
+| 8 | No branch loses its last affordable test, or its last that's both affordable and reliable. An affordable test's stand-in is affordable. | `find_stand_ins` |
 
 ### Checked on every call
 The proofs can't follow a value from one core to another, so these are checked as `map` and `redundant` run. A failure stops the command before it prints an answer.
@@ -107,10 +111,11 @@ The proofs can't follow a value from one core to another, so these are checked a
 ### Only tested
 The proofs of reading begin at a line's branches, and end at that line's row. The others begin at a list of tests and their rows, and end before anything is printed. These jobs lie around them:
 - Dividing a file into lines among the cores, reading each test's first four fields, which names are refused, and keeping each row with its own test.
+- That every test's line is searched for stray words, and that a bad line stops the command, with its number.
 - Noticing that a file changed while it was read, or that both inputs are one pipe.
 - That the cores do share one journal, and one limit on stems. Reading on several cores is tested on up to 1,500 tests.
 - Passing the options on, choosing the map's lines, wording the answers, and the exit codes.
 
-All three commands are checked against plain sets, on small generated suites and on one of 20,000 tests. So is the rule that every test that can be dropped is found.
+All three commands are checked against plain sets, on small generated suites and on one of 20,000 tests. So is the rule that every test that can be dropped is found, with its quickest stand-in.
 
 Nothing is proved about how quick a run is, beyond fitting its budget. Three things are tested only on small generated suites: that unreliable tests' coverage never changes which reliable tests run, that each optional test in a run is needed, and that `select` picks what a plain greedy search does.
