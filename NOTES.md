@@ -1,7 +1,9 @@
 # Notes
 
 ## Open questions about the spec
-- **Should a comment be refused if it has a lone CR?** Here it isn't, since only a test's line has stray words. So a test whose line is run together with a comment before it is lost, even a required one, as in `# note\rsmoke 2s 0% required z`. Refusing that wouldn't catch one that `cat` joined to a comment with no newline.
+- **May text come between the hunks of one file?** Here it's ignored, as other text is, so the next hunk is still that file's. But after a line that begins `diff `, `From `, `--- ` or `+++ `, a hunk needs a new `---` and `+++` pair, since it may be another file's.
+- **Should `diff -r`'s `Binary files … differ` and `Only in …` lines count as untested?** Here they're text outside headers and hunks, so those files go unreported. Git's diffs have an entry for each.
+- **Is 0 a LINE?** Here it isn't. So `f.c:0` is on no line, and addr2line's `??:0` is a bad line in `--places`.
 
 ## Rules that must always hold
 1. The map says that one test contains another exactly when it exercises every branch that the other does.
@@ -12,6 +14,9 @@
 6. A run fits in my budget unless the required tests alone don't, and no branch is skipped while a test that reaches it would still fit.
 7. A suite that's cut inside a line, or has a stray word after a test's kind, gets no answer, from a file or a pipe, however large it is.
 8. If I delete every test that's called redundant, each branch that an affordable test reached is still reached by an affordable test, and by an affordable reliable one if it was before.
+9. No edit of a diff goes unreported: either every branch that it changes is reported, or it changes none and is itself untested.
+10. A diff gets the same run as a list of its changed branches would.
+11. A refused diff gets no answer, however large it is.
 
 ## Other rules
 - A test is unreliable if it fails at random in more than 1% of its runs, and `--flake-limit` moves that line.
@@ -19,6 +24,7 @@
 - A test with no branches is contained in every test, and the map says so. But it's never dropped, since its coverage may just have failed to record.
 - A test is redundant only if a single test replaces it, and not if several do between them. Its stand-in is the quickest that qualifies, and may be slower than it.
 - Of tests with the same coverage, the one that stays is reliable (or else the least flaky), then required, then the quickest, then the least flaky, then the first. If it isn't affordable, the best of those that are stays too.
+- `redundant` gives no warning if the required tests are over its budget.
 - `select` may pick a redundant test, since it can be quicker than its stand-in.
 - A run's time is the sum of its tests' times, as if they ran one after another, once each.
 - If the required tests alone take longer than the budget, they all run, and `select` says so and exits with 1.
@@ -28,7 +34,13 @@
 - A covered branch names the quickest reliable test in the run that reaches it, or else the quickest unreliable one. A skipped branch names the quickest test that reaches it.
 - Tests are printed in the suite's order, and changed branches in the order that they first appear.
 - Branches are compared byte for byte, so a change that's spelled differently from the suite is untested. A repeated branch counts once.
-- A suite's blank lines, and those that begin with `#`, are ignored. A list of changes has no comments. A byte-order mark is ignored only at the start of a file, and a suite that has nothing else counts as cut short.
-- The first bad line stops the command before it prints any answer. That includes a repeated test name, a time with no unit, a rate with no `%`, and a test or changed branch whose name has control characters or isn't UTF-8.
-- A suite's file is refused if its size or time changes while it's read, even by added lines. A list of changes that's rewritten meanwhile is read again.
-- The suite and the changes can't both be `-`, or one pipe by any other names.
+- A suite's blank lines, and those that begin with `#`, are ignored. A comment may hold a lone CR, so a test that follows one is part of the comment. A list of changes and a file of places have no comments. A byte-order mark is ignored only at the start of a file, and a suite, a diff or a file of places that has nothing else counts as cut short.
+- The first bad line stops the command before it prints any answer. That includes a repeated test name, a time with no unit, a rate with no `%`, and a test or changed branch whose name has control characters or isn't UTF-8. A diff or a file of places with no last newline is refused for that first.
+- A suite's file is refused if its size or time changes while it's read, even by added lines. A list of changes, a diff or a file of places that's rewritten meanwhile is read again.
+- No two of the suite, the changes and the places can both be `-`, or one pipe by any other names.
+- A diff's old and new paths are both checked, even the part that PATH leaves out.
+- A `---` and `+++` pair is part of the `diff --git` entry above it only if they name the same files. Otherwise that entry has no hunk, and is untested.
+- Two entries with hunks for one old PATH are always refused. A new file has no old PATH, so a series may add a file and then edit it.
+- Each edit that changes no branch, and each file that's untested as a whole, gets its own line, even if an earlier line reads the same.
+- A diff doesn't say where a file ends, so lines that are added at its end count as an edit of its last line and the next.
+- A LINE is from 1 to 2^63 - 1, with no leading zeros, in a file of places too. There it follows the last colon, and the PATH before it gets no `--prefix`. A line there is bad if its branch or its PATH has control characters or isn't UTF-8, or its PATH is quoted, even if it isn't changed.
