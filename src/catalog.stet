@@ -33,6 +33,15 @@ pub table Problem | message: Str {
   no_newline      | "the last line has no newline, so the suite may be cut short"
   repeated_name   | "an earlier test has the same name"
   too_much_time   | "the running times add up to more than 36,000 years"
+  cut_short       | "the last line has no newline, so the file may be cut short"
+  bad_path        | "a path has to be UTF-8 and unquoted, with no spaces or control characters"
+  bad_git_header  | "expected two paths after `diff --git`, with no spaces in them"
+  bad_hunk_header | "expected a two-way hunk header, such as `@@ -56,5 +56,4 @@`"
+  stray_hunk      | "a hunk has to be under a `---` line and a `+++` line"
+  short_hunk      | "this hunk's lines don't meet its counts"
+  no_hunk         | "these `---` and `+++` lines have no hunk"
+  repeated_path   | "an earlier entry edits this file, so these line numbers don't fit the suite"
+  no_entry        | "expected a unified diff, but no line begins a file's entry"
 }
 
 // Reads a name that will be printed.
@@ -45,6 +54,12 @@ pub fn read_name(word: [u8]) -> Str {
   }
 
   name
+}
+
+// Git quotes a path that has unusual characters, and a branch can't have a space.
+pub fn read_path(word: [u8]) -> Str {
+  if word.starts_with("\"") or word.has(' ') { fail Problem.bad_path }
+  read_name(word) catch _ { fail Problem.bad_path }
 }
 
 pub const spaces = ascii_set_where(byte => byte.is_space())

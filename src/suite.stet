@@ -77,6 +77,17 @@ pub fn whole_lines_size(text: [u8]) -> Size { (text.find_last('\n') else -1) + 1
 
 fn without_byte_order_mark(text: [u8]) -> [u8] { text.strip_prefix([0xef, 0xbb, 0xbf]) else text }
 
+// Returns the lines of a file that has to end with a newline, unless it's empty.
+pub fn whole_lines(text: [u8]) -> List<[u8]> {
+  claim fails == (text.last() is some(last) and last != '\n')
+
+  if whole_lines_size(text) < text.size {
+    fail BadLine { number: text.count(byte => byte == '\n') + 1, problem: :cut_short }
+  }
+
+  without_byte_order_mark(text).lines()
+}
+
 const gaps = ascii_set_where(byte => byte.is_space() and byte != '\n')
 
 // Returns the first line as far as its branches, without looking for the end of so long a line.

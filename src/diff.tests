@@ -1,0 +1,81 @@
+// These tests write `|` for a newline.
+fn read(text: Str, prefix: Str = "") -> List<Text> {
+  read_edits(text.replace("|", "\n"), prefix).map(found => {
+    if found.lines is some(span) { "{found.path}:{span.first}-{span.last}" } else { found.path }
+  })
+}
+
+const hunk = "@@ -3 +3 @@|-a|+A|"
+const entry = "--- a/f.c|+++ b/f.c|{hunk}"
+
+test "a path is the old one, up to any tab, without its first folder, after the prefix" {
+  expect read("--- a/fs/old.c|+++ b/fs/new.c|{hunk}") == ["fs/old.c:3-3"]
+  expect read("--- z.c\t2027/01/08 10:00|+++ z.c.new\tnow|{hunk}", "/src/") == ["/src/z.c:3-3"]
+  expect read("--- /usr/é.c|+++ /dev/null|{hunk}") == ["usr/é.c:3-3"]
+}
+
+test "a new file, or a git entry with no hunk, is one edit under its new path" {
+  new = "--- /dev/null\t1970|+++ b/n.c|@@ -0,0 +1,2 @@|+a|+b|"
+  expect read(new, "p/") == ["p/n.c"]
+  expect read("diff --git a/n.c b/n.c|new file mode 100644|{new}") == ["n.c"]
+  expect read("diff --git a/x b/y|rename from x|diff --git a/f.c b/f.c|{entry}diff --git a/z b/z|")
+    == ["y", "f.c:3-3", "z"]
+}
+
+test "a git entry with no hunk isn't hidden by another file's plain diff" {
+  expect read("diff --git a/fw.bin b/fw.bin|Binary files differ|{entry}") == ["fw.bin", "f.c:3-3"]
+  expect read("diff --git a/e.c b/f.c|rename from e.c|{entry}") == ["f.c", "f.c:3-3"]
+}
+
+test "text outside headers and hunks is ignored" {
+  mail = "From 1|@@|- f(E)|+ g(E)|---|--- old|note|+++ new|"
+  expect read("{mail}{entry}+extra||@@ -9 +9 @@|-b|+B|-- |2.39.5||") == ["f.c:3-3", "f.c:9-9"]
+}
+
+test "lines may end in CRLF, and only paths need be UTF-8" {
+  expect read("\u{feff}--- a/f.c\r|+++ b/f.c\r|@@ -1,2 +1 @@\r|\r|-a\rb\r|") == ["f.c:2-2"]
+  bad: [u8] = [0xff]
+  text = concat([bad, "\n--- f\t", bad, "\n+++ f\n@@ -1 +0,0 @@ ", bad, "\n-", bad, "\n"])
+  expect read_edits(text, "").size == 1
+  expect read_edits(concat(["--- ", bad, "\n+++ f\n"]), "") fails bad_line(0, :bad_path)
+}
+
+test "only an empty diff may have no entry" {
+  expect read("") == []
+  expect read("--- a/f.c|+++ b/f.c|@@ -3 +3 @@| same|") == []
+  expect read(each("|", "\u{feff}|", "f.c:1|", "--- a/f.c|")) fails bad_line(0, :no_entry)
+}
+
+test "a diff needs its last newline" {
+  expect read("\u{feff}") fails bad_line(0, :cut_short)
+  expect read("{entry}-- ") fails bad_line(5, :cut_short)
+}
+
+test "a pair needs a hunk, and a hunk needs a pair" {
+  rest: Text = each("", "note|", entry, "diff --git a/g b/g|{hunk}")
+  expect read("--- a/g|+++ b/g|{rest}") fails bad_line(0, :no_hunk)
+  expect read(hunk) fails bad_line(0, :stray_hunk)
+  between: Str = each("diff --git a/g b/g", "diff -u g h", "--- a/g", "+++ b/g", "From 2")
+  expect read("{entry}{between}|{hunk}") fails bad_line(6, :stray_hunk)
+}
+
+test "a bad hunk is refused at its header" {
+  header: Str = each("@@ -9 +9", "@@@ -9 -9 +9 @@@")
+  expect read("{entry}{header}|-a|+A|") fails bad_line(5, :bad_hunk_header)
+  expect read("{entry}@@ -9,2 +9,2 @@|-a|+A|") fails bad_line(5, :short_hunk)
+  expect read("--- /dev/null|+++ b/n.c|@@ -0,0 +1,2 @@|+a|") fails bad_line(2, :short_hunk)
+}
+
+test "no path may be quoted, or have a space or a control character" {
+  path: Str = each("\"a/\\303.c\"", "a/f g.c", "a b/f.c", "a/f.c ", "a/\u{1b}.c", "a/f\r.c")
+  expect read("--- {path}\t|+++ b/f.c|{hunk}") fails bad_line(0, :bad_path)
+  expect read("--- a/f.c|+++ {path}\t|{hunk}") fails bad_line(1, :bad_path)
+  expect read("|diff --git {path} b/f.c|") fails BadLine { number: 2, .. }
+  expect read("|diff --git a/f.c {path}|") fails BadLine { number: 2, .. }
+}
+
+test "only one entry may have hunks for an old path" {
+  expect read("{entry}--- old/f.c|+++ b/g.c|{hunk}") fails bad_line(5, :repeated_path)
+  new = "--- /dev/null|+++ b/f.c|@@ -0,0 +1 @@|+a|"
+  expect read("{entry}{new}{new}diff --git a/f.c b/f.c|") == ["f.c:3-3", "f.c", "f.c", "f.c"]
+}
