@@ -42,6 +42,7 @@ pub table Problem | message: Str {
   no_hunk         | "these `---` and `+++` lines have no hunk"
   repeated_path   | "an earlier entry edits this file, so these line numbers don't fit the suite"
   no_entry        | "expected a unified diff, but no line begins a file's entry"
+  bad_place       | "expected BRANCH PATH:LINE, with a LINE from 1 and no leading zeros"
 }
 
 // Reads a name that will be printed.
