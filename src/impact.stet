@@ -2,6 +2,9 @@
 import ./diff { Edit }
 import ./hunks { Span }
 import ./places { Place }
+import ./selection { Outcome, Plan }
+
+pub type Distance = Int where it >= 0
 
 // What gets a line in the answer. The numbers are positions.
 pub type Change =
@@ -30,7 +33,15 @@ pub fn Impact.of(edits: [Edit], all: [Place], around: Distance) -> Impact {
   Impact { branches: branches.keys(), changes }
 }
 
-pub type Distance = Int where it >= 0
+// Takes the plan for the changed branches, and returns the same run with each change's outcome.
+pub fn Impact.full_plan(self, take plan: Plan) -> Plan {
+  outcomes = @changes.map(change => match change {
+    :branch(position) => plan.outcomes[position]
+    :edit_alone(_) => Outcome.untested
+  })
+
+  Plan { ..plan, outcomes }
+}
 
 // The places are sorted by path, and then by line.
 fn changed_by(one: Edit, in_order: [Place], around: Distance) -> [Place] {

@@ -2,19 +2,23 @@
 import cli
 import io
 import system
-import ./catalog { FlakeRate, RunningTime }
+import ./catalog { FlakeRate, RunningTime, Test }
 import ./containment
 import ./coverage
+import ./diff
+import ./impact { Distance }
 import ./reading
 import ./redundancy
 import ./report
-import ./selection
+import ./selection { Plan }
+import ./spelled
 import ./suite { Suite }
 import ./variations { Variation }
 
 // Compares the coverage of tests. SUITE has a line for each test:
 // NAME TIME FLAKE_RATE required|optional BRANCH...
-// CHANGES lists the branches that a patch changes. Either file may be - for standard input.
+// CHANGES lists the branches that a patch changes, or with --diff is the patch itself.
+// One file may be - for standard input.
 type Command =
   | map(suite: cli.FileOrDash)  // list which tests contain which
   | redundant(suite: cli.FileOrDash, RedundantOptions)  // list the tests that can all be dropped
@@ -29,14 +33,24 @@ data RedundantOptions {
 }
 
 data SelectOptions {
-  budget: RunningTime = default_budget,          // how long the run may take
+  budget: RunningTime = default_budget,  // how long the run may take
   flake_limit: FlakeRate = default_flake_limit,  // a test that flakes more than this is unreliable
-}
+  diff: Bool,  // CHANGES is a unified diff
+  prefix: Prefix?,  // put this before each path in the diff
+  around: Distance?,  // a branch this many lines from an edit is changed too (default: 0)
+} where diff or (prefix is none and around is none), "--prefix and --around need --diff"
+
+type Prefix = Text
+  where it.chars.all(c => c != ' ' and not c.is_unsafe_to_print()),
+    "has to be UTF-8, with no spaces or control characters"
 
 Command is cli.Cli
 
 SelectOptions is cli.Cli {
-  budget as "--budget TIME", flake_limit as "--flake-limit RATE"
+  budget as "--budget TIME",
+  flake_limit as "--flake-limit RATE",
+  prefix as "--prefix TEXT",
+  around as "--around N"
 }
 
 RedundantOptions is cli.Cli {
@@ -97,10 +111,44 @@ fn run_select(
     fail Failure.bad_input("SUITE and CHANGES can't both be the same pipe")
   }
 
+  if options.diff {
+    select_for_diff(suite_file, changes_file, options)
+  } else {
+    select_for_list(suite_file, changes_file, options)
+  }
+}
+
+fn select_for_list(
+  suite_file: cli.FileOrDash,
+  changes_file: cli.FileOrDash,
+  options: SelectOptions,
+) -> u8 {
   changed = read_changes(changes_file)
   loaded = blaming(suite_file, () => coverage.read_only(changed, suite_file.path()))
   plan = selection.plan(loaded, changed.size, options.budget, options.flake_limit)
-  print(add => report.write_plan(loaded.tests, changed, plan, options.flake_limit, add))
+  print_plan(loaded.tests, changed, plan, options.flake_limit)
+}
+
+fn select_for_diff(
+  suite_file: cli.FileOrDash,
+  diff_file: cli.FileOrDash,
+  options: SelectOptions,
+) -> u8 {
+  edits = blaming(diff_file, () => {
+    diff.read_edits(reading.read_whole(diff_file.path()), options.prefix else "")
+  })
+
+  around = options.around else 0
+  (changed, loaded) =
+    blaming(suite_file, () => spelled.read_changed(edits, around, suite_file.path()))
+  plan = selection.plan(loaded, changed.branches.size, options.budget, options.flake_limit)
+  names = report.change_names(changed, edits)
+  print_plan(loaded.tests, names, changed.full_plan(plan), options.flake_limit)
+}
+
+// Returns the exit code.
+fn print_plan(tests: [Test], changes: [Text], plan: Plan, limit: FlakeRate) -> u8 {
+  print(add => report.write_plan(tests, changes, plan, limit, add))
   io.print_error(report.plan_summary(plan))
   if plan.is_complete() { 0 } else { 1 }
 }

@@ -406,13 +406,21 @@ test "select prints each change once, with what its run does for it" (
   })
 }
 
-// Tries every command, on a file and on a pipe, and `select` with and without changes.
+// Tries every command, on a file and on a pipe, and `select` with changes, none and a diff.
 fn expect_refused(text: [u8], line_number: Int, reason: Str) {
   scenarios.write_file("suite", text)
   scenarios.write_file("changes", branch_names.join(" "))
   scenarios.write_file("empty", "")
+  scenarios.write_file("patch", "--- a/a.c\n+++ b/a.c\n@@ -57 +56,0 @@\n-a\n")
   for file in ["suite", "-"] {
-    commands = ["map {file}", "redundant {file}", "select {file} changes", "select {file} empty"]
+    commands = [
+      "map {file}",
+      "redundant {file}",
+      "select {file} changes",
+      "select {file} empty",
+      "select {file} patch --diff",
+    ]
+
     for command in commands {
       result = run_command(command, input: text)
       expect result.exit_code == 2 and result.stdout == ""
@@ -448,6 +456,244 @@ test "a suite is refused at its first stray word, and for no other word" (count:
       expect_refused(text, first + 1, "a branch can't")
     } else {
       expect run_command("redundant -", input: text).exit_code == 0
+    }
+  })
+}
+
+test "a diff's edits change the branches on their lines" with scenarios {
+  tests = lines([
+    "smoke 2s 0% required fs/super.c:40",
+    "near 1s 0% optional fs/inode.c:56 fs/inode.c:570 fs/inode.c:057 xfs/inode.c:57",
+    "write 4s 0% optional fs/inode.c:57:2 fs/inode.c:57:10 fs/inode.c:57",
+    "trunc 3s 0% optional fs/inode.c:101 fs/inode.c:102",
+  ])
+
+  patch = lines([
+    "diff --git a/fs/inode.c b/fs/inode.c",
+    "index 9d904a0..029a0ab 100644",
+    "--- a/fs/inode.c",
+    "+++ b/fs/inode.c",
+    "@@ -56,5 +56,4 @@ int write(void)",
+    " a",
+    "-b",
+    "+B",
+    " c",
+    "-d",
+    " e",
+    "@@ -100,2 +99,3 @@",
+    " f",
+    "+check",
+    " g",
+  ])
+
+  scenarios.run(main, autostart: false, files: [("s.txt", tests), ("p.diff", patch)], () => {
+    result = run_command("select s.txt p.diff --diff")
+    expect result.stdout == lines([
+      "run smoke 2s required",
+      "run write 4s",
+      "run trunc 3s",
+      "covered fs/inode.c:57 by write",
+      "covered fs/inode.c:57:10 by write",
+      "covered fs/inode.c:57:2 by write",
+      "untested fs/inode.c:59-59",
+      "covered fs/inode.c:101 by trunc",
+    ])
+
+    expect result.exit_code == 1
+    expect result.stderr.ends_with(": 4 covered, 0 skipped for time, 1 untested\n")
+  })
+}
+
+test "a mail's new, renamed and binary files are reported" with scenarios {
+  tests = lines([
+    "a 1s 0% optional fs/old.c:9 fs/old.c:10",
+    "b 1s 0% optional fs/moved.c:9 fs/new.c:1 fs/trap.c:1",
+  ])
+
+  input = lines([
+    "From c5f030cc Mon Sep 17 00:00:00 2001",
+    "Subject: [PATCH] fs: tidy",
+    "",
+    "@@",
+    "expression E;",
+    "@@",
+    "- f(E)",
+    "+ g(E)",
+    "---",
+    " fs/new.c | 1 +",
+    "",
+    "diff --git a/fs/new.c b/fs/new.c",
+    "new file mode 100644",
+    "--- /dev/null",
+    "+++ b/fs/new.c",
+    "@@ -0,0 +1 @@",
+    "+new",
+    "\\ No newline at end of file",
+    "diff --git a/fs/old.c b/fs/moved.c",
+    "similarity index 97%",
+    "rename from fs/old.c",
+    "rename to fs/moved.c",
+    "--- a/fs/old.c",
+    "+++ b/fs/moved.c",
+    "@@ -8,3 +8,3 @@",
+    "",
+    "--- a/fs/trap.c",
+    "+++ b/fs/trap.c",
+    " x",
+    "diff --git a/fw.bin b/fw.bin",
+    "Binary files a/fw.bin and b/fw.bin differ",
+    "diff --git a/fs/x.c b/fs/y.c",
+    "similarity index 100%",
+    "rename from fs/x.c",
+    "rename to fs/y.c",
+    "-- ",
+    "2.39.5",
+    "",
+  ])
+
+  scenarios.run(main, autostart: false, files: [("s.txt", tests)], () => {
+    result = run_command("select s.txt - --diff", input: input)
+    expect result.stdout == lines([
+      "run a 1s",
+      "untested fs/new.c",
+      "covered fs/old.c:9 by a",
+      "untested fw.bin",
+      "untested fs/y.c",
+    ])
+
+    expect result.exit_code == 1
+    expect result.stderr.ends_with(": 1 covered, 0 skipped for time, 3 untested\n")
+  })
+}
+
+test "a diff takes a prefix, a distance and a budget" with scenarios {
+  tests = lines([
+    "far 1s 0% optional /src/f.c:7 /src/f.c:17 f.c:10",
+    "mid 2s 0% optional /src/f.c:12",
+    "flaky 3s 20% optional /src/f.c:8",
+    "soak 25m 0% optional /src/f.c:43",
+  ])
+
+  patch = lines([
+    "--- a/f.c",
+    "+++ b/f.c",
+    "@@ -0,0 +1 @@",
+    "+top",
+    "@@ -10 +11 @@",
+    "-a",
+    "+A",
+    "@@ -14 +14,0 @@",
+    "-b",
+    "@@ -30,2 +29,0 @@",
+    "-c",
+    "-d",
+    "@@ -40,0 +39 @@",
+    "+e",
+  ])
+
+  scenarios.run(main, autostart: false, files: [("s.txt", tests), ("p.diff", patch)], () => {
+    result = run_command("select s.txt p.diff --diff --around 2 --prefix /src/ --budget 10s")
+    expect result.stdout == lines([
+      "run mid 2s",
+      "run flaky 3s unreliable",
+      "untested /src/f.c:1-1",
+      "covered /src/f.c:8 by flaky unreliable",
+      "covered /src/f.c:12 by mid",
+      "untested /src/f.c:30-31",
+      "skipped /src/f.c:43 needs soak 25m0s",
+    ])
+
+    expect result.exit_code == 1
+    expect result.stderr.ends_with(": 2 covered, 1 skipped for time, 2 untested\n")
+  })
+}
+
+test "a plain diff may have times, CRLF and a deleted file" with scenarios {
+  patch = lines([
+    "--- z.c\t2027-01-08 10:00:00 +0000\r",
+    "+++ z.c.new\t2027-01-08 10:05:00 +0000\r",
+    "@@ -9,2 +9 @@\r",
+    "-a\r",
+    "-b\r",
+    "\\ No newline at end of file\r",
+    "+c\r",
+    "--- linux.orig/fs/gone.c\r",
+    "+++ /dev/null\r",
+    "@@ -1,2 +0,0 @@\r",
+    "-x\r",
+    "-y\r",
+  ])
+
+  input = lines([
+    "flaky 1s 9% optional fs/gone.c:2 z.c:10 z.c:9",
+    "all 5s 0% optional fs/gone.c:2 z.c:10 z.c:9",
+  ])
+
+  scenarios.run(main, autostart: false, files: [("p.diff", patch)], () => {
+    result = run_command("select - p.diff --diff", input: input)
+    expect result.stdout == lines([
+      "run all 5s",
+      "covered z.c:9 by all",
+      "covered z.c:10 by all",
+      "covered fs/gone.c:2 by all",
+    ])
+
+    expect result.exit_code == 0
+    expect result.stderr.ends_with(": 3 covered, 0 skipped for time, 0 untested\n")
+  })
+}
+
+const one_edit = "--- a/f.c\n+++ b/f.c\n@@ -1 +1 @@\n-a\n+A\n"
+
+test "a refused diff gets no answer, and a message with its line" with scenarios {
+  (patch, line_number): (Text, Int) = each(
+    ("{one_edit}@@ -10,3 +10,3 @@\n b\n-c\n", 6),
+    ("Subject: [PATCH 1/2]\n{one_edit}Subject: [PATCH 2/2]\n{one_edit}", 8),
+    ("f.c:1\n", 1),
+    ("{one_edit}-- ", 6),
+  )
+
+  with_demo(() => {
+    overwrite("p.diff", patch)
+    file: Str = each("p.diff", "-")
+    result = run_command("select suite {file} --diff", input: patch)
+    expect result.exit_code == 2 and result.stdout == ""
+    expect result.stderr.starts_with("covers: {file}:{line_number}: ")
+  })
+}
+
+test "an empty diff changes nothing" with scenarios {
+  with_demo(() => {
+    result = run_command("select suite - --diff", input: "")
+    expect result.exit_code == 0 and result == run_command("select suite -", input: "")
+  })
+}
+
+test "a diff's options are checked, and need --diff" with scenarios {
+  options: Str = each(
+    "--around 0",
+    "--prefix=",
+    "--diff --around -1",
+    "--diff --prefix 'a b'",
+    "--diff --prefix a\u{1}",
+  )
+
+  with_demo(() => {
+    result = run_command("select suite - {options}", input: "")
+    expect result.exit_code == 2 and result.stdout == ""
+    expect result.stderr.contains(if options.contains("around") { "--around" } else { "--prefix" })
+  })
+}
+
+test "a branch that can't be printed is refused only if the diff changes it" with scenarios {
+  with_demo(() => {
+    overwrite("p.diff", one_edit)
+    input =
+      concat(["a 1s 0% optional f.c:1\nb 1s 0% optional f.c:2:", [each<u8>(0x1b, 0xff)], "\n"])
+    expect run_command("select - p.diff --diff", input: input).exit_code == 0
+    expect run_command("select - p.diff --diff --around 1", input: input) == CommandResult {
+      exit_code: 2,
+      stderr: "covers: -:2: a name has to be UTF-8, with no control characters\n",
     }
   })
 }

@@ -4,6 +4,7 @@
 // be in that core's cache when it's parsed. A pipe has to be read in order, on one core.
 import cores
 import io
+import ./catalog { Problem }
 import ./suite { BadLine, Loader, Part, Suite, whole_lines_size }
 
 // A line that's longer than `piece` is still read whole.
@@ -57,7 +58,7 @@ pub fn read_whole(path: Path?) -> List<u8> {
 pub fn read_suite<S, R: Copy + Owned>(
   path: Path?,
   new_state: concurrent fn() -> S,
-  read_row: concurrent fn(edit S, [u8], edit Size) -> R,
+  read_row: concurrent fn(edit S, [u8], edit Size) -> R fails Problem,
   sizes: Sizes = Sizes {},
 ) -> Suite<R> {
   file = open(path) else return read_stream(io.stdin(), new_state(), read_row, sizes)
@@ -88,7 +89,7 @@ fn check_unchanged(file: io.File, before: io.Stat) {
 fn read_stream<S, R: Copy + Owned>(
   take input: io.Reader,
   take state: S,
-  read_row: fn(edit S, [u8], edit Size) -> R,
+  read_row: fn(edit S, [u8], edit Size) -> R fails Problem,
   sizes: Sizes,
 ) -> Suite<R> {
   var loader = Loader<R>.new(), wanted = sizes.piece
@@ -108,7 +109,7 @@ fn read_file<S, R: Copy + Owned>(
   file: io.File,
   size: Size,
   new_state: concurrent fn() -> S,
-  read_row: concurrent fn(edit S, [u8], edit Size) -> R,
+  read_row: concurrent fn(edit S, [u8], edit Size) -> R fails Problem,
   sizes: Sizes,
 ) -> Suite<R> {
   readers = min(min(cores.count(), max_readers), size.ceil_div(sizes.least_stretch))

@@ -2,6 +2,8 @@
 import time
 import ./catalog { FlakeRate, Test }
 import ./containment
+import ./diff { Edit }
+import ./impact { Impact }
 import ./rows { Row }
 import ./selection { Plan }
 import ./suite { Suite }
@@ -63,6 +65,18 @@ pub fn redundant_summary(tests: [Test], stand_ins: [Int?]) -> Text {
 
   "redundant: {count} of {tests.size.with_noun("test", "tests")}, "
     + "{time.format_duration(saved)} of {time.format_duration(total)}"
+}
+
+// Names each of a diff's changes.
+pub fn change_names(changed: Impact, edits: [Edit]) -> List<Text> {
+  changed.changes.map(change => match change {
+    :branch(position) => changed.branches[position]
+    :edit_alone(position) => edit_name(edits[position])
+  })
+}
+
+fn edit_name(named: Edit) -> Text {
+  if named.lines is some(span) { "{named.path}:{span.first}-{span.last}" } else { named.path }
 }
 
 pub fn write_plan<E>(

@@ -33,8 +33,8 @@ pub fn Part.test_count(self) -> Size { @tests.size }
 pub fn Part.has_bad_line(self) -> Bool { @problem is not none }
 
 // `text` may stop inside a line only if the suite does. `read_row` has to read from the given place
-// to the end of that line.
-pub fn Part.add_lines(edit self, text: [u8], read_row: fn([u8], edit Size) -> R) {
+// to the end of that line, or fail if the line is bad.
+pub fn Part.add_lines(edit self, text: [u8], read_row: fn([u8], edit Size) -> R fails Problem) {
   claim if text.last() is some(last) and last != '\n' { @has_bad_line() }
 
   whole = text[..whole_lines_size(text)]
@@ -55,7 +55,11 @@ pub fn Part.add_lines(edit self, text: [u8], read_row: fn([u8], edit Size) -> R)
 
     at += head.size
     start = at
-    row = read_row(lines, edit at)
+    row = read_row(lines, edit at) catch problem {
+      @problem = problem
+      return
+    }
+
     if strays.has_stray_word(lines[start..at]) {
       @problem = :stray_word
       return
