@@ -5,11 +5,13 @@ import system
 import ./catalog { FlakeRate, RunningTime, Test }
 import ./containment
 import ./coverage
-import ./diff
-import ./impact { Distance }
+import ./diff { Edit }
+import ./impact { Distance, Impact }
+import ./places
 import ./reading
 import ./redundancy
 import ./report
+import ./rows { Row }
 import ./selection { Plan }
 import ./spelled
 import ./suite { Suite }
@@ -38,7 +40,10 @@ data SelectOptions {
   diff: Bool,  // CHANGES is a unified diff
   prefix: Prefix?,  // put this before each path in the diff
   around: Distance?,  // a branch this many lines from an edit is changed too (default: 0)
-} where diff or (prefix is none and around is none), "--prefix and --around need --diff"
+  places: cli.FileOrDash?,  // says where branches are, in lines of BRANCH PATH:LINE
+}
+  where diff or (prefix is none and around is none and places is none),
+    "--prefix, --around and --places need --diff"
 
 type Prefix = Text
   where it.chars.all(c => c != ' ' and not c.is_unsafe_to_print()),
@@ -50,7 +55,8 @@ SelectOptions is cli.Cli {
   budget as "--budget TIME",
   flake_limit as "--flake-limit RATE",
   prefix as "--prefix TEXT",
-  around as "--around N"
+  around as "--around N",
+  places as "--places FILE"
 }
 
 RedundantOptions is cli.Cli {
@@ -103,18 +109,26 @@ fn run_select(
   changes_file: cli.FileOrDash,
   options: SelectOptions,
 ) -> u8 {
-  if suite_file.file() is none and changes_file.file() is none {
-    fail Failure.bad_input("SUITE and CHANGES can't both be standard input")
-  }
-
-  if blaming(suite_file, () => reading.are_one_pipe(suite_file.path(), changes_file.path())) {
-    fail Failure.bad_input("SUITE and CHANGES can't both be the same pipe")
+  check_apart(suite_file, changes_file, "SUITE and CHANGES")
+  if options.places is some(places_file) {
+    check_apart(suite_file, places_file, "SUITE and --places")
+    check_apart(changes_file, places_file, "CHANGES and --places")
   }
 
   if options.diff {
     select_for_diff(suite_file, changes_file, options)
   } else {
     select_for_list(suite_file, changes_file, options)
+  }
+}
+
+fn check_apart(one: cli.FileOrDash, other: cli.FileOrDash, names: Str) {
+  if one.file() is none and other.file() is none {
+    fail Failure.bad_input("{names} can't both be standard input")
+  }
+
+  if blaming(one, () => reading.are_one_pipe(one.path(), other.path())) {
+    fail Failure.bad_input("{names} can't both be the same pipe")
   }
 }
 
@@ -138,12 +152,27 @@ fn select_for_diff(
     diff.read_edits(reading.read_whole(diff_file.path()), options.prefix else "")
   })
 
-  around = options.around else 0
-  (changed, loaded) =
-    blaming(suite_file, () => spelled.read_changed(edits, around, suite_file.path()))
+  (changed, loaded) = read_changed(edits, suite_file, options)
   plan = selection.plan(loaded, changed.branches.size, options.budget, options.flake_limit)
   names = report.change_names(changed, edits)
   print_plan(loaded.tests, names, changed.full_plan(plan), options.flake_limit)
+}
+
+// Returns what the edits change, and the suite with only those branches.
+fn read_changed(
+  edits: [Edit],
+  suite_file: cli.FileOrDash,
+  options: SelectOptions,
+) -> (Impact, Suite<Row>) {
+  around = options.around else 0
+  places_file = options.places
+    else return blaming(suite_file, () => spelled.read_changed(edits, around, suite_file.path()))
+  changed = blaming(places_file, () => {
+    Impact.of(edits, places.read_places(reading.read_whole(places_file.path())), around)
+  })
+
+  loaded = blaming(suite_file, () => coverage.read_only(changed.branches, suite_file.path()))
+  (changed, loaded)
 }
 
 // Returns the exit code.

@@ -290,10 +290,10 @@ const branch_names = [
   "a.c:57", "a.c:157", "a.c:1157", "0xffff81400a3c", "0xffff81400a00", "x", "a.c:58",
 ]
 
-fn suite_lines(all: [Sample]) -> List<Text> {
+fn suite_lines(all: [Sample], names: [Str] = branch_names) -> List<Text> {
   List.filled_by(all.size, i => {
     kind = if all[i].is_required() { "required" } else { "optional" }
-    branches = all[i].branches.map(branch => branch_names[branch]).join(" ")
+    branches = all[i].branches.map(branch => names[branch]).join(" ")
     "t{i} {all[i].seconds * 1000}ms {all[i].flakes.percent}% {kind} {branches}"
   })
 }
@@ -643,6 +643,61 @@ test "a plain diff may have times, CRLF and a deleted file" with scenarios {
   })
 }
 
+test "a file of places says where branches are, and spelling no longer counts" with scenarios {
+  tests = lines([
+    "a 1s 0% optional 0xff10 0xff30",
+    "b 2s 0% optional 0xff40",
+    "spelled 1s 0% optional fs/f.c:5 fs/f.c:20",
+  ])
+
+  at = lines([
+    "0xff10 fs/f.c:6",
+    "0xff20 fs/f.c:5",
+    "",
+    "0xff30 fs/f.c:7",
+    "0xff40 fs/g.c:90",
+    "0xff40 include/h.h:3",
+    "0xff10 include/h.h:3",
+  ])
+
+  patch = lines([
+    "--- a/fs/f.c",
+    "+++ b/fs/f.c",
+    "@@ -5,2 +5 @@",
+    "-a",
+    "-b",
+    "+c",
+    "@@ -20 +19 @@",
+    "-d",
+    "+D",
+    "--- a/include/h.h",
+    "+++ b/include/h.h",
+    "@@ -3 +3 @@",
+    "-e",
+    "+E",
+  ])
+
+  scenarios.run(
+    main,
+    autostart: false,
+    files: [("s.txt", tests), ("at.txt", at), ("p.diff", patch)],
+    () => {
+      result = run_command("select s.txt p.diff --diff --places at.txt")
+      expect result.stdout == lines([
+        "run a 1s",
+        "run b 2s",
+        "untested 0xff20",
+        "covered 0xff10 by a",
+        "untested fs/f.c:20-20",
+        "covered 0xff40 by b",
+      ])
+
+      expect result.exit_code == 1
+      expect result.stderr.ends_with(": 2 covered, 0 skipped for time, 2 untested\n")
+    },
+  )
+}
+
 const one_edit = "--- a/f.c\n+++ b/f.c\n@@ -1 +1 @@\n-a\n+A\n"
 
 test "a refused diff gets no answer, and a message with its line" with scenarios {
@@ -695,5 +750,95 @@ test "a branch that can't be printed is refused only if the diff changes it" wit
       exit_code: 2,
       stderr: "covers: -:2: a name has to be UTF-8, with no control characters\n",
     }
+  })
+}
+
+test "places take a distance, but no prefix, and may come from standard input" with scenarios {
+  with_demo(() => {
+    overwrite("p.diff", one_edit)
+    input = lines(["inode.c:12 /src/f.c:3", "inode.c:57 /src/f.c:4", "namei.c:21 f.c:1"])
+    result =
+      run_command("select suite p.diff --diff --places - --around 2 --prefix /src/", input: input)
+    expect result.stdout == lines(["run smoke 2s required", "covered inode.c:12 by smoke"])
+    expect result.exit_code == 0
+  })
+}
+
+test "bad places, or two inputs from standard input, get no answer" with scenarios {
+  (arguments, message): (Str, Str) = each(
+    ("suite p.diff --diff --places at", "covers: at:2: "),
+    ("suite p.diff --diff --places missing", "no such file"),
+    ("suite p.diff --places at", "need --diff"),
+    ("- p.diff --diff --places -", "SUITE and --places can't both"),
+    ("suite - --diff --places -", "CHANGES and --places can't both"),
+    ("- - --diff", "SUITE and CHANGES can't both"),
+  )
+
+  with_demo(() => {
+    overwrite("p.diff", one_edit)
+    overwrite("at", "x f.c:1\ny f.c\n")
+    result = run_command("select {arguments}", input: "")
+    expect result.exit_code == 2 and result.stdout == "" and result.stderr.contains(message)
+  })
+}
+
+// What a patch does at one old line. The line is removed or kept, and a new one may follow it.
+data Step { removes: Bool, adds: Bool }
+type Steps = List<Step> where it.size <= 8
+type Around = Int where 0 <= it <= 2
+
+// These are in the order that they're reported. No sample has the last.
+const lined_names = ["f.c:1", "f.c:3", "f.c:3:10", "f.c:3:2", "f.c:6", "f.c:9", "f.c:10"]
+const their_lines = [1, 3, 3, 3, 6, 9, 10]
+
+// Returns one hunk that begins at line 2, and its edits' lines, as the ticket words them.
+fn patch_of(steps: [Step]) -> (Text, List<(Int, Int)>) {
+  var body = "", spans = List<(Int, Int)>(), removed = List<Int>()
+  for i, step in steps {
+    line = i + 2
+    body.add(if step.removes { "--- old\n" } else { "\n" })
+    if step.removes { removed.push(line) }
+    if step.adds { body.add("+++ new\n") }
+    if steps.get(i + 1)?.removes == true { continue }
+    if not removed.is_empty() {
+      spans.push((removed[0], line))
+    } else if step.adds {
+      spans.push((line, line + 1))
+    }
+
+    removed.clear()
+  }
+
+  new_count = steps.count(step => not step.removes) + steps.count(step => step.adds)
+  ("--- a/f.c\n+++ b/f.c\n@@ -2,{steps.size} +2,{new_count} @@\n{body}", spans)
+}
+
+test "a diff gets the answer that a list of its changed branches does, and loses no edit" (
+  all: Samples,
+  steps: Steps,
+  around: Around,
+  budget: Budget,
+  has_places: Bool,
+) with scenarios {
+  (patch, spans) = patch_of(steps)
+  known = positions(7).filter(i => has_places or all.any(one => one.branches.any(b => b == i)))
+  var changes = List<Text>()
+  for (first, last) in spans {
+    changed = known.filter(i => first - around <= their_lines[i] <= last + around)
+    if changed.is_empty() { changes.push("f.c:{first}-{last}") }
+    for i in changed { changes.push_unique(lined_names[i]) }
+  }
+
+  with_demo(() => {
+    overwrite("suite", lines(suite_lines(all, lined_names)))
+    overwrite(
+      "at",
+      lines(positions(7).map(i => "{lined_names[i]} f.c:{their_lines[i]}").reversed()),
+    )
+    options = "--diff --around {around}{if has_places { " --places at" } else { "" }}"
+
+    // No test has an edit's name, so in a list that's untested too.
+    expect run_command("select suite - --budget {budget}s {options}", input: patch)
+      == run_command("select suite - --budget {budget}s", input: lines(changes))
   })
 }

@@ -86,6 +86,16 @@ done
 
 expect_exit 2 timeout 60 "$PROGRAM" select pipe ./pipe
 
+# The places are a third input.
+printf -- '--- a/f.c\n+++ b/f.c\n@@ -1 +0,0 @@\n-a\n' > patch
+echo 'x f.c:1' > pipe &
+cat patch | expect_exit 0 "$PROGRAM" select smoke - --diff --places pipe
+diff expected out
+cat patch | expect_exit 2 "$PROGRAM" select smoke - --diff --places /dev/stdin
+expect_text err "CHANGES and --places can't both be the same pipe"
+expect_exit 2 timeout 60 "$PROGRAM" select pipe patch --diff --places ./pipe
+expect_text err "SUITE and --places can't both be the same pipe"
+
 expect_exit 2 "$PROGRAM" map missing
 expect_text err 'no such file or folder'
 
