@@ -6,19 +6,12 @@
 part proofs/changes
 
 import masks
+import ./endings { Hasher, bits_from, filter_size, is_filtered, let_through, lets_through, reach }
 import ./rows { DenseRow, Row, no_numbers }
 import ./words
 
-// A word's hash depends on at most this many of its last bytes.
-const reach = 16
-
 // The text is read in blocks of 64 bytes. Their hashes can also load a little on each side.
 const window_size = reach + 64 + 8
-
-// The filter has about this many bits for each changed branch, until it would outgrow the cache.
-const bits_per_change = 256
-const max_bits = 1 << 19
-const filter_size = max_bits / 32
 
 // The blocks are tried this many at a time, before any of their words is looked up.
 const batch_size = 256
@@ -34,37 +27,6 @@ pub type Changes {
 }
   claim @filter.size == filter_size
   claim every name, _ in @numbers { is_filtered(name, @hasher, @filter) }
-
-// Hashes the same number of bytes from the end of every word, by two loads that may overlap.
-type Hasher { near: Back, far: Back, multiplier: u64, shift: Shift }
-  claim @near == min(@far, 8) and @multiplier == golden_ratio <<% (64 - 8 * @near)
-
-const golden_ratio: u64 = 0x9e37_79b9_7f4a_7c15
-
-type Back = Int where 1 <= it <= reach
-type Shift = Int where 45 <= it < 64
-type Hash = Int where 0 <= it < max_bits
-
-// A load goes past a word that's shorter than 8 bytes. The multiplier shifts those bytes out.
-fn Hasher.new(shortest_word: Int, word_count: Size) -> Hasher {
-  claim result.far <= shortest_word
-
-  near = min(shortest_word, 8)
-  Hasher {
-    near,
-    far: min(shortest_word, reach),
-    multiplier: golden_ratio <<% (64 - 8 * near),
-    shift: 64 - min((word_count + 1) * bits_per_change, max_bits - 1).bit_width(),
-  }
-}
-
-inline fn Hasher.hash(self, text: [u8], end: Size) -> Hash {
-  require reach <= end, end + 8 <= text.size
-  claim result == @hash_at(text, end)
-
-  far = text.load_le64(end - @far)
-  Int(((text.load_le64(end - @near) +% far +% (far <<% 3)) *% @multiplier) >> @shift)
-}
 
 // Numbers the branches by their positions. Each has to be one word.
 pub fn Changes.of(names: [Text]) -> Changes {
@@ -89,14 +51,6 @@ pub fn Changes.of(names: [Text]) -> Changes {
 }
 
 pub spec fn Changes.number_of(self, word: [u8]) -> u32? { @numbers.get(word) }
-
-fn let_through(edit filter: [u32], hash: Hash) {
-  claim every other: Int {
-    if other == hash or lets_through(old filter, other) { lets_through(filter, other) }
-  }
-
-  filter[hash / 32] |= u32(1) << (hash % 32)
-}
 
 // What one core needs for reading rows.
 pub type Scratch { found: DenseRow, batch: Batch }
@@ -323,13 +277,6 @@ inline fn list_block(
 
     if left == 0 { return count }
   }
-}
-
-// The hash's own bit is the lowest, and the rest mean nothing.
-inline fn bits_from(filter: [u32], hash: Hash) -> u32 {
-  claim (result & 1 == 1) == lets_through(filter, hash)
-
-  filter[hash / 32] >> (hash % 32)
 }
 
 // Has a bit for each space or control character in a window's block.

@@ -1,58 +1,6 @@
 // Why the filter never turns a changed branch away.
 part of changes
 
-spec fn Hasher.mix(self, near: u64, far: u64) -> Int {
-  opaque
-
-  Int(((near +% far +% (far <<% 3)) *% @multiplier) >> @shift)
-}
-
-spec fn Hasher.hash_at(self, text: [u8], end: Int) -> Int {
-  opaque
-
-  if end < reach or end + 8 > text.size { return 0 }
-  @mix(text.load_le64(end - @near), text.load_le64(end - @far))
-}
-
-spec fn padded(name: [u8]) -> [u8] { repeated_byte(0, reach) + name + repeated_byte(0, 8) }
-
-spec fn lets_through(filter: [u32], hash: Int) -> Bool {
-  hash >= 0 and filter.get(hash / 32) is some(bits) and has_bit32(bits, hash % 32)
-}
-
-spec fn is_filtered(name: [u8], hasher: Hasher, filter: [u32]) -> Bool {
-  name.size >= hasher.far and lets_through(filter, hasher.hash_at(padded(name), reach + name.size))
-}
-
-// A hash depends only on the `far` bytes before the end, whatever else is loaded with them.
-proof fn same_ending(hasher: Hasher, a: [u8], a_end: Int, b: [u8], b_end: Int) {
-  require reach <= a_end <= a.size - 8, reach <= b_end <= b.size - 8
-  require a[a_end - hasher.far..a_end] == b[b_end - hasher.far..b_end]
-  claim hasher.hash_at(a, a_end) == hasher.hash_at(b, b_end)
-
-  same_low_bytes(a, a_end - hasher.near, b, b_end - hasher.near, hasher.near)
-  mixes_low_bytes(hasher, a.load_le64(a_end - hasher.near), a.load_le64(a_end - hasher.far))
-}
-
-spec fn low_bytes(word: u64, count: Int) -> u64 {
-  require 1 <= count <= 8
-
-  word & (u64.max_value() >> (64 - 8 * count))
-}
-
-proof fn same_low_bytes(a: [u8], i: Int, b: [u8], j: Int, count: Int) {
-  require 1 <= count <= 8, 0 <= i <= a.size - 8, 0 <= j <= b.size - 8
-  require every k in i..i + count { a[k] == b[k - i + j] }
-  claim low_bytes(a.load_le64(i), count) == low_bytes(b.load_le64(j), count)
-}
-
-proof fn mixes_low_bytes(hasher: Hasher, near: u64, far: u64) {
-  claim hasher.mix(near, far)
-      == hasher.mix(low_bytes(near, hasher.near), low_bytes(far, hasher.near)) by {
-    cases hasher.near
-  }
-}
-
 // A word may end here, and the filter lets it through.
 spec fn passes(hasher: Hasher, filter: [u32], text: [u8], end: Int) -> Bool {
   opaque
@@ -69,7 +17,7 @@ pub proof fn changed_branch_passes(changes: Changes, name: [u8], text: [u8], sta
     reach <= end <= text.size - 8
   claim passes(changes.hasher, changes.filter, text, end)
 
-  same_ending(changes.hasher, text, end, padded(name), reach + name.size)
+  endings.same_ending(changes.hasher, text, end, endings.padded(name), reach + name.size)
 }
 
 proof fn passes_in_part(hasher: Hasher, filter: [u32], text: [u8], from: Int, to: Int, end: Int) {
