@@ -3,7 +3,8 @@
     python3 bench/make_load.py FOLDER lines|kcov sorted|entered [SEED]
 
 Branches are spelled as fs/ext4/inode.c:57 or as 0xffffffff81400a3c. A test lists them sorted, or
-with its functions in the order that it entered them.
+with its functions in the order that it entered them. The patch and the merge are lists of branches.
+There's also a diff of each size, and a file of places.
 """
 import itertools
 import os
@@ -17,6 +18,7 @@ FOLDERS = "ext4 jbd2 xfs btrfs nfs f2fs ocfs2 gfs2".split()
 FILES = """inode super namei dir file balloc ialloc extents extents_status mballoc xattr acl ioctl
     resize fsync journal commit recovery checkpoint page-io readpage inline migrate mmp sysfs""".split()
 FUNCTION_COUNT, SETUP_COUNT = 10_000, 30
+places = {}  # each branch's path and line
 
 
 def make_functions():
@@ -30,6 +32,7 @@ def make_functions():
                 line += rng.randint(1, 6)
                 address += rng.randint(5, 48)
                 names.append("fs/%s/%s.c:%d" % (*source, line) if spelling == "lines" else hex(address))
+                places[names[-1]] = ("fs/%s/%s.c" % source, line)
             functions.append([name.encode() for name in names])
             line += rng.randint(5, 30)
             address = (address + 47) // 16 * 16
@@ -100,8 +103,22 @@ def write_changes(name, count):
         out.writelines(branch + b"\n" for branch in list(changes)[:count])
 
 
+def write_diff(name, file_count, edits_per_file):
+    last_lines = dict(places.values())
+    with open(os.path.join(folder, name), "w") as out:
+        for path in rng.sample(sorted(last_lines), file_count):
+            out.write(f"--- a/{path}\n+++ b/{path}\n")
+            for line in sorted(rng.sample(range(1, last_lines[path], 30), edits_per_file)):
+                count = rng.randint(1, 25)
+                out.write(f"@@ -{line},{count} +{line} @@\n" + "-old\n" * count + "+new\n")
+
+
 os.makedirs(folder, exist_ok=True)
 with open(os.path.join(folder, "suite"), "wb") as file:
     write_suite(file)
 write_changes("patch", 200)
 write_changes("merge", 5000)
+write_diff("patch.diff", 10, 7)
+write_diff("merge.diff", 100, 18)
+with open(os.path.join(folder, "places"), "w") as file:
+    file.writelines(f"{name} {path}:{line}\n" for name, (path, line) in places.items())

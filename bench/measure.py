@@ -18,6 +18,10 @@ jobs = {
     "patch": ["select", suite, os.path.join(folder, "patch")],
     "merge": ["select", suite, os.path.join(folder, "merge")],
 }
+for size in "patch", "merge":
+    diff = ["select", suite, os.path.join(folder, f"{size}.diff"), "--diff"]
+    jobs[f"{size} diff"] = diff
+    jobs[f"{size} places"] = [*diff, "--places", os.path.join(folder, "places")]
 
 
 def run(command):
@@ -40,4 +44,4 @@ for name, arguments in jobs.items():
         times, sizes, answers = zip(*runs)
         assert all(answer == expected for answer in answers), f"{program} differs on {name}"
         cells.append(f"{statistics.median(times):7.3f} s {max(sizes):4.0f} MB")
-    print(f"{name:10}", " | ".join(cells))
+    print(f"{name:12}", " | ".join(cells))

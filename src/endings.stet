@@ -5,18 +5,18 @@ pub const reach = 16
 
 // The filter has about this many bits for each changed branch, until it would outgrow the cache.
 const bits_per_change = 256
-const max_bits = 1 << 19
+pub const max_bits = 1 << 19
 pub const filter_size = max_bits / 32
 
 // Hashes the same number of bytes from the end of every word, by two loads that may overlap.
 pub type Hasher { near: Back, far: Back, multiplier: u64, shift: Shift }
   claim @near == min(@far, 8) and @multiplier == golden_ratio <<% (64 - 8 * @near)
 
-const golden_ratio: u64 = 0x9e37_79b9_7f4a_7c15
+pub const golden_ratio: u64 = 0x9e37_79b9_7f4a_7c15
 
 type Back = Int where 1 <= it <= reach
 type Shift = Int where 45 <= it < 64
-type Hash = Int where 0 <= it < max_bits
+pub type Hash = Int where 0 <= it < max_bits
 
 // A load goes past a word that's shorter than 8 bytes. The multiplier shifts those bytes out.
 pub fn Hasher.new(shortest_word: Int, word_count: Size) -> Hasher {

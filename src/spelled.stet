@@ -9,6 +9,7 @@ import ./impact { Distance, Impact }
 import ./places
 import ./reading { Sizes }
 import ./rows { Row, RowBuilder }
+import ./sieve { Sieve }
 import ./suite { Suite }
 import ./catalog
 
@@ -33,6 +34,7 @@ pub fn read_changed(
   path: Path?,
   sizes: Sizes = Sizes {},
 ) -> (Impact, Suite<Row>) {
+  wanted = Sieve.of(edits, around)
   (loaded, names) = with Met = NameList {} {
     loaded = reading.read_suite(
       path,
@@ -40,7 +42,7 @@ pub fn read_changed(
       (edit reader, text, edit at) => {
         line = text[at..at + text[at..].find_or_end('\n')]
         at += line.size
-        reader.row_of(line.words().list(), edits, around)
+        reader.row_of(wanted.sift(line), edits, around)
       },
       sizes,
     )
