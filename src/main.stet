@@ -39,7 +39,7 @@ data SelectOptions {
   flake_limit: FlakeRate = default_flake_limit,  // a test that flakes more than this is unreliable
   diff: Bool,  // CHANGES is a unified diff
   prefix: Prefix?,  // put this before each path in the diff
-  around: Distance?,  // a branch this many lines from an edit is changed too (default: 0)
+  around: Distance?,  // also change the branches within N lines of an edit, 0 by default
   places: cli.FileOrDash?,  // says where branches are, in lines of BRANCH PATH:LINE
 }
   where diff or (prefix is none and around is none and places is none),

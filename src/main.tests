@@ -842,3 +842,11 @@ test "a diff gets the answer that a list of its changed branches does, and loses
       == run_command("select suite - --budget {budget}s", input: lines(changes))
   })
 }
+
+test "a suite's comment may hold a lone CR, which doesn't end it" with scenarios {
+  with_demo(() => {
+    input = "# note\rsmoke 2s 0% required z\na 1s 0% optional z\n"
+    expect run_command("redundant -", input: input)
+      == CommandResult { stderr: "redundant: 0 of 1 test, 0s of 1s\n" }
+  })
+}

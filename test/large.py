@@ -3,7 +3,8 @@
 
 It then does the same for a part of them in a file, which is read on all cores, with the branches
 out of order. Those are spelled as kcov addresses, and then so that the lanes and the stems run out
-while the cores are reading. With a file name as its argument, it only writes the first suite there.
+while the cores are reading, and last as at first, for a diff. With a file name as its argument, it
+only writes the first suite there.
 """
 import itertools
 import os
@@ -22,6 +23,7 @@ paths = [
     for p in range(12_000)
 ]
 path_texts = [" ".join(branches).encode() for branches in paths]
+places = paths
 
 
 def make_tests():
@@ -147,6 +149,32 @@ def check_select(holders, changed_paths):
         assert words[:2] == [outcome, branch] and (names is None or words[3] in names), words
 
 
+def check_diff(has_places):
+    """Each edit is of one path's lines. The places are those that the branches first had."""
+    changed = [p for p in range(1, len(paths), 29) if p % 90]
+    with open("changes", "w") as out:
+        out.writelines(f"{branch}\n" for p in changed for branch in paths[p])
+    with open("patch", "w") as out:
+        for file, group in itertools.groupby(changed, key=lambda p: p // 90):
+            out.write(f"--- a/fs/ext4/file{file}.c\n+++ b/fs/ext4/file{file}.c\n")
+            out.writelines(f"@@ -{p % 90 * 40},40 +1,0 @@\n" + "-old\n" * 40 for p in group)
+    with open("places", "w") as out:
+        for p in filter(lambda p: p % 90, range(len(paths))):
+            out.writelines(f"{branch} {place}\n" for branch, place in zip(paths[p], places[p]))
+
+    # Without places, the branches that no test reaches can't be seen, but their edits can.
+    expected = run("select", suite_file, "changes", exit_code=1)
+    options = ["--diff", "--places", "places"] if has_places else ["--diff"]
+    if not has_places:
+        spans = {paths[p][0]: f"{paths[p][0]}-{p % 90 * 40 + 39}" for p in changed}
+        expected = [
+            ["untested", spans[words[1]]] if words[0] == "untested" else words
+            for words in expected
+            if words[0] != "untested" or words[1] in spans
+        ]
+    assert run("select", suite_file, "patch", *options, exit_code=1) == expected
+
+
 def check_all():
     holders = find_holders()
     supersets = find_supersets(holders)
@@ -167,6 +195,7 @@ def check_file(test_count, names):
     with open(suite_file, "wb") as file:
         write_suite(file)
     check_all()
+    check_diff(has_places=paths != places)
 
 
 def crowded_name(number):
@@ -179,7 +208,9 @@ if len(sys.argv) > 1:
         write_suite(file)
 else:
     check_all()
+    check_diff(has_places=False)
 
     addresses = itertools.accumulate(rng.choice([5, 5, 9, 30]) for _ in itertools.count())
     check_file(1500, (hex(0xFFFFFFFF81400000 + offset) for offset in addresses))
     check_file(600, map(crowded_name, itertools.count()))
+    check_file(300, itertools.chain.from_iterable(places))

@@ -96,6 +96,20 @@ expect_text err "CHANGES and --places can't both be the same pipe"
 expect_exit 2 timeout 60 "$PROGRAM" select pipe patch --diff --places ./pipe
 expect_text err "SUITE and --places can't both be the same pipe"
 
+# A diff that's bad only at its end gets no answer, by name or by pipe.
+seq 1 200000 | sed 's|.*|--- a/f&.c\n+++ b/f&.c\n@@ -1 +1 @@\n-a\n+b|' > long
+expect_exit 1 "$PROGRAM" select smoke long --diff
+expect_text err '0 covered, 0 skipped for time, 200000 untested'
+for ending in '+c' '@@ -5 +5 @@\n-a\n' '--- a/f1.c\n+++ b/f1.c\n@@ -5 +4,0 @@\n-a\n'; do
+  { cat long; printf -- "$ending"; } > damaged
+  expect_exit 2 "$PROGRAM" select smoke damaged --diff
+  expect_text err 'covers: damaged:1000001: '
+  diff /dev/null out
+  cat damaged | expect_exit 2 "$PROGRAM" select smoke - --diff
+  expect_text err 'covers: -:1000001: '
+  diff /dev/null out
+done
+
 expect_exit 2 "$PROGRAM" map missing
 expect_text err 'no such file or folder'
 
