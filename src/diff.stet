@@ -11,6 +11,8 @@ data Paths { before: Str?, after: Str? }
 
 // Returns the edits in order, with `prefix` before each path.
 pub fn read_edits(text: [u8], prefix: Str) -> List<Edit> {
+  claim if text.last() is some(last) and last != '\n' { fails }
+
   lines = suite.whole_lines(text)
   var edits = List<Edit>(), edited = Set<Text>(), has_entry = false, at: Size = 0
   while at < lines.size {

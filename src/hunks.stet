@@ -33,8 +33,18 @@ fn read_range(text: [u8]) -> (Int, Int)? {
 // Reads the lines from `at` until the header's counts are met, and moves `at` past them. Returns
 // none if they can't be met.
 pub fn read_body(header: Header, lines: [[u8]], edit at: Size) -> List<Mark>? {
+  claim if result is some(marks) {
+    marks.count(mark => mark is not :added) == header.old_count
+      and marks.count(mark => mark is not :removed) == header.new_count
+  }
+
   var marks = List<Mark>(), old_left = header.old_count, new_left = header.new_count
   while old_left > 0 or new_left > 0 {
+    invariant old_left >= 0
+      and marks.count(mark => mark is not :added) + old_left == header.old_count
+    invariant new_left >= 0
+      and marks.count(mark => mark is not :removed) + new_left == header.new_count
+
     line = try lines.get(at)
     at += 1
     mark: Mark = match line.first() {
@@ -57,13 +67,22 @@ pub fn read_body(header: Header, lines: [[u8]], edit at: Size) -> List<Mark>? {
 // Returns the lines of each unbroken run of removed and added lines, in order.
 pub fn edits_in(marks: [Mark], start: Int) -> List<Span> {
   require start >= 1
+  claim has_runs(result, marks, start, marks.size) and are_runs(result, marks, start)
 
   // The run so far has removed the old lines from `first` up to `next`.
   var edits = List<Span>(), first = start, next = start
+  spec var from = 0
   for i, mark in marks {
+    invariant 0 <= from <= i and (from == 0 or marks[from - 1] is :context)
+    invariant every k in from..i { marks[k] is not :context }
+    invariant first == old_line(marks, start, from) and next == old_line(marks, start, i)
+    invariant 1 <= first <= next
+    invariant has_runs(edits, marks, start, i) and are_runs(edits, marks, start)
+
     if mark is not :added { next += 1 }
     if mark is :context {
       first = next
+      spec from = i + 1
     } else if marks.get(i + 1) is none | some(:context) {
       edits.push(lines_of_edit(first, next))
     }
@@ -76,4 +95,43 @@ pub fn edits_in(marks: [Mark], start: Int) -> List<Span> {
 fn lines_of_edit(first: Int, next: Int) -> Span {
   if first < next { return Span { first, last: next - 1 } }
   Span { first: max(next - 1, 1), last: next }
+}
+
+// The number of the old line that's at this place in the hunk, or else comes next.
+spec fn old_line(marks: [Mark], start: Int, at: Int) -> Int {
+  if 0 <= at <= marks.size { start + marks[..at].count(mark => mark is not :added) } else { 0 }
+}
+
+spec fn is_run(marks: [Mark], from: Int, to: Int) -> Bool {
+  0 <= from < to <= marks.size
+    and (every k in from..to { marks[k] is not :context })
+    and (from == 0 or marks[from - 1] is :context)
+    and (to == marks.size or marks[to] is :context)
+}
+
+spec fn is_span_of(span: Span, marks: [Mark], start: Int, from: Int, to: Int) -> Bool {
+  (first, next) = (old_line(marks, start, from), old_line(marks, start, to))
+  if first < next { return span.first == first and span.last == next - 1 }
+  span.last == next and span.first == if next == 1 { 1 } else { next - 1 }
+}
+
+// Each run that has ended by `end` has its span.
+spec fn has_runs(spans: [Span], marks: [Mark], start: Int, end: Int) -> Bool {
+  every to in 0..end + 1 {
+    every from in 0..to {
+      if is_run(marks, from, to) {
+        any span in spans { is_span_of(span, marks, start, from, to) }
+      }
+    }
+  }
+}
+
+spec fn are_runs(spans: [Span], marks: [Mark], start: Int) -> Bool {
+  every span in spans {
+    any to in 0..marks.size + 1 {
+      any from in 0..to {
+        is_run(marks, from, to) and is_span_of(span, marks, start, from, to)
+      }
+    }
+  }
 }

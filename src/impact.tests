@@ -41,7 +41,8 @@ test "matches trying every place for every edit" (
     var changes_any = false
     for line in first - around..=first + more + around {
       for name in few_names.sorted() {
-        if not all.has(Place { branch: name, path: few_names[path], line }) { continue }
+        is_there = drawn_places.any(at => few_names[at.0] == name and at.1 == path and at.2 == line)
+        if not is_there { continue }
         changes_any = true
         expected.push_unique(name)
       }

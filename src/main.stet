@@ -148,6 +148,9 @@ fn select_for_diff(
   diff_file: cli.FileOrDash,
   options: SelectOptions,
 ) -> u8 {
+  // A refused diff gets no answer.
+  claim before io.with_stdout(_) { diff.read_edits returned _ }
+
   edits = blaming(diff_file, () => {
     diff.read_edits(reading.read_whole(diff_file.path()), options.prefix else "")
   })

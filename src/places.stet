@@ -2,10 +2,24 @@
 import ./catalog { Problem }
 import ./suite { BadLine }
 
-pub data Place { branch: Str, path: Str, line: Int }
+pub data Place { branch: Str, path: Str, line: Int } where line >= 1
 
 // A path may have colons too, so `a:1:2` is on line 1 of `a`, and on line 2 of `a:1`.
 pub fn spelled_in(branch: Str) -> List<Place> {
+  claim every place in result {
+    place.branch == branch and spells(branch, place.path, place.line)
+  }
+
+  claim every colon in 0..branch.size {
+    every line: Int {
+      if spells(branch, branch.bytes[..colon], line) {
+        any place in result {
+          place.path.bytes == branch.bytes[..colon] and place.line == line
+        }
+      }
+    }
+  }
+
   var found = List<Place>()
   for colon, byte in branch.bytes {
     if byte == ':' and line_after(branch, colon) is some(line) {
@@ -16,12 +30,29 @@ pub fn spelled_in(branch: Str) -> List<Place> {
   found
 }
 
+// The word is `PATH:LINE`, or begins `PATH:LINE:`.
+pub spec fn spells(word: [u8], path: [u8], line: Int) -> Bool {
+  end = path.size + 1 + decimal(max(line, 0)).size
+  line >= 1
+    and end <= word.size
+    and word[..path.size] == path
+    and word[path.size] == ':'
+    and word[path.size + 1..end] == decimal(line)
+    and (end == word.size or word[end] == ':')
+}
+
 // Reads the LINE that follows this colon, as far as the next colon or the end of the word.
-pub fn line_after(word: [u8], colon: Size) -> Int? {
+fn line_after(word: [u8], colon: Size) -> Int? {
+  require word.get(colon) == ':'
+  claim every line: Int { (result == line) == spells(word, word[..colon], line) }
+
   read_line_number(word[colon + 1..].cut(':').0)
 }
 
 fn read_line_number(digits: [u8]) -> Int? {
+  claim every line: Int { (result == line) == (line >= 1 and digits == decimal(line)) }
+
+  proof one_decimal(digits)
   if digits.starts_with("0") { none } else { digits.parse_digits(10) }
 }
 

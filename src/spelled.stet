@@ -82,15 +82,52 @@ fn include(edit found: RowBuilder, number: Size) {
 
 // The rows hold positions in `names`. Those returned hold the same names' positions in `kept`.
 fn renumbered(all: [Row], names: [Text], kept: [Text]) -> List<Row> {
+  proved require kept.all_distinct(name => name)
+  claim result.size == all.size
+  claim every i, row in result {
+    every position: Int {
+      row.set().has(position)
+        == any number, name in names { all[i].set().has(number) and kept.get(position) == name }
+    }
+  }
+
   var positions = Map<Text, Size>()
-  for position, name in kept { positions[name] = position }
+  for position, name in kept {
+    invariant every i in 0..position { positions.get(kept[i]) is some(its) and its == i }
+    invariant every other, its in positions { its < position and kept[its] == other }
+
+    positions[name] = position
+  }
+
   moves: List<Size?> = names.map(name => positions.get(name))
-  parallel.map(all, row => {
-    var found = rows.DenseRow.new(kept.size)
-    for number in row.numbers() {
-      if moves[number] is some(position) { found.add(position) }
+  prove every number, name in names {
+    every position: Int {
+      is_moved(moves, number, position) == (kept.get(position) == name)
+    }
+  }
+
+  parallel.map(all, row => moved(row, moves, kept.size))
+}
+
+fn moved(row: Row, moves: [Size?], width: Size) -> Row {
+  claim every position: Int {
+    result.set().has(position)
+      == any number in 0..moves.size { row.set().has(number) and is_moved(moves, number, position) }
+  }
+
+  var found = rows.DenseRow.new(width)
+  numbers = row.numbers()
+  for k, number in numbers {
+    invariant every position: Int {
+      found.set().has(position) == any seen in numbers[..k] { is_moved(moves, seen, position) }
     }
 
-    found.take_row()
-  })
+    if moves[number] is some(position) { found.add(position) }
+  }
+
+  found.take_row()
+}
+
+spec fn is_moved(moves: [Size?], number: Int, position: Int) -> Bool {
+  0 <= number < moves.size and moves[number] is some(to) and to == position
 }
