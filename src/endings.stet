@@ -9,7 +9,7 @@ pub const max_bits = 1 << 19
 pub const filter_size = max_bits / 32
 
 // Hashes the same number of bytes from the end of every word, by two loads that may overlap.
-pub type Hasher { near: Back, far: Back, multiplier: u64, shift: Shift }
+pub type Hasher { near: Back, pub readonly far: Back, multiplier: u64, shift: Shift }
   claim @near == min(@far, 8) and @multiplier == golden_ratio <<% (64 - 8 * @near)
 
 pub const golden_ratio: u64 = 0x9e37_79b9_7f4a_7c15
