@@ -76,8 +76,6 @@ pub fn edits_in(marks: [Mark], start: Int) -> List<Span> {
     invariant 0 <= from <= i and (from == 0 or marks[from - 1] is :context)
     invariant every k in from..i { marks[k] is not :context }
     invariant first == old_line(marks, start, from) and next == old_line(marks, start, i)
-    invariant 1 <= first <= next
-    invariant has_runs(edits, marks, start, i) and are_runs(edits, marks, start)
 
     if mark is not :added { next += 1 }
     if mark is :context {

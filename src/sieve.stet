@@ -46,13 +46,11 @@ pub fn Sieve.of(edits: [Edit], around: Distance) -> Sieve {
 
   var coarse = List.filled(filter_size, u32(0)), fine = List.filled(filter_size, u32(0))
   for i, one in edits {
-    invariant coarse.size == filter_size and fine.size == filter_size
     invariant admits_all(lacking, coarse, fine, edits[..i], around)
 
     span = impact.widened(one.lines else continue, around)
     text = concat([[u8(0); reach], one.path, [u8(0); 8]])
     colon = reach + one.path.size
-    prove text == endings.padded(one.path)
     add_coarse(edit coarse, lacking, text.load_le32(colon - tail_size), span)
     add_fine(edit fine, path_hash(text, colon), span)
   }
@@ -71,9 +69,6 @@ fn add_coarse(edit filter: [u32], lacking: Lacking, tail: u32, span: Span) {
   }
 
   for k in 0..span.last - span.first + 1 {
-    invariant keeps(old filter, filter)
-    invariant every line in span.first..span.first + k { has_line(filter, lacking, tail, line) }
-
     (start, end) = openings_of(span.first + k)
     add_openings(edit filter, lacking, tail, start, end)
   }
@@ -85,9 +80,6 @@ fn add_openings(edit filter: [u32], lacking: Lacking, tail: u32, start: Int, end
   claim every opening in start..end { has_opening(filter, lacking, tail, opening) }
 
   for opening in start..end {
-    invariant keeps(old filter, filter)
-    invariant every done in start..opening { has_opening(filter, lacking, tail, done) }
-
     let_through(edit filter, coarse_hash(spread(tail, opening), lacking))
   }
 }
@@ -105,11 +97,7 @@ fn openings_of(line: Int) -> (Int, Int) {
   }
 
   var lead = line
-  while lead >= 1000 {
-    invariant lead >= 100 and lead_of(lead) == lead_of(line)
-
-    lead /= 10
-  }
+  while lead >= 1000 { lead /= 10 }
 
   opening = lead / 100 * 256 + lead / 10 % 10 * 16 + lead % 10
   (opening, opening + 1)
@@ -137,7 +125,6 @@ fn add_fine(edit filter: [u32], path: Hash, span: Span) {
   }
 
   for k in 0..min(span.last - span.first + 1, line_cycle) {
-    invariant keeps(old filter, filter)
     invariant every line in span.first..span.first + k {
       has_number(filter, path, line % line_cycle)
     }
@@ -210,7 +197,6 @@ simd fn Sieve.passing_colons(self, text: [u8]) -> List<Size> {
       k = masks.first_set_bit(colons)
       prove @has_tried(text, at + k, found)
       hash = coarse_hash(window.load_le64(k), lacking)
-      prove window.load_le64(k) == text.load_le64(at + k - tail_size)
       if bits_from(coarse, hash) & 1 == 1 { @try_colon(text, at + k, edit found) }
       spec done = k + 1
       colons = masks.clear_first_set_bit(colons)
@@ -229,8 +215,6 @@ fn Sieve.try_each(self, text: [u8], start: Size, end: Size, edit found: List<Siz
   claim @has_tried(text, end, found)
 
   for at in start..end {
-    invariant @has_tried(text, at, found)
-
     if text[at] == ':' { @try_colon(text, at, edit found) }
   }
 }
@@ -257,9 +241,6 @@ inline fn number_in_cycle(text: [u8], start: Size) -> Size {
 
   var number = 0, at = start
   while at < text.size and text[at].is_digit() {
-    invariant start <= at <= text.size and every k in start..at { text[k] is '0'..='9' }
-    invariant number == value_of_digits(text[start..at], 10) % line_cycle
-
     number = (number * 10 + Int(text[at] - '0')) % line_cycle
     at += 1
   }

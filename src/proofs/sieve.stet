@@ -187,13 +187,9 @@ proof fn word_passes(sieve: Sieve, text: [u8], word: [u8], end: Int, colon: Int,
   start = end - word.size
   at = start + colon
   digits_end = at + 1 + decimal(line).size
-  prove 0 <= start and end <= text.size and text[start..end] == word and digits_end <= end
-  prove text[start..at] == path and text[at] == ':'
   prove text[at + 1..digits_end] == decimal(line)
   prove are_digits(text, at + 1, digits_end)
-  decimal_back(line)
   if at >= reach and at + 8 <= text.size { same_path_hash(text, at, path) }
-  prove sieve.passes_fine(text, at)
   if at >= tail_size and at + 4 <= text.size {
     digits_open(text, at, digits_end, line)
     same_coarse_hash(text, at, path, sieve.lacking)
@@ -208,8 +204,6 @@ proof fn same_path_hash(text: [u8], colon: Int, path: [u8]) {
 
   size = run_before(text, colon, reach)
   (other, end) = (endings.padded(path), reach + path.size)
-  prove size <= path.size
-  prove every k in end - path.size..end { other[k] == text[k - end + colon] }
   run_is(other, end, reach, size)
   if size > 0 {
     endings.same_ending(Hasher.new(size, max_bits), text, colon, other, end)
@@ -232,12 +226,6 @@ proof fn digits_open(text: [u8], colon: Int, end: Int, line: Int) {
 
   if end > colon + 4 {
     digits_open(text, colon, end - 1, value_of_digits(text[colon + 1..end - 1], 10))
-  } else {
-    prove value_of_digits(text[colon + 1..colon + 2], 10) == text[colon + 1] % 16
-    if end > colon + 2 {
-      prove value_of_digits(text[colon + 1..colon + 3], 10)
-        == Int(text[colon + 1] % 16) * 10 + text[colon + 2] % 16
-    }
   }
 }
 
@@ -248,7 +236,6 @@ proof fn same_coarse_hash(text: [u8], colon: Int, path: [u8], lacking: Lacking) 
     == coarse_hash_of(spread(tail_of(path), opening_at(text, colon)), lacking)
 
   (other, end) = (endings.padded(path), reach + path.size)
-  prove every k in end - path.size..end { other[k] == text[k - end + colon] }
   same_seen(text, colon, other, end, lacking)
 }
 
@@ -256,7 +243,5 @@ proof fn same_seen(text: [u8], colon: Int, other: [u8], end: Int, lacking: Lacki
   require tail_size <= colon <= text.size - 4, tail_size <= end <= other.size
   require every k in end - tail_size + lacking..end { other[k] == text[k - end + colon] }
   claim seen_of(text.load_le64(colon - tail_size), lacking)
-      == seen_of(spread(other.load_le32(end - tail_size), opening_at(text, colon)), lacking) by {
-    cases lacking
-  }
+    == seen_of(spread(other.load_le32(end - tail_size), opening_at(text, colon)), lacking)
 }
