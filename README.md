@@ -57,6 +57,40 @@ The required tests always run. Reliable tests are added next, and unreliable one
 
 Summaries go to standard error, so `awk '$1 == "run" { print $2 }'` gives a test runner its list. The exit code is 1 if a change isn't covered or the required tests are over the budget, 2 for bad input, 3 if output was lost, and 141 if its reader went away, as after `| head`.
 
+## Selecting from a diff
+With `--diff`, the changes are a unified diff, as from `git diff`, `git format-patch` or `diff -u`. It has to be against the code that the suite was recorded on.
+
+    $ tmp/covers select demo/suite.txt demo/patch.diff --diff
+    run smoke 2s required
+    run write-small 4s
+    covered inode.c:57 by write-small
+    untested inode.c:59-59
+    untested xattr.c
+    run: 2 tests, 6s of 10m0s
+    changed branches: 1 covered, 0 skipped for time, 2 untested
+
+A file's PATH is its old path, less everything through its first `/`. An *edit* is an unbroken run of removed and added lines. Its lines are the old ones that it removes. If it only adds, they're the old lines on each side of it, or line 1 at a file's top. It changes the suite's branches on those lines, which are spelled `PATH:LINE` or begin `PATH:LINE:`.
+
+| Option | What it does |
+|-|-|
+| `--prefix TEXT` | Puts TEXT before each of the diff's PATHs. |
+| `--around N` | Also changes the branches within N lines of an edit's lines. |
+| `--places FILE` | Says where branches are, as for kcov addresses, and spelling no longer counts. Its lines are blank or `BRANCH PATH:LINE`, and a branch may have several. One of the three inputs may be `-`. |
+
+Changes come in order of edit, then line, then bytes, and each branch is listed once. An edit that changes no branch is `untested PATH:FIRST-LAST`. A new file, or a `diff --git` entry with no hunk, such as a binary or a bare rename, is `untested PATH`, by its new path.
+
+These are the limits of what it can tell you:
+- `covered` speaks of the old code. The test reached that branch before the patch, and may not reach the lines that the patch adds.
+- Without `--places`, only the branches that some test reaches are known. So an unreached branch can't be seen in an edit that also changes a reached one.
+- `diff -r` gives no entry to a binary file, or to one that's only in one tree, so those aren't reported. Git's diffs have them.
+
+An empty diff changes nothing. These are refused, with the file and a line number:
+- A diff or a file of places with no last newline, or a bad line of places.
+- A hunk that can't meet its counts, a `---` and `+++` pair with no hunk, or a hunk header that's damaged, is from a merge, or isn't under such a pair.
+- A path that's quoted, or has a space or a control character.
+- Two entries with hunks for one old PATH, as in a series, since the later one's line numbers don't fit the suite. Use one diff of the whole series.
+- Text that has no entry at all.
+
 ## Speed
 These times are for 20,000 tests that each reach about 4,000 of 200,000 branches, in a file of 1.5 to 1.8 GB that's in the page cache. They're from four busy cores, which take 0.07 s just to read the file.
 
@@ -65,6 +99,8 @@ These times are for 20,000 tests that each reach about 4,000 of 200,000 branches
 | `map` or `redundant` | 0.35 s | 50 MB, or 40 MB for kcov addresses |
 | `select`, for 200 changes | 0.17 s | 11 MB |
 | `select`, for 5,000 changes | 0.23 s | 15 MB |
+| `select --diff`, for 70 edits that change 200 branches | 0.22 s | 15 MB, or 25 MB with 200,000 places |
+| `select --diff`, for 1,800 edits that change 5,000 | 0.5 s, or 0.3 s with places | 40 MB |
 
 `bench/make_load.py` writes such a suite, and `bench/measure.py` times builds on it.
 
@@ -77,6 +113,7 @@ The answers are the same in these cases, but they cost more:
 - If there are only a few thousand branches, and every test reaches nearly all of them, the summaries rule out few pairs, and they take up to about 6 s.
 - Looking for stray words takes about 0.01 s, but 0.15 s if most branches have the size and the first and last letters of `required` or `optional`.
 - `select` slows down when a run needs thousands of tests, and took 20 s for 400,000 changes.
+- A diff of every other line of every file takes 3 s and 280 MB. A diff is held in memory, and an `--around` of thousands costs about 12 µs for each edit.
 
 ## What's proved, and what's tested
 The proofs are about the answers that are given. That a command always gets to its answer, with no panic, and how long it takes, are only tested.
@@ -102,6 +139,12 @@ The numbers are those of the rules in NOTES.md. Each function's claims are at it
 | 7 | If the text that's parsed stops inside a line, it's marked as having a bad line. | `Part.add_lines` |
 | 7 | A stray word is found among a line's branches exactly when there is one. | `has_stray_word` |
 | 8 | No branch loses its last affordable test, or its last that's both affordable and reliable. An affordable test's stand-in is affordable. | `find_stand_ins` |
+| 9 | A hunk that's accepted has just the lines that its counts say. Each run of removed and added lines in it is an edit with the right lines, and there's no other edit. | `read_body`, `edits_in` |
+| 9 | A branch's spelling gives it exactly the lines that it spells. | `spelled_in` |
+| 9 | The filters that search a test's line for a diff's branches turn no changed one away, and yield only whole words of that line. | `Sieve.of`, `Sieve.sift` |
+| 9 | Of the places that are known, the changed branches are exactly those on or around an edit's lines, and each is listed once. An edit is listed itself exactly when it changes none, and is then untested. | `Impact.of`, `Impact.full_plan` |
+| 10 | The branches that were found in a test's line are numbered as in the list of changed branches, and the others are dropped. Listing the untested edits doesn't change the run. | `renumbered`, `Impact.full_plan` |
+| 11 | `select --diff` prints no answer until the whole diff is read and accepted, and one that stops inside a line is refused. | `select_for_diff`, `read_edits` |
 
 ### Checked on every call
 The proofs can't follow a value from one core to another, so these are checked as `map` and `redundant` run. A failure stops the command before it prints an answer.
@@ -112,8 +155,10 @@ The proofs can't follow a value from one core to another, so these are checked a
 The proofs of reading begin at a line's branches, and end at that line's row. The others begin at a list of tests and their rows, and end before anything is printed. These jobs lie around them:
 - Dividing a file into lines among the cores, reading each test's first four fields, which names are refused, and keeping each row with its own test.
 - That every test's line is searched for stray words, and that a bad line stops the command, with its number.
-- Noticing that a file changed while it was read, or that both inputs are one pipe.
+- Noticing that a file changed while it was read, or that two inputs are one pipe.
 - That the cores do share one journal, and one limit on stems. Reading on several cores is tested on up to 1,500 tests.
+- Finding a diff's entries, paths and hunk headers, telling what each line of a hunk is, and the other reasons for refusing a diff. Reading a file of places.
+- That the cores number a diff's branches alike, and the order of a diff's changes. So rule 10 as a whole is tested, by comparing a diff's answer with a list's, on small generated suites and on one of 20,000 tests.
 - Passing the options on, choosing the map's lines, wording the answers, and the exit codes.
 
 All three commands are checked against plain sets, on small generated suites and on one of 20,000 tests. So is the rule that every test that can be dropped is found, with its quickest stand-in.

@@ -118,6 +118,27 @@ test "selects a run for the demo's patch" with scenarios {
   })
 }
 
+const demo_patch: [u8] = embed "../demo/patch.diff"
+
+test "selects a run for the demo's diff" with scenarios {
+  with_demo(() => {
+    expect run_command("select suite - --diff", input: demo_patch) == CommandResult {
+      exit_code: 1,
+      stdout: lines([
+        "run smoke 2s required",
+        "run write-small 4s",
+        "covered inode.c:57 by write-small",
+        "untested inode.c:59-59",
+        "untested xattr.c",
+      ]),
+      stderr: lines([
+        "run: 2 tests, 6s of 10m0s",
+        "changed branches: 1 covered, 0 skipped for time, 2 untested",
+      ]),
+    }
+  })
+}
+
 test "select exits with 0 only if every change is covered within the budget" with scenarios {
   with_demo(() => {
     expect run_command("select suite - --budget 25m2s", input: "resize.c:130").exit_code == 0
