@@ -4,6 +4,7 @@
 // cores meet them. Then those that did are numbered again, as a list of them would be.
 import parallel
 import system
+import ./catalog
 import ./diff { Edit }
 import ./impact { Distance, Impact }
 import ./places
@@ -11,7 +12,6 @@ import ./reading { Sizes }
 import ./rows { Row, RowBuilder }
 import ./sieve { Sieve }
 import ./suite { Suite }
-import ./catalog
 
 type NameList { numbers: Map<Text, Size> = Map() }
 
