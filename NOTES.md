@@ -1,9 +1,8 @@
 # Notes
 
 ## Open questions about the spec
-- **May text come between the hunks of one file?** Here it's ignored, as other text is, so the next hunk is still that file's. But after a line that begins `diff `, `From `, `--- ` or `+++ `, a hunk needs a new `---` and `+++` pair, since it may be another file's.
-- **Should `diff -r`'s `Binary files … differ` and `Only in …` lines count as untested?** Here they're text outside headers and hunks, so those files go unreported. Git's diffs have an entry for each.
-- **Is 0 a LINE?** Here it isn't. So `f.c:0` is on no line, and addr2line's `??:0` is a bad line in `--places`.
+- **May `--also` take a run over its budget?** The ticket says that a named test joins the run, but rule 6 lets only required tests go over. Here rule 6 wins: a named test that doesn't fit is left out, `select` names it on standard error, and exits with 1. So none joins if the required tests alone are over.
+- **May a named unreliable test keep a reliable one out?** The ticket says that it joins before any test is picked, and that its branches need no other test, but rule 3's only exception is for required tests. Here rule 3 wins: the reliable tests are picked as if it weren't named, even for its branches. It joins next, ahead of other unreliable tests, or is left out as above if it no longer fits.
 
 ## Rules that must always hold
 1. The map says that one test contains another exactly when it exercises every branch that the other does.
@@ -17,6 +16,8 @@
 9. No edit of a diff goes unreported: either every branch that it changes is reported, or it changes none and is itself untested.
 10. A diff gets the same run as a list of its changed branches would.
 11. A refused diff gets no answer, however large it is.
+12. A name that I give to `--also` is never ignored in silence.
+13. A test is listed once, and its time counted once, however often I name it.
 
 ## Other rules
 - A test is unreliable if it fails at random in more than 1% of its runs, and `--flake-limit` moves that line.
@@ -28,9 +29,12 @@
 - `select` may pick a redundant test, since it can be quicker than its stand-in.
 - A run's time is the sum of its tests' times, as if they ran one after another, once each.
 - If the required tests alone take longer than the budget, they all run, and `select` says so and exits with 1.
+- If the named tests don't all fit, each joins in the suite's order if it still fits, with the reliable ones first. The order of the options never matters.
+- A named test that's left out makes `select` exit with 1, even if every change is covered.
+- Every name that no test has is in the one message. Names are looked up once the inputs are accepted, so a bad line is reported first.
 - A run needn't be the quickest. So a branch can be skipped although some other choice of tests would have covered everything in time.
 - A branch that only unreliable tests in the run reach is covered, with a mark, and `select` can exit with 0, even if they fail in 100% of their runs.
-- A branch that only a required unreliable test covers still gets a reliable test, if one fits.
+- A branch that only a required or named unreliable test covers still gets a reliable test, if one fits.
 - A covered branch names the quickest reliable test in the run that reaches it, or else the quickest unreliable one. A skipped branch names the quickest test that reaches it.
 - Tests are printed in the suite's order, and changed branches in the order that they first appear.
 - Branches are compared byte for byte, so a change that's spelled differently from the suite is untested. A repeated branch counts once.
@@ -38,9 +42,11 @@
 - The first bad line stops the command before it prints any answer. That includes a repeated test name, a time with no unit, a rate with no `%`, and a test or changed branch whose name has control characters or isn't UTF-8. A diff or a file of places with no last newline is refused for that first.
 - A suite's file is refused if its size or time changes while it's read, even by added lines. A list of changes, a diff or a file of places that's rewritten meanwhile is read again.
 - No two of the suite, the changes and the places can both be `-`, or one pipe by any other names.
+- Text between a file's hunks is ignored, so the next hunk is still that file's. But after a line that begins `diff `, `From `, `--- ` or `+++ `, a hunk needs a new `---` and `+++` pair.
+- `diff -r`'s `Binary files … differ` and `Only in …` lines are ignored.
 - A diff's old and new paths are both checked, even the part that PATH leaves out.
 - A `---` and `+++` pair is part of the `diff --git` entry above it only if they name the same files. Otherwise that entry has no hunk, and is untested.
 - Two entries with hunks for one old PATH are always refused. A new file has no old PATH, so a series may add a file and then edit it.
 - Each edit that changes no branch, and each file that's untested as a whole, gets its own line, even if an earlier line reads the same.
 - A diff doesn't say where a file ends, so lines that are added at its end count as an edit of its last line and the next.
-- A LINE is from 1 to 2^63 - 1, with no leading zeros, in a file of places too. There it follows the last colon, and the PATH before it gets no `--prefix`. A line there is bad if its branch or its PATH has control characters or isn't UTF-8, or its PATH is quoted, even if it isn't changed.
+- A LINE is from 1 to 2^63 - 1, with no leading zeros, in a file of places too. So `f.c:0` is on no line, and addr2line's `??:0` is a bad line in `--places`. There a LINE follows the last colon, and the PATH before it gets no `--prefix`. A line there is bad if its branch or its PATH has control characters or isn't UTF-8, or its PATH is quoted, even if it isn't changed.
