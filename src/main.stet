@@ -139,7 +139,8 @@ fn select_for_list(
 ) -> u8 {
   changed = read_changes(changes_file)
   loaded = blaming(suite_file, () => coverage.read_only(changed, suite_file.path()))
-  plan = selection.plan(loaded, changed.size, options.budget, options.flake_limit)
+  asked = List.filled(loaded.tests.size, false)
+  plan = selection.plan(loaded, asked, changed.size, options.budget, options.flake_limit)
   print_plan(loaded.tests, changed, plan, options.flake_limit)
 }
 
@@ -156,7 +157,8 @@ fn select_for_diff(
   })
 
   (changed, loaded) = read_changed(edits, suite_file, options)
-  plan = selection.plan(loaded, changed.branches.size, options.budget, options.flake_limit)
+  asked = List.filled(loaded.tests.size, false)
+  plan = selection.plan(loaded, asked, changed.branches.size, options.budget, options.flake_limit)
   names = report.change_names(changed, edits)
   print_plan(loaded.tests, names, changed.full_plan(plan), options.flake_limit)
 }

@@ -104,7 +104,9 @@ fn assurance(all: [Sample], branch: Branch, budget: Int) -> Assurance {
   coverage =
     all.map(sample => samples.row_of(sample.branches.filter(its => its == branch).map(_ => u32(0))))
   loaded = Suite { tests: samples.tests_of(all), coverage }
-  :covered(named) = selection.plan(loaded, 1, budget * 1s, limit).outcomes[0] else return :unchecked
+  asked = List.filled(loaded.tests.size, false)
+  :covered(named) =
+    selection.plan(loaded, asked, 1, budget * 1s, limit).outcomes[0] else return :unchecked
   if all[named].is_reliable() { :reliable } else { :unreliable }
 }
 

@@ -15,12 +15,20 @@ pub type Outcome =
 
 pub data Plan {
   runs: List<Bool>,         // for each test
+  asked: List<Bool>,        // for each test, whether the user named it
   outcomes: List<Outcome>,  // for each changed branch
   time: Duration,
   budget: Duration,
 }
 
-pub fn plan(loaded: Suite<Row>, change_count: Size, budget: Duration, limit: FlakeRate) -> Plan {
+pub fn plan(
+  loaded: Suite<Row>,
+  asked: [Bool],
+  change_count: Size,
+  budget: Duration,
+  limit: FlakeRate,
+) -> Plan {
+  require asked.size == loaded.tests.size
   claim result.runs.size == loaded.tests.size
   claim every i, listed in loaded.tests {
     if listed.is_required { result.runs[i] }
@@ -45,19 +53,27 @@ pub fn plan(loaded: Suite<Row>, change_count: Size, budget: Duration, limit: Fla
 
   claim puts_reliable_first(result.runs, loaded, budget, limit)
 
-  runs = choose_run(loaded, budget, limit)
+  runs = choose_run(loaded, asked, budget, limit)
   outcomes = find_outcomes(loaded, runs, change_count, limit)
-  Plan { time: time_of(loaded.tests, runs), runs, outcomes, budget }
+  Plan { time: time_of(loaded.tests, runs), runs, asked, outcomes, budget }
 }
 
 pub fn Plan.is_over_budget(self) -> Bool { @time > @budget }
 
+// Returns the positions of the tests that were asked for, but don't fit.
+pub fn Plan.left_out(self) -> List<Int> {
+  List.filled_by(@asked.size, i => i).filter(i => @asked[i] and not @runs[i])
+}
+
 pub fn Plan.is_complete(self) -> Bool {
-  not @is_over_budget() and @outcomes.all(outcome => outcome is :covered(_))
+  not @is_over_budget()
+    and @left_out().is_empty()
+    and @outcomes.all(outcome => outcome is :covered(_))
 }
 
 // Returns whether each test runs.
-fn choose_run(loaded: Suite<Row>, budget: Duration, limit: FlakeRate) -> List<Bool> {
+fn choose_run(loaded: Suite<Row>, asked: [Bool], budget: Duration, limit: FlakeRate) -> List<Bool> {
+  require asked.size == loaded.tests.size
   claim result.size == loaded.tests.size
   claim every i, listed in loaded.tests {
     if listed.is_required { result[i] }
@@ -68,13 +84,35 @@ fn choose_run(loaded: Suite<Row>, budget: Duration, limit: FlakeRate) -> List<Bo
   claim puts_reliable_first(result, loaded, budget, limit)
 
   // Reliable tests go first, and see nothing that an unreliable one covers, even a required one.
-  // The unreliable ones then get the branches and the time that are left.
+  // The unreliable ones then get the branches and the time that are left. That goes for those
+  // that were asked for too, since they'd otherwise take time that a reliable test needs.
   var runs = loaded.tests.map(listed => listed.is_required)
+  add_asked(edit runs, loaded, asked, budget, listed => listed.is_reliable(limit))
   add_tests(edit runs, loaded, budget, listed => listed.is_reliable(limit))
   spec early = runs
+  add_asked(edit runs, loaded, asked, budget, listed => not listed.is_reliable(limit))
   add_tests(edit runs, loaded, budget, _ => true)
   proof more_take_longer(loaded.tests, early, without_optional_unreliable(runs, loaded, limit))
   runs
+}
+
+// Adds each test that was asked for and is due, in the suite's order, if it still fits.
+fn add_asked(
+  edit runs: [Bool],
+  loaded: Suite<Row>,
+  asked: [Bool],
+  budget: Duration,
+  is_due: pure fn(Test) -> Bool,
+) {
+  require runs.size == loaded.tests.size and asked.size == runs.size
+
+  var time_left = budget - time_of(loaded.tests, runs)
+  for i, listed in loaded.tests {
+    if asked[i] and not runs[i] and is_due(listed) and listed.time <= time_left {
+      runs[i] = true
+      time_left -= listed.time
+    }
+  }
 }
 
 // Adds trusted tests to the run, for the branches that no trusted test in it covers yet.
