@@ -2,6 +2,7 @@
 import cli
 import io
 import system
+import ./asking
 import ./catalog { FlakeRate, RunningTime, Test }
 import ./containment
 import ./coverage
@@ -37,6 +38,7 @@ data RedundantOptions {
 data SelectOptions {
   budget: RunningTime = default_budget,  // how long the run may take
   flake_limit: FlakeRate = default_flake_limit,  // a test that flakes more than this is unreliable
+  also: List<cli.AnyText>,  // run this test too, if it fits; may be repeated
   diff: Bool,  // CHANGES is a unified diff
   prefix: Prefix?,  // put this before each path in the diff
   around: Distance?,  // also change the branches within N lines of an edit, 0 by default
@@ -54,6 +56,7 @@ Command is cli.Cli
 SelectOptions is cli.Cli {
   budget as "--budget TIME",
   flake_limit as "--flake-limit RATE",
+  also as "--also NAME",
   prefix as "--prefix TEXT",
   around as "--around N",
   places as "--places FILE"
@@ -139,8 +142,7 @@ fn select_for_list(
 ) -> u8 {
   changed = read_changes(changes_file)
   loaded = blaming(suite_file, () => coverage.read_only(changed, suite_file.path()))
-  asked = List.filled(loaded.tests.size, false)
-  plan = selection.plan(loaded, asked, changed.size, options.budget, options.flake_limit)
+  plan = plan_run(loaded, changed.size, options)
   print_plan(loaded.tests, changed, plan, options.flake_limit)
 }
 
@@ -157,8 +159,7 @@ fn select_for_diff(
   })
 
   (changed, loaded) = read_changed(edits, suite_file, options)
-  asked = List.filled(loaded.tests.size, false)
-  plan = selection.plan(loaded, asked, changed.branches.size, options.budget, options.flake_limit)
+  plan = plan_run(loaded, changed.branches.size, options)
   names = report.change_names(changed, edits)
   print_plan(loaded.tests, names, changed.full_plan(plan), options.flake_limit)
 }
@@ -180,10 +181,18 @@ fn read_changed(
   (changed, loaded)
 }
 
+fn plan_run(loaded: Suite<Row>, change_count: Size, options: SelectOptions) -> Plan {
+  asked = asking.find_asked(loaded.tests, options.also.map(name => name.text())) catch unknown {
+    fail Failure.bad_input(report.unknown_names(unknown.names))
+  }
+
+  selection.plan(loaded, asked, change_count, options.budget, options.flake_limit)
+}
+
 // Returns the exit code.
 fn print_plan(tests: [Test], changes: [Text], plan: Plan, limit: FlakeRate) -> u8 {
   print(add => report.write_plan(tests, changes, plan, limit, add))
-  io.print_error(report.plan_summary(plan))
+  io.print_error(report.plan_summary(tests, plan, limit))
   if plan.is_complete() { 0 } else { 1 }
 }
 

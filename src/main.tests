@@ -427,7 +427,7 @@ test "select prints each change once, with what its run does for it" (
   })
 }
 
-// Tries every command, on a file and on a pipe, and `select` with changes, none and a diff.
+// Tries every command, on a file and on a pipe, and `select` with changes, none, a diff and a name.
 fn expect_refused(text: [u8], line_number: Int, reason: Str) {
   scenarios.write_file("suite", text)
   scenarios.write_file("changes", branch_names.join(" "))
@@ -440,6 +440,7 @@ fn expect_refused(text: [u8], line_number: Int, reason: Str) {
       "select {file} changes",
       "select {file} empty",
       "select {file} patch --diff",
+      "select {file} changes --also missing",
     ]
 
     for command in commands {
@@ -840,6 +841,7 @@ test "a diff gets the answer that a list of its changed branches does, and loses
   around: Around,
   budget: Budget,
   has_places: Bool,
+  named: Named,
 ) with scenarios {
   (patch, spans) = patch_of(steps)
   known = positions(7).filter(i => has_places or all.any(one => one.branches.any(b => b == i)))
@@ -859,8 +861,10 @@ test "a diff gets the answer that a list of its changed branches does, and loses
     options = "--diff --around {around}{if has_places { " --places at" } else { "" }}"
 
     // No test has an edit's name, so in a list that's untested too.
-    expect run_command("select suite - --budget {budget}s {options}", input: patch)
-      == run_command("select suite - --budget {budget}s", input: lines(changes))
+    for also in ["", also_options(named_in(all, named))] {
+      expect run_command("select suite - --budget {budget}s {options}{also}", input: patch)
+        == run_command("select suite - --budget {budget}s{also}", input: lines(changes))
+    }
   })
 }
 
@@ -869,5 +873,223 @@ test "a suite's comment may hold a lone CR, which doesn't end it" with scenarios
     input = "# note\rsmoke 2s 0% required z\na 1s 0% optional z\n"
     expect run_command("redundant -", input: input)
       == CommandResult { stderr: "redundant: 0 of 1 test, 0s of 1s\n" }
+  })
+}
+
+const repro_suite = [
+  "smoke 2s 0% required s.c:1",
+  "quick 1s 0% optional a.c:1",
+  "repro 30s 0% optional a.c:1 a.c:2",
+  "other 3s 0% optional b.c:1",
+]
+
+fn select_from(tests: [Str], changes: Str, options: Str) -> CommandResult {
+  overwrite("suite", lines(tests))
+  run_command("select suite - {options}", input: changes)
+}
+
+test "a named test joins the run, and its branches need no other test" with scenarios {
+  with_demo(() => {
+    expect select_from(repro_suite, "a.c:1 b.c:1\n", "--also repro") == CommandResult {
+      stdout: lines([
+        "run smoke 2s required",
+        "run repro 30s asked",
+        "run other 3s",
+        "covered a.c:1 by repro",
+        "covered b.c:1 by other",
+      ]),
+      stderr: lines([
+        "run: 3 tests, 35s of 10m0s",
+        "changed branches: 2 covered, 0 skipped for time, 0 untested",
+      ]),
+    }
+  })
+}
+
+test "a named test runs once, even if it reaches no change" with scenarios {
+  tests = [
+    "blank 4s 0% optional",
+    "quick 1s 0% optional a.c:1",
+    "race 20s 15% optional z.c:9",
+    "race2 5s 0% optional z.c:9",
+  ]
+
+  with_demo(() => {
+    result = select_from(tests, "a.c:1 x.c:7\n", "--also race --also blank --also race")
+    expect result.exit_code == 1 and result.stderr.starts_with("run: 3 tests, 25s of ")
+    expect result.stdout == lines([
+      "run blank 4s asked",
+      "run quick 1s",
+      "run race 20s asked unreliable",
+      "covered a.c:1 by quick",
+      "untested x.c:7",
+    ])
+
+    unchanged = select_from(repro_suite, "", "--also other")
+    expect unchanged.exit_code == 0 and unchanged.stderr.starts_with("run: 2 tests, 5s of ")
+    expect unchanged.stdout == lines(["run smoke 2s required", "run other 3s asked"])
+  })
+}
+
+test "naming a required test changes nothing" with scenarios {
+  with_demo(() => {
+    result = select_from(repro_suite, "a.c:1\n", "--also smoke")
+    expect result.exit_code == 0 and result.stderr.starts_with("run: 2 tests, 3s of ")
+    expect result.stdout
+      == lines(["run smoke 2s required", "run quick 1s", "covered a.c:1 by quick"])
+    expect select_from(repro_suite, "a.c:1\n", "--also smoke --budget 1s")
+      == select_from(repro_suite, "a.c:1\n", "--budget 1s")
+  })
+}
+
+test "a covered branch names the quickest test in the run, and not the named one" with scenarios {
+  tests = [
+    "generic/475 40s 0% optional a.c:1 a.c:2",
+    "generic/47 1s 0% optional a.c:2",
+    "both 5s 0% optional a.c:1 b.c:1",
+  ]
+
+  with_demo(() => {
+    result = select_from(tests, "a.c:1 a.c:2 b.c:1\n", "--also generic/475")
+    expect result.exit_code == 0 and result.stderr.starts_with("run: 2 tests, 45s of ")
+    expect result.stdout == lines([
+      "run generic/475 40s asked",
+      "run both 5s",
+      "covered a.c:1 by both",
+      "covered a.c:2 by generic/475",
+      "covered b.c:1 by both",
+    ])
+  })
+}
+
+test "a named test joins a diff's run" with scenarios {
+  with_demo(() => {
+    overwrite(
+      "p.diff",
+      "--- a/a.c\n+++ b/a.c\n@@ -1 +1 @@\n-a\n+A\n--- /dev/null\n+++ b/new.c\n@@ -0,0 +1 @@\n+n\n",
+    )
+    result = run_command("select - p.diff --diff --also repro", input: lines(repro_suite))
+    expect result.exit_code == 1 and result.stderr.starts_with("run: 2 tests, 32s of ")
+    expect result.stdout == lines([
+      "run smoke 2s required",
+      "run repro 30s asked",
+      "covered a.c:1 by repro",
+      "untested new.c",
+    ])
+  })
+}
+
+test "a name that no test has gets no answer" with scenarios {
+  (options, names): (Str, Str) = each(
+    ("--also quick --also Repro", `"Repro"`),
+    ("--also rep --diff", `"rep"`),
+    ("--also quick,repro", `"quick,repro"`),
+    ("--also 'repro '", `"repro "`),
+    ("--also ''", `""`),
+    ("--also z --also smoke --also a.c:1 --also z", `"z" or "a.c:1"`),
+  )
+
+  with_demo(() => {
+    changes = if options.contains("--diff") { one_edit } else { "a.c:1\n" }
+    expect select_from(repro_suite, changes, options) == CommandResult {
+      exit_code: 2,
+      stderr: "covers: --also: no test in the suite is named {names}\n",
+    }
+  })
+}
+
+test "any test can be named" with scenarios {
+  name: Str = each("-n", "--diff", "a,b", "size=4k", "caf\u{e9}")
+  with_demo(() => {
+    expect select_from(["{name} 1s 0% optional"], "", "--also {name}").stdout
+      == "run {name} 1s asked\n"
+  })
+}
+
+test "only select takes --also, and it needs a name" with scenarios {
+  with_demo(() => {
+    result = run_command(
+      each("map suite --also smoke", "redundant suite --also smoke", "select suite - --also")
+    )
+    expect result.exit_code == 2 and result.stdout == "" and result.stderr.contains("--also")
+  })
+}
+
+test "a named test that doesn't fit is left out, and select says so" with scenarios {
+  with_demo(() => {
+    expect select_from(repro_suite, "a.c:1", "--also repro --budget 32s").exit_code == 0
+    expect select_from(repro_suite, "a.c:1", "--also repro --budget 31s") == CommandResult {
+      exit_code: 1,
+      stdout: lines(["run smoke 2s required", "run quick 1s", "covered a.c:1 by quick"]),
+      stderr: lines([
+        "asked for, but left out for time: repro 30s",
+        "run: 2 tests, 3s of 31s",
+        "changed branches: 1 covered, 0 skipped for time, 0 untested",
+      ]),
+    }
+  })
+}
+
+test "a named unreliable test keeps no reliable one out" with scenarios {
+  tests = ["race 3s 5% optional x", "sound 9s 0% optional x"]
+  with_demo(() => {
+    expect select_from(tests, "x", "--also race --budget 12s").stdout
+      == lines(["run race 3s asked unreliable", "run sound 9s", "covered x by sound"])
+    expect select_from(tests, "x", "--also race --flake-limit 5%").stdout
+      == lines(["run race 3s asked", "covered x by race"])
+
+    tight = select_from(tests, "x", "--also race --budget 11s")
+    expect tight.exit_code == 1 and tight.stdout == lines(["run sound 9s", "covered x by sound"])
+    expect tight.stderr.starts_with("asked for, but left out for time: race 3s unreliable\n")
+  })
+}
+
+type Named = List<u8> where it.size <= 5
+
+// Returns positions in the suite, which may repeat.
+fn named_in(all: [Sample], named: Named) -> List<Int> {
+  if all.is_empty() { [] } else { named.map(drawn => Int(drawn) % all.size) }
+}
+
+fn also_options(asked: [Int]) -> Text { asked.map(i => " --also t{i}").join("") }
+
+test "each named test is listed once, as running or left out, however it's named" (
+  all: Samples,
+  changes: List<Change>,
+  named: Named,
+  budget: Budget,
+  limit: Flakes,
+) with scenarios {
+  asked = named_in(all, named)
+  with_suite(all, () => {
+    input = changes.map(branch => branch_names[branch]).join("\n")
+    command = "select suite - --budget {budget}s --flake-limit {limit.percent}%"
+    result = run_command(command + also_options(asked), input: input)
+    expect result == run_command(command + also_options(asked.reversed() + asked), input: input)
+
+    running = positions(all.size).filter(i => result.stdout.contains("run t{i} "))
+    runs = running.map(i => {
+      reason = if all[i].is_required() { " required" } else if asked.has(i) { " asked" } else { "" }
+      "run t{i} {all[i].seconds}s{reason}{mark(all[i], limit)}\n"
+    })
+
+    outcomes = Set.of(changes).keys().map(branch => plain_outcome(all, running, branch, limit))
+    expect result.stdout == (runs + outcomes).join("")
+
+    seconds = running.sum(i => all[i].seconds)
+    left_out = positions(all.size).filter(i => asked.has(i) and not running.has(i))
+    expect seconds <= budget or running.all(i => all[i].is_required())
+    expect left_out.all(i => seconds + all[i].seconds > budget)
+
+    notices = left_out.map(
+      i => "asked for, but left out for time: t{i} {all[i].seconds}s{mark(all[i], limit)}\n"
+    )
+    expect result.stderr.starts_with(
+      notices.join("") + "run: {running.size.with_noun("test", "tests")}, {seconds}s of "
+    )
+
+    is_covered = outcomes.all(line => line.starts_with("covered"))
+    expect result.exit_code
+      == if seconds <= budget and left_out.is_empty() and is_covered { 0 } else { 1 }
   })
 }

@@ -88,8 +88,15 @@ pub fn write_plan<E>(
 ) {
   for position, listed in tests {
     if not plan.runs[position] { continue }
-    required = if listed.is_required { " required" } else { "" }
-    add("run {with_time(listed)}{required}{warning(listed, limit)}\n")
+    reason = if listed.is_required {
+      " required"
+    } else if plan.asked[position] {
+      " asked"
+    } else {
+      ""
+    }
+
+    add("run {with_time(listed)}{reason}{warning(listed, limit)}\n")
   }
 
   for branch, name in changes {
@@ -107,13 +114,24 @@ fn warning(listed: Test, limit: FlakeRate) -> Str {
   if listed.is_reliable(limit) { "" } else { " unreliable" }
 }
 
-pub fn plan_summary(plan: Plan) -> Text {
+pub fn unknown_names(names: [Text]) -> Text {
+  quoted = names.map(name => "\"{name}\"")
+  "--also: no test in the suite is named {quoted.join(" or ")}"
+}
+
+pub fn plan_summary(tests: [Test], plan: Plan, limit: FlakeRate) -> Text {
+  left_out = plan.left_out().map(position => {
+    listed = tests[position]
+    "asked for, but left out for time: {with_time(listed)}{warning(listed, limit)}\n"
+  })
+
   run_count = plan.runs.count(runs => runs)
   covered = plan.outcomes.count(outcome => outcome is :covered(_))
   skipped = plan.outcomes.count(outcome => outcome is :skipped(_))
   untested = plan.outcomes.count(outcome => outcome is :untested)
   over = if plan.is_over_budget() { " (the required tests alone are over the budget)" } else { "" }
-  "run: {run_count.with_noun("test", "tests")}, "
+  left_out.join("")
+    + "run: {run_count.with_noun("test", "tests")}, "
     + "{time.format_duration(plan.time)} of {time.format_duration(plan.budget)}{over}\n"
     + "changed branches: {covered} covered, {skipped} skipped for time, {untested} untested"
 }
