@@ -32,6 +32,11 @@ test "text outside headers and hunks is ignored" {
   expect read("{mail}{entry}+extra||@@ -9 +9 @@|-b|+B|-- |2.39.5||") == ["f.c:3-3", "f.c:9-9"]
 }
 
+test "diff -r's notes on files that it doesn't compare are ignored" {
+  notes = "Binary files a/fw.bin and b/fw.bin differ|Only in b: new.c|"
+  expect read("{notes}diff -ru a/f.c b/f.c|{entry}{notes}") == ["f.c:3-3"]
+}
+
 test "lines may end in CRLF, and only paths need be UTF-8" {
   expect read("\u{feff}--- a/f.c\r|+++ b/f.c\r|@@ -1,2 +1 @@\r|\r|-a\rb\r|") == ["f.c:2-2"]
   bad: [u8] = [0xff]
