@@ -38,7 +38,7 @@ data RedundantOptions {
 data SelectOptions {
   budget: RunningTime = default_budget,  // how long the run may take
   flake_limit: FlakeRate = default_flake_limit,  // a test that flakes more than this is unreliable
-  also: List<cli.AnyText>,  // run this test too, if it fits; may be repeated
+  also: List<cli.AnyText>,  // run this test too, if it fits
   diff: Bool,  // CHANGES is a unified diff
   prefix: Prefix?,  // put this before each path in the diff
   around: Distance?,  // also change the branches within N lines of an edit, 0 by default
