@@ -54,11 +54,11 @@ def write_suite(out):
         out.write(b" ".join(path_texts[p] for p in in_order) + b"\n")
 
 
-def run(*arguments, exit_code=0):
+def run(*arguments, exit_code=0, stderr=None):
     """Returns the words of each line printed. The whole suite is gigabytes long, so it's piped."""
     with open("out", "w+") as out:
         command = [os.environ["PROGRAM"], *arguments]
-        process = subprocess.Popen(command, stdin=subprocess.PIPE, stdout=out)
+        process = subprocess.Popen(command, stdin=subprocess.PIPE, stdout=out, stderr=stderr)
         if suite_file == "-":
             write_suite(process.stdin)
         process.stdin.close()
@@ -149,6 +149,29 @@ def check_select(holders, changed_paths):
         assert words[:2] == [outcome, branch] and (names is None or words[3] in names), words
 
 
+def check_also():
+    """Names every test, which is far more than the budget has room for."""
+    with open("err", "w+") as err:
+        options = [f"--also={test.name}" for test in reversed(tests)]
+        lines = run("select", suite_file, os.devnull, *options, exit_code=1, stderr=err)
+        err.seek(0)
+        left_out = [line.split(": ")[1].split()[0] for line in err if line.startswith("asked for")]
+
+    running = {test.name for test in tests if test.is_required}
+    ms_left = 600_000 - sum(test.ms for test in tests if test.is_required)
+    for test in sorted(tests, key=lambda test: test.flake > 1):
+        if not test.is_required and test.ms <= ms_left:
+            running.add(test.name)
+            ms_left -= test.ms
+
+    assert left_out == [test.name for test in tests if test.name not in running]
+    assert [(words[1], words[3]) for words in lines] == [
+        (test.name, "required" if test.is_required else "asked")
+        for test in tests
+        if test.name in running
+    ]
+
+
 def check_diff(has_places):
     """Each edit is of one path's lines. The places are those that the branches first had."""
     changed = [p for p in range(1, len(paths), 29) if p % 90]
@@ -209,6 +232,7 @@ if len(sys.argv) > 1:
 else:
     check_all()
     check_diff(has_places=False)
+    check_also()
 
     addresses = itertools.accumulate(rng.choice([5, 5, 9, 30]) for _ in itertools.count())
     check_file(1500, (hex(0xFFFFFFFF81400000 + offset) for offset in addresses))

@@ -110,6 +110,14 @@ for ending in '+c' '@@ -5 +5 @@\n-a\n' '--- a/f1.c\n+++ b/f1.c\n@@ -5 +4,0 @@\n-
   diff /dev/null out
 done
 
+# A name is compared byte for byte, so a byte that isn't UTF-8 doesn't match U+FFFD.
+printf 'a\357\277\275 1s 0%% optional\n' > odd
+expect_exit 0 "$PROGRAM" select odd /dev/null --also "$(printf 'a\357\277\275')"
+expect_text out ' 1s asked'
+expect_exit 2 "$PROGRAM" select odd /dev/null --also "$(printf 'a\377')"
+expect_text err 'is named "a\x{ff}"'
+diff /dev/null out
+
 expect_exit 2 "$PROGRAM" map missing
 expect_text err 'no such file or folder'
 
