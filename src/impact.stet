@@ -61,6 +61,7 @@ pub fn Impact.of(edits: [Edit], all: [Place], around: Distance) -> Impact {
 // Takes the plan for the changed branches, and returns the same run with each change's outcome.
 pub fn Impact.full_plan(self, take plan: Plan) -> Plan {
   claim result.runs == plan.runs and result.time == plan.time and result.budget == plan.budget
+  claim result.asked == plan.asked
   claim result.outcomes.size == @changes.size
   claim every i, change in @changes {
     match change {

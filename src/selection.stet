@@ -52,6 +52,7 @@ pub fn plan(
   }
 
   claim puts_reliable_first(result.runs, loaded, budget, limit)
+  claim result.asked == asked and puts_asked_first(result.runs, asked, loaded, budget, limit)
 
   runs = choose_run(loaded, asked, budget, limit)
   outcomes = find_outcomes(loaded, runs, change_count, limit)
@@ -62,10 +63,21 @@ pub fn Plan.is_over_budget(self) -> Bool { @time > @budget }
 
 // Returns the positions of the tests that were asked for, but don't fit.
 pub fn Plan.left_out(self) -> List<Int> {
+  claim every i: Int {
+    result.has(i) == (@asked.get(i) == true and @runs.get(i) == false)
+  }
+
   List.filled_by(@asked.size, i => i).filter(i => @asked[i] and not @runs[i])
 }
 
 pub fn Plan.is_complete(self) -> Bool {
+  // A run never passes for complete without a test that the user named.
+  claim if result {
+    every i, is_asked in @asked {
+      if is_asked { @runs.get(i) == true }
+    }
+  }
+
   not @is_over_budget()
     and @left_out().is_empty()
     and @outcomes.all(outcome => outcome is :covered(_))
@@ -82,16 +94,29 @@ fn choose_run(loaded: Suite<Row>, asked: [Bool], budget: Duration, limit: FlakeR
   claim keeps_to(budget, loaded.tests, result)
   claim is_full(result, loaded, budget, _ => true)
   claim puts_reliable_first(result, loaded, budget, limit)
+  claim puts_asked_first(result, asked, loaded, budget, limit)
 
   // Reliable tests go first, and see nothing that an unreliable one covers, even a required one.
   // The unreliable ones then get the branches and the time that are left. That goes for those
   // that were asked for too, since they'd otherwise take time that a reliable test needs.
   var runs = loaded.tests.map(listed => listed.is_required)
   add_asked(edit runs, loaded, asked, budget, listed => listed.is_reliable(limit))
+  spec before_picks = runs
   add_tests(edit runs, loaded, budget, listed => listed.is_reliable(limit))
   spec early = runs
   add_asked(edit runs, loaded, asked, budget, listed => not listed.is_reliable(limit))
+  spec before_last_picks = runs
   add_tests(edit runs, loaded, budget, _ => true)
+  proof more_take_longer(
+    loaded.tests,
+    before_picks,
+    ahead_of_asked(runs, asked, loaded, limit, true),
+  )
+  proof more_take_longer(
+    loaded.tests,
+    before_last_picks,
+    ahead_of_asked(runs, asked, loaded, limit, false),
+  )
   proof more_take_longer(loaded.tests, early, without_optional_unreliable(runs, loaded, limit))
   runs
 }
@@ -105,12 +130,36 @@ fn add_asked(
   is_due: pure fn(Test) -> Bool,
 ) {
   require runs.size == loaded.tests.size and asked.size == runs.size
+  claim every i in 0..runs.size {
+    if (old runs)[i] { runs[i] } else { not runs[i] or (asked[i] and is_due(loaded.tests[i])) }
+  }
 
-  var time_left = budget - time_of(loaded.tests, runs)
+  claim runs == old runs or run_micros(loaded.tests, runs) <= budget.micros()
+  claim every i, listed in loaded.tests {
+    if asked[i] and is_due(listed) and not runs[i] {
+      run_micros(loaded.tests, runs) + listed.time.micros() > budget.micros()
+    }
+  }
+
+  var total = time_of(loaded.tests, runs)
   for i, listed in loaded.tests {
-    if asked[i] and not runs[i] and is_due(listed) and listed.time <= time_left {
+    invariant total.micros() == run_micros(loaded.tests, runs)
+    invariant runs == old runs or total <= budget
+    invariant every j in 0..runs.size {
+      if (old runs)[j] { runs[j] } else { not runs[j] or (asked[j] and is_due(loaded.tests[j])) }
+    }
+
+    invariant every j in 0..i {
+      if asked[j] and is_due(loaded.tests[j]) and not runs[j] {
+        total.micros() + loaded.tests[j].time.micros() > budget.micros()
+      }
+    }
+
+    if not asked[i] or runs[i] or not is_due(listed) { continue }
+    proof one_more_runs(loaded.tests, runs, i)
+    if total + listed.time <= budget {
       runs[i] = true
-      time_left -= listed.time
+      total += listed.time
     }
   }
 }
@@ -222,6 +271,42 @@ spec fn without_optional_unreliable(runs: [Bool], loaded: Suite<Row>, limit: Fla
   range_list(0, runs.size).map(
     i => runs.get(i) == true
       and (loaded.tests.get(i)?.is_required == true or is_within(loaded, i, limit))
+  )
+}
+
+// A test that was asked for is left out only if it doesn't fit beside those that go ahead of it.
+spec fn puts_asked_first(
+  runs: [Bool],
+  asked: [Bool],
+  loaded: Suite<Row>,
+  budget: Duration,
+  limit: FlakeRate,
+) -> Bool {
+  every i, listed in loaded.tests {
+    if asked.get(i) == true and runs.get(i) != true {
+      ahead = ahead_of_asked(runs, asked, loaded, limit, is_within(loaded, i, limit))
+      run_micros(loaded.tests, ahead) + listed.time.micros() > budget.micros()
+    }
+  }
+}
+
+// A reliable test gives way to the required tests, and to reliable ones that were asked for. An
+// unreliable one gives way to the required tests, to reliable ones, and to any that were asked for.
+spec fn ahead_of_asked(
+  runs: [Bool],
+  asked: [Bool],
+  loaded: Suite<Row>,
+  limit: FlakeRate,
+  is_reliable: Bool,
+) -> [Bool] {
+  range_list(0, runs.size).map(
+    i => runs.get(i) == true
+      and (loaded.tests.get(i)?.is_required == true
+        or if is_reliable {
+          asked.get(i) == true and is_within(loaded, i, limit)
+        } else {
+          asked.get(i) == true or is_within(loaded, i, limit)
+        })
   )
 }
 
