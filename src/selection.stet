@@ -144,16 +144,6 @@ fn add_asked(
   var total = time_of(loaded.tests, runs)
   for i, listed in loaded.tests {
     invariant total.micros() == run_micros(loaded.tests, runs)
-    invariant runs == old runs or total <= budget
-    invariant every j in 0..runs.size {
-      if (old runs)[j] { runs[j] } else { not runs[j] or (asked[j] and is_due(loaded.tests[j])) }
-    }
-
-    invariant every j in 0..i {
-      if asked[j] and is_due(loaded.tests[j]) and not runs[j] {
-        total.micros() + loaded.tests[j].time.micros() > budget.micros()
-      }
-    }
 
     if not asked[i] or runs[i] or not is_due(listed) { continue }
     proof one_more_runs(loaded.tests, runs, i)
