@@ -55,7 +55,29 @@ All of these can be dropped together. An optional test is listed if one test tha
 
 The required tests always run. Reliable tests are added next, and unreliable ones get the branches and the time that are left. The budget is 10 minutes by default. The search is greedy, so the run is quick but not always the quickest.
 
-Summaries go to standard error, so `awk '$1 == "run" { print $2 }'` gives a test runner its list. The exit code is 1 if a change isn't covered or the required tests are over the budget, 2 for bad input, 3 if output was lost, and 141 if its reader went away, as after `| head`.
+Summaries go to standard error, so `awk '$1 == "run" { print $2 }'` gives a test runner its list. The exit code is 1 if a change isn't covered, a named test is left out or the required tests are over the budget, 2 for bad input, 3 if output was lost, and 141 if its reader went away, as after `| head`.
+
+## Naming a test to run as well
+`--also NAME` adds a test to the run, such as the one that showed the bug. NAME is the test's whole name, byte for byte. The option may be repeated, and works with a list or a diff.
+
+    $ tmp/covers select demo/suite.txt demo/changes.txt --also write-large
+    run smoke 2s required
+    run write-large 45s asked
+    run rename 3s
+    run stress 20s unreliable
+    covered inode.c:57 by write-large
+    covered namei.c:21 by rename
+    covered journal.c:9 by stress unreliable
+    skipped resize.c:130 needs resize 25m0s
+    untested xattr.c:7
+    run: 4 tests, 1m10s of 10m0s
+    changed branches: 3 covered, 1 skipped for time, 1 untested
+
+A named test joins before tests are picked for the changes, even if it reaches none, so here `write-small` isn't needed. Naming a required test changes nothing. A name that no test has gets exit 2 and no answer.
+
+Naming a test doesn't lift these two rules:
+- Only required tests may go over the budget. A named test that doesn't fit is left out, and `select` exits with 1. For `--also resize`, standard error says `asked for, but left out for time: resize 25m0s`. Raise `--budget` to make room.
+- An optional unreliable test never keeps a reliable one out. So if it's named, it joins after the reliable tests are picked, and before other unreliable ones. Its changed branches still get a reliable test, if one fits.
 
 ## Selecting from a diff
 With `--diff`, the changes are a unified diff, as from `git diff`, `git format-patch` or `diff -u`. It has to be against the code that the suite was recorded on.
@@ -145,6 +167,10 @@ The numbers are those of the rules in NOTES.md. Each function's claims are at it
 | 9 | Of the places that are known, the changed branches are exactly those on or around an edit's lines, and each is listed once. An edit is listed itself exactly when it changes none, and is then untested. | `Impact.of`, `Impact.full_plan` |
 | 10 | The branches that were found in a test's line are numbered as in the list of changed branches, and the others are dropped. Listing the untested edits doesn't change the run. | `renumbered`, `Impact.full_plan` |
 | 11 | `select --diff` prints no answer until the whole diff is read and accepted, and one that stops inside a line is refused. | `select_for_diff`, `read_edits` |
+| 12 | The names are accepted exactly when each is a test's, and just those tests are asked for. | `find_asked` |
+| 12 | A named reliable test is left out only if it doesn't fit beside the run's required tests and its named reliable ones. A named unreliable test is left out only if it doesn't fit beside the run's required, reliable and named tests. | `plan` |
+| 12 | A plan lists exactly the named tests that it leaves out, and isn't complete if there are any. | `Plan.left_out`, `Plan.is_complete` |
+| 13 | A run's time counts each of its tests once. | `plan` |
 
 ### Checked on every call
 The proofs can't follow a value from one core to another, so these are checked as `map` and `redundant` run. A failure stops the command before it prints an answer.
@@ -159,8 +185,9 @@ The proofs of reading begin at a line's branches, and end at that line's row. Th
 - That the cores do share one journal, and one limit on stems. Reading on several cores is tested on up to 1,500 tests.
 - Finding a diff's entries, paths and hunk headers, telling what each line of a hunk is, and the other reasons for refusing a diff. Reading a file of places.
 - That the cores number a diff's branches alike, and the order of a diff's changes. So rule 10 as a whole is tested, by comparing a diff's answer with a list's, on small generated suites and on one of 20,000 tests.
+- Which named tests join when they don't all fit, that each is printed once, and that the order of the names doesn't matter.
 - Passing the options on, choosing the map's lines, wording the answers, and the exit codes.
 
 All three commands are checked against plain sets, on small generated suites and on one of 20,000 tests. So is the rule that every test that can be dropped is found, with its quickest stand-in.
 
-Nothing is proved about how quick a run is, beyond fitting its budget. Three things are tested only on small generated suites: that unreliable tests' coverage never changes which reliable tests run, that each optional test in a run is needed, and that `select` picks what a plain greedy search does.
+Nothing is proved about how quick a run is, beyond fitting its budget. Four things are tested only on small generated suites: that unreliable tests' coverage never changes which reliable tests run, that naming them doesn't either, that each optional test in a run is named or needed, and that `select` picks what a plain greedy search does.

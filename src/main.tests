@@ -118,6 +118,29 @@ test "selects a run for the demo's patch" with scenarios {
   })
 }
 
+test "selects a run for the demo's patch and a named test" with scenarios {
+  with_demo(() => {
+    expect run_command("select suite - --also write-large", input: demo_changes) == CommandResult {
+      exit_code: 1,
+      stdout: lines([
+        "run smoke 2s required",
+        "run write-large 45s asked",
+        "run rename 3s",
+        "run stress 20s unreliable",
+        "covered inode.c:57 by write-large",
+        "covered namei.c:21 by rename",
+        "covered journal.c:9 by stress unreliable",
+        "skipped resize.c:130 needs resize 25m0s",
+        "untested xattr.c:7",
+      ]),
+      stderr: lines([
+        "run: 4 tests, 1m10s of 10m0s",
+        "changed branches: 3 covered, 1 skipped for time, 1 untested",
+      ]),
+    }
+  })
+}
+
 const demo_patch: [u8] = embed "../demo/patch.diff"
 
 test "selects a run for the demo's diff" with scenarios {
