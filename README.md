@@ -141,52 +141,54 @@ The answers are the same in these cases, but they cost more:
 The proofs are about the answers that are given. That a command always gets to its answer, with no panic, and how long it takes, are only tested.
 
 ### Proved
-The numbers are those of the rules in NOTES.md. Each function's claims are at its top.
+The numbers are those of the rules in NOTES.md, and each line gives the part of its rule that's proved. A test's *row* is its coverage, as bits. Each function's claims are at its top.
 
 | Rule | For any suite | Where |
 |-|-|-|
-| 1 | A test's row holds a number for each of its branches, and no others. | `Reader.read_row` |
-| 1 | If the cores follow one journal of names, they all give a name the same number, and no other name that number. So one row contains another exactly when its test has all of the other's branches. | `rows_compare_as_their_words`, `reader_keeps_to_journal` |
-| 1 | The map has every pair of rows in which one contains the other, and no other pair. | `subsets_of_each` |
+| 1 | A test's row holds each branch on its line, and no others. | `Reader.read_row` |
+| 1 | One row contains another exactly when its test has all of the other's branches, provided that the cores that read them share one list of branch names. | `rows_compare_as_their_words`, `reader_keeps_to_journal` |
+| 1 | Every pair of rows in which one contains the other is found, and no other pair. | `subsets_of_each` |
 | 1 | The test that's found for `equals` is the first with the same branches. | `first_equal` |
 | 2 | Dropping all the redundant tests loses no branch. Each one's stand-in stays, and contains it. A test with no branches stays. | `find_stand_ins` |
 | 3 | No branch loses its last reliable test. A stand-in is reliable, or else no flakier than the test that it replaces. | `find_stand_ins` |
 | 3 | If no reliable test in the run reaches a changed branch, none that reaches it would fit, even with the optional unreliable tests taken out. | `plan` |
 | 4 | A required test is never redundant, and is in every run. | `find_stand_ins`, `plan` |
 | 5 | If a list of changes is accepted, the changed branches are exactly its words, once each. | `suite.read_changes` |
-| 5 | `select` finds exactly the changed branches among a test's branches. Its filter turns none away. | `Changes.of`, `Changes.read_row` |
+| 5 | With a list of changes or `--places`, exactly the changed branches are found on a test's line. | `Changes.of`, `Changes.read_row` |
 | 5 | Every changed branch gets one outcome. It's covered if a test in the run reaches it, untested if no test does, and otherwise skipped. | `plan` |
 | 5 | A covered branch names the quickest reliable test in the run that reaches it, or else the quickest unreliable one. A skipped one names the quickest test that reaches it. | `plan` |
 | 6 | A run fits its budget unless only required tests are in it, and no test that reaches a skipped branch would still fit. | `plan` |
-| 7 | If the text that's parsed stops inside a line, it's marked as having a bad line. | `Part.add_lines` |
+| 7 | If the text that was read from a suite stops inside a line, it's marked as bad. | `Part.add_lines` |
 | 7 | A stray word is found among a line's branches exactly when there is one. | `has_stray_word` |
-| 8 | No branch loses its last affordable test, or its last that's both affordable and reliable. An affordable test's stand-in is affordable. | `find_stand_ins` |
-| 9 | A hunk that's accepted has just the lines that its counts say. Each run of removed and added lines in it is an edit with the right lines, and there's no other edit. | `read_body`, `edits_in` |
-| 9 | A branch's spelling gives it exactly the lines that it spells. | `spelled_in` |
-| 9 | The filters that search a test's line for a diff's branches turn no changed one away, and yield only whole words of that line. | `Sieve.of`, `Sieve.sift` |
-| 9 | Of the places that are known, the changed branches are exactly those on or around an edit's lines, and each is listed once. An edit is listed itself exactly when it changes none, and is then untested. | `Impact.of`, `Impact.full_plan` |
-| 10 | The branches that were found in a test's line are numbered as in the list of changed branches, and the others are dropped. Listing the untested edits doesn't change the run. | `renumbered`, `Impact.full_plan` |
-| 11 | `select --diff` prints no answer until the whole diff is read and accepted, and one that stops inside a line is refused. | `select_for_diff`, `read_edits` |
-| 12 | The names are accepted exactly when each is a test's, and just those tests are asked for. | `find_asked` |
+| 8 | No branch loses its last affordable test, or its last that's both affordable and reliable. An affordable test's stand-in is affordable, though several stand-ins may not fit in one run. | `find_stand_ins` |
+| 9 | A hunk that's accepted has as many old and new lines as its header says. Each run of removed and added lines in it is an edit with the right lines, and there's no other edit. | `read_body`, `edits_in` |
+| 9 | Without `--places`, a branch is on a line exactly when it's spelled `PATH:LINE` or begins `PATH:LINE:`. | `spelled_in` |
+| 9 | The search of a test's line for a diff's branches misses no changed one, and finds only branches on that line. | `Sieve.of`, `Sieve.sift` |
+| 9 | Of the branches that were found in the suite or in `--places`, exactly those on or around an edit's lines are changed, and each is listed once. An edit is itself listed as untested exactly when it changes none. | `Impact.of`, `Impact.full_plan` |
+| 10 | Of the branches that were found on a test's line, exactly the changed ones count toward the run. Listing the untested edits doesn't change the run. | `renumbered`, `Impact.full_plan` |
+| 11 | `select --diff` prints no answer until the diff is accepted. If the text that was read stops inside a line, it's refused. | `select_for_diff`, `read_edits` |
+| 12 | The names for `--also` are accepted exactly when each is a test's, and just those tests count as named. | `find_asked` |
 | 12 | A named reliable test is left out only if it doesn't fit beside the run's required tests and its named reliable ones. A named unreliable test is left out only if it doesn't fit beside the run's required, reliable and named tests. | `plan` |
-| 12 | A plan lists exactly the named tests that it leaves out, and isn't complete if there are any. | `Plan.left_out`, `Plan.is_complete` |
+| 12 | Exactly the named tests that don't run are listed as left out, and a run with any left out never counts as a success. | `Plan.left_out`, `Plan.is_complete` |
 | 13 | A run's time counts each of its tests once. | `plan` |
 
 ### Checked on every call
 The proofs can't follow a value from one core to another, so these are checked as `map` and `redundant` run. A failure stops the command before it prints an answer.
-- Two base rows with the same id are the same row.
-- Each entry that a core takes from the journal makes sense: a stem is one, only an address is given a lane, and a name that's numbered whole has no number by its stem.
+- Similar tests are stored as differences from a shared row, and no two different shared rows have the same id.
+- Each entry in the cores' list of branch names is well formed, and gives no branch a second bit.
 
 ### Only tested
 The proofs of reading begin at a line's branches, and end at that line's row. The others begin at a list of tests and their rows, and end before anything is printed. These jobs lie around them:
+- That a good suite, list of changes or diff is accepted, and that all of it is read.
 - Dividing a file into lines among the cores, reading each test's first four fields, which names are refused, and keeping each row with its own test.
 - That every test's line is searched for stray words, and that a bad line stops the command, with its number.
 - Noticing that a file changed while it was read, or that two inputs are one pipe.
-- That the cores do share one journal, and one limit on stems. Reading on several cores is tested on up to 1,500 tests.
-- Finding a diff's entries, paths and hunk headers, telling what each line of a hunk is, and the other reasons for refusing a diff. Reading a file of places.
-- That the cores number a diff's branches alike, and the order of a diff's changes. So rule 10 as a whole is tested, by comparing a diff's answer with a list's, on small generated suites and on one of 20,000 tests.
+- That the cores do share one list of branch names, and read it with the same settings. Reading on several cores is tested on up to 1,500 tests.
+- Finding every file and hunk in a diff, telling what each line of a hunk is, and keeping each edit with its path. So rule 9 as a whole, that no edit goes unreported, is only tested.
+- Refusing a diff for anything but a missing last newline, and reading a file of places.
+- That each branch that's found for a diff is kept with its test, whichever core found it, and the order of a diff's changes. So rule 10 as a whole is only tested, by comparing a diff's answer with a list's, on small generated suites and on one of 20,000 tests.
 - Which named tests join when they don't all fit, that each is printed once, and that the order of the names doesn't matter.
-- Passing the options on, choosing the map's lines, wording the answers, and the exit codes.
+- Passing the options on, choosing the map's lines, printing the answers and messages, such as the one for a named test that's left out, and the exit codes.
 
 All three commands are checked against plain sets, on small generated suites and on one of 20,000 tests. So is the rule that every test that can be dropped is found, with its quickest stand-in.
 
