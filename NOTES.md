@@ -1,8 +1,7 @@
 # Notes
 
 ## Open questions about the spec
-- **May `--also` take a run over its budget?** The ticket says that a named test joins the run, but rule 6 lets only required tests go over. Here rule 6 wins: a named test that doesn't fit is left out, `select` names it on standard error, and exits with 1. So none joins if the required tests alone are over.
-- **May a named unreliable test keep a reliable one out?** The ticket says that it joins before any test is picked, and that its branches need no other test, but rule 3's only exception is for required tests. Here rule 3 wins: the reliable tests are picked as if it weren't named, even for its branches. It joins next, ahead of other unreliable tests, or is left out as above if it no longer fits.
+None.
 
 ## Rules that must always hold
 1. The map says that one test contains another exactly when it exercises every branch that the other does.
@@ -29,6 +28,8 @@
 - `select` may pick a redundant test, since it can be quicker than its stand-in.
 - A run's time is the sum of its tests' times, as if they ran one after another, once each.
 - If the required tests alone take longer than the budget, they all run, and `select` says so and exits with 1.
+- `--also` never takes a run over its budget. A named test that doesn't fit is left out, and `select` names it on standard error. So none joins if the required tests alone are over.
+- A named unreliable test never keeps a reliable one out. The reliable tests are picked as if it weren't named, even for its branches. It joins next, ahead of other unreliable tests, or is left out if it no longer fits.
 - If the named tests don't all fit, each joins in the suite's order if it still fits, with the reliable ones first. The order of the options never matters.
 - A named test that's left out makes `select` exit with 1, even if every change is covered.
 - Every name that no test has is in the one message. Names are looked up once the inputs are accepted, so a bad line is reported first.
