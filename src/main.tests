@@ -1116,3 +1116,23 @@ test "each named test is listed once, as running or left out, however it's named
       == if seconds <= budget and left_out.is_empty() and is_covered { 0 } else { 1 }
   })
 }
+
+fn edit_of_line_2(before: Str, after: Str) -> Text {
+  "--- {before}\n+++ {after}\n@@ -1,3 +1,3 @@\n 1\n-2\n+x\n 3"
+}
+
+test "a git diff with no prefixes changes its own file" with scenarios {
+  tests = ["top 1s 0% optional a.c:2", "sub 2s 0% optional sub/a.c:2"]
+  plain = lines([edit_of_line_2("sub/a.c", "sub/a.c")])
+  header = lines(["diff --git sub/a.c sub/a.c", "index bb4edd7..b79b847 100644"])
+  with_demo(() => {
+    result = select_from(tests, header + plain, "--diff")
+    expect result.stdout == lines(["run sub 2s", "covered sub/a.c:2 by sub"])
+    expect result.exit_code == 0
+
+    // Without git's header, nothing shows that the first folder isn't a prefix.
+    unmarked = select_from(tests, plain, "--diff")
+    expect unmarked.stdout == lines(["run top 1s", "covered a.c:2 by top"])
+    expect unmarked.exit_code == 0
+  })
+}
