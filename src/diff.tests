@@ -84,3 +84,67 @@ test "only one entry may have hunks for an old path" {
   new = "--- /dev/null|+++ b/f.c|@@ -0,0 +1 @@|+a|"
   expect read("{entry}{new}{new}diff --git a/f.c b/f.c|") == ["f.c:3-3", "f.c", "f.c", "f.c"]
 }
+
+// Some of these are what others would be with a prefix, or without their first folder.
+const file_paths = ["f.c", "a/f.c", "b/f.c", "a/a/f.c", "fs/f.c", "fs/ext4/g.c", "dev/null"]
+
+type File = Int where 0 <= it < 7
+type Action = edited | added | deleted | made_executable | moved | moved_and_edited
+
+table Prefixes | before: Str | after: Str {
+  usual        | "a/"        | "b/"
+  mnemonic     | "i/"        | "w/"
+  omitted      | ""          | ""
+}
+
+data FileChange { action: Action, from: File, to: File, prefixes: Prefixes } where from != to
+type Patch = List<FileChange> where it.size <= 4
+
+fn FileChange.source(self) -> Str { file_paths[@from] }
+
+fn FileChange.target(self) -> Str {
+  if @action is :edited | :added | :deleted | :made_executable {
+    @source()
+  } else {
+    file_paths[@to]
+  }
+}
+
+fn FileChange.as_git_writes_it(self) -> Text {
+  (before, after) = ("{@prefixes.before}{@source()}", "{@prefixes.after}{@target()}")
+  body = "index 1..2 100644|--- {before}|+++ {after}|{hunk}"
+  modes = "old mode 100644|new mode 100755|"
+  rename = "similarity index 90%|rename from {@source()}|rename to {@target()}|"
+  rest: Text = match @action {
+    :edited => body
+    :added => "new file mode 100644|--- /dev/null|+++ {after}|@@ -0,0 +1 @@|+a|"
+    :deleted => "deleted file mode 100644|--- {before}|+++ /dev/null|@@ -1 +0,0 @@|-a|"
+    :made_executable => modes
+    :moved => rename
+    :moved_and_edited => modes + rename + body
+  }
+
+  "diff --git {before} {after}|{rest}"
+}
+
+fn FileChange.old_lines(self) -> Str? {
+  match @action {
+    :edited | :moved_and_edited => "3-3"
+    :deleted => "1-1"
+    else => none
+  }
+}
+
+test "a git patch is read as what was done to each file, whatever its prefixes" (patch: Patch) {
+  text = patch.map(change => change.as_git_writes_it()).join("")
+  edited = patch.filter(change => change.old_lines() is not none).map(change => change.from)
+  if Set.of(edited).size < edited.size {
+    expect read(text) fails BadLine { problem: :repeated_path, .. }
+    return
+  }
+
+  expect read(text, "/src/") == patch.map(change => {
+    span = change.old_lines() else return "/src/{change.target()}"
+    "/src/{change.source()}:{span}"
+  })
+}
