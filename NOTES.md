@@ -17,6 +17,7 @@ None.
 11. A refused diff gets no answer, however large it is.
 12. A name that I give to `--also` is never ignored in silence.
 13. A test is listed once, and its time counted once, however often I name it.
+14. A git patch gets the same answer with or without `--no-prefix`.
 
 ## Other rules
 - A test is unreliable if it fails at random in more than 1% of its runs, and `--flake-limit` moves that line.
@@ -47,6 +48,7 @@ None.
 - `diff -r`'s `Binary files … differ` and `Only in …` lines are ignored.
 - A diff's old and new paths are both checked, even the part that PATH leaves out.
 - A `---` and `+++` pair is part of the `diff --git` entry above it only if they name the same files. Otherwise that entry has no hunk, and is untested.
+- A `diff --git` entry's header ends at the first line that isn't one of git's header lines, such as `index` or `old mode`. A `copy from` or `rename from` line after that, as in a commit message, is ignored.
 - Two entries with hunks for one old PATH are always refused. A new file has no old PATH, so a series may add a file and then edit it.
 - Each edit that changes no branch, and each file that's untested as a whole, gets its own line, even if an earlier line reads the same.
 - A diff doesn't say where a file ends, so lines that are added at its end count as an edit of its last line and the next.

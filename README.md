@@ -91,7 +91,9 @@ With `--diff`, the changes are a unified diff, as from `git diff`, `git format-p
     run: 2 tests, 6s of 10m0s
     changed branches: 1 covered, 0 skipped for time, 2 untested
 
-A file's PATH is its old path, less everything through its first `/`. An *edit* is an unbroken run of removed and added lines. Its lines are the old ones that it removes. If it only adds, they're the old lines on each side of it, or line 1 at a file's top. It changes the suite's branches on those lines, which are spelled `PATH:LINE` or begin `PATH:LINE:`.
+A file's PATH is its old path, less everything through its first `/`. But a `diff --git` entry's paths are taken whole if it has no prefixes, as under `git diff --no-prefix`. That's so if the two paths on that line are the same, or if its `rename from` or `copy from` line gives exactly the first of them. Each entry is judged alone.
+
+An *edit* is an unbroken run of removed and added lines. Its lines are the old ones that it removes. If it only adds, they're the old lines on each side of it, or line 1 at a file's top. It changes the suite's branches on those lines, which are spelled `PATH:LINE` or begin `PATH:LINE:`.
 
 | Option | What it does |
 |-|-|
@@ -104,6 +106,7 @@ Changes come in order of edit, then line, then bytes, and each branch is listed 
 These are the limits of what it can tell you:
 - `covered` speaks of the old code. The test reached that branch before the patch, and may not reach the lines that the patch adds.
 - Without `--places`, only the branches that some test reaches are known. So an unreached branch can't be seen in an edit that also changes a reached one.
+- Unless git's header shows that it has no prefixes, a path loses its first folder, even a real one. So `diff -u sub/a.c sub/a.c.new`, or `git diff --no-index --no-prefix` of those files, is read as an edit of `a.c`. Put the folder back with `--prefix sub/`.
 - `diff -r` gives no entry to a binary file, or to one that's only in one tree, so those aren't reported. Git's diffs have them.
 
 An empty diff changes nothing. These are refused, with the file and a line number:

@@ -6,8 +6,11 @@ import ./suite { BadLine }
 // A file that's new, or that changes with no hunk, has no `lines` that the suite could know.
 pub data Edit { path: Text, lines: Span? }
 
-// The paths in an entry's header, less their first folders. /dev/null is none.
+// The paths in an entry's header. /dev/null is none.
 data Paths { before: Str?, after: Str? }
+
+// What a `diff --git` line and the lines of its header say. The paths are as they're written.
+data GitHeader { paths: Paths, has_prefixes: Bool }
 
 // Returns the edits in order, with `prefix` before each path.
 pub fn read_edits(text: [u8], prefix: Str) -> List<Edit> {
@@ -18,21 +21,17 @@ pub fn read_edits(text: [u8], prefix: Str) -> List<Edit> {
   while at < lines.size {
     if lines[at].starts_with(git_header) {
       has_entry = true
-      paths = read_git_header(lines, at)
+      git = read_git_header(lines, at)
       at = next_header(lines, at + 1)
-      if not (is_pair(lines, at) and read_pair(lines, at).agree_with(paths)) {
-        edits.push(paths.whole_file(prefix))
+      if is_pair(lines, at) and git.own_paths(read_pair(lines, at)) is some(paths) {
+        edits.append(read_entry(lines, edit at, paths, prefix, edit edited))
+      } else {
+        edits.push(git.resolve(git.paths).whole_file(prefix))
       }
     } else if is_pair(lines, at) {
       has_entry = true
-      paths = read_pair(lines, at)
-      if paths.before is some(path) and not edited.add(path) { fail bad_line(at, :repeated_path) }
-      spans = read_hunks(lines, edit at)
-      if paths.before is some(path) {
-        for span in spans { edits.push(Edit { path: "{prefix}{path}", lines: span }) }
-      } else {
-        edits.push(paths.whole_file(prefix))
-      }
+      paths = read_pair(lines, at).without_prefixes()
+      edits.append(read_entry(lines, edit at, paths, prefix, edit edited))
     } else if is_hunk_header(lines[at]) {
       fail bad_line(at, :stray_hunk)
     } else {
@@ -42,6 +41,21 @@ pub fn read_edits(text: [u8], prefix: Str) -> List<Edit> {
 
   if not has_entry and not text.is_empty() { fail bad_line(0, :no_entry) }
   edits
+}
+
+// Returns the edits under the pair at `at`, and moves `at` to the entry's end. `edited` has the old
+// paths of the earlier entries with hunks.
+fn read_entry(
+  lines: [[u8]],
+  edit at: Size,
+  paths: Paths,
+  prefix: Str,
+  edit edited: Set<Text>,
+) -> List<Edit> {
+  if paths.before is some(path) and not edited.add(path) { fail bad_line(at, :repeated_path) }
+  spans = read_hunks(lines, edit at)
+  path = paths.before else return [paths.whole_file(prefix)]
+  spans.map(span => Edit { path: "{prefix}{path}", lines: span })
 }
 
 fn bad_line(at: Size, problem: Problem) -> BadLine { BadLine { number: at + 1, problem } }
@@ -66,10 +80,39 @@ fn next_header(lines: [[u8]], start: Size) -> Size {
   lines.size
 }
 
-fn read_git_header(lines: [[u8]], at: Size) -> Paths {
+fn read_git_header(lines: [[u8]], at: Size) -> GitHeader {
   [before, after] =
     lines[at][git_header.size..].split(' ').list() else fail bad_line(at, :bad_git_header)
-  Paths { before: read_path(before, at), after: read_path(after, at) }
+  source = git_field(lines, at, "rename from ") else git_field(lines, at, "copy from ")
+  GitHeader {
+    paths: Paths { before: read_path(before, at), after: read_path(after, at) },
+    has_prefixes: before != after and source != before,
+  }
+}
+
+// A git entry's header ends at the first line that begins with none of these.
+const git_fields: List<Text> = [
+  "old mode ",
+  "new mode ",
+  "deleted file mode ",
+  "new file mode ",
+  "similarity index ",
+  "dissimilarity index ",
+  "copy from ",
+  "copy to ",
+  "rename from ",
+  "rename to ",
+  "index ",
+]
+
+// Returns what follows `name` in the header under the `diff --git` line at `at`.
+fn git_field(lines: [[u8]], at: Size, name: Str) -> [u8]? {
+  for line in lines[at + 1..] {
+    if line.strip_prefix(name) is some(value) { return value }
+    if not git_fields.any(field => line.starts_with(field)) { break }
+  }
+
+  none
 }
 
 fn read_pair(lines: [[u8]], at: Size) -> Paths {
@@ -81,12 +124,27 @@ fn read_pair(lines: [[u8]], at: Size) -> Paths {
 
 fn read_path(word: [u8], at: Size) -> Str? {
   path = catalog.read_path(word) catch problem { fail bad_line(at, problem) }
-  if path == no_file { none } else { path.cut('/').1 else path }
+  if path == no_file { none } else { path }
 }
 
+fn Paths.without_prefixes(self) -> Paths {
+  Paths { before: without_prefix(@before), after: without_prefix(@after) }
+}
+
+fn without_prefix(path: Str?) -> Str? { (try path).cut('/').1 else path }
+
+// Returns the files that these paths name, if they're written as this entry's are.
+fn GitHeader.resolve(self, written: Paths) -> Paths {
+  if @has_prefixes { written.without_prefixes() } else { written }
+}
+
+// Returns the files that the hunks under this pair change, or none if they aren't this entry's.
 // Where diffs have been joined, the pair after a `diff --git` line may be another file's.
-fn Paths.agree_with(self, git: Paths) -> Bool {
-  (@before is none or @before == git.before) and (@after is none or @after == git.after)
+fn GitHeader.own_paths(self, pair: Paths) -> Paths? {
+  (own, found) = (@resolve(@paths), @resolve(pair))
+  if found.before is not none and found.before != own.before { return none }
+  if found.after is not none and found.after != own.after { return none }
+  found
 }
 
 // If the new path is /dev/null too, it's cut as any other is.

@@ -27,6 +27,12 @@ test "a git entry with no hunk isn't hidden by another file's plain diff" {
   expect read("diff --git a/e.c b/f.c|rename from e.c|{entry}") == ["f.c", "f.c:3-3"]
 }
 
+test "a plain diff loses its first folder, even after a git entry with no prefixes" {
+  expect read("diff --git fs/fw.bin fs/fw.bin|{entry}") == ["fs/fw.bin", "f.c:3-3"]
+  expect read("diff --git a/f.c a/f.c|--- a/f.c|+++ a/f.c|{hunk}{entry}")
+    == ["a/f.c:3-3", "f.c:3-3"]
+}
+
 test "text outside headers and hunks is ignored" {
   mail = "From 1|@@|- f(E)|+ g(E)|---|--- old|note|+++ new|"
   expect read("{mail}{entry}+extra||@@ -9 +9 @@|-b|+B|-- |2.39.5||") == ["f.c:3-3", "f.c:9-9"]
