@@ -1136,3 +1136,76 @@ test "a git diff with no prefixes changes its own file" with scenarios {
     expect unmarked.exit_code == 0
   })
 }
+
+fn edited_copy(path: Str) -> Text {
+  header = ["diff --git a/a.c b/{path}", "similarity index 75%", "copy from a.c", "copy to {path}"]
+  "{header.join("\n")}\n{edit_of_line_2("a/a.c", "b/{path}")}"
+}
+
+test "an edited copy is untested" with scenarios {
+  with_demo(() => {
+    result = select_from(["ta 1s 0% optional a.c:2"], lines([edited_copy("n.c")]), "--diff")
+    expect result.stdout == "untested n.c\n" and result.exit_code == 1
+  })
+}
+
+test "a file may be edited and copied twice in one patch" with scenarios {
+  patch = lines([
+    "From c5f030cc Mon Sep 17 00:00:00 2001",
+    "Subject: [PATCH] Add two drivers",
+    "",
+    "Each began as a",
+    "copy from a.c",
+    "---",
+    "diff --git a/a.c b/a.c",
+    "--- a/a.c\n+++ b/a.c\n@@ -30 +30 @@\n-30\n+y",
+    edited_copy("m.c"),
+    "@@ -20 +20 @@\n-20\n+z",
+    edited_copy("n.c"),
+  ])
+
+  with_demo(() => {
+    result = select_from(["ta 1s 0% optional a.c:2", "tb 2s 0% optional a.c:30"], patch, "--diff")
+    expect result.stdout
+      == lines(["run tb 2s", "covered a.c:30 by tb", "untested m.c", "untested n.c"])
+    expect result.exit_code == 1
+  })
+}
+
+test "entries with and without prefixes may be mixed, and all get --prefix" with scenarios {
+  tests = [
+    "wrong 1s 0% optional /src/old.c:2 /src/fs/k.c:2 /src/a/mm/m.c:2",
+    "old 2s 0% optional /src/fs/old.c:2",
+    "mm 3s 0% optional /src/mm/m.c:2",
+  ]
+
+  patch = lines([
+    "diff --git fs/old.c lib/moved.c",
+    "similarity index 90%\nrename from fs/old.c\nrename to lib/moved.c",
+    edit_of_line_2("fs/old.c", "lib/moved.c"),
+    "diff --git fs/new.c fs/new.c",
+    "new file mode 100644\n--- /dev/null\n+++ fs/new.c\n@@ -0,0 +1 @@\n+n",
+    "diff --git fs/run.sh fs/run.sh",
+    "old mode 100644\nnew mode 100755",
+    "diff --git fs/k.c fs/k2.c",
+    "similarity index 90%\ncopy from fs/k.c\ncopy to fs/k2.c",
+    edit_of_line_2("fs/k.c", "fs/k2.c"),
+    "diff --git a/mm/m.c b/mm/m.c",
+    edit_of_line_2("a/mm/m.c", "b/mm/m.c"),
+  ])
+
+  with_demo(() => {
+    result = select_from(tests, patch, "--diff --prefix /src/")
+    expect result.stdout == lines([
+      "run old 2s",
+      "run mm 3s",
+      "covered /src/fs/old.c:2 by old",
+      "untested /src/fs/new.c",
+      "untested /src/fs/run.sh",
+      "untested /src/fs/k2.c",
+      "covered /src/mm/m.c:2 by mm",
+    ])
+
+    expect result.exit_code == 1
+  })
+}
