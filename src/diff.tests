@@ -91,11 +91,37 @@ test "only one entry may have hunks for an old path" {
   expect read("{entry}{new}{new}diff --git a/f.c b/f.c|") == ["f.c:3-3", "f.c", "f.c", "f.c"]
 }
 
+const copy_header = "diff --git a/f.c b/n.c|copy from f.c|copy to n.c|"
+
+test "a copy's hunks are checked" {
+  expect read("{copy_header}--- a/f.c|+++ b/n.c|") fails bad_line(3, :no_hunk)
+  expect read("{copy_header}--- a/f.c|+++ b/n.c|@@ -3 +3 @@|-a|") fails bad_line(5, :short_hunk)
+}
+
+test "a copy with no hunk doesn't hide a plain diff of its source" {
+  after: Str = each("b/f.c", "/dev/null")
+  expect read("{copy_header}--- a/f.c|+++ {after}|{hunk}") == ["n.c", "f.c:3-3"]
+}
+
+test "a line that's past the header doesn't make an entry a copy" {
+  expect read("diff --git a/f.c b/f.c|old mode 100644||copy from e.c|{entry}") == ["f.c:3-3"]
+  expect read("copy from e.c|diff --git a/f.c b/f.c|{entry}copy from e.c|") == ["f.c:3-3"]
+}
+
 // Some of these are what others would be with a prefix, or without their first folder.
 const file_paths = ["f.c", "a/f.c", "b/f.c", "a/a/f.c", "fs/f.c", "fs/ext4/g.c", "dev/null"]
 
 type File = Int where 0 <= it < 7
-type Action = edited | added | deleted | made_executable | moved | moved_and_edited
+
+type Action =
+  | edited
+  | added
+  | deleted
+  | made_executable
+  | moved
+  | moved_and_edited
+  | copied
+  | copied_and_edited
 
 table Prefixes | before: Str | after: Str {
   usual        | "a/"        | "b/"
@@ -103,7 +129,9 @@ table Prefixes | before: Str | after: Str {
   omitted      | ""          | ""
 }
 
-data FileChange { action: Action, from: File, to: File, prefixes: Prefixes } where from != to
+data FileChange { action: Action, from: File, to: File, prefixes: Prefixes, ends_mail: Bool }
+  where from != to
+
 type Patch = List<FileChange> where it.size <= 4
 
 fn FileChange.source(self) -> Str { file_paths[@from] }
@@ -121,6 +149,7 @@ fn FileChange.as_git_writes_it(self) -> Text {
   body = "index 1..2 100644|--- {before}|+++ {after}|{hunk}"
   modes = "old mode 100644|new mode 100755|"
   rename = "similarity index 90%|rename from {@source()}|rename to {@target()}|"
+  duplicate = "similarity index 90%|copy from {@source()}|copy to {@target()}|"
   rest: Text = match @action {
     :edited => body
     :added => "new file mode 100644|--- /dev/null|+++ {after}|@@ -0,0 +1 @@|+a|"
@@ -128,9 +157,13 @@ fn FileChange.as_git_writes_it(self) -> Text {
     :made_executable => modes
     :moved => rename
     :moved_and_edited => modes + rename + body
+    :copied => duplicate
+    :copied_and_edited => modes + duplicate + body
   }
 
-  "diff --git {before} {after}|{rest}"
+  // The next mail's message has lines that would matter in this entry's header.
+  next_mail = "|From 2|Subject: more||copy from {before}|rename from {before}|---|"
+  "diff --git {before} {after}|{rest}{if @ends_mail { next_mail } else { "" }}"
 }
 
 fn FileChange.old_lines(self) -> Str? {
