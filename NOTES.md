@@ -18,6 +18,7 @@ None.
 12. A name that I give to `--also` is never ignored in silence.
 13. A test is listed once, and its time counted once, however often I name it.
 14. A git patch gets the same answer with or without `--no-prefix`.
+15. A copied file is always untested, and never changes its source's branches.
 
 ## Other rules
 - A test is unreliable if it fails at random in more than 1% of its runs, and `--flake-limit` moves that line.
@@ -47,9 +48,9 @@ None.
 - Text between a file's hunks is ignored, so the next hunk is still that file's. But after a line that begins `diff `, `From `, `--- ` or `+++ `, a hunk needs a new `---` and `+++` pair.
 - `diff -r`'s `Binary files … differ` and `Only in …` lines are ignored.
 - A diff's old and new paths are both checked, even the part that PATH leaves out.
-- A `---` and `+++` pair is part of the `diff --git` entry above it only if they name the same files. Otherwise that entry has no hunk, and is untested.
+- A `---` and `+++` pair is part of the `diff --git` entry above it only if they name the same files. Otherwise that entry has no hunk, and is untested. A pair that deletes a copy's source is never part of the copy.
 - A `diff --git` entry's header ends at the first line that isn't one of git's header lines, such as `index` or `old mode`. A `copy from` or `rename from` line after that, as in a commit message, is ignored.
-- Two entries with hunks for one old PATH are always refused. A new file has no old PATH, so a series may add a file and then edit it.
+- Two entries with hunks for one old PATH are always refused. A new file or a copy has no old PATH, so a series may add a file and then edit it.
 - Each edit that changes no branch, and each file that's untested as a whole, gets its own line, even if an earlier line reads the same.
 - A diff doesn't say where a file ends, so lines that are added at its end count as an edit of its last line and the next.
 - A LINE is from 1 to 2^63 - 1, with no leading zeros, in a file of places too. So `f.c:0` is on no line, and addr2line's `??:0` is a bad line in `--places`. There a LINE follows the last colon, and the PATH before it gets no `--prefix`. A line there is bad if its branch or its PATH has control characters or isn't UTF-8, or its PATH is quoted, even if it isn't changed.

@@ -101,7 +101,7 @@ An *edit* is an unbroken run of removed and added lines. Its lines are the old o
 | `--around N` | Also changes the branches within N lines of an edit's lines. |
 | `--places FILE` | Says where branches are, as for kcov addresses, and spelling no longer counts. Its lines are blank or `BRANCH PATH:LINE`, and a branch may have several. One of the three inputs may be `-`. |
 
-Changes come in order of edit, then line, then bytes, and each branch is listed once. An edit that changes no branch is `untested PATH:FIRST-LAST`. A new file, or a `diff --git` entry with no hunk, such as a binary or a bare rename, is `untested PATH`, by its new path.
+Changes come in order of edit, then line, then bytes, and each branch is listed once. An edit that changes no branch is `untested PATH:FIRST-LAST`. A new file, or a `diff --git` entry with no hunk, such as a binary or a bare rename, is `untested PATH`, by its new path. An entry with `copy from` in its header is a new file, so it changes none of its source's branches, and that source may also be edited or copied again.
 
 These are the limits of what it can tell you:
 - `covered` speaks of the old code. The test reached that branch before the patch, and may not reach the lines that the patch adds.

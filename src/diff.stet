@@ -10,7 +10,7 @@ pub data Edit { path: Text, lines: Span? }
 data Paths { before: Str?, after: Str? }
 
 // What a `diff --git` line and the lines of its header say. The paths are as they're written.
-data GitHeader { paths: Paths, has_prefixes: Bool }
+data GitHeader { paths: Paths, has_prefixes: Bool, is_copy: Bool }
 
 // Returns the edits in order, with `prefix` before each path.
 pub fn read_edits(text: [u8], prefix: Str) -> List<Edit> {
@@ -83,10 +83,11 @@ fn next_header(lines: [[u8]], start: Size) -> Size {
 fn read_git_header(lines: [[u8]], at: Size) -> GitHeader {
   [before, after] =
     lines[at][git_header.size..].split(' ').list() else fail bad_line(at, :bad_git_header)
-  source = git_field(lines, at, "rename from ") else git_field(lines, at, "copy from ")
+  (renamed, copied) = (git_field(lines, at, "rename from "), git_field(lines, at, "copy from "))
   GitHeader {
     paths: Paths { before: read_path(before, at), after: read_path(after, at) },
-    has_prefixes: before != after and source != before,
+    has_prefixes: before != after and renamed != before and copied != before,
+    is_copy: copied is not none,
   }
 }
 
@@ -144,7 +145,10 @@ fn GitHeader.own_paths(self, pair: Paths) -> Paths? {
   (own, found) = (@resolve(@paths), @resolve(pair))
   if found.before is not none and found.before != own.before { return none }
   if found.after is not none and found.after != own.after { return none }
-  found
+  if not @is_copy { return found }
+
+  // A copy is a new file, so a pair that deletes its source is another entry.
+  Paths { before: none, after: try found.after }
 }
 
 // If the new path is /dev/null too, it's cut as any other is.
