@@ -1209,3 +1209,23 @@ test "entries with and without prefixes may be mixed, and all get --prefix" with
     expect result.exit_code == 1
   })
 }
+
+test "a word diff is refused" with scenarios {
+  patch = lines([
+    "diff --git a/a.c b/a.c",
+    "index 34214d0..fea843e 100644",
+    "--- a/a.c",
+    "+++ b/a.c",
+    "@@ -1,3 +1,3 @@",
+    "    line 1",
+    "    line [-2-]\{+x+}",
+    "    line 3",
+  ])
+
+  with_demo(() => {
+    overwrite("p.diff", patch)
+    result = run_command("select - p.diff --diff", input: "ta 1s 0% optional a.c:2\n")
+    expect result.exit_code == 2 and result.stdout == ""
+    expect result.stderr.starts_with("covers: p.diff:5: ")
+  })
+}
