@@ -39,6 +39,7 @@ pub table Problem | message: Str {
   bad_hunk_header | "expected a two-way hunk header, such as `@@ -56,5 +56,4 @@`"
   stray_hunk      | "a hunk has to be under a `---` line and a `+++` line"
   short_hunk      | "this hunk's lines don't meet its counts"
+  no_edit         | "this hunk has no removed or added line, and word diffs aren't supported"
   no_hunk         | "these `---` and `+++` lines have no hunk"
   repeated_path   | "an earlier entry edits this file, so these line numbers don't fit the suite"
   no_entry        | "expected a unified diff, but no line begins a file's entry"

@@ -16,6 +16,9 @@ data GitHeader { paths: Paths, has_prefixes: Bool, is_copy: Bool }
 pub fn read_edits(text: [u8], prefix: Str) -> List<Edit> {
   claim if text.last() is some(last) and last != '\n' { fails }
 
+  // Only an empty diff is taken to change nothing.
+  claim if succeeds and not text.is_empty() { not result.is_empty() }
+
   lines = suite.whole_lines(text)
   var edits = List<Edit>(), edited = Set<Text>(), has_entry = false, at: Size = 0
   while at < lines.size {

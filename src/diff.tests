@@ -77,6 +77,19 @@ test "a bad hunk is refused at its header" {
   expect read("--- /dev/null|+++ b/n.c|@@ -0,0 +1,2 @@|+a|") fails bad_line(2, :short_hunk)
 }
 
+test "every hunk has to remove or add a line, whatever its entry and the hunks around it" {
+  start: Text = each(
+    "--- a/f.c|+++ b/f.c|",
+    "--- /dev/null|+++ b/f.c|",
+    "--- a/f.c|+++ /dev/null|",
+    "{copy_header}--- a/f.c|+++ b/n.c|",
+  )
+
+  before = start + hunk.repeat(each(0, 1))
+  idle: Str = each("@@ -0,0 +0,0 @@|", "@@ -7 +7 @@| same|", `@@ -7,2 +7,2 @@||\ note| -a|+b|`)
+  expect read(before + idle + hunk.repeat(each(0, 1))) fails bad_line(before.count("|"), :no_edit)
+}
+
 test "no path may be quoted, or have a space or a control character" {
   path: Str = each("\"a/\\303.c\"", "a/f g.c", "a b/f.c", "a/f.c ", "a/\u{1b}.c", "a/f\r.c")
   expect read("--- {path}\t|+++ b/f.c|{hunk}") fails bad_line(0, :bad_path)
