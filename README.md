@@ -80,7 +80,7 @@ Naming a test doesn't lift these two rules:
 - An optional unreliable test never keeps a reliable one out. So if it's named, it joins after the reliable tests are picked, and before other unreliable ones. Its changed branches still get a reliable test, if one fits.
 
 ## Selecting from a diff
-With `--diff`, the changes are a unified diff, as from `git diff`, `git format-patch` or `diff -u`. It has to be against the code that the suite was recorded on.
+With `--diff`, the changes are a unified diff, as from `git diff`, `git format-patch` or `diff -u`. It has to be against the code that the suite was recorded on. Word diffs, as from `git diff --word-diff`, aren't supported.
 
     $ tmp/covers select demo/suite.txt demo/patch.diff --diff
     run smoke 2s required
@@ -112,6 +112,7 @@ These are the limits of what it can tell you:
 An empty diff changes nothing. These are refused, with the file and a line number:
 - A diff or a file of places with no last newline, or a bad line of places.
 - A hunk that can't meet its counts, a `---` and `+++` pair with no hunk, or a hunk header that's damaged, is from a merge, or isn't under such a pair.
+- A hunk with no removed or added line, even in a new file.
 - A path that's quoted, or has a space or a control character.
 - Two entries with hunks for one old PATH, as in a series, since the later one's line numbers don't fit the suite. Use one diff of the whole series.
 - Text that has no entry at all.

@@ -20,10 +20,9 @@ pub fn read_edits(text: [u8], prefix: Str) -> List<Edit> {
   claim if succeeds and not text.is_empty() { not result.is_empty() }
 
   lines = suite.whole_lines(text)
-  var edits = List<Edit>(), edited = Set<Text>(), has_entry = false, at: Size = 0
+  var edits = List<Edit>(), edited = Set<Text>(), at: Size = 0
   while at < lines.size {
     if lines[at].starts_with(git_header) {
-      has_entry = true
       git = read_git_header(lines, at)
       at = next_header(lines, at + 1)
       if is_pair(lines, at) and git.own_paths(read_pair(lines, at)) is some(paths) {
@@ -32,7 +31,6 @@ pub fn read_edits(text: [u8], prefix: Str) -> List<Edit> {
         edits.push(git.resolve(git.paths).whole_file(prefix))
       }
     } else if is_pair(lines, at) {
-      has_entry = true
       paths = read_pair(lines, at).without_prefixes()
       edits.append(read_entry(lines, edit at, paths, prefix, edit edited))
     } else if is_hunk_header(lines[at]) {
@@ -42,7 +40,7 @@ pub fn read_edits(text: [u8], prefix: Str) -> List<Edit> {
     }
   }
 
-  if not has_entry and not text.is_empty() { fail bad_line(0, :no_entry) }
+  if edits.is_empty() and not text.is_empty() { fail bad_line(0, :no_entry) }
   edits
 }
 
@@ -166,17 +164,18 @@ const entry_ends: List<Text> = ["diff ", "--- ", "+++ ", "From "]
 fn read_hunks(lines: [[u8]], edit at: Size) -> List<Span> {
   pair = at
   at += 2
-  var spans = List<Span>(), has_hunk = false
+  var spans = List<Span>()
   while at < lines.size and not entry_ends.any(end => lines[at].starts_with(end)) {
     start = at
     at += 1
     if not is_hunk_header(lines[start]) { continue }
     header = hunks.read_header(lines[start]) else fail bad_line(start, :bad_hunk_header)
     marks = hunks.read_body(header, lines, edit at) else fail bad_line(start, :short_hunk)
-    spans.append(hunks.edits_in(marks, header.start))
-    has_hunk = true
+    found = hunks.edits_in(marks, header.start)
+    if found.is_empty() { fail bad_line(start, :no_edit) }
+    spans.append(found)
   }
 
-  if not has_hunk { fail bad_line(pair, :no_hunk) }
+  if spans.is_empty() { fail bad_line(pair, :no_hunk) }
   spans
 }

@@ -53,7 +53,6 @@ test "lines may end in CRLF, and only paths need be UTF-8" {
 
 test "only an empty diff may have no entry" {
   expect read("") == []
-  expect read("--- a/f.c|+++ b/f.c|@@ -3 +3 @@| same|") == []
   expect read(each("|", "\u{feff}|", "f.c:1|", "--- a/f.c|")) fails bad_line(0, :no_entry)
 }
 

@@ -882,6 +882,12 @@ test "a diff gets the answer that a list of its changed branches does, and loses
       lines(positions(7).map(i => "{lined_names[i]} f.c:{their_lines[i]}").reversed()),
     )
     options = "--diff --around {around}{if has_places { " --places at" } else { "" }}"
+    if spans.is_empty() {
+      refused = run_command("select suite - {options}", input: patch)
+      expect refused.exit_code == 2 and refused.stdout == ""
+      expect refused.stderr.starts_with("covers: -:3: this hunk has no removed or added line")
+      return
+    }
 
     // No test has an edit's name, so in a list that's untested too.
     for also in ["", also_options(named_in(all, named))] {
