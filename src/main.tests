@@ -248,6 +248,14 @@ test "a test isn't lost in the line before it" with scenarios {
   })
 }
 
+test "a test isn't lost under zero bytes" with scenarios {
+  zeros = "\u{0}".repeat(22)
+  with_demo(() => {
+    expect_refused("b 5s 0% optional z\na 1s 0% optional x {zeros} z\n", 2, "zero byte")
+    expect_refused("# note{zeros} z\nb 5s 0% optional z\nc 1s 0% optional y\u{0}\n", 1, "zero byte")
+  })
+}
+
 test "a test's name and a changed branch are never stray words" with scenarios {
   with_demo(() => {
     overwrite("suite", "required 1s 0% optional a#1 required.c:3 Optional\r\n")
