@@ -483,12 +483,17 @@ fn expect_refused(text: [u8], line_number: Int, reason: Str) {
   }
 }
 
-test "wherever a suite is cut, only whole lines get an answer" (all: Samples) with scenarios {
+fn any_layout_of(all: [Sample]) -> Text {
   var whole = sim.one_of(["", "\u{feff}"]) + ""
   for line in suite_lines(all) {
     whole.add(line + sim.one_of(["\n", "\r\n", "\n \n", "\n# a note\n"]))
   }
 
+  whole
+}
+
+test "wherever a suite is cut, only whole lines get an answer" (all: Samples) with scenarios {
+  whole = any_layout_of(all)
   text = whole.bytes[..Sim.below(whole.size + 1)]
   with_suite(all, () => {
     if text.last() is none | some('\n') {
@@ -498,6 +503,14 @@ test "wherever a suite is cut, only whole lines get an answer" (all: Samples) wi
       expect_refused(text, text.count(byte => byte == '\n') + 1, "newline")
     }
   })
+}
+
+test "wherever zero bytes fall on a suite, it's refused at the first of them" (all: Samples)
+    with scenarios {
+  var text = concat([any_layout_of(all), sim.one_of(["\n", "# the end\n"])])
+  first = Sim.below(text.size)
+  text[first..].first_items(sim.one_of([1, 2, 30, 1000])).fill(0)
+  with_demo(() => expect_refused(text, text[..first].count(byte => byte == '\n') + 1, "zero byte"))
 }
 
 test "a suite is refused at its first stray word, and for no other word" (count: u8)

@@ -36,6 +36,7 @@ pub fn Part.has_bad_line(self) -> Bool { @problem is not none }
 // to the end of that line, or fail if the line is bad.
 pub fn Part.add_lines(edit self, text: [u8], read_row: fn([u8], edit Size) -> R fails Problem) {
   claim if text.last() is some(last) and last != '\n' { @has_bad_line() }
+  claim if text.has(0) { @has_bad_line() }
 
   whole = text[..whole_lines_size(text)]
   lines = if @is_first and @line_count == 0 { without_byte_order_mark(whole) } else { whole }

@@ -64,6 +64,17 @@ expect_refused "1: a branch can't"
 { cat suite; echo 'a 1s 0% optional xb 1s 0% required y'; } > damaged
 expect_refused "4: a branch can't"
 
+# These are at the suite's start, and on each side of the ends of a piece and a stretch.
+for at in 0 393215 393216 1048575 1048576; do
+  { head -c "$at" suite; printf '\0'; tail -c "+$((at + 2))" suite; } > damaged
+  expect_refused '1: this line has a zero byte'
+done
+
+{ cat suite; printf '# a\0\n\0\n'; } > damaged
+expect_refused '4: this line has a zero byte'
+{ cat suite; head -c 5000000 /dev/zero; } > damaged
+expect_refused '4: this line has a zero byte'
+
 # A pipe can be read only once, so it can't be both inputs, by any names. Two pipes can.
 echo 'smoke 1s 0% required x' > smoke
 printf 'run smoke 1s required\ncovered x by smoke\n' > expected
