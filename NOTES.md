@@ -19,6 +19,7 @@ None.
 13. A test is listed once, and its time counted once, however often I name it.
 14. A git patch gets the same answer with or without `--no-prefix`.
 15. A copied file is always untested, and never changes its source's branches.
+16. A suite with a zero byte gets no answer, from a file or a pipe, however large it is.
 
 ## Other rules
 - A test is unreliable if it fails at random in more than 1% of its runs, and `--flake-limit` moves that line.
@@ -42,7 +43,7 @@ None.
 - Tests are printed in the suite's order, and changed branches in the order that they first appear.
 - Branches are compared byte for byte, so a change that's spelled differently from the suite is untested. A repeated branch counts once.
 - A suite's blank lines, and those that begin with `#`, are ignored. A comment may hold a lone CR, so a test that follows one is part of the comment. A list of changes and a file of places have no comments. A byte-order mark is ignored only at the start of a file, and a suite, a diff or a file of places that has nothing else counts as cut short.
-- The first bad line stops the command before it prints any answer. That includes a repeated test name, a time with no unit, a rate with no `%`, and a test or changed branch whose name has control characters or isn't UTF-8. A diff or a file of places with no last newline is refused for that first.
+- The first bad line stops the command before it prints any answer. That includes a repeated test name, a time with no unit, a rate with no `%`, and a test or changed branch whose name has control characters or isn't UTF-8. A suite's line with a zero byte is refused for that, whatever else is wrong with it. A diff or a file of places with no last newline is refused for that first.
 - A suite's file is refused if its size or time changes while it's read, even by added lines. A list of changes, a diff or a file of places that's rewritten meanwhile is read again.
 - No two of the suite, the changes and the places can both be `-`, or one pipe by any other names.
 - Text between a file's hunks is ignored, so the next hunk is still that file's. But after a line that begins `diff `, `From `, `--- ` or `+++ `, a hunk needs a new `---` and `+++` pair.

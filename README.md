@@ -17,6 +17,8 @@ A list of changes is just branches, spelled as in the suite, with spaces or newl
 
 A suite that isn't empty has to end with a newline, even after a comment or a blank line, so one that's cut inside a line is refused. A cut at the end of a line, or before the first, can't be seen, so use `set -o pipefail` with a pipe.
 
+A line with a zero byte anywhere in it is refused, even a comment, since a crash can leave zeros where a test was.
+
 A test is *unreliable* if it flakes more than `--flake-limit`, which is 1% by default.
 
 ## Which tests contain which

@@ -30,6 +30,7 @@ pub table Problem | message: Str {
   bad_flake_rate  | "expected a flake rate from 0% to 100% after the running time"
   bad_kind        | "expected `required` or `optional` after the flake rate"
   stray_word      | "a branch can't begin with `#`, or be `required` or `optional`"
+  zero_byte       | "this line has a zero byte, so the suite may be damaged"
   no_newline      | "the last line has no newline, so the suite may be cut short"
   repeated_name   | "an earlier test has the same name"
   too_much_time   | "the running times add up to more than 36,000 years"

@@ -20,7 +20,7 @@ fn fast_subsets(sizes: Sizes) -> List<List<Int>> {
 }
 
 test "the map of a file matches a plain comparison of its words" (count: u8, stretch: u8) {
-  parts = List.filled_by(4, _ => spellings.any_line())
+  parts = List.filled_by(4, _ => spellings.any_suite_line())
   lines =
     List.filled_by(count % 12, _ => parts.filter(_ => spellings.any_name().size % 2 == 0).join(""))
   write_suite(lines)

@@ -5,7 +5,7 @@
 import cores
 import io
 import ./catalog { Problem }
-import ./suite { BadLine, Loader, Part, Suite, whole_lines_size }
+import ./suite { BadLine, Loader, Part, Suite, ready_size }
 
 // A line that's longer than `piece` is still read whole.
 pub data Sizes { piece: Positive = 384 << 10, least_stretch: Positive = 1 << 20 }
@@ -95,7 +95,7 @@ fn read_stream<S, R: Copy + Owned>(
   var loader = Loader<R>.new(), wanted = sizes.piece
   loop {
     is_last = input.fill(wanted) < wanted
-    size = if is_last { input.buffered().size } else { whole_lines_size(input.buffered()) }
+    size = if is_last { input.buffered().size } else { ready_size(input.buffered()) }
     var part = Part<R>.new(loader.lines_read == 0)
     part.add_lines(input.buffered()[..size], (text, edit at) => read_row(edit state, text, edit at))
     loader.add(part)
@@ -163,7 +163,7 @@ fn each_piece(
     } else if offset + filled == size {
       filled
     } else {
-      whole_lines_size(buffer[..filled])
+      ready_size(buffer[..filled])
     }
 
     if not use(buffer[..used]) { return }

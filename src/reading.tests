@@ -16,8 +16,9 @@ fn plain_answer(text: Str) -> Answer {
   var tests = List<(Text, List<Text>)>()
   lines = text.trim_prefix("\u{feff}").bytes.split('\n').list()
   for index, line in lines[..lines.size - 1] {
-    if line.trim().is_empty() or line.trim_start().starts_with("#") { continue }
     number = index + 1
+    if line.has(0) { return :bad(BadLine { number, problem: :zero_byte }) }
+    if line.trim().is_empty() or line.trim_start().starts_with("#") { continue }
     found = catalog.read_test(line) catch problem { return :bad(BadLine { number, problem }) }
     branches = copy words_of(line)[4..]
     if branches.any(word => spellings.is_stray(word)) {
@@ -32,7 +33,7 @@ fn plain_answer(text: Str) -> Answer {
   }
 
   if text.is_empty() or text.ends_with("\n") { return :tests(tests) }
-  :bad(BadLine { number: lines.size, problem: :no_newline })
+  :bad(BadLine { number: lines.size, problem: if text.has(0) { :zero_byte } else { :no_newline } })
 }
 
 fn read_words(edit _state: Int, text: [u8], edit at: Size) -> List<Text> {
@@ -55,6 +56,7 @@ fn any_suite(line_count: Int) -> Text {
       2 => "\u{feff}t{i} 1s 0% optional x"
       3..=6 => sim.one_of(["", " ", "#", " # t 1s 0% optional x"]) + ""
       7 => "t{i} 1s 0% optional{spellings.any_doubtful_line()}"
+      8 => sim.one_of(["", "# ", "t{i} 1s 0% optional x"]) + "\u{0}".repeat(sim.one_of([1, 150]))
       else => "t{i} 1s 0% optional{" b{i}".repeat(sim.one_of([0, 1, 2, 30]))}"
     })
 

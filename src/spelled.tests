@@ -27,7 +27,7 @@ fn is_changed(word: Str, edits: [Edit], around: Int) -> Bool {
 test "cores that read at once find the rows that a list of the changed branches gets" (count: u8) {
   edits = List.filled_by(count % 8, _ => any_edit())
   around = sim.one_of([0, 2, 5000])
-  lines = List.filled_by(6, _ => spellings.any_line())
+  lines = List.filled_by(6, _ => spellings.any_suite_line())
   Fs.write_file("suite", List.filled_by(6, i => "t{i} 1s 0% optional{lines[i]}\n").join(""))
   expected = lines.join(" ").words().filter(word => is_changed(word, edits, around))
   (changed, loaded) = read_changed(edits, around, "suite", Sizes { least_stretch: 20 })

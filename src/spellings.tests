@@ -39,6 +39,11 @@ pub fn any_line() -> Text {
   line
 }
 
+// The readers of a line's branches take any byte, but a suite with a zero byte is refused.
+pub fn any_suite_line() -> Text { without_zeros(any_line()) }
+
+fn without_zeros(line: Str) -> Text { line.replace("\u{0}", "\u{2}") }
+
 // This is the rule as README.md words it.
 pub fn is_stray(word: Str) -> Bool { word.starts_with("#") or word is "required" | "optional" }
 
@@ -53,5 +58,5 @@ pub fn doubtful_words() -> List<Str> { strays.words().list() + lookalikes.words(
 
 // One such word lies somewhere among this line's branches.
 pub fn any_doubtful_line() -> Text {
-  "{any_line()}{sim.one_of(gaps)}{sim.one_of(doubtful_words())}{any_line()}"
+  without_zeros("{any_line()}{sim.one_of(gaps)}{sim.one_of(doubtful_words())}{any_line()}")
 }

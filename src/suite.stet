@@ -32,13 +32,14 @@ pub fn Part.test_count(self) -> Size { @tests.size }
 
 pub fn Part.has_bad_line(self) -> Bool { @problem is not none }
 
-// `text` may stop inside a line only if the suite does. `read_row` has to read from the given place
-// to the end of that line, or fail if the line is bad.
+// `text` may stop inside a line only if the suite does, or that line has a zero byte. `read_row`
+// has to read from the given place to the end of that line, or fail if the line is bad.
 pub fn Part.add_lines(edit self, text: [u8], read_row: fn([u8], edit Size) -> R fails Problem) {
   claim if text.last() is some(last) and last != '\n' { @has_bad_line() }
   claim if text.has(0) { @has_bad_line() }
 
-  whole = text[..whole_lines_size(text)]
+  intact = text[..text.find_or_end(0)]
+  whole = intact[..whole_lines_size(intact)]
   lines = if @is_first and @line_count == 0 { without_byte_order_mark(whole) } else { whole }
   var at: Size = 0
   while at < lines.size and not @has_bad_line() {
@@ -74,11 +75,18 @@ pub fn Part.add_lines(edit self, text: [u8], read_row: fn([u8], edit Size) -> R 
 
   if whole.size < text.size and not @has_bad_line() {
     @line_count += 1
-    @problem = :no_newline
+    @problem = if intact.size < text.size { :zero_byte } else { :no_newline }
   }
 }
 
-pub fn whole_lines_size(text: [u8]) -> Size { (text.find_last('\n') else -1) + 1 }
+// Returns how much of the text `add_lines` can take before more is read. It doesn't wait for the
+// end of a line that has a zero byte, since a crash can leave more of them than memory holds.
+pub fn ready_size(text: [u8]) -> Size {
+  size = whole_lines_size(text)
+  if size == 0 and text.has(0) { text.size } else { size }
+}
+
+fn whole_lines_size(text: [u8]) -> Size { (text.find_last('\n') else -1) + 1 }
 
 fn without_byte_order_mark(text: [u8]) -> [u8] { text.strip_prefix([0xef, 0xbb, 0xbf]) else text }
 

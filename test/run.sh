@@ -75,6 +75,11 @@ expect_refused '4: this line has a zero byte'
 { cat suite; head -c 5000000 /dev/zero; } > damaged
 expect_refused '4: this line has a zero byte'
 
+# Zeros are refused without waiting for their line to end, so their writer never finishes.
+{ head -c 1000000000 /dev/zero && touch finished; } | expect_exit 2 "$PROGRAM" map -
+expect_text err 'covers: -:1: this line has a zero byte'
+test ! -e finished
+
 # A pipe can be read only once, so it can't be both inputs, by any names. Two pipes can.
 echo 'smoke 1s 0% required x' > smoke
 printf 'run smoke 1s required\ncovered x by smoke\n' > expected
