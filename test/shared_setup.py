@@ -51,3 +51,26 @@ setup, others = setup_in("arch"), branches("fs", 30, 5)
 whole_setup = " ".join(setup)
 
 check("setup first", lambda i: f"{whole_setup} {some_of(others, 0.3)}", "redundant", REDUNDANT)
+check("setup last", lambda i: f"{some_of(others, 0.3)} {whole_setup}")
+
+
+def lacking(share, own):
+    """Every fiftieth test lacks this share of the setup, beginning with the first."""
+    return lambda i: f"{whole_setup if i % 50 else some_of(setup, 1 - share)} {some_of(own, 0.3)}"
+
+
+check("a few lack most of it", lacking(0.8, others))
+check("a few lack some of it, and all are alike", lacking(0.2, others[:600]))
+
+setups = [whole_setup, " ".join(setup_in("mm"))]
+both = " ".join(setups)
+check("two setups", lambda i: f"{setups[i % 2] if i else both} {some_of(others, 0.3)}")
+
+scattered = branches("fs", 300, 64)
+check("scattered branches", lambda i: f"{whole_setup} {some_of(scattered, 0.3)}")
+
+check(
+    "the first reaches everything",
+    lambda i: f"{both} {some_of(others[:3000], rng.uniform(0.2, 0.8) if i else 1)}",
+    expected=[f"t0 contains t{i}" for i in range(1, TEST_COUNT)] + MAP,
+)
