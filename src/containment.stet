@@ -4,6 +4,8 @@
 // - A row can't contain a larger one, so the rows are ranked by size.
 // - Every pair is first compared on the two rows' summaries, 512 pairs at a time in a vector.
 // - A pair that passes is compared on a rare word of the smaller row, and only then on the rest.
+// - That goes on from where the smaller row's last comparison stopped, so branches that most rows
+//   share are seldom read.
 // - Rows with the same base are taken together, and only their differences are compared.
 // - A row contains all that its subsets do, so their finished answers are merged in, not
 //   recomputed.
@@ -225,12 +227,19 @@ inline fn set_lane(edit tile: Tile, lane: Size, summary: u64) {
   }
 }
 
-// Returns about how many of a sample of the rows have something in each word.
-fn count_holders(all: [Variation], width: Size) -> List<u32> {
-  var holders = List.filled(width / 64, u32(0))
+// About how many of a sample of the rows have something in a word, and the bits that they all have.
+data Holders { count: u32 = 0, common: u64 = u64.max_value() }
+
+inline fn Holders.add(edit self, bits: u64) {
+  @count += 1
+  @common &= bits
+}
+
+fn count_holders(all: [Variation], width: Size) -> List<Holders> {
+  var holders = List.filled(width / 64, Holders {})
   for i in 0..all.size by all.size / sample_size + 1 {
-    for word in all[i].base.row.words() { holders[word.at] += 1 }
-    for word in all[i].added.words() { holders[word.at] += 1 }
+    for word in all[i].base.row.words() { holders[word.at].add(word.bits) }
+    for word in all[i].added.words() { holders[word.at].add(word.bits) }
   }
 
   holders
@@ -257,7 +266,7 @@ fn find_probes(all: [Variation], by_turn: [u32], width: Size) -> List<Word> {
 }
 
 // These rows have the same base, so it's only searched once.
-fn probes_of(all: [Variation], family: [u32], holders: [u32]) -> List<Word> {
+fn probes_of(all: [Variation], family: [u32], holders: [Holders]) -> List<Word> {
   claim result.size == family.size and every k, i in family {
     i < all.size
       and family[0] < all.size
@@ -271,7 +280,7 @@ fn probes_of(all: [Variation], family: [u32], holders: [u32]) -> List<Word> {
 }
 
 // What a row adds is best, since that also tells it from its family.
-fn probe_of(row: Variation, shared_word: Word, holders: [u32]) -> Word {
+fn probe_of(row: Variation, shared_word: Word, holders: [Holders]) -> Word {
   claim if row.base.row.set().has_all(shared_word.set()) { row.set().has_all(result.set()) }
 
   if row.added.size > 0 { return rarest_word(row.added, holders) }
@@ -286,15 +295,17 @@ fn probe_of(row: Variation, shared_word: Word, holders: [u32]) -> Word {
   shared_word
 }
 
-// A word with more bits counts as rarer. An empty row gets an empty word.
-simd fn rarest_word(row: Row, holders: [u32]) -> Word {
+// A word counts as rarer for each bit that some of its holders lack. An empty row gets an empty
+// word.
+simd fn rarest_word(row: Row, holders: [Holders]) -> Word {
   claim row.set().has_all(result.set())
 
   var rarest = Word { at: 0, bits: 0 }, its_holders = 1, its_bits = 0
   for word in row.words() {
     invariant row.set().has_all(rarest.set()) and row.set().has_all(_rest.set())
 
-    (count, bits) = (Int(holders[word.at]), word.bits.count_ones())
+    held = holders[word.at]
+    (count, bits) = (Int(held.count), 1 + (word.bits & ~held.common).count_ones())
     if count == 0 { return word }
     if count * its_bits < its_holders * bits {
       (rarest, its_holders, its_bits) = (word, count, bits)
@@ -333,7 +344,7 @@ simd fn find_subsets(
     if k > 0 { outer.change(all[batch[k - 1]], row) } else { outer.begin(row) }
 
     // The row before is the likeliest to have an answer that settles a lot.
-    if k > 0 and outer.contains(all[batch[k - 1]]) {
+    if k > 0 and outer.contains(all[batch[k - 1]], batch[k - 1]) {
       proof subsets_pass_up(row, all[batch[k - 1]], all, finished[k - 1].set())
       found.add_all(finished[k - 1])
     }
@@ -347,7 +358,7 @@ simd fn find_subsets(
         if i < all.size and row.set().has_all(all[i].set()) { found.set().has(i) }
       }
 
-      if found.has(inner) or not outer.contains(all[inner]) { continue }
+      if found.has(inner) or not outer.contains(all[inner], inner) { continue }
       found.add(inner)
       theirs = finished.get(Int(ranking.turns[inner]) - start) else known[inner]
       proof answer_is_sound(all, ranking, start, finished, inner)
@@ -443,21 +454,30 @@ type Outer {
   bits: DenseRow,
   lacks: List<Lack>,  // by base
   version: Int = 0,   // changes with the row
+
+  // Where the last comparison with each base stopped, and with what each row adds, by position.
+  base_bookmarks: List<Size>,
+  added_bookmarks: List<Size>,
 }
   claim every lack in @lacks { lack.version <= @version }
 
-// How many of a base's numbers the outer row lacks, if it's still that version.
+// What the outer row lacks of a base's numbers, if it's still that version.
 data Lack {
   version: Int = -1,
   at_least: Size = 0,
-  is_exact: Bool = false,
-  folded: u64 = 0,  // the numbers that it lacks, if this is its own base
+  exactly: Row? = none,  // the numbers that it lacks, once they've all been found
+  folded: u64 = 0,       // those in brief, if this is its own base
 }
 
 fn Outer.new(ranking: Ranking) -> Outer {
   claim result.bits.set() == no_numbers()
 
-  Outer { bits: DenseRow.new(ranking.width), lacks: List.filled(ranking.base_count, Lack {}) }
+  Outer {
+    bits: DenseRow.new(ranking.width),
+    lacks: List.filled(ranking.base_count, Lack {}),
+    base_bookmarks: List.filled(ranking.base_count, 0),
+    added_bookmarks: List.filled(ranking.turns.size, 0),
+  }
 }
 
 fn Outer.begin(edit self, row: Variation) {
@@ -493,7 +513,7 @@ fn Outer.vary(edit self, row: Variation) {
   @lacks[row.base.id] = Lack {
     version: @version,
     at_least: row.removed.size,
-    is_exact: true,
+    exactly: row.removed,
     folded: row.removed_folded,
   }
 
@@ -513,7 +533,7 @@ fn Outer.vary(edit self, row: Variation) {
 
 // The outer row has to have all that the inner one adds, and lack nothing of its base but what it
 // removes.
-inline fn Outer.contains(edit self, inner: Variation) -> Bool {
+inline fn Outer.contains(edit self, inner: Variation, position: Size) -> Bool {
   proved require @knows(inner)
   claim result == @bits.set().has_all(inner.set()) and identical(@bits, old @bits)
   claim every other: Variation {
@@ -525,11 +545,13 @@ inline fn Outer.contains(edit self, inner: Variation) -> Bool {
   if lack.version != @version { lack = Lack { version: @version } }
   most = inner.removed.size
   if lack.at_least > most or lack.folded & ~inner.removed_folded != 0 { return false }
-  if not @bits.has_all(inner.added) { return false }
-  if not lack.is_exact {
-    lack.at_least = @bits.count_missing_past(inner.base.row, most)
-    lack.is_exact = lack.at_least <= most
+  if @bits.count_missing_past(inner.added, 0, edit @added_bookmarks[position]) > 0 { return false }
+  if lack.exactly is none {
+    lack.at_least =
+      @bits.count_missing_past(inner.base.row, most, edit @base_bookmarks[inner.base.id])
+    if lack.at_least > most { return false }
+    lack.exactly = if lack.at_least == 0 { Row.empty() } else { @bits.missing(inner.base.row) }
   }
 
-  lack.at_least <= most and lack.at_least == @bits.count_missing(inner.removed)
+  lack.exactly is some(lacked) and inner.removed.has_all(lacked)
 }

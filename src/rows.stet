@@ -156,9 +156,42 @@ pub inline fn Row.words(self) -> Words {
   Words { packed: @packed, layout: @layout }
 }
 
+// Leaves out the first `skipped` words.
+inline fn Row.words_from(self, skipped: Size) -> Words {
+  claim @set().has_all(result.set())
+
+  Words {
+    packed: @packed,
+    layout: @layout,
+    offset: skipped * (@layout.at_size + @layout.bits_size),
+  }
+}
+
 fn Row.word_count(self) -> Size {
   if @packed.is_empty() { return 0 }
   (@packed.size - widest_word) / (@layout.at_size + @layout.bits_size) + 1
+}
+
+pub simd fn Row.has_all(self, other: Row) -> Bool {
+  claim result == @set().has_all(other.set())
+
+  var rest = @words()
+  for word in other.words() {
+    invariant _rest.set().difference(rest.set()) == other.set().difference(@set())
+
+    own = rest.next_from(word.at) else return false
+    if own.at != word.at or word.bits & ~own.bits != 0 { return false }
+  }
+
+  true
+}
+
+// Passes over the words before `at`, and takes the next.
+inline fn Words.next_from(edit self, at: u32) -> Word? {
+  loop {
+    word = try @next()
+    if word.at >= at { return word }
+  }
 }
 
 // Returns the first of the row's numbers, in ascending order, that passes the test.
@@ -373,17 +406,36 @@ pub simd fn DenseRow.count_missing(self, row: Row) -> Size {
 }
 
 // Like `count_missing`, but it may stop counting once it's past `limit`.
-pub simd fn DenseRow.count_missing_past(self, row: Row, limit: Size) -> Size {
+//
+// A row can begin with a long stretch that nearly every set has. So this first tries the words from
+// `bookmark` on, and leaves that where it stopped, for the row's next comparison.
+pub simd fn DenseRow.count_missing_past(self, row: Row, limit: Size, edit bookmark: Size) -> Size {
   claim min(limit + 1, row.set().difference(@set()).size())
     <= result
     <= row.set().difference(@set()).size()
 
-  var count = 0, rest = row.words()
+  if bookmark > 0 {
+    count = @count_past(row.words_from(bookmark), limit, edit bookmark)
+    if count > limit { return count }
+    bookmark = 0
+  }
+
+  @count_past(row.words(), limit, edit bookmark)
+}
+
+// Counts the missing numbers until they're past `limit`, and moves `bookmark` along the words.
+inline fn DenseRow.count_past(self, words: Words, limit: Size, edit bookmark: Size) -> Size {
+  claim min(limit + 1, words.set().difference(@set()).size())
+    <= result
+    <= words.set().difference(@set()).size()
+
+  var count = 0, rest = copy words
   while @count_next(edit rest) is some(more) {
-    invariant count + rest.set().difference(@set()).size() == row.set().difference(@set()).size()
+    invariant count + rest.set().difference(@set()).size() == words.set().difference(@set()).size()
 
     count += more
     if count > limit { break }
+    bookmark += 1
   }
 
   count

@@ -35,18 +35,38 @@ test "a row holds each of its numbers once" (numbers: List<u16>) {
 
 test "has_all matches a plain comparison" (outer: List<Edge>, inner: List<Edge>) {
   expect dense_of(outer).has_all(row_of(inner)) == inner.all(edge => outer.has(edge))
+  expect row_of(outer).has_all(row_of(inner)) == inner.all(edge => outer.has(edge))
 }
 
 test "one missing bit is noticed, wherever it is" {
   all = List.filled_by(1025, number => u32(number))
   whole = samples.row_of(all)
   for gap in all {
-    var dense = DenseRow.new(all.size)
-    dense.add_all(samples.row_of(all.filter(number => number != gap)))
+    rest = samples.row_of(all.filter(number => number != gap))
+    expect whole.has_all(rest) and not rest.has_all(whole)
+
+    var dense = DenseRow.new(all.size), bookmark: Size = 8
+    dense.add_all(rest)
     expect not dense.has_all(whole)
+    expect dense.count_missing_past(whole, 0, edit bookmark) == 1 and bookmark == gap / 64
     dense.add_all(samples.row_of([gap]))
     expect dense.has_all(whole)
+    expect dense.count_missing_past(whole, 0, edit bookmark) == 0
   }
+}
+
+type Few = Int where 0 <= it <= 12
+
+test "a count is exact up to its limit, wherever its bookmark is" (
+  outer: List<Edge>,
+  inner: List<Edge>,
+  limit: Few,
+  start: Few,
+) {
+  expected = Set.of(inner.filter(edge => not outer.has(edge))).size
+  var bookmark: Size = start
+  count = dense_of(outer).count_missing_past(row_of(inner), limit, edit bookmark)
+  expect min(limit + 1, expected) <= count <= expected
 }
 
 test "missing matches a plain difference" (outer: List<Edge>, inner: List<Edge>) {

@@ -13,8 +13,9 @@ spec fn all_agree(all: [Variation]) -> Bool {
 }
 
 spec fn Lack.is_true(self, outer: DenseRow, inner: Variation) -> Bool {
-  lacked = inner.base.row.set().difference(outer.set()).size()
-  (if @is_exact { @at_least == lacked } else { @at_least <= lacked })
+  lacked = inner.base.row.set().difference(outer.set())
+  @at_least <= lacked.size()
+    and (if @exactly is some(row) { row.set() == lacked })
     and (@folded & ~inner.removed_folded == 0 or not outer.set().has_all(inner.set()))
 }
 
