@@ -540,7 +540,7 @@ inline fn Outer.contains(edit self, inner: Variation, position: Size) -> Bool {
     if (old self).knows(other) and agree(inner, other) { @knows(other) }
   }
 
-  proof containment_by_counts(@bits.set(), inner)
+  proof containment_by_lack(@bits.set(), inner)
   edit lack = @lacks[inner.base.id]
   if lack.version != @version { lack = Lack { version: @version } }
   most = inner.removed.size

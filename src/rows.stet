@@ -160,6 +160,7 @@ pub inline fn Row.words(self) -> Words {
 inline fn Row.words_from(self, skipped: Size) -> Words {
   claim @set().has_all(result.set())
 
+  proof skips_words(@layout, @packed, skipped)
   Words {
     packed: @packed,
     layout: @layout,
@@ -180,7 +181,10 @@ pub simd fn Row.has_all(self, other: Row) -> Bool {
     invariant _rest.set().difference(rest.set()) == other.set().difference(@set())
 
     own = rest.next_from(word.at) else return false
-    if own.at != word.at or word.bits & ~own.bits != 0 { return false }
+    absent = word.bits & ~own.bits
+    prove absent == 0
+      or word.set().difference(own.set()).has(64 * word.at + absent.trailing_zeros())
+    if own.at != word.at or absent != 0 { return false }
   }
 
   true
@@ -188,7 +192,18 @@ pub simd fn Row.has_all(self, other: Row) -> Bool {
 
 // Passes over the words before `at`, and takes the next.
 inline fn Words.next_from(edit self, at: u32) -> Word? {
+  claim if result is some(word) {
+    word.at >= at and every n: Int {
+      ((old self).set().has(n) and n >= 64 * at) == (word.set().has(n) or @set().has(n))
+        and (n >= 64 * (word.at + 1) or not @set().has(n))
+    }
+  } else {
+    every n: Int { n < 64 * at or not (old self).set().has(n) }
+  }
+
   loop {
+    invariant every n: Int { n < 64 * at or @set().has(n) == (old self).set().has(n) }
+
     word = try @next()
     if word.at >= at { return word }
   }
@@ -413,9 +428,14 @@ pub simd fn DenseRow.count_missing_past(self, row: Row, limit: Size, edit bookma
   claim min(limit + 1, row.set().difference(@set()).size())
     <= result
     <= row.set().difference(@set()).size()
+  claim (result == 0) == @set().has_all(row.set()) by {
+    subset_size(row.set().difference(@set()), no_numbers())
+  }
 
   if bookmark > 0 {
-    count = @count_past(row.words_from(bookmark), limit, edit bookmark)
+    later = row.words_from(bookmark)
+    proof subset_size(row.set().difference(@set()), later.set().difference(@set()))
+    count = @count_past(later, limit, edit bookmark)
     if count > limit { return count }
     bookmark = 0
   }

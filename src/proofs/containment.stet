@@ -31,15 +31,14 @@ spec fn Outer.is_set_to(self, row: Variation) -> Bool {
   }
 }
 
-// What's removed is part of the base, so a set that lacks as many of each lacks the same ones.
-proof fn containment_by_counts(outer: rows.Numbers, inner: Variation) {
-  spec of_base = inner.base.row.set().difference(outer)
-  spec of_removed = inner.removed.set().difference(outer)
-  claim of_removed.size() <= inner.removed.size
+// A superset lacks nothing of the base but what's removed, so it lacks no more than that.
+proof fn containment_by_lack(outer: rows.Numbers, inner: Variation) {
+  spec lacked = inner.base.row.set().difference(outer)
   claim outer.has_all(inner.set())
-    == (outer.has_all(inner.added.set()) and of_base.size() == of_removed.size())
+    == (outer.has_all(inner.added.set()) and inner.removed.set().has_all(lacked))
+  claim if outer.has_all(inner.set()) { lacked.size() <= inner.removed.size }
 
-  rows.subset_size(of_base, of_removed)
+  if inner.removed.set().has_all(lacked) { rows.subset_size(inner.removed.set(), lacked) }
 }
 
 // The list has each position below `count` once.

@@ -79,6 +79,20 @@ proof fn unpacks(layout: Layout, packed: [u8], words: [Word], from: Int) {
   if from < words.size { unpacks(layout, packed, words, from + 1) }
 }
 
+proof fn skips_words(layout: Layout, packed: [u8], skipped: Int) {
+  require skipped >= 0, are_ascending(layout.unpack(packed, 0))
+  decreases skipped
+
+  spec later = layout.unpack(packed, skipped * layout.stride())
+  claim are_ascending(later) and set_of(layout.unpack(packed, 0)).has_all(set_of(later))
+
+  if skipped > 0 {
+    skips_words(layout, packed, skipped - 1)
+    spec earlier = layout.unpack(packed, (skipped - 1) * layout.stride())
+    prove later == if earlier.is_empty() { earlier } else { earlier[1..] }
+  }
+}
+
 spec fn numbers_below(end: Int) -> Numbers {
   opaque
 
