@@ -37,8 +37,6 @@ proof fn containment_by_lack(outer: rows.Numbers, inner: Variation) {
   claim outer.has_all(inner.set())
     == (outer.has_all(inner.added.set()) and inner.removed.set().has_all(lacked))
   claim if outer.has_all(inner.set()) { lacked.size() <= inner.removed.size }
-
-  if inner.removed.set().has_all(lacked) { rows.subset_size(inner.removed.set(), lacked) }
 }
 
 // The list has each position below `count` once.

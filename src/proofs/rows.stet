@@ -86,11 +86,7 @@ proof fn skips_words(layout: Layout, packed: [u8], skipped: Int) {
   spec later = layout.unpack(packed, skipped * layout.stride())
   claim are_ascending(later) and set_of(layout.unpack(packed, 0)).has_all(set_of(later))
 
-  if skipped > 0 {
-    skips_words(layout, packed, skipped - 1)
-    spec earlier = layout.unpack(packed, (skipped - 1) * layout.stride())
-    prove later == if earlier.is_empty() { earlier } else { earlier[1..] }
-  }
+  if skipped > 0 { skips_words(layout, packed, skipped - 1) }
 }
 
 spec fn numbers_below(end: Int) -> Numbers {
