@@ -1,7 +1,7 @@
 # Notes
 
 ## Open questions about the spec
-None.
+- **Should rule 14 cover `git diff --no-index`?** With `--no-prefix`, its entry for `sub/a.c` and `sub/b.c` has two different paths and no `rename from`, so it looks just like one with prefixes. Here the ticket's rule for all other paths wins: they lose their first folder, and README.md gives that limit.
 
 ## Rules that must always hold
 1. The map says that one test contains another exactly when it exercises every branch that the other does.

@@ -132,16 +132,24 @@ These times are for 20,000 tests that each reach about 4,000 of 200,000 branches
 
 `bench/make_load.py` writes such a suite, and `bench/measure.py` times builds on it.
 
-Coverage is kept as rows of bits, and a test that's a variation on another keeps only its differences. Every pair of tests is compared on a summary of their rows, 512 pairs at a time, with AVX2 or AVX-512 where the processor has them. The pairs that pass are then compared exactly.
+Coverage is kept as rows of bits, and a test that's a variation on another keeps only its differences. Every pair of tests is compared on a summary of their rows, 512 pairs at a time, with AVX2 or AVX-512 where the processor has them. The pairs that pass are then compared exactly, beginning where the smaller test last differed from another, so branches that most tests share are seldom read.
 
 The answers are the same in these cases, but they cost more:
 - A pipe is read on one core, and takes about a second. A file is read on all of them, even after `<`.
 - `map` and `redundant` are quickest on branches that differ in their last few digits, as line numbers and addresses do. Other names, such as hashes, take several times the time and the memory.
-- If no test is like another, they take about 145 MB.
+- If no test is like another, they take about 145 MB. That grows as a test's branches lie farther apart, and was 650 MB with 20 to 64 lines between them.
 - If there are only a few thousand branches, and every test reaches nearly all of them, the summaries rule out few pairs, and they take up to about 6 s.
 - Looking for stray words takes about 0.01 s, but 0.15 s if most branches have the size and the first and last letters of `required` or `optional`.
 - `select` slows down when a run needs thousands of tests, and took 20 s for 400,000 changes.
 - A diff of every other line of every file takes 3 s and 280 MB. A diff is held in memory, and an `--around` of thousands costs about 12 µs for each edit.
+
+Tests that share setup code and then take different branches of the same code all pass the summaries. These times are for `redundant` on 20,000 of them, and `map` is much the same. They're from four quicker cores, on which the first row above takes 0.14 s.
+
+| Besides 3,950 setup branches, each test reaches | Time | Memory |
+|-|-|-|
+| 30% of 5,880 others, listed before or after the setup | 0.25 s | 420 MB |
+| The same, and a few tests lack the setup | 0.3 s, or 2 s if they lack scattered parts of it | 420 MB |
+| 90% of the others | 2.5 s | 160 MB |
 
 ## What's proved, and what's tested
 The proofs are about the answers that are given. That a command always gets to its answer, with no panic, and how long it takes, are only tested.
@@ -177,11 +185,14 @@ The numbers are those of the rules in NOTES.md, and each line gives the part of 
 | 12 | A named reliable test is left out only if it doesn't fit beside the run's required tests and its named reliable ones. A named unreliable test is left out only if it doesn't fit beside the run's required, reliable and named tests. | `plan` |
 | 12 | Exactly the named tests that don't run are listed as left out, and a run with any left out never counts as a success. | `Plan.left_out`, `Plan.is_complete` |
 | 13 | A run's time counts each of its tests once. | `plan` |
+| 16 | If the text that was read from a suite has a zero byte, it's marked as bad. | `Part.add_lines` |
 
 ### Checked on every call
 The proofs can't follow a value from one core to another, so these are checked as `map` and `redundant` run. A failure stops the command before it prints an answer.
 - Similar tests are stored as differences from a shared row, and no two different shared rows have the same id.
 - Each entry in the cores' list of branch names is well formed, and gives no branch a second bit.
+
+`select --diff` checks that it found an edit or an untested file in any diff that isn't empty, and otherwise refuses it.
 
 ### Only tested
 The proofs of reading begin at a line's branches, and end at that line's row. The others begin at a list of tests and their rows, and end before anything is printed. These jobs lie around them:
@@ -191,11 +202,12 @@ The proofs of reading begin at a line's branches, and end at that line's row. Th
 - Noticing that a file changed while it was read, or that two inputs are one pipe.
 - That the cores do share one list of branch names, and read it with the same settings. Reading on several cores is tested on up to 1,500 tests.
 - Finding every file and hunk in a diff, telling what each line of a hunk is, and keeping each edit with its path. So rule 9 as a whole, that no edit goes unreported, is only tested.
-- Refusing a diff for anything but a missing last newline, and reading a file of places.
+- Telling whether a git entry has prefixes or is a copy. So rules 14 and 15 are only tested, on generated patches.
+- Refusing a diff for anything but a missing last newline, as for a hunk with no edit, and reading a file of places.
 - That each branch that's found for a diff is kept with its test, whichever core found it, and the order of a diff's changes. So rule 10 as a whole is only tested, by comparing a diff's answer with a list's, on small generated suites and on one of 20,000 tests.
 - Which named tests join when they don't all fit, that each is printed once, and that the order of the names doesn't matter.
 - Passing the options on, choosing the map's lines, printing the answers and messages, such as the one for a named test that's left out, and the exit codes.
 
-All three commands are checked against plain sets, on small generated suites and on one of 20,000 tests. So is the rule that every test that can be dropped is found, with its quickest stand-in.
+All three commands are checked against plain sets, on small generated suites and on one of 20,000 tests. So is the rule that every test that can be dropped is found, with its quickest stand-in. test/shared_setup.py limits the time that comparing takes, on seven suites of 20,000 tests that share setup code.
 
 Nothing is proved about how quick a run is, beyond fitting its budget. Four things are tested only on small generated suites: that unreliable tests' coverage never changes which reliable tests run, that naming them doesn't either, that each optional test in a run is named or needed, and that `select` picks what a plain greedy search does.
